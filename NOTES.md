@@ -1,0 +1,14 @@
+# Notes
+
+## Open questions
+- **Does the package own the region's bytes?** It assumes not, since an accelerator's memory isn't the host's to touch. A block is an offset and a size.
+- **Is a block that another stream also used still reused at once on its own stream?** It assumes not. Safety comes first, so its own stream needs that other use to be waited for or complete.
+- **What if a block that was handed to one stream is then used on another?** That stream could overtake the block's earlier uses just as well, so the use is refused, with the wait that would make it safe.
+
+## Rules that must always hold
+1. A stream never gets a block, or gets to use one, if it could run before the block's earlier uses finish.
+2. No two blocks that are in use share a byte, and no byte is ever lost.
+3. A stream is never told to wait when a large enough stretch of free bytes is already safe for it. So it can reuse at once what only it has used.
+4. A wait that's offered is enough: once it's reported, the same request gets a block.
+5. A block that's merged from several free ones keeps the restrictions of them all.
+6. A call that's refused, or answered with a wait, changes nothing.
