@@ -1,0 +1,48 @@
+// Vector clocks. A clock has a counter for each stream, and a counter of n stands for that stream's
+// first n pieces of work.
+//
+// A clock can say what's known to happen before a stream's next work, or what has to happen before
+// some bytes may be reused. The bytes are safe for the stream if the first covers the second.
+
+// Whether all the work in `needed` is also in `known`.
+pub fn covers(known: [Int], needed: [Int]) -> Bool {
+  require known.size == needed.size
+  claim result == every stream in 0..needed.size { needed[stream] <= known[stream] }
+
+  for stream, count in needed {
+    if count > known[stream] { return false }
+  }
+
+  true
+}
+
+// Adds the work in `other` to `clock`.
+pub fn merge(edit clock: [Int], other: [Int]) {
+  require clock.size == other.size
+  claim every stream in 0..clock.size { clock[stream] == max((old clock)[stream], other[stream]) }
+
+  for stream, count in other { clock[stream] = max(clock[stream], count) }
+}
+
+// Merging neither drops a restriction nor invents one, whatever a stream knows.
+pub fn merged_keeps_both(edit clock: [Int], other: [Int], known: [Int]) {
+  require clock.size == other.size, known.size == other.size
+  claim covers(known, clock) == (covers(known, old clock) and covers(known, other))
+
+  merge(edit clock, other)
+}
+
+// Numbered clocks, side by side in one list so that none needs an allocation of its own.
+pub type ClockTable { streams: Size, counters: List<Int> }
+
+// Every counter starts at 0.
+pub fn ClockTable.new(streams: Size, rows: Size = 0) -> ClockTable {
+  ClockTable { streams, counters: List.filled(streams * rows, 0) }
+}
+
+pub fn ClockTable.row(self, number: Int) -> edit [Int] {
+  @counters[number * @streams..(number + 1) * @streams]
+}
+
+// Adds clocks of zeros until there are at least `rows`.
+pub fn ClockTable.grow_to(edit self, rows: Size) { @counters.grow_to(rows * @streams, 0) }
