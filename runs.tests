@@ -1,0 +1,89 @@
+import random
+
+test "a run spans touching pieces, but only those that are open to the view" {
+  var tree = RunTree(100, 2)
+  _ = tree.insert(0, 10, [true, true])
+  middle = tree.insert(10, 20, [true, false])
+  _ = tree.insert(20, 35, [true, true])
+  _ = tree.insert(36, 50, [true, true])
+  expect tree.find(0, 35) == 0 and tree.find(0, 36) is none
+  expect tree.find(1, 11) == 20 and tree.find(1, 16) is none
+  expect tree.find(0, 10, from: 25) == 25 and tree.find(0, 10, from: 26) == 36
+
+  tree.set_views(middle, [true, true])
+  expect tree.find(1, 35) == 0
+}
+
+const capacity = 40
+const view_count = 3
+
+// What the model keeps for each byte that's in a piece.
+data Byte { piece: Piece, is_open: [Bool; view_count] }
+
+test "the tree agrees with a scan of every byte" (seed: u32) {
+  var rng = random.new(seed), tree = RunTree(capacity, view_count)
+  var bytes = List<Byte?>.filled(capacity, none)
+  for _ in 0..100 {
+    change_both(edit tree, edit bytes, edit rng)
+
+    for offset, byte in bytes {
+      piece = byte?.piece else continue
+      expect tree.piece_at(offset) == piece
+      expect tree.before(piece) == piece_in(bytes, tree.start(piece) - 1)
+      expect tree.after(piece) == piece_in(bytes, tree.end(piece))
+    }
+
+    for view in 0..view_count {
+      size = 1 + rng.below(12)
+      for from in [0, rng.below(capacity + 1)] {
+        expect tree.find(view, size, from) == scan(bytes, view, size, from)
+      }
+    }
+  }
+}
+
+// Picks a byte, and adds, removes, resizes or reopens a piece there.
+fn change_both(edit tree: RunTree, edit bytes: List<Byte?>, edit rng: random.Rng) {
+  at = rng.below(capacity)
+  is_open = [true, rng.below(4) > 0, rng.below(2) > 0]
+  piece = piece_in(bytes, at) else {
+    if piece_in(bytes, at + 1) is some(next) and rng.below(2) == 0 {
+      tree.set_start(next, at)
+      bytes[at] = bytes[at + 1]
+      return
+    }
+
+    var end = at + 1
+    while end < capacity and bytes[end] is none and rng.below(3) > 0 { end += 1 }
+    bytes[at..end].fill(Byte { piece: tree.insert(at, end, is_open), is_open })
+    return
+  }
+
+  (start, end) = (tree.start(piece), tree.end(piece))
+  match rng.below(4) {
+    0 => {
+      tree.remove(piece)
+      bytes[start..end].fill(none)
+    }
+    1 => {
+      tree.set_start(piece, at)
+      bytes[start..at].fill(none)
+    }
+    else => {
+      tree.set_views(piece, is_open)
+      bytes[start..end].fill(Byte { piece, is_open })
+    }
+  }
+}
+
+fn piece_in(bytes: [Byte?], offset: Int) -> Piece? { (try bytes.get(offset))?.piece }
+
+fn scan(bytes: [Byte?], view: Int, size: Int, from: Int) -> Int? {
+  for start in from..=bytes.size - size {
+    if bytes[start..start + size].all(byte => byte is some(held) and held.is_open[view]) {
+      return start
+    }
+  }
+
+  none
+}
