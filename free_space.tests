@@ -1,0 +1,60 @@
+// Three streams, of which the first two have queued one piece of work each. Bytes 0..10 are held up
+// by the first, 10..20 by the second, and 20..30 by nothing.
+fn three_pieces() -> (FreeSpace, Timeline) {
+  var timeline = Timeline(3)
+  var space = FreeSpace(30, timeline)
+  _ = space.take_from(0, 20)
+  for stream in 0..2 { _ = timeline.submit(stream) }
+  space.add(0, 10, [1, 0, 0], timeline)
+  space.add(10, 20, [0, 1, 0], timeline)
+  (space, timeline)
+}
+
+fn FreeSpace.take_from(edit self, stream: Int, size: Int) -> (Int, List<Int>)? {
+  var restriction = List.filled(@streams, 0)
+  offset = try @take_safe(stream, size, edit restriction)
+  (offset, restriction)
+}
+
+test "each stream can take just the pieces that are safe for it" {
+  var (space, _) = three_pieces()
+  expect space.take_from(0, 11) is none and space.take_from(2, 11) is none
+  expect space.take_from(1, 15) == (10, [0, 1, 0])
+  expect space.take_from(2, 5) == (25, [0, 0, 0])
+}
+
+test "what's left of a split piece keeps its restriction" {
+  var (space, _) = three_pieces()
+  expect space.take_from(0, 4) == (0, [1, 0, 0])
+  expect space.take_from(2, 6) == (20, [0, 0, 0])
+  expect space.take_from(0, 6) == (4, [1, 0, 0])
+}
+
+test "a run has the restrictions of all its pieces, and of no others" {
+  (space, _) = three_pieces()
+  expect space.restriction_of_run(10, 0) == [1, 0, 0]
+  expect space.restriction_of_run(11, 0) == [1, 1, 0]
+  expect space.restriction_of_run(11, 10) == [0, 1, 0]
+  expect space.restriction_of_run(30, 10) == [1, 1, 0]
+  expect space.restriction_of_run(31, 0) is none
+}
+
+test "a wait opens a piece to the stream that waited, and to no other" {
+  var (space, timeline) = three_pieces()
+  timeline.wait(1, Event { stream: 0, number: 1 })
+  space.after_wait(1, timeline)
+  expect space.take_from(2, 11) is none
+  expect space.take_from(1, 30) == (0, [1, 1, 0])
+}
+
+test "pieces become one again when their work finishes" {
+  var (space, timeline) = three_pieces()
+  first = each(0, 1)
+  for stream in [first, 1 - first] {
+    timeline.complete(Event { stream, number: 1 })
+    space.after_completion(timeline)
+  }
+
+  expect space.tree.piece_at(0) == space.tree.piece_at(29)
+  expect space.take_from(2, 30) == (0, [0, 0, 0])
+}
