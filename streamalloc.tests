@@ -1,0 +1,124 @@
+fn Allocator.block(edit self, stream: Int, size: Int) -> Block {
+  :ready(block) = @allocate(stream, size) else panic("a safe block was expected")
+  block
+}
+
+// Allocates a block, uses it on the same stream and frees it, and returns the use's event.
+fn Allocator.use_once(edit self, stream: Int, size: Int) -> Event {
+  block = @block(stream, size)
+  event = @use(stream, [block])
+  @free(block)
+  event
+}
+
+test "a freed block is reused at once on its own stream" {
+  var memory = Allocator(100, 2)
+  _ = memory.use_once(0, 60)
+  expect memory.block(0, 60).offset == 0
+}
+
+test "another stream gets it after the wait, or after the completion" {
+  var memory = Allocator(100, 2)
+  event = memory.use_once(0, 60)
+  expect memory.allocate(1, 60) == :wait_for([event])
+  if each(true, false) { memory.wait(1, event) } else { memory.complete(event) }
+  expect memory.block(1, 60).offset == 0
+}
+
+test "a safe block is preferred, even if it touches a lower one that needs a wait" {
+  var memory = Allocator(100, 2)
+  _ = memory.use_once(0, 60)
+  expect memory.block(1, 40).offset == 60
+}
+
+test "a block that was used on two streams is safe for neither" {
+  var memory = Allocator(100, 3)
+  block = memory.block(0, 100)
+  (first, second) = (memory.use(0, [block]), memory.use(1, [block]))
+  memory.free(block)
+  expect memory.allocate(0, 1) == :wait_for([second])
+  expect memory.allocate(1, 1) == :wait_for([first])
+  expect memory.allocate(2, 1) == :wait_for([first, second])
+}
+
+test "a merged block keeps the restrictions of both halves, even if it's freed unused" {
+  var memory = Allocator(100, 3)
+  (low, high) = (memory.use_once(0, 50), memory.use_once(1, 50))
+  expect memory.allocate(2, 100) == :wait_for([low, high])
+  memory.wait(2, low)
+  expect memory.allocate(2, 100) == :wait_for([high])
+  memory.wait(2, high)
+  memory.free(memory.block(2, 100))
+  expect memory.allocate(0, 100) == :wait_for([high])
+  expect memory.allocate(1, 100) == :wait_for([low])
+}
+
+test "a reused block can't be passed to a stream that could overtake its earlier uses" {
+  var memory = Allocator(100, 2)
+  earlier = memory.use_once(0, 100)
+  block = memory.block(0, 100)
+  expect memory.use(1, [block]) fails Problem.must_wait([earlier])
+  memory.wait(1, earlier)
+  expect memory.use(1, [block]) == Event { stream: 1, number: 1 }
+}
+
+test "buffers that are reused in turn wait for the oldest" {
+  var memory = Allocator(30, 2), reads = List<Event>()
+  for round in 0..9 {
+    if round >= 3 {
+      expect memory.allocate(0, 10) == :wait_for([reads[round - 3]])
+      memory.wait(0, reads[round - 3])
+    }
+
+    block = memory.block(0, 10)
+    memory.wait(1, memory.use(0, [block]))
+    reads.push(memory.use(1, [block]))
+    memory.free(block)
+  }
+}
+
+test "sizes are rounded up, and a partial unit at the region's end isn't used" {
+  var memory = Allocator(1000, 1, alignment: 256)
+  (small, large) = (memory.block(0, 1), memory.block(0, 257))
+  expect (small.offset, small.size, large.offset, large.size) == (0, 256, 256, 512)
+  expect memory.allocated_bytes == 768
+  expect memory.allocate(0, 1) fails :out_of_memory
+}
+
+test "the largest region works to its last byte, and an empty one has none" {
+  var memory = Allocator(1 << 56, 2)
+  event = memory.use_once(0, (1 << 56) - 1)
+  expect memory.allocate(1, 1 << 56) == :wait_for([event])
+  expect memory.block(1, 1).offset == (1 << 56) - 1
+  expect memory.allocate(0, Int.max_value()) fails :out_of_memory
+
+  var empty = Allocator(0, 1)
+  expect empty.allocate(0, 1) fails :out_of_memory
+}
+
+test "a freed block is refused, even after its bytes are allocated again" {
+  var memory = Allocator(100, 1)
+  freed = memory.block(0, 100)
+  memory.free(freed)
+  expect memory.free(freed) fails Problem.not_allocated(freed)
+  block = memory.block(0, 100)
+  expect memory.free(freed) fails Problem.not_allocated(freed)
+  expect memory.use(0, [block, freed]) fails Problem.not_allocated(freed)
+  expect memory.has(block) and memory.use(0, []).number == 1
+}
+
+test "streams, events and sizes that don't exist are refused" {
+  var memory = Allocator(100, 2)
+  event = memory.use(0, [])
+  stream = each(-1, 2)
+  expect memory.allocate(stream, 1) fails Problem.unknown_stream(stream)
+  expect memory.use(stream, []) fails Problem.unknown_stream(stream)
+  expect memory.wait(stream, event) fails Problem.unknown_stream(stream)
+
+  future = Event { stream: 0, number: 2 }
+  expect memory.wait(1, future) fails Problem.unknown_event(future)
+  expect memory.complete(future) fails Problem.unknown_event(future)
+
+  size = each(0, Int.min_value())
+  expect memory.allocate(0, size) fails Problem.bad_size(size)
+}
