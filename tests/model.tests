@@ -1,0 +1,153 @@
+// Compares the allocator with a plain version, which has no clocks and no pieces. It keeps a set of
+// uses for each byte, and for each piece of work the set of all the work that comes before it.
+
+import random
+import streamalloc { Allocator, Block, Event, Problem }
+
+data Byte { is_free: Bool = true, uses: Set<Event> = Set() }
+
+// An allocated block, and the uses that its bytes had when it was handed out.
+data Held { block: Block, earlier: Set<Event> }
+
+type Model {
+  alignment: Int,
+  bytes: List<Byte>,
+  queued: List<Set<Event>>,  // For each stream, the work that it has queued or waited for.
+  up_to: Map<Event, Set<Event>> = Map(),  // Each event, with all that comes before it.
+  finished: Set<Event> = Set(),
+  held: List<Held> = [],
+}
+
+fn Model.is_after(self, stream: Int, uses: Set<Event>) -> Bool {
+  uses.all(event => @queued[stream].has(event) or @finished.has(event))
+}
+
+fn Model.lowest_run(self, size: Int, fits: fn(Byte) -> Bool) -> Int? {
+  var run = 0
+  for offset, byte in @bytes {
+    run = if byte.is_free and fits(byte) { run + 1 } else { 0 }
+    if run == size { return offset + 1 - size }
+  }
+
+  none
+}
+
+fn Model.safe_offset(self, stream: Int, size: Int) -> Int? {
+  @lowest_run(size, byte => @is_after(stream, byte.uses))
+}
+
+fn Model.wait(edit self, stream: Int, event: Event) { @queued[stream].add_all(@before(event)) }
+
+fn Model.before(self, event: Event) -> Set<Event> { @up_to.get(event) else panic("no such event") }
+
+// Checks that the stream needs each of these events, and returns the model as it'd be after them.
+fn Model.after_waits(self, stream: Int, events: [Event]) -> Model {
+  var after = copy self
+  for event in events {
+    expect not @is_after(stream, Set.of([event]))
+    expect events.count(other => @before(other).has(event)) == 1
+    after.wait(stream, event)
+  }
+
+  after
+}
+
+fn allocate(edit memory: Allocator, edit model: Model, stream: Int, asked: Int) {
+  size = asked.round_up(model.alignment)
+  if model.lowest_run(size, _ => true) is none {
+    expect memory.allocate(stream, asked) fails :out_of_memory
+    return
+  }
+
+  match memory.allocate(stream, asked) {
+    :ready(block) => {
+      expect block.offset == model.safe_offset(stream, size) and block.size == size
+      var earlier = Set<Event>()
+      for byte in model.bytes[block.offset..block.offset + size] { earlier.add_all(byte.uses) }
+      model.bytes[block.offset..block.offset + size].fill(Byte { is_free: false, uses: earlier })
+      model.held.push(Held { block, earlier })
+    }
+    :wait_for(events) => {
+      expect model.safe_offset(stream, size) is none
+      expect model.after_waits(stream, events).safe_offset(stream, size) is not none
+      expect memory.allocate(stream, asked) == :wait_for(events)
+
+      var trial = copy memory
+      for event in events { trial.wait(stream, event) }
+      expect trial.allocate(stream, asked) is :ready(_)
+    }
+  }
+}
+
+fn use(edit memory: Allocator, edit model: Model, stream: Int, held: [Held]) {
+  event = memory.use(stream, held.map(one => one.block)) catch problem {
+    :must_wait(events) = problem else panic("{problem}")
+    after = model.after_waits(stream, events)
+    expect not held.all(one => model.is_after(stream, one.earlier))
+    expect held.all(one => after.is_after(stream, one.earlier))
+    return
+  }
+
+  expect held.all(one => model.is_after(stream, one.earlier))
+  expect event
+    == Event { stream, number: 1 + model.up_to.count((old_event, _) => old_event.stream == stream) }
+  model.queued[stream].add(event)
+  model.up_to[event] = model.queued[stream]
+  for Held { block, .. } in held {
+    for edit byte in model.bytes[block.offset..block.offset + block.size] { byte.uses.add(event) }
+  }
+}
+
+fn free(edit memory: Allocator, edit model: Model, index: Int) {
+  block = model.held.remove(index).block
+  memory.free(block)
+  expect memory.free(block) fails Problem.not_allocated(block)
+  for edit byte in model.bytes[block.offset..block.offset + block.size] { byte.is_free = true }
+}
+
+fn take_step(edit memory: Allocator, edit model: Model, edit rng: random.Rng, completions: Int) {
+  stream = rng.below(model.queued.size)
+  recent = model.up_to.keys()
+  match rng.below(20 + completions) {
+    0..=5 =>
+      allocate(edit memory, edit model, stream, 1 + rng.below(1 + rng.below(model.bytes.size)))
+    6..=11 => {
+      held = model.held.filter(_ => rng.below(3) == 0)
+      use(edit memory, edit model, stream, held)
+    }
+    12..=15 => if model.held.size > 0 { free(edit memory, edit model, rng.below(model.held.size)) }
+    16..=19 => if rng.choice(recent.last_items(10)) is some(event) {
+      memory.wait(stream, event)
+      model.wait(stream, event)
+    }
+    else => if rng.choice(recent.last_items(20)) is some(event) {
+      memory.complete(event)
+      model.finished.add_all(model.before(event))
+    }
+  }
+}
+
+test "the allocator agrees with a plain version that tracks every byte" (seed: u32) {
+  set_time_limit(120s)
+  var rng = random.new(seed)
+  (capacity, streams, alignment) = (1 + rng.below(48), 1 + rng.below(5), 1 + rng.below(3))
+  var memory = Allocator(capacity, streams, alignment)
+  var model = Model {
+    alignment,
+    bytes: List.filled(capacity, Byte {}),
+    queued: List.filled(streams, Set<Event>()),
+  }
+
+  // In some runs nothing ever completes, so that restrictions pile up.
+  completions = rng.below(4)
+  for _ in 0..200 {
+    take_step(edit memory, edit model, edit rng, completions)
+    expect memory.allocated_bytes == model.bytes.count(byte => not byte.is_free)
+  }
+
+  // No byte has been lost.
+  for held in model.held { memory.free(held.block) }
+  for event in model.up_to.keys() { memory.complete(event) }
+  usable = capacity - capacity % alignment
+  if usable > 0 { expect memory.allocate(0, usable) is :ready(_) }
+}
