@@ -1,0 +1,103 @@
+// Looks for the harm itself, with no rule about what's safe. A simulated device runs the streams at
+// the same time, in any order that their waits allow, and no work may find that a later block has
+// already been at its bytes.
+
+import random
+import streamalloc { Allocator, Block, Event }
+
+const capacity = 256
+const streams = 4
+
+// `age` counts the blocks that were allocated before this one.
+data Buffer { block: Block, age: Int }
+
+type Command = run(Buffer) | wait(Event)
+
+type Device {
+  queues: List<Deque<Command>> = List.filled(streams, Deque<Command>()),
+  done: List<Int> = List.filled(streams, 0),
+  last_user: List<Int> = List.filled(capacity, 0),
+}
+
+// Runs a stream's next command, unless that's a wait which isn't over.
+fn Device.step(edit self, stream: Int) {
+  command = @queues[stream].first() else return
+  match command {
+    :wait(event) => if @done[event.stream] < event.number { return }
+    :run(Buffer { block, age }) => {
+      edit bytes = @last_user[block.offset..block.offset + block.size]
+      expect bytes.all(user => user <= age)
+      bytes.fill(age)
+      @done[stream] += 1
+    }
+  }
+
+  @queues[stream].pop_front()
+}
+
+type Host {
+  memory: Allocator = Allocator(capacity, streams),
+  device: Device = Device {},
+  buffers: List<Buffer> = [],
+  allocations: Int = 0,
+}
+
+fn Host.wait(edit self, stream: Int, events: [Event]) {
+  for event in events {
+    @device.queues[stream].push_back(:wait(event))
+    @memory.wait(stream, event)
+  }
+}
+
+fn Host.allocate(edit self, stream: Int, size: Int) {
+  var answer = @memory.allocate(stream, size) catch :out_of_memory { return }
+  if answer is :wait_for(events) {
+    @wait(stream, events)
+    answer = @memory.allocate(stream, size)
+  }
+
+  :ready(block) = answer else panic("the wait wasn't enough")
+  expect @buffers.all(Buffer { block: other, .. } => {
+    other.offset + other.size <= block.offset or block.offset + block.size <= other.offset
+  })
+
+  @buffers.push(Buffer { block, age: @allocations })
+  @allocations += 1
+}
+
+fn Host.use(edit self, stream: Int, buffer: Buffer) {
+  _ = @memory.use(stream, [buffer.block]) catch :must_wait(events) {
+    @wait(stream, events)
+    @memory.use(stream, [buffer.block])
+  }
+
+  @device.queues[stream].push_back(:run(buffer))
+}
+
+test "however the streams interleave, no work finds its bytes reused" (seed: u32) {
+  var rng = random.new(seed), host = Host {}
+
+  // Streams run at very different speeds, and one with 0 stands still until the end.
+  speeds = List.filled_by(streams, _ => rng.below(4))
+  for _ in 0..1000 {
+    stream = rng.below(streams)
+    match rng.below(12) {
+      0..=2 => host.allocate(stream, 1 + rng.below(48))
+      3..=5 => if rng.choice(host.buffers) is some(buffer) { host.use(stream, buffer) }
+      6..=8 => if host.buffers.size > 0 {
+        host.memory.free(host.buffers.swap_remove(rng.below(host.buffers.size)).block)
+      }
+      9 => if host.device.done[stream] > 0 {
+        host.memory.complete(Event { stream, number: host.device.done[stream] })
+      }
+      else => for _ in 0..speeds[stream] { host.device.step(stream) }
+    }
+  }
+
+  // The waits never deadlock: each round runs at least one of the commands that are left.
+  for _ in 0..host.device.queues.sum(queue => queue.size) {
+    for stream in 0..streams { host.device.step(stream) }
+  }
+
+  expect host.device.queues.all(queue => queue.is_empty()) and host.allocations > 0
+}
