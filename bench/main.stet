@@ -1,0 +1,87 @@
+// Times the allocator under several loads. Each load checks its own answers too.
+
+import random
+import streamalloc { Allocator, Block, Event }
+
+const rounds = 1_000_000
+
+fn allocate(edit memory: Allocator, stream: Int, size: Int) -> Block {
+  match memory.allocate(stream, size) {
+    :ready(block) => return block
+    :wait_for(events) => for event in events { memory.wait(stream, event) }
+  }
+
+  :ready(block) = memory.allocate(stream, size) else panic("the wait wasn't enough")
+  block
+}
+
+fn time(name: Str, count: Int, work: fn(Int) fails streamalloc.Problem) {
+  start = Clock.monotonic()
+  for round in 0..count { work(round) }
+  Console.print("{name}: {(Clock.monotonic() - start).micros() * 1000 / count} ns")
+}
+
+// One stream allocates, uses and frees a scratch buffer, and nothing ever completes.
+fn scratch() {
+  var memory = Allocator(1 << 34, streams: 4, alignment: 256)
+  time("scratch buffer, 4 streams", rounds, _ => {
+    block = allocate(edit memory, 0, 4096)
+    if block.offset != 0 { panic("the buffer wasn't reused") }
+    memory.use(0, [block])
+    memory.free(block)
+  })
+}
+
+// Each round frees a random block, and allocates and uses another on a random stream. A quarter are
+// passed to a second stream, and work completes 64 rounds after it's queued.
+fn churn(streams: Int, live: Int) {
+  var memory = Allocator(1 << 40, streams, alignment: 256), rng = random.new(1)
+  var blocks = List.filled_by(live, _ => allocate(edit memory, 0, 1 + rng.below(65_536)))
+  var running = Deque<Event>()
+  time("churn, {streams} streams, {live} blocks", rounds, _ => {
+    (index, stream) = (rng.below(live), rng.below(streams))
+    memory.free(blocks[index])
+    blocks[index] = allocate(edit memory, stream, 1 + rng.below(65_536))
+    var event = memory.use(stream, [blocks[index]])
+    if rng.below(4) == 0 {
+      reader = rng.below(streams)
+      memory.wait(reader, event)
+      event = memory.use(reader, [blocks[index]])
+    }
+
+    running.push_back(event)
+    if running.size > 64 and running.pop_front() is some(oldest) { memory.complete(oldest) }
+  })
+
+  for block in blocks { memory.free(block) }
+  for event in running { memory.complete(event) }
+  if memory.allocate(0, memory.capacity) is not :ready(_) { panic("some bytes were lost") }
+}
+
+// The whole region is free but held up, by two streams in turn, so a search that went through the
+// pieces would never find two in a row that are safe.
+fn checkerboard(pieces: Int) {
+  var memory = Allocator(256 * pieces, streams: 4, alignment: 256)
+  blocks = List.filled_by(pieces, index => allocate(edit memory, index % 2, 256))
+  for index, block in blocks {
+    memory.use(index % 2, [block])
+    memory.free(block)
+  }
+
+  time("finding a wait among {pieces} pieces", rounds, round => {
+    if memory.allocate(round % 4, 512) is :ready(_) { panic("no block is safe") }
+  })
+
+  time("waiting for and taking two of {pieces} pieces", pieces / 2, round => {
+    if allocate(edit memory, 2, 512).offset != 512 * round { panic("it isn't the oldest pair") }
+  })
+}
+
+fn main() {
+  scratch()
+  for (streams, live) in [(4, 1000), (16, 1000), (64, 1000), (4, 1_000_000)] {
+    churn(streams, live)
+  }
+
+  checkerboard(1_000_000)
+}
