@@ -72,7 +72,7 @@ pub fn FreeSpace.take_safe(edit self, stream: Int, size: Int, edit restriction: 
 // Looks for `size` free bytes in a row, safe or not, at or after `from` if it can, and returns
 // their merged restrictions.
 pub fn FreeSpace.restriction_of_run(self, size: Int, from: Int) -> List<Int>? {
-  start = try (@tree.find(@streams, size, from) else @tree.find(@streams, size))
+  start = try (@tree.find_from(@streams, size, from) else @tree.find(@streams, size))
   var restriction = List.filled(@streams, 0), piece = @tree.piece_at(start)
   loop {
     clocks.merge(edit restriction, @restrictions.row(piece))

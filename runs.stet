@@ -4,6 +4,8 @@
 // It's a crit-bit tree, keyed by where each piece ends. So it needs no rebalancing, it's no deeper
 // than an offset has bits, and a piece's start can move without changing its shape.
 
+import arrays
+
 // A piece's number. The numbers stay small, since those of removed pieces are reused.
 pub type Piece = Int
 
@@ -23,28 +25,37 @@ type Node {
   children: [NodeId; 2] = [0, 0],
 }
 
-// What one view sees under a node: the open bytes at its start and at its end, and its longest run.
-type Runs { head: Int = 0, tail: Int = 0, longest: Int = 0 }
+// Views are kept in groups that fill a vector register.
+const lanes = 4
+
+// What each view of a group sees under a node: the open bytes at its start and at its end, and its
+// longest run.
+type Runs {
+  head: [Int; lanes] = [0; lanes],
+  tail: [Int; lanes] = [0; lanes],
+  longest: [Int; lanes] = [0; lanes],
+}
 
 // Adding a piece takes one leaf and one branch, and removing a piece gives back one of each.
 type Spare { leaf: NodeId, branch: NodeId }
 
 pub type RunTree {
-  views: Size,
+  groups: Size,
   root: NodeId,
   nodes: List<Node>,
-  runs: List<Runs>,  // Each node has a row, with an item for each view.
+  runs: List<Runs>,  // Each node has a row, with an item for each group.
   spares: List<Spare>,
 }
 
 // The tree starts with an empty piece past the region's end, which touches nothing and is never
 // removed. So there's always a root, and every real piece has a parent.
 pub fn RunTree.new(capacity: Size, views: Size) -> RunTree {
+  groups = views.ceil_div(lanes)
   RunTree {
-    views,
+    groups,
     root: 0,
     nodes: [Node { start: capacity + 1, end: capacity + 1 }, Node {}],
-    runs: List.filled(2 * views, Runs {}),
+    runs: List.filled(2 * groups, Runs {}),
     spares: [],
   }
 }
@@ -92,7 +103,7 @@ pub fn RunTree.set_start(edit self, piece: Piece, start: Int) {
   @nodes[2 * piece].start = start
   size = @end(piece) - start
   for edit runs in @row(2 * piece) {
-    runs = whole(if runs.longest > 0 { size } else { 0 })
+    runs = whole(arrays.map(runs.longest, open => if open > 0 { size } else { 0 }))
   }
 
   @update_above(2 * piece)
@@ -101,8 +112,10 @@ pub fn RunTree.set_start(edit self, piece: Piece, start: Int) {
 // Says which views a piece is open to.
 pub fn RunTree.set_views(edit self, piece: Piece, is_open: [Bool]) {
   size = @end(piece) - @start(piece)
-  for view, edit runs in @row(2 * piece) {
-    runs = whole(if is_open[view] { size } else { 0 })
+  for group, edit runs in @row(2 * piece) {
+    var open = [0; lanes]
+    for lane, is_in in is_open.chunk_up_to(group, lanes) { open[lane] = size * Int(is_in) }
+    runs = whole(open)
   }
 
   @update_above(2 * piece)
@@ -115,37 +128,77 @@ pub fn RunTree.before(self, piece: Piece) -> Piece? { @neighbor(piece, 0) }
 pub fn RunTree.after(self, piece: Piece) -> Piece? { @neighbor(piece, 1) }
 
 // The piece that holds a byte, which has to be in one.
-pub fn RunTree.piece_at(self, offset: Int) -> Piece {
+pub fn RunTree.piece_at(self, offset: Int) -> Piece { @leaf_after(offset) / 2 }
+
+// The lowest offset of `size` bytes in a row that are all open to the view.
+pub fn RunTree.find(self, view: Size, size: Int) -> Int? {
+  require size >= 1
+
+  @find_under(@root, view, size)
+}
+
+// The same, but only among the bytes at or after `from`, which is at most the region's size.
+pub fn RunTree.find_from(self, view: Size, size: Int, from: Int) -> Int? {
+  require size >= 1
+
+  var id = @leaf_after(from)
+  start = max(@nodes[id].start, from)
+  if @longest(id, view) > 0 and @nodes[id].end - start >= size { return start }
+
+  while id != @root {
+    parent = @nodes[id].parent
+    [low, high] = @nodes[parent].children
+    if id == low {
+      if @find_across(low, high, view, size, from) is some(offset) { return offset }
+      if @find_under(high, view, size) is some(offset) { return offset }
+    }
+
+    id = parent
+  }
+
+  none
+}
+
+fn RunTree.find_under(self, top: NodeId, view: Size, size: Int) -> Int? {
+  if @longest(top, view) < size { return none }
+  var id = top
+  while is_branch(id) {
+    [low, high] = @nodes[id].children
+    if @longest(low, view) >= size {
+      id = low
+    } else {
+      if @find_across(low, high, view, size, 0) is some(offset) { return offset }
+      id = high
+    }
+  }
+
+  @nodes[id].start
+}
+
+// Tries the run that goes from the end of one child into the start of the other.
+inline fn RunTree.find_across(
+  self,
+  low: NodeId,
+  high: NodeId,
+  view: Size,
+  size: Int,
+  from: Int,
+) -> Int? {
+  seam = @nodes[low].end
+  if seam != @nodes[high].start { return none }
+  offset = max(seam - @group(low, view).tail[view % lanes], from)
+  if seam + @group(high, view).head[view % lanes] - offset >= size { offset } else { none }
+}
+
+// The first leaf that ends after an offset.
+fn RunTree.leaf_after(self, offset: Int) -> NodeId {
   var id = @root
   while is_branch(id) {
     children = @nodes[id].children
     id = children[Int(offset >= @nodes[children[0]].end)]
   }
 
-  id / 2
-}
-
-// The lowest offset, at or after `from`, of `size` bytes in a row that are all open to the view.
-pub fn RunTree.find(self, view: Int, size: Int, from: Int = 0) -> Int? {
-  require size >= 1
-
-  @find_under(@root, view, size, from)
-}
-
-// Only a node that spans `from` can pass the first test and still have no room, so this visits at
-// most two paths.
-fn RunTree.find_under(self, id: NodeId, view: Int, size: Int, from: Int) -> Int? {
-  node = @nodes[id]
-  if @row(id)[view].longest < size or node.end - from < size { return none }
-  if not is_branch(id) { return max(node.start, from) }
-
-  [low, high] = node.children
-  if @find_under(low, view, size, from) is some(offset) { return offset }
-
-  seam = @nodes[low].end
-  offset = max(seam - @row(low)[view].tail, from)
-  if seam == @nodes[high].start and seam + @row(high)[view].head - offset >= size { return offset }
-  @find_under(high, view, size, from)
+  id
 }
 
 fn RunTree.neighbor(self, piece: Piece, side: Int) -> Piece? {
@@ -161,39 +214,50 @@ fn RunTree.neighbor(self, piece: Piece, side: Int) -> Piece? {
 }
 
 // Brings a node's ancestors up to date. Most changes stop showing within a few levels.
-fn RunTree.update_above(edit self, changed: NodeId) {
+simd fn RunTree.update_above(edit self, changed: NodeId) {
   var id = @nodes[changed].parent
   while id != no_parent and @update(id) { id = @nodes[id].parent }
 }
 
 // Works out a branch from its children, and returns whether that changed it.
-fn RunTree.update(edit self, id: NodeId) -> Bool {
+inline fn RunTree.update(edit self, id: NodeId) -> Bool {
   [low, high] = @nodes[id].children
-  first = @nodes[low]
-  second = @nodes[high]
-  var has_changed = @nodes[id].start != first.start or @nodes[id].end != second.end
-  @nodes[id].start = first.start
-  @nodes[id].end = second.end
+  (start, low_end) = (@nodes[low].start, @nodes[low].end)
+  (high_start, end) = (@nodes[high].start, @nodes[high].end)
+  edit node = @nodes[id]
+  var changed_bits = (node.start ^ start) | (node.end ^ end)
+  node.start = start
+  node.end = end
 
-  for view in 0..@views {
-    runs = joined(first, @row(low)[view], second, @row(high)[view])
-    has_changed |= runs != @row(id)[view]
-    @row(id)[view] = runs
+  // A run goes on into the other child only if they touch, and reaches the far end only if it fills
+  // its own.
+  is_touching = low_end == high_start
+  (low_size, high_size) = (low_end - start, end - high_start)
+  for group in 0..@groups {
+    (first, second) = (@runs[low * @groups + group], @runs[high * @groups + group])
+    var joined = Runs {}
+    for lane in 0..lanes {
+      (head, tail) = (first.head[lane], second.tail[lane])
+      longest = max(first.longest[lane], second.longest[lane])
+
+      // This is at most the region's size, so it can't wrap. A guard would undo the vector code.
+      across = first.tail[lane] +% second.head[lane]
+      joined.head[lane] = if is_touching & (head == low_size) { across } else { head }
+      joined.tail[lane] = if is_touching & (tail == high_size) { across } else { tail }
+      joined.longest[lane] = if is_touching { max(longest, across) } else { longest }
+    }
+
+    edit runs = @runs[id * @groups + group]
+    for lane in 0..lanes {
+      changed_bits |= (runs.head[lane] ^ joined.head[lane])
+        | (runs.tail[lane] ^ joined.tail[lane])
+        | (runs.longest[lane] ^ joined.longest[lane])
+    }
+
+    runs = joined
   }
 
-  has_changed
-}
-
-fn joined(first: Node, low: Runs, second: Node, high: Runs) -> Runs {
-  longest = max(low.longest, high.longest)
-  if first.end != second.start { return Runs { head: low.head, tail: high.tail, longest } }
-
-  across = low.tail + high.head
-  Runs {
-    head: if low.head == first.end - first.start { across } else { low.head },
-    tail: if high.tail == second.end - second.start { across } else { high.tail },
-    longest: max(longest, across),
-  }
+  changed_bits != 0
 }
 
 fn RunTree.put_in_place_of(edit self, replaced: NodeId, id: NodeId) {
@@ -211,12 +275,16 @@ fn RunTree.take_spare(edit self) -> Spare {
   if @spares.pop() is some(spare) { return spare }
   leaf = @nodes.size
   @nodes.grow_by(2, Node {})
-  @runs.grow_by(2 * @views, Runs {})
+  @runs.grow_by(2 * @groups, Runs {})
   Spare { leaf, branch: leaf + 1 }
 }
 
-fn RunTree.row(self, id: NodeId) -> edit [Runs] { @runs[id * @views..(id + 1) * @views] }
+fn RunTree.row(self, id: NodeId) -> edit [Runs] { @runs[id * @groups..(id + 1) * @groups] }
+
+fn RunTree.group(self, id: NodeId, view: Size) -> read Runs { @runs[id * @groups + view / lanes] }
+
+fn RunTree.longest(self, id: NodeId, view: Size) -> Int { @group(id, view).longest[view % lanes] }
 
 fn is_branch(id: NodeId) -> Bool { (id & 1) == 1 }
 
-fn whole(size: Int) -> Runs { Runs { head: size, tail: size, longest: size } }
+fn whole(sizes: [Int; lanes]) -> Runs { Runs { head: sizes, tail: sizes, longest: sizes } }

@@ -1,3 +1,4 @@
+import arrays
 import random
 
 test "a run spans touching pieces, but only those that are open to the view" {
@@ -8,14 +9,14 @@ test "a run spans touching pieces, but only those that are open to the view" {
   _ = tree.insert(36, 50, [true, true])
   expect tree.find(0, 35) == 0 and tree.find(0, 36) is none
   expect tree.find(1, 11) == 20 and tree.find(1, 16) is none
-  expect tree.find(0, 10, from: 25) == 25 and tree.find(0, 10, from: 26) == 36
+  expect tree.find_from(0, 10, from: 25) == 25 and tree.find_from(0, 10, from: 26) == 36
 
   tree.set_views(middle, [true, true])
   expect tree.find(1, 35) == 0
 }
 
 const capacity = 40
-const view_count = 3
+const view_count = 6
 
 // What the model keeps for each byte that's in a piece.
 data Byte { piece: Piece, is_open: [Bool; view_count] }
@@ -35,9 +36,9 @@ test "the tree agrees with a scan of every byte" (seed: u32) {
 
     for view in 0..view_count {
       size = 1 + rng.below(12)
-      for from in [0, rng.below(capacity + 1)] {
-        expect tree.find(view, size, from) == scan(bytes, view, size, from)
-      }
+      from = rng.below(capacity + 1)
+      expect tree.find(view, size) == scan(bytes, view, size, 0)
+      expect tree.find_from(view, size, from) == scan(bytes, view, size, from)
     }
   }
 }
@@ -45,7 +46,7 @@ test "the tree agrees with a scan of every byte" (seed: u32) {
 // Picks a byte, and adds, removes, resizes or reopens a piece there.
 fn change_both(edit tree: RunTree, edit bytes: List<Byte?>, edit rng: random.Rng) {
   at = rng.below(capacity)
-  is_open = [true, rng.below(4) > 0, rng.below(2) > 0]
+  is_open = arrays.map([100, 75, 50, 25, 90, 60], percent => rng.below(100) < percent)
   piece = piece_in(bytes, at) else {
     if piece_in(bytes, at + 1) is some(next) and rng.below(2) == 0 {
       tree.set_start(next, at)
