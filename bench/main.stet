@@ -72,6 +72,10 @@ fn checkerboard(pieces: Int) {
     if memory.allocate(round % 4, 512) is :ready(_) { panic("no block is safe") }
   })
 
+  time("finding a wait that spans all {pieces} pieces", 10, _ => {
+    if memory.allocate(3, memory.capacity) is :ready(_) { panic("no block is safe") }
+  })
+
   time("waiting for and taking two of {pieces} pieces", pieces / 2, round => {
     if allocate(edit memory, 2, 512).offset != 512 * round { panic("it isn't the oldest pair") }
   })
