@@ -4,8 +4,6 @@
 // It's a crit-bit tree, keyed by where each piece ends. So it needs no rebalancing, it's no deeper
 // than an offset has bits, and a piece's start can move without changing its shape.
 
-import arrays
-
 // A piece's number. The numbers stay small, since those of removed pieces are reused.
 pub type Piece = Int
 
@@ -103,7 +101,12 @@ pub fn RunTree.set_start(edit self, piece: Piece, start: Int) {
   @nodes[2 * piece].start = start
   size = @end(piece) - start
   for edit runs in @row(2 * piece) {
-    runs = whole(arrays.map(runs.longest, open => if open > 0 { size } else { 0 }))
+    var open = [0; lanes]
+    for lane in 0..lanes {
+      open[lane] = if runs.longest[lane] > 0 { size } else { 0 }
+    }
+
+    runs = whole(open)
   }
 
   @update_above(2 * piece)

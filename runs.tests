@@ -1,4 +1,3 @@
-import arrays
 import random
 
 test "a run spans touching pieces, but only those that are open to the view" {
@@ -46,7 +45,8 @@ test "the tree agrees with a scan of every byte" (seed: u32) {
 // Picks a byte, and adds, removes, resizes or reopens a piece there.
 fn change_both(edit tree: RunTree, edit bytes: List<Byte?>, edit rng: random.Rng) {
   at = rng.below(capacity)
-  is_open = arrays.map([100, 75, 50, 25, 90, 60], percent => rng.below(100) < percent)
+  var is_open = [false; view_count]
+  for view, percent in [100, 75, 50, 25, 90, 60] { is_open[view] = rng.below(100) < percent }
   piece = piece_in(bytes, at) else {
     if piece_in(bytes, at + 1) is some(next) and rng.below(2) == 0 {
       tree.set_start(next, at)
