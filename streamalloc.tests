@@ -122,3 +122,34 @@ test "streams, events and sizes that don't exist are refused" {
   size = each(0, Int.min_value())
   expect memory.allocate(0, size) fails Problem.bad_size(size)
 }
+
+test "an event that was refused releases nothing" {
+  var memory = Allocator(100, 2)
+  event = memory.use_once(0, 100)
+  future = Event { stream: 0, number: 2 }
+  expect memory.wait(1, future) fails Problem.unknown_event(future)
+  expect memory.complete(future) fails Problem.unknown_event(future)
+  expect memory.allocate(1, 100) == :wait_for([event])
+}
+
+test "a problem says what was wrong" {
+  var memory = Allocator(100, 1)
+  event = Event { stream: 1, number: 7 }
+  problems: List<Problem> = [
+    :out_of_memory,
+    :must_wait([event]),
+    :not_allocated(memory.block(0, 1)),
+    :bad_size(0),
+    :unknown_stream(3),
+    :unknown_event(event),
+  ]
+
+  expect problems.map(problem => "{problem}") == [
+    "no stretch of free bytes is large enough",
+    "the stream first has to wait for [Event \{ stream: 1, number: 7 }]",
+    "the block at offset 0 isn't allocated",
+    "a block can't have 0 bytes",
+    "there's no stream 3",
+    "stream 1 hasn't queued work number 7",
+  ]
+}
