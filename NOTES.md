@@ -12,3 +12,13 @@
 4. A wait that's offered is enough: once it's reported, the same request gets a block.
 5. A block that's merged from several free ones keeps the restrictions of them all.
 6. A call that's refused, or answered with a wait, changes nothing.
+
+## Other rules
+- Of the safe places, a block takes the lowest. So a block that was just freed is open to its stream at once, but lower safe bytes go first.
+- A wait is for the first large enough stretch of free bytes after the newest block, or else for the lowest. Buffers that are reused in turn then wait for the oldest, but it isn't always the shortest wait.
+- A wait reserves nothing. If something else is allocated before the request is repeated, the answer may be another wait, or `:out_of_memory`.
+- Every byte of a block gets the restrictions of the whole block, and keeps them if it's freed without being used.
+- Completions and waits may be reported late, twice or out of order.
+- Bytes at the region's end that don't fill a unit of the alignment are never used.
+- A region has 0 to 2^56 bytes, and the alignment and the number of streams are at least 1. Anything else is the caller's bug, and panics.
+- A block or an event from another allocator isn't always noticed.

@@ -1,3 +1,89 @@
 # streamalloc
 
-An allocator for asynchronous work queues. It reuses a freed block at once on its own queue, and elsewhere only once that's safe.
+An allocator for asynchronous work queues. It shares one region of bytes among *streams*, which are queues that each run their work in order, as an accelerator's do. You can free a block while the work that uses it is still queued. Its own stream can reuse it at once, and another stream gets it only once that stream is sure to run after the work.
+
+The allocator deals in offsets. It never touches the bytes or runs any work, and knows only what you report.
+
+## Using it
+Add the package with `stet add DIR gpu/streamalloc`, where DIR is this folder.
+
+```stet
+import gpu/streamalloc { Allocator, Block }
+
+fn allocate(edit memory: Allocator, stream: Int, size: Int) -> Block {
+  loop {
+    match memory.allocate(stream, size) {
+      :ready(block) => return block
+      :wait_for(events) => for event in events {
+        // Queue the same wait on your device here.
+        Console.print("stream {stream} waits for work {event.number} of stream {event.stream}")
+        memory.wait(stream, event)
+      }
+    }
+  }
+}
+
+fn main() {
+  var memory = Allocator(1024, streams: 2, alignment: 256)
+  for stream in [0, 0, 1] {
+    block = allocate(edit memory, stream, 1000)
+    memory.use(stream, [block])  // Then queue the work on your device.
+    memory.free(block)           // The work needn't have run yet.
+    Console.print("stream {stream} got {block.size} bytes at {block.offset}")
+  }
+}
+```
+```text
+stream 0 got 1024 bytes at 0
+stream 0 got 1024 bytes at 0
+stream 1 waits for work 2 of stream 0
+stream 1 got 1024 bytes at 0
+```
+demo/main.stet is a longer program, with a pipeline of two streams.
+
+| Call | What it does |
+|-|-|
+| `Allocator(capacity, streams, alignment = 1)` | Makes an allocator whose streams are numbered from 0. Offsets and sizes are multiples of the alignment. |
+| `allocate(stream, size)` | Returns `:ready(block)` if enough free bytes in a row are safe for the stream, and otherwise `:wait_for(events)`. Wait for those or complete them, and ask again. It fails with `:out_of_memory` if no wait could help. |
+| `use(stream, blocks)` | Reports one piece of work, and returns the `Event` of its end. With no blocks, it just marks a point in the stream. |
+| `free(block)` | Gives a block back. Report all of its uses first. |
+| `wait(stream, event)` | Reports that the stream's later work starts only after the event. |
+| `complete(event)` | Reports that the event has happened, and so has all that it came after. |
+| `has(block)`, `allocated_bytes` | Say whether a block is still allocated, and how many bytes are. |
+
+- A block may be used on any stream. But if that stream could overtake the uses that the bytes had before they were allocated, `use` fails with `:must_wait(events)`. Ordering your own uses of one block, such as a write and then a read, is up to you.
+- A freed block, an unknown stream, an event that wasn't queued or a size below 1 fails with a `Problem`, and changes nothing.
+- Report completions now and then. Until you do, the allocator keeps a word for each piece of work and a clock for each wait.
+
+## How it works
+| File | Its job |
+|-|-|
+| clocks.stet | Vector clocks, which have a counter for each stream |
+| timeline.stet | What each stream comes after, through chains of waits and completions |
+| free_space.stet | Free pieces, each with a clock of the work that may still touch it |
+| runs.stet | A tree that knows the longest run of safe pieces for each stream |
+| waitlists.stet | Which pieces each unfinished piece of work holds up |
+
+Free neighbors with different restrictions are merged only when a block spans them. So a busy piece never makes a stream wait for the safe bytes beside it.
+
+## Speed
+A search goes down a tree that's no deeper than an offset has bits. Beyond that, a call takes time for each piece that it spans or releases, and that time grows with the number of streams. These are rough times from one core of a shared server. To get your own, run `stet build bench/main.stet -o tmp/bench && tmp/bench`.
+
+| Load | Time |
+|-|-:|
+| Allocate, use and free a scratch buffer | 0.2 µs |
+| Free, allocate, use, sometimes wait, and complete, with 1,000 blocks on 4 streams | 1.2 µs |
+| The same on 16 streams, and on 64 | 1.8 µs, 4 µs |
+| The same with a million blocks on 4 streams | 4.5 µs |
+| Find a wait for a small block among a million held-up pieces | 0.6 µs |
+| Find a wait for one block that spans all million of them | 70 ms |
+
+## What's proved, checked and tested
+**Proved:** a clock is accepted as covering another exactly when none of its counters is lower. Merging two clocks gives one that a stream covers exactly when it covers both, so a merge neither drops a restriction nor invents one. That the allocator gives those two functions the right clocks is only tested.
+
+**Checked on every call:** before `allocate` hands out a block, it compares the block's clock with the stream's, and panics if the block isn't safe. Indexes and sums that aren't proved are checked at run time too.
+
+**Only tested:** everything else, including that the loops end.
+- tests/model.tests compares random calls with a plain version that keeps a set of uses for each byte. It checks that a block is safe, that a safe one is found whenever there is one, that a wait is enough and names no needless event, that merged blocks keep their restrictions, and that no byte is shared or lost.
+- tests/device.tests runs the streams at once on a simulated device, at different speeds, and checks that no work finds its bytes reused and that the waits never deadlock.
+- test/scale.sh runs the benchmark's loads of a million blocks.
