@@ -24,7 +24,7 @@ pub fn merge(edit clock: [Int], other: [Int]) {
   for stream, count in other { clock[stream] = max(clock[stream], count) }
 }
 
-// Merging neither drops a restriction nor invents one, whatever a stream knows.
+// This is only here for its claim: merging neither drops a restriction nor invents one.
 pub fn merged_keeps_both(edit clock: [Int], other: [Int], known: [Int]) {
   require clock.size == other.size, known.size == other.size
   claim covers(known, clock) == (covers(known, old clock) and covers(known, other))
