@@ -7,9 +7,8 @@
 
 pub module
 
-import ./clocks { ClockTable }
-import ./free_space { FreeSpace }
-import ./timeline { Timeline }
+import ./general { General }
+import ./timeline
 
 // The end of one piece of work, as `Event { stream, number }`. Each stream numbers its work from 1.
 pub type Event = timeline.Event
@@ -47,19 +46,19 @@ Problem is Shown {
   }
 }
 
+// An allocated block. A vacant slot's serial is `vacant`, and its offset is the next vacant slot.
+type Slot { offset: Int, size: Int, serial: Int }
+
+const vacant = -1
+
 pub type Allocator {
   pub readonly capacity: Size,
   pub readonly alignment: Positive,
   pub readonly allocated_bytes: Int = 0,
-  timeline: Timeline,
-  space: FreeSpace,
-
-  // A slot holds an allocated block, and has a row in each table. `earlier_uses` is the work that
-  // touched its bytes before it was handed out, and `all_uses` adds the work since.
-  slots: List<Block?> = [],
-  earlier_uses: ClockTable,
-  all_uses: ClockTable,
-  vacant_slots: List<Int> = [],
+  streams: Positive,
+  engine: General,
+  slots: List<Slot> = [],
+  next_slot: Int = 0,  // The first vacant slot, or else `slots.size`.
 
   // Tells a freed block from a later one in the same slot.
   next_serial: Int = 0,
@@ -67,48 +66,35 @@ pub type Allocator {
   // Where the search for a wait starts, which is after the newest block. Buffers that are reused in
   // turn then wait for the oldest of them, and not always for the lowest.
   cursor: Int = 0,
-  restriction: List<Int>,  // Scratch space for one clock.
 }
 
 // The streams are numbered from 0. Each block's offset and size are multiples of `alignment`.
 pub fn Allocator.new(capacity: Size, streams: Positive, alignment: Positive = 1) -> Allocator {
-  order = Timeline(streams)
-  Allocator {
-    capacity,
-    alignment,
-    space: FreeSpace(capacity, order),
-    timeline: order,
-    earlier_uses: ClockTable(streams),
-    all_uses: ClockTable(streams),
-    restriction: List.filled(streams, 0),
-  }
+  Allocator { capacity, alignment, streams, engine: General(capacity, streams) }
 }
 
 // Finds at least `size` bytes for a stream: the lowest that are safe for it, or else a wait. A wait
 // reserves nothing. If no wait could help until more is freed, this fails with `:out_of_memory`.
 pub fn Allocator.allocate(edit self, stream: Int, size: Int) -> Allocation fails Problem {
-  if not @timeline.has_stream(stream) { fail :unknown_stream(stream) }
+  if not @has_stream(stream) { fail :unknown_stream(stream) }
   if size < 1 { fail :bad_size(size) }
   if size > @capacity { fail :out_of_memory }
 
   rounded = size.round_up(@alignment)
-  @restriction.fill(0)
-  offset = @space.take_safe(stream, rounded, edit @restriction) else {
-    needed = @space.restriction_of_run(rounded, @cursor) else fail :out_of_memory
-    return :wait_for(@timeline.missing(stream, needed))
+  slot = @next_slot
+  offset = @engine.take_safe(stream, rounded, slot)
+    else return :wait_for(@engine.wait_for_run(stream, rounded, @cursor) else fail :out_of_memory)
+
+  if slot == @slots.size {
+    @slots.push(Slot { offset: slot + 1, size: 0, serial: vacant })
   }
 
-  // The search trusts its index, so this checks its answer against the clocks themselves.
-  if not clocks.covers(@timeline.clock(stream), @restriction) { panic("the block isn't safe") }
-
-  block = Block { offset, size: rounded, slot: @take_slot(), serial: @next_serial }
-  @slots[block.slot] = block
-  @earlier_uses.row(block.slot).copy_from(@restriction)
-  @all_uses.row(block.slot).copy_from(@restriction)
+  serial = @next_serial
+  @next_slot = replace(edit @slots[slot], Slot { offset, size: rounded, serial }).offset
   @next_serial += 1
   @allocated_bytes += rounded
   @cursor = offset + rounded
-  :ready(block)
+  :ready(Block { offset, size: rounded, slot, serial })
 }
 
 // Reports one piece of work on a stream, with the blocks that it uses, if any, and returns the
@@ -116,56 +102,43 @@ pub fn Allocator.allocate(edit self, stream: Int, size: Int) -> Allocation fails
 // stream could overtake the uses that a block's bytes had before it was allocated. That never
 // happens on the stream that the block was allocated for.
 pub fn Allocator.use(edit self, stream: Int, blocks: [Block]) -> ignorable Event fails Problem {
-  if not @timeline.has_stream(stream) { fail :unknown_stream(stream) }
-  @restriction.fill(0)
+  if not @has_stream(stream) { fail :unknown_stream(stream) }
   for block in blocks {
     if not @has(block) { fail :not_allocated(block) }
-    clocks.merge(edit @restriction, @earlier_uses.row(block.slot))
   }
 
-  if not clocks.covers(@timeline.clock(stream), @restriction) {
-    fail :must_wait(@timeline.missing(stream, @restriction))
-  }
+  number = @engine.use(stream, blocks.size, index => blocks[index].slot)
+    else fail :must_wait(@engine.wait_for_use(stream, blocks.map(block => block.slot)))
 
-  event = @timeline.submit(stream)
-  for block in blocks { @all_uses.row(block.slot)[stream] = event.number }
-  event
+  Event { stream, number }
 }
 
 // Gives a block back. The work that uses it needn't have run, but it must all have been reported.
 pub fn Allocator.free(edit self, block: Block) fails Problem {
   if not @has(block) { fail :not_allocated(block) }
-  @space.add(block.offset, block.offset + block.size, @all_uses.row(block.slot), @timeline)
-  @slots[block.slot] = none
-  @vacant_slots.push(block.slot)
+  @engine.free(block.offset, block.offset + block.size, block.slot)
+  @slots[block.slot] = Slot { offset: @next_slot, size: 0, serial: vacant }
+  @next_slot = block.slot
   @allocated_bytes -= block.size
 }
 
 // Reports that whatever is queued on a stream from now on starts only after the event.
 pub fn Allocator.wait(edit self, stream: Int, event: Event) fails Problem {
-  if not @timeline.has_stream(stream) { fail :unknown_stream(stream) }
-  if not @timeline.has_event(event) { fail :unknown_event(event) }
-  @timeline.wait(stream, event)
-  @space.after_wait(stream, @timeline)
+  if not @has_stream(stream) { fail :unknown_stream(stream) }
+  if not @engine.has_event(event) { fail :unknown_event(event) }
+  @engine.wait(stream, event)
 }
 
 // Reports that an event has happened, and so has the work before it on its stream and all that
 // this work waited for. The allocator keeps a little for each event and wait until then.
 pub fn Allocator.complete(edit self, event: Event) fails Problem {
-  if not @timeline.has_event(event) { fail :unknown_event(event) }
-  @timeline.complete(event)
-  @space.after_completion(@timeline)
+  if not @engine.has_event(event) { fail :unknown_event(event) }
+  @engine.complete(event)
 }
 
 // Whether a block is still allocated.
 pub fn Allocator.has(self, block: Block) -> Bool {
-  block.slot < @slots.size and @slots[block.slot] == block
+  @slots.get(block.slot) == Slot { offset: block.offset, size: block.size, serial: block.serial }
 }
 
-fn Allocator.take_slot(edit self) -> Int {
-  if @vacant_slots.pop() is some(slot) { return slot }
-  @slots.push(none)
-  @earlier_uses.grow_to(@slots.size)
-  @all_uses.grow_to(@slots.size)
-  @slots.size - 1
-}
+fn Allocator.has_stream(self, stream: Int) -> Bool { 0 <= stream < @streams }
