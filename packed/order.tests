@@ -1,0 +1,56 @@
+import random
+import ../timeline { Timeline }
+
+fn Order.numbers(self, clock: Stamps) -> List<Int> {
+  List.filled_by(@streams, stream => @event(max(clock[stream], i32(stream))).number)
+}
+
+test "it agrees with the general timeline" (seed: u32) {
+  var rng = random.new(seed)
+  streams = 1 + rng.below(max_streams)
+  var order = Order(streams), plain = Timeline(streams), queued = List<Stamp>()
+  completions = rng.below(3)
+  for _ in 0..300 {
+    stream = rng.below(streams)
+    stamp = rng.choice(queued.last_items(1 + rng.below(40)))
+    match (rng.below(10 + completions), stamp) {
+      (0..=4, _) | (_, none) => {
+        queued.push(order.submit(stream))
+        expect order.stamp(plain.submit(stream)) == queued.last()
+      }
+      (5..=9, some(awaited)) => {
+        order.wait(stream, awaited)
+        plain.wait(stream, order.event(awaited))
+      }
+      (_, some(finished)) => {
+        order.complete(finished)
+        plain.complete(order.event(finished))
+      }
+    }
+
+    var needed = stamps.nothing
+    for some_work in rng.sample(queued.last_items(30), min(queued.size, 5)) {
+      needed = stamps.merged(needed, stamps.only(some_work))
+    }
+
+    expect order.numbers(order.clock(stream)) == plain.clock(stream)
+    expect order.missing(stream, needed) == plain.missing(stream, order.numbers(needed))
+  }
+}
+
+test "waits are forgotten once every stream comes after them" {
+  var order = Order(2)
+  for _ in 0..100 {
+    order.wait(1, order.submit(0))
+    order.wait(0, order.submit(1))
+  }
+
+  expect order.epochs.all(epochs => epochs.size <= epochs_between_sweeps)
+}
+
+test "only work that was queued has a stamp" {
+  var order = Order(2)
+  expect order.submit(1) == 9 and order.stamp(Event { stream: 1, number: 1 }) == 9
+  (stream, number) = each((1, 0), (1, 2), (0, 1), (2, 1), (-1, 1), (1, Int.min_value()))
+  expect order.stamp(Event { stream, number }) is none
+}

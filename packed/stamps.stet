@@ -1,0 +1,62 @@
+// Events and vector clocks in 32-bit numbers, so that a whole clock fits in one vector register.
+
+pub const max_streams = 8
+
+pub type Stream = Int where 0 <= it < max_streams
+
+pub const max_stamp = (1 << 27) - 1
+
+// An event, as `count * max_streams + stream`. A count of 0 stands for no work at all.
+pub type Stamp = i32 where 0 <= it <= max_stamp
+
+// Lane s is a stamp of stream s, which stands for its work up to there, or else it's 0.
+pub type Stamps = [Stamp; max_streams]
+
+pub const nothing: Stamps = [0; max_streams]
+
+pub inline fn stream_of(stamp: Stamp) -> Stream { Int(stamp & (max_streams - 1)) }
+
+// The clock that has just this stamp.
+pub inline fn only(stamp: Stamp) -> Stamps {
+  var clock = nothing
+  for lane in 0..max_streams {
+    clock[lane] = if i32(lane) == stamp & (max_streams - 1) { stamp } else { 0 }
+  }
+
+  clock
+}
+
+// Whether all the work in `needed` is also in `known`.
+pub inline fn covers(known: Stamps, needed: Stamps) -> Bool {
+  claim result == every lane in 0..max_streams { needed[lane] <= known[lane] }
+
+  var is_missing = false
+  for lane in 0..max_streams { is_missing |= needed[lane] > known[lane] }
+  not is_missing
+}
+
+// The work that's in either clock.
+pub inline fn merged(first: Stamps, second: Stamps) -> Stamps {
+  claim every lane in 0..max_streams { result[lane] == max(first[lane], second[lane]) }
+
+  var clock = nothing
+  for lane in 0..max_streams { clock[lane] = max(first[lane], second[lane]) }
+  clock
+}
+
+// The part of `needed` that `known` doesn't cover.
+pub inline fn beyond(known: Stamps, needed: Stamps) -> Stamps {
+  var clock = nothing
+  for lane in 0..max_streams {
+    clock[lane] = if needed[lane] > known[lane] { needed[lane] } else { 0 }
+  }
+
+  clock
+}
+
+// This is only here for its claim: merging neither drops a restriction nor invents one.
+pub fn merged_keeps_both(first: Stamps, second: Stamps, known: Stamps) -> Stamps {
+  claim covers(known, result) == (covers(known, first) and covers(known, second))
+
+  merged(first, second)
+}
