@@ -1,0 +1,96 @@
+// Does general.stet's job, with the same answers, in 32-bit vector lanes. That takes at most eight
+// streams and fewer than 2^31 units of the alignment.
+//
+// The caller has checked each stream and block, and names an allocated block by its slot.
+
+import ../timeline { Event }
+import ./leaves { Units, max_units }
+import ./order { Order }
+import ./pieces { Pieces }
+import ./stamps { Stamp, Stamps, Stream, max_streams }
+
+// `earlier` is the work that touched a block's bytes before it was handed out. `latest` adds the
+// work since, and leaves out whatever that work came after.
+type Uses { earlier: Stamps, latest: Stamps }
+
+pub type Packed {
+  alignment: Size,
+  shift: Int?,  // Divides by the alignment, if that's a power of two.
+  order: Order,
+  pieces: Pieces,
+  slots: List<Uses> = [],
+}
+
+// Returns none if the region or the number of streams is too large.
+pub fn Packed.new(capacity: Size, streams: Size, alignment: Size) -> Packed? {
+  if streams > max_streams or capacity / alignment >= max_units { return none }
+  Packed {
+    alignment,
+    shift: if alignment.is_power_of_two() { alignment.trailing_zeros() } else { none },
+    order: Order(streams),
+    pieces: Pieces(i32(capacity / alignment), streams),
+  }
+}
+
+// Gives a slot the lowest `size` bytes in a row that are safe for a stream, and returns their
+// offset.
+pub simd fn Packed.take_safe(edit self, stream: Stream, size: Size, slot: Int) -> Int? {
+  known = @order.clock(stream)
+  (start, restriction) = try @pieces.take_safe(stream, known, @units(size))
+
+  // The search trusts what it saw earlier, so this checks its answer against the clocks themselves.
+  if not stamps.covers(known, restriction) { panic("the block isn't safe") }
+
+  uses = Uses { earlier: restriction, latest: restriction }
+  if slot == @slots.size { @slots.push(uses) } else { @slots[slot] = uses }
+  Int(start) * @alignment
+}
+
+// The events that would make `size` free bytes safe for a stream, at or after `from` if it can.
+pub fn Packed.wait_for_run(edit self, stream: Stream, size: Size, from: Size) -> List<Event>? {
+  @order.missing(stream, try @pieces.restriction_of_run(@units(size), @units(from)))
+}
+
+// Queues work that uses `count` blocks, and returns its number. If the stream could overtake their
+// earlier uses, this returns none and changes nothing.
+pub simd fn Packed.use(edit self, stream: Stream, count: Int, slot_of: fn(Int) -> Int) -> Int? {
+  known = @order.clock(stream)
+  for index in 0..count {
+    if not stamps.covers(known, @slots[slot_of(index)].earlier) { return none }
+  }
+
+  stamp = @order.submit(stream)
+  for index in 0..count {
+    edit latest = @slots[slot_of(index)].latest
+    latest = stamps.merged(stamps.beyond(known, latest), stamps.only(stamp))
+  }
+
+  @order.event(stamp).number
+}
+
+// The events that a stream has to wait for before it can use the blocks in these slots.
+pub fn Packed.wait_for_use(self, stream: Stream, slots: [Int]) -> List<Event> {
+  var needed = stamps.nothing
+  for slot in slots { needed = stamps.merged(needed, @slots[slot].earlier) }
+  @order.missing(stream, needed)
+}
+
+pub simd fn Packed.free(edit self, start: Size, end: Size, slot: Int) {
+  @pieces.add(@units(start), @units(end), @slots[slot].latest, () => @order.settled())
+}
+
+// Returns false, and changes nothing, if the event hasn't been queued.
+pub inline fn Packed.wait(edit self, stream: Stream, event: Event) -> Bool {
+  @order.wait(stream, @order.stamp(event) else return false)
+  true
+}
+
+// Returns false, and changes nothing, if the event hasn't been queued.
+pub inline fn Packed.complete(edit self, event: Event) -> Bool {
+  @order.complete(@order.stamp(event) else return false)
+  true
+}
+
+inline fn Packed.units(self, bytes: Size) -> Units {
+  i32(if @shift is some(shift) { bytes >> shift } else { bytes / @alignment })
+}
