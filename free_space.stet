@@ -26,6 +26,16 @@ pub type FreeSpace {
 
 // Starts with the whole region free, and safe for every stream.
 pub fn FreeSpace.new(capacity: Size, timeline: Timeline) -> FreeSpace {
+  var space = FreeSpace.empty(capacity, timeline)
+  if capacity > 0 {
+    space.add(0, capacity, List.filled(timeline.streams, 0), timeline)
+  }
+
+  space
+}
+
+// Starts with nothing free.
+pub fn FreeSpace.empty(capacity: Size, timeline: Timeline) -> FreeSpace {
   streams = timeline.streams
   var space = FreeSpace {
     streams,
@@ -36,7 +46,7 @@ pub fn FreeSpace.new(capacity: Size, timeline: Timeline) -> FreeSpace {
     is_open: List.filled(streams + 1, true),
   }
 
-  if capacity > 0 { space.add(0, capacity, List.filled(streams, 0), timeline) }
+  space.after_completion(timeline)
   space
 }
 

@@ -20,13 +20,26 @@ pub type General {
 
 pub fn General.new(capacity: Size, streams: Size) -> General {
   order = Timeline(streams)
+  General.resume(order, FreeSpace(capacity, order))
+}
+
+// Takes over from another engine. Pass each of its slots to `set_uses`.
+pub fn General.resume(take order: Timeline, take space: FreeSpace) -> General {
+  streams = order.streams
   General {
-    space: FreeSpace(capacity, order),
+    space,
     timeline: order,
     earlier_uses: ClockTable(streams),
     all_uses: ClockTable(streams),
     restriction: List.filled(streams, 0),
   }
+}
+
+pub fn General.set_uses(edit self, slot: Int, earlier: [Int], all: [Int]) {
+  @earlier_uses.grow_to(slot + 1)
+  @all_uses.grow_to(slot + 1)
+  @earlier_uses.row(slot).copy_from(earlier)
+  @all_uses.row(slot).copy_from(all)
 }
 
 // Gives a slot the lowest `size` bytes in a row that are safe for a stream, and returns their

@@ -55,6 +55,18 @@ pub fn Timeline.wait(edit self, stream: Int, event: Event) {
     clocks.merge(edit clock, epoch.clock)
   }
 
+  @start_epoch(stream)
+}
+
+// Gives a stream the clock that it has had elsewhere, from its next work on. Its earlier clocks
+// have to be given first.
+pub fn Timeline.resume(edit self, stream: Int, clock: [Int]) {
+  @known.row(stream).copy_from(clock)
+  @start_epoch(stream)
+}
+
+fn Timeline.start_epoch(edit self, stream: Int) {
+  clock = @known.row(stream)
   first = clock[stream] + 1
   if edit @epochs[stream].last() is some(latest) and latest.first == first {
     latest.clock.copy_from(clock)

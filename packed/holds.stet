@@ -48,6 +48,11 @@ pub inline fn Holds.without(edit self, hold: Hold, settled: Stamps) -> Hold {
   @of(left)
 }
 
+// Counts the table's stamps from `origin`.
+pub fn Holds.rebase(edit self, origin: Stamps) {
+  for edit clock in @clocks { stamps.rebase(edit clock, origin) }
+}
+
 fn Holds.store(edit self, clock: Stamps) -> Hold {
   row = @spare_rows.pop() else @clocks.size
   @clocks.grow_to(row + 1, stamps.nothing)

@@ -158,6 +158,13 @@ pub inline fn Leaf.tidy(edit self, edit table: Holds, settled: Stamps) {
   self = tidied
 }
 
+// Counts the stamps from `origin`, apart from those in the table.
+pub fn Leaf.rebase(edit self, origin: Stamps) {
+  for edit hold in @holds {
+    if hold > 0 { hold = stamps.rebased(hold, origin) }
+  }
+}
+
 // Removes the upper half of the lanes, and returns them as a leaf.
 pub inline fn Leaf.split(edit self) -> Leaf {
   var upper = Leaf {}

@@ -1,7 +1,7 @@
 // Does timeline.stet's job in stamps: it tracks which work must already have happened when each
 // stream's next work starts.
 
-import ../timeline { Event }
+import ../timeline { Event, Timeline }
 import ./stamps { Stamp, Stamps, Stream, max_stamp, max_streams }
 
 // Old epochs are looked for whenever a stream has a multiple of this many.
@@ -103,6 +103,42 @@ pub fn Order.missing(self, stream: Stream, needed: Stamps) -> List<Event> {
   }
 
   left.filter(stamp => stamp != 0).map(stamp => @event(stamp))
+}
+
+// Counts each stream's stamps from its settled work, and returns the stamps that this had.
+pub fn Order.rebase(edit self) -> Stamps {
+  origin = @settled()
+  for stream in 0..@streams {
+    @bases[stream] = @event(origin[stream]).number
+    _ = @drop_epochs(stream, origin[stream])
+    for index in 0..@epochs[stream].size { stamps.rebase(edit @epochs[stream][index], origin) }
+    stamps.rebase(edit @known[stream], origin)
+    for lane in 0..max_streams { @known[stream][lane] |= i32(lane) }
+  }
+
+  origin
+}
+
+// A clock in the general form, with a number for each stream.
+pub fn Order.numbers(self, clock: Stamps) -> List<Int> {
+  List.filled_by(@streams, stream => @bases[stream] + Int(clock[stream]) / max_streams)
+}
+
+// The same order in the general form, with the settled work as finished.
+pub fn Order.widened(self) -> Timeline {
+  var wide = Timeline(@streams)
+  for stream in 0..@streams {
+    for epoch in @epochs[stream] {
+      var clock = @numbers(epoch)
+      clock[stream] -= 1
+      wide.resume(stream, clock)
+    }
+
+    wide.resume(stream, @numbers(@known[stream]))
+  }
+
+  for stream, number in @numbers(@settled()) { wide.complete(Event { stream, number }) }
+  wide
 }
 
 // The work that a stamp's stream had waited for by then, perhaps without what's settled.

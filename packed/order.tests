@@ -1,9 +1,4 @@
 import random
-import ../timeline { Timeline }
-
-fn Order.numbers(self, clock: Stamps) -> List<Int> {
-  List.filled_by(@streams, stream => @event(max(clock[stream], i32(stream))).number)
-}
 
 test "it agrees with the general timeline" (seed: u32) {
   var rng = random.new(seed)

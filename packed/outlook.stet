@@ -133,6 +133,12 @@ pub fn Outlook.remove(edit self, column: Int) {
   @row(low_row)[@first] = 0
 }
 
+// Forgets the views' clocks, and so all that they saw.
+pub fn Outlook.restart(edit self) {
+  (@clocks, @progress) = (first_clocks(@streams), [0; max_views])
+  for column in @first..@end { @expire(column) }
+}
+
 fn Outlook.expire(edit self, column: Int) {
   for view in 0..=@streams { @expire_for(view, column) }
 }

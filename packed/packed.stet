@@ -1,19 +1,35 @@
 // Does general.stet's job, with the same answers, in 32-bit vector lanes. That takes at most eight
-// streams and fewer than 2^31 units of the alignment.
+// streams and fewer than 2^31 units of the alignment. If it outgrows its `Limits` later on, it
+// hands over to the general engine.
 //
 // The caller has checked each stream and block, and names an allocated block by its slot.
 
+import ../free_space { FreeSpace }
+import ../general { General }
 import ../timeline { Event }
 import ./leaves { Units, max_units }
 import ./order { Order }
 import ./pieces { Pieces }
-import ./stamps { Stamp, Stamps, Stream, max_streams }
+import ./stamps { Stamp, Stamps, Stream, max_stamp, max_streams }
 
 // `earlier` is the work that touched a block's bytes before it was handed out. `latest` adds the
 // work since, and leaves out whatever that work came after.
 type Uses { earlier: Stamps, latest: Stamps }
 
+// Tests pass small ones.
+pub data Limits {
+  // A search's worst case and a split both take time for each leaf, where a tree's wouldn't.
+  leaves: Int = 2048,
+
+  // Stamps are counted afresh when one passes this, and a stream's unsettled work has to fit in
+  // half.
+  stamp: Int = max_stamp - 2 * max_streams,
+}
+
 pub type Packed {
+  // Once this is true, the next call has to be `widened`.
+  pub readonly is_outgrown: Bool = false,
+  limits: Limits,
   alignment: Size,
   shift: Int?,  // Divides by the alignment, if that's a power of two.
   order: Order,
@@ -22,9 +38,15 @@ pub type Packed {
 }
 
 // Returns none if the region or the number of streams is too large.
-pub fn Packed.new(capacity: Size, streams: Size, alignment: Size) -> Packed? {
+pub fn Packed.new(
+  capacity: Size,
+  streams: Size,
+  alignment: Size,
+  limits: Limits = Limits {},
+) -> Packed? {
   if streams > max_streams or capacity / alignment >= max_units { return none }
   Packed {
+    limits,
     alignment,
     shift: if alignment.is_power_of_two() { alignment.trailing_zeros() } else { none },
     order: Order(streams),
@@ -65,7 +87,9 @@ pub simd fn Packed.use(edit self, stream: Stream, count: Int, slot_of: fn(Int) -
     latest = stamps.merged(stamps.beyond(known, latest), stamps.only(stamp))
   }
 
-  @order.event(stamp).number
+  number = @order.event(stamp).number
+  if stamp > @limits.stamp { @rebase() }
+  number
 }
 
 // The events that a stream has to wait for before it can use the blocks in these slots.
@@ -77,6 +101,7 @@ pub fn Packed.wait_for_use(self, stream: Stream, slots: [Int]) -> List<Event> {
 
 pub simd fn Packed.free(edit self, start: Size, end: Size, slot: Int) {
   @pieces.add(@units(start), @units(end), @slots[slot].latest, () => @order.settled())
+  @is_outgrown = @pieces.leaf_count() > @limits.leaves
 }
 
 // Returns false, and changes nothing, if the event hasn't been queued.
@@ -89,6 +114,35 @@ pub inline fn Packed.wait(edit self, stream: Stream, event: Event) -> Bool {
 pub inline fn Packed.complete(edit self, event: Event) -> Bool {
   @order.complete(@order.stamp(event) else return false)
   true
+}
+
+// The general engine, in the same state.
+pub fn Packed.widened(self, capacity: Size) -> General {
+  timeline = @order.widened()
+  var space = FreeSpace.empty(capacity, timeline)
+  @pieces.each((start, end, clock) => {
+    space.add(Int(start) * @alignment, Int(end) * @alignment, @order.numbers(clock), timeline)
+  })
+
+  var general = General.resume(timeline, space)
+  for slot, uses in @slots {
+    general.set_uses(slot, @order.numbers(uses.earlier), @order.numbers(uses.latest))
+  }
+
+  general
+}
+
+fn Packed.rebase(edit self) {
+  origin = @order.rebase()
+  @pieces.rebase(origin)
+  for edit uses in @slots {
+    stamps.rebase(edit uses.earlier, origin)
+    stamps.rebase(edit uses.latest, origin)
+  }
+
+  for stream in 0..@order.streams {
+    @is_outgrown |= @order.clock(stream)[stream] > @limits.stamp / 2
+  }
 }
 
 inline fn Packed.units(self, bytes: Size) -> Units {

@@ -1,7 +1,6 @@
 // Compares the packed engine with the general one, which has to give the same answer to every call.
 
 import random
-import ../general { General }
 
 data Held { start: Int, end: Int, slot: Int }
 
@@ -35,6 +34,11 @@ fn Pair.use(edit self, stream: Int, slots: [Int]) {
   if answer is some(number) { @events.push(Event { stream, number }) }
 }
 
+fn Pair.complete(edit self, event: Event) {
+  expect @fast.complete(event)
+  @plain.complete(event)
+}
+
 fn Pair.step(edit self, edit rng: random.Rng, is_draining: Bool, waits: Int, completions: Int) {
   stream = rng.below(@streams)
   choice = rng.below(20 + waits + completions)
@@ -51,8 +55,7 @@ fn Pair.step(edit self, edit rng: random.Rng, is_draining: Bool, waits: Int, com
       expect @fast.wait(stream, event)
       @plain.wait(stream, event)
     } else {
-      expect @fast.complete(event)
-      @plain.complete(event)
+      @complete(event)
     }
   }
 }
@@ -65,9 +68,44 @@ test "it gives the general engine's answers" (seed: u32) {
   fast = Packed(capacity, streams, alignment) else panic("it should fit")
   var pair = Pair { streams, alignment, fast, plain: General(capacity, streams) }
   (waits, completions) = (rng.below(5), rng.below(2))
+
+  // In half of the runs, the general engine is replaced by one that takes over from the packed one.
+  handover = rng.below(3000)
   for round in 0..1500 {
+    if round == handover { pair.plain = pair.fast.widened(capacity) }
     pair.step(edit rng, round / 300 % 2 == 1, waits, completions)
   }
+}
+
+test "stamps are counted afresh as they run out, which changes no answer" (seed: u32) {
+  set_time_limit(120s)
+  var rng = random.new(seed)
+  streams = 1 + rng.below(4)
+  fast = Packed(200, streams, 1, Limits { stamp: 400 }) else panic("it should fit")
+  var pair = Pair { streams, alignment: 1, fast, plain: General(200, streams) }
+  for round in 0..1500 {
+    if round == 1200 { pair.plain = pair.fast.widened(200) }
+    pair.step(edit rng, round / 300 % 2 == 1, 2, 1)
+    if pair.events.size > 20 { pair.complete(pair.events[pair.events.size - 20]) }
+    expect not pair.fast.is_outgrown and pair.fast.order.clock(0)[0] <= 400
+  }
+
+  expect pair.events.any(event => event.number > 400 / max_streams)
+}
+
+test "it's outgrown by too much unsettled work, or by too many pieces" {
+  var fast = Packed(100, 2, 1, Limits { leaves: 2, stamp: 400 }) else panic("it should fit")
+  if each(true, false) {
+    for _ in 0..50 { _ = fast.use(0, 0, _ => 0) }
+    expect not fast.is_outgrown and fast.use(0, 0, _ => 0) == 51
+  } else {
+    for slot in 0..50 { _ = fast.take_safe(0, 1, slot) }
+    for slot in 0..23 { fast.free(2 * slot, 2 * slot + 1, 2 * slot) }
+    expect not fast.is_outgrown
+    fast.free(46, 47, 46)
+  }
+
+  expect fast.is_outgrown
 }
 
 test "it's only for what fits its lanes" {

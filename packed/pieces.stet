@@ -78,6 +78,23 @@ pub simd fn Pieces.restriction_of_run(edit self, size: Units, from: Units) -> St
   none
 }
 
+// Counts every stamp from `origin`, which each stream has to come after.
+pub fn Pieces.rebase(edit self, origin: Stamps) {
+  for edit node in @nodes { node.leaf.rebase(origin) }
+  @holds.rebase(origin)
+  @outlook.restart()
+}
+
+// Visits each piece's start, end and restriction.
+pub fn Pieces.each(self, visit: fn(Units, Units, Stamps)) {
+  for column in @outlook.first..@outlook.end {
+    leaf = @leaf(column)
+    for k in 0..leaf.count() {
+      visit(leaf.starts[k], leaf.ends[k], @holds.clock(leaf.holds[k]))
+    }
+  }
+}
+
 // Finds the view's lowest run of `size` units at or after `from`, which is in `first_column`.
 inline fn Pieces.find(edit self, view: View, size: Units, from: Units, first_column: Int) -> Fit? {
   known = @outlook.clock(view)

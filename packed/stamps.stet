@@ -54,6 +54,16 @@ pub inline fn beyond(known: Stamps, needed: Stamps) -> Stamps {
   clock
 }
 
+// A stamp, counted from `origin`. Work up to there becomes 0.
+pub inline fn rebased(stamp: Stamp, origin: Stamps) -> Stamp {
+  lane = stream_of(stamp)
+  if stamp > origin[lane] { stamp - origin[lane] + i32(lane) } else { 0 }
+}
+
+pub fn rebase(edit clock: Stamps, origin: Stamps) {
+  for edit stamp in clock { stamp = rebased(stamp, origin) }
+}
+
 // This is only here for its claim: merging neither drops a restriction nor invents one.
 pub fn merged_keeps_both(first: Stamps, second: Stamps, known: Stamps) -> Stamps {
   claim covers(known, result) == (covers(known, first) and covers(known, second))
