@@ -86,14 +86,18 @@ pub fn General.free(edit self, start: Int, end: Int, slot: Int) {
   @space.add(start, end, @all_uses.row(slot), @timeline)
 }
 
-pub fn General.has_event(self, event: Event) -> Bool { @timeline.has_event(event) }
-
-pub fn General.wait(edit self, stream: Int, event: Event) {
+// Returns false, and changes nothing, if the event hasn't been queued.
+pub fn General.wait(edit self, stream: Int, event: Event) -> Bool {
+  if not @timeline.has_event(event) { return false }
   @timeline.wait(stream, event)
   @space.after_wait(stream, @timeline)
+  true
 }
 
-pub fn General.complete(edit self, event: Event) {
+// Returns false, and changes nothing, if the event hasn't been queued.
+pub fn General.complete(edit self, event: Event) -> Bool {
+  if not @timeline.has_event(event) { return false }
   @timeline.complete(event)
   @space.after_completion(@timeline)
+  true
 }

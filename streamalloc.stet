@@ -8,6 +8,7 @@
 pub module
 
 import ./general { General }
+import ./packed/packed { Packed }
 import ./timeline
 
 // The end of one piece of work, as `Event { stream, number }`. Each stream numbers its work from 1.
@@ -51,12 +52,15 @@ type Slot { offset: Int, size: Int, serial: Int }
 
 const vacant = -1
 
+// Both give the same answers. The packed one is used for as long as everything fits it.
+type Engine = packed(Packed) | general(General)
+
 pub type Allocator {
   pub readonly capacity: Size,
   pub readonly alignment: Positive,
   pub readonly allocated_bytes: Int = 0,
   streams: Positive,
-  engine: General,
+  engine: Engine,
   slots: List<Slot> = [],
   next_slot: Int = 0,  // The first vacant slot, or else `slots.size`.
 
@@ -70,7 +74,12 @@ pub type Allocator {
 
 // The streams are numbered from 0. Each block's offset and size are multiples of `alignment`.
 pub fn Allocator.new(capacity: Size, streams: Positive, alignment: Positive = 1) -> Allocator {
-  Allocator { capacity, alignment, streams, engine: General(capacity, streams) }
+  engine: Engine = match Packed(capacity, streams, alignment) {
+    some(fast) => :packed(fast)
+    none => :general(General(capacity, streams))
+  }
+
+  Allocator { capacity, alignment, streams, engine }
 }
 
 // Finds at least `size` bytes for a stream: the lowest that are safe for it, or else a wait. A wait
@@ -82,9 +91,12 @@ pub fn Allocator.allocate(edit self, stream: Int, size: Int) -> Allocation fails
 
   rounded = size.round_up(@alignment)
   slot = @next_slot
-  offset = @engine.take_safe(stream, rounded, slot)
-    else return :wait_for(@engine.wait_for_run(stream, rounded, @cursor) else fail :out_of_memory)
+  taken = match edit @engine {
+    :packed(fast) => fast.take_safe(stream, rounded, slot)
+    :general(slow) => slow.take_safe(stream, rounded, slot)
+  }
 
+  offset = taken else return :wait_for(@wait_for_run(stream, rounded) else fail :out_of_memory)
   if slot == @slots.size {
     @slots.push(Slot { offset: slot + 1, size: 0, serial: vacant })
   }
@@ -107,16 +119,25 @@ pub fn Allocator.use(edit self, stream: Int, blocks: [Block]) -> ignorable Event
     if not @has(block) { fail :not_allocated(block) }
   }
 
-  number = @engine.use(stream, blocks.size, index => blocks[index].slot)
-    else fail :must_wait(@engine.wait_for_use(stream, blocks.map(block => block.slot)))
+  queued = match edit @engine {
+    :packed(fast) => fast.use(stream, blocks.size, index => blocks[index].slot)
+    :general(slow) => slow.use(stream, blocks.size, index => blocks[index].slot)
+  }
 
+  number = queued else fail :must_wait(@wait_for_use(stream, blocks))
+  @widen_if_outgrown()
   Event { stream, number }
 }
 
 // Gives a block back. The work that uses it needn't have run, but it must all have been reported.
 pub fn Allocator.free(edit self, block: Block) fails Problem {
   if not @has(block) { fail :not_allocated(block) }
-  @engine.free(block.offset, block.offset + block.size, block.slot)
+  match edit @engine {
+    :packed(fast) => fast.free(block.offset, block.offset + block.size, block.slot)
+    :general(slow) => slow.free(block.offset, block.offset + block.size, block.slot)
+  }
+
+  @widen_if_outgrown()
   @slots[block.slot] = Slot { offset: @next_slot, size: 0, serial: vacant }
   @next_slot = block.slot
   @allocated_bytes -= block.size
@@ -125,15 +146,23 @@ pub fn Allocator.free(edit self, block: Block) fails Problem {
 // Reports that whatever is queued on a stream from now on starts only after the event.
 pub fn Allocator.wait(edit self, stream: Int, event: Event) fails Problem {
   if not @has_stream(stream) { fail :unknown_stream(stream) }
-  if not @engine.has_event(event) { fail :unknown_event(event) }
-  @engine.wait(stream, event)
+  is_known = match edit @engine {
+    :packed(fast) => fast.wait(stream, event)
+    :general(slow) => slow.wait(stream, event)
+  }
+
+  if not is_known { fail :unknown_event(event) }
 }
 
 // Reports that an event has happened, and so has the work before it on its stream and all that
 // this work waited for. The allocator keeps a little for each event and wait until then.
 pub fn Allocator.complete(edit self, event: Event) fails Problem {
-  if not @engine.has_event(event) { fail :unknown_event(event) }
-  @engine.complete(event)
+  is_known = match edit @engine {
+    :packed(fast) => fast.complete(event)
+    :general(slow) => slow.complete(event)
+  }
+
+  if not is_known { fail :unknown_event(event) }
 }
 
 // Whether a block is still allocated.
@@ -142,3 +171,22 @@ pub fn Allocator.has(self, block: Block) -> Bool {
 }
 
 fn Allocator.has_stream(self, stream: Int) -> Bool { 0 <= stream < @streams }
+
+fn Allocator.wait_for_run(edit self, stream: Int, size: Int) -> List<Event>? {
+  match edit @engine {
+    :packed(fast) => fast.wait_for_run(stream, size, @cursor)
+    :general(slow) => slow.wait_for_run(stream, size, @cursor)
+  }
+}
+
+fn Allocator.wait_for_use(self, stream: Int, blocks: [Block]) -> List<Event> {
+  slots = blocks.map(block => block.slot)
+  match @engine {
+    :packed(fast) => fast.wait_for_use(stream, slots)
+    :general(slow) => slow.wait_for_use(stream, slots)
+  }
+}
+
+inline fn Allocator.widen_if_outgrown(edit self) {
+  if @engine is :packed(fast) and fast.is_outgrown { @engine = :general(fast.widened(@capacity)) }
+}

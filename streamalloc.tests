@@ -153,3 +153,18 @@ test "a problem says what was wrong" {
     "stream 1 hasn't queued work number 7",
   ]
 }
+
+test "blocks and restrictions carry over when the packed engine is outgrown" {
+  var memory = Allocator(100, 2)
+  limits = each(packed.Limits { leaves: 1 }, packed.Limits { stamp: 200 })
+  memory.engine = :packed(Packed(100, 2, 1, limits) else panic("it should fit"))
+  blocks = List.filled_by(100, _ => memory.block(0, 1))
+  events = blocks[..50].map(block => memory.use(0, [block]))
+  for block in blocks[..40] { memory.free(block) }
+
+  expect memory.engine is :general(_)
+  memory.free(blocks[40])
+  expect memory.allocate(1, 41) == :wait_for([events[40]])
+  memory.wait(1, events[9])
+  expect memory.block(1, 10).offset == 0 and memory.allocate(1, 1) == :wait_for([events[10]])
+}

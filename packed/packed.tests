@@ -35,8 +35,7 @@ fn Pair.use(edit self, stream: Int, slots: [Int]) {
 }
 
 fn Pair.complete(edit self, event: Event) {
-  expect @fast.complete(event)
-  @plain.complete(event)
+  expect @fast.complete(event) and @plain.complete(event)
 }
 
 fn Pair.step(edit self, edit rng: random.Rng, is_draining: Bool, waits: Int, completions: Int) {
@@ -52,8 +51,7 @@ fn Pair.step(edit self, edit rng: random.Rng, is_draining: Bool, waits: Int, com
     @allocate(stream, @alignment * (1 + rng.below([1, 1, 2, 2, 4, 16, 100][rng.below(7)])))
   } else if rng.choice(@events.last_items(1 + rng.below(60))) is some(event) {
     if choice < 20 + waits {
-      expect @fast.wait(stream, event)
-      @plain.wait(stream, event)
+      expect @fast.wait(stream, event) and @plain.wait(stream, event)
     } else {
       @complete(event)
     }

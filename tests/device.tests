@@ -36,7 +36,7 @@ fn Device.step(edit self, stream: Int) {
 }
 
 type Host {
-  memory: Allocator = Allocator(capacity, streams),
+  memory: Allocator,
   device: Device = Device {},
   buffers: List<Buffer> = [],
   allocations: Int = 0,
@@ -75,7 +75,9 @@ fn Host.use(edit self, stream: Int, buffer: Buffer) {
 }
 
 test "however the streams interleave, no work finds its bytes reused" (seed: u32) {
-  var rng = random.new(seed), host = Host {}
+  // Eight idle streams are too many for the packed engine, so those runs try the general one.
+  var rng = random.new(seed)
+  var host = Host { memory: Allocator(capacity, streams + 8 * rng.below(2)) }
 
   // Streams run at very different speeds, and one with 0 stands still until the end.
   speeds = List.filled_by(streams, _ => rng.below(4))

@@ -131,7 +131,9 @@ test "the allocator agrees with a plain version that tracks every byte" (seed: u
   set_time_limit(120s)
   var rng = random.new(seed)
   (capacity, streams, alignment) = (1 + rng.below(48), 1 + rng.below(5), 1 + rng.below(3))
-  var memory = Allocator(capacity, streams, alignment)
+
+  // Eight idle streams are too many for the packed engine, so those runs try the general one.
+  var memory = Allocator(capacity, streams + 8 * rng.below(2), alignment)
   var model = Model {
     alignment,
     bytes: List.filled(capacity, Byte {}),
