@@ -31,6 +31,8 @@ pub inline fn Leaf.count(self) -> Int { @ending_by(max_units - 1) }
 
 pub inline fn Leaf.is_empty(self) -> Bool { @starts[0] == max_units }
 
+pub inline fn Leaf.has_at_most(self, count: Int) -> Bool { @starts[count] == max_units }
+
 pub inline fn Leaf.is_full(self) -> Bool { @starts[lanes - 1] != max_units }
 
 // Finds the runs that a clock covers. One from earlier leaves covers `run_start..low`.
@@ -162,6 +164,24 @@ pub inline fn Leaf.tidy(edit self, edit table: Holds, settled: Stamps) {
 pub fn Leaf.rebase(edit self, origin: Stamps) {
   for edit hold in @holds {
     if hold > 0 { hold = stamps.rebased(hold, origin) }
+  }
+}
+
+// Adds the pieces of the next leaf, for which there has to be room.
+pub inline fn Leaf.append(edit self, next: Leaf) {
+  count = i32(@count())
+  (starts, ends, holds) = (next.starts, next.ends, next.holds)
+  var moved = Leaf {}
+  for k in 0..lanes {
+    moved.starts[k] = starts[Int((i32(k) - count) & (lanes - 1))]
+  }
+
+  for k in 0..lanes { moved.ends[k] = ends[Int((i32(k) - count) & (lanes - 1))] }
+  for k in 0..lanes { moved.holds[k] = holds[Int((i32(k) - count) & (lanes - 1))] }
+  for k in 0..lanes {
+    @starts[k] = if i32(k) < count { @starts[k] } else { moved.starts[k] }
+    @ends[k] = if i32(k) < count { @ends[k] } else { moved.ends[k] }
+    @holds[k] = if i32(k) < count { @holds[k] } else { moved.holds[k] }
   }
 }
 

@@ -68,3 +68,10 @@ test "a full leaf splits in half" {
   upper = leaf.split()
   expect leaf == leaf_of(all[..half]) and upper == leaf_of(all[half..])
 }
+
+test "a leaf can take over the next one's pieces" {
+  at = each(0..=pieces.size)
+  var leaf = leaf_of(pieces[..at])
+  leaf.append(leaf_of(pieces[at..]))
+  expect leaf == leaf_of(pieces)
+}

@@ -139,7 +139,7 @@ pub fn Outlook.restart(edit self) {
   for column in @first..@end { @expire(column) }
 }
 
-fn Outlook.expire(edit self, column: Int) {
+pub fn Outlook.expire(edit self, column: Int) {
   for view in 0..=@streams { @expire_for(view, column) }
 }
 

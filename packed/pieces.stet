@@ -4,15 +4,19 @@
 import masks
 import ./holds { Hold, Holds }
 import ./leaves { Leaf, Runs, Units, lanes }
-import ./outlook { Outlook, View, max_views, window }
+import ./outlook { Outlook, View, window }
 import ./stamps { Stamp, Stamps, Stream, max_stamp }
 
 // A full leaf is split unless tidying leaves it with no more pieces than this.
 const roomy = 12
 
+// A leaf with no more pieces than this is joined to a neighbor, if they'd still be roomy.
+const sparse = 3
+
 // For each view, `run_starts` has the start of the run that reaches this leaf from those before it,
-// or this leaf's own start. A block may have been taken from that run since.
-type Node { leaf: Leaf, run_starts: [Units; max_views] }
+// or this leaf's own start. A block may have been taken from that run since. It has a lane to spare
+// for some views that don't exist, which makes a node four whole cache lines.
+type Node { leaf: Leaf, run_starts: [Units; lanes] }
 
 // A run starts at `start`, and is long enough by the leaf in `column`.
 data Fit { start: Units, column: Int }
@@ -23,7 +27,7 @@ pub type Pieces { nodes: List<Node>, spare_ids: List<Int>, outlook: Outlook, hol
 pub fn Pieces.new(capacity: Units, streams: Size) -> Pieces {
   var leaf = Leaf()
   if capacity > 0 { leaf.add(0, capacity, 0) }
-  nodes: List<Node> = [Node { leaf, run_starts: [0; max_views] }]
+  nodes: List<Node> = [Node { leaf, run_starts: [0; lanes] }]
   Pieces { nodes, spare_ids: [], outlook: Outlook(streams), holds: Holds() }
 }
 
@@ -63,7 +67,7 @@ pub inline fn Pieces.take_safe(
   edit leaf = @nodes[@outlook.id(column)].leaf
   restriction = leaf.restriction(@holds, start, end)
   leaf.cut(edit @holds, start, end)
-  if leaf.is_empty() { @remove(column) }
+  if leaf.has_at_most(sparse) { @join(column) }
   (start, restriction)
 }
 
@@ -211,11 +215,25 @@ simd fn Pieces.make_room(edit self, column: Int, offset: Units, settled: Stamps)
   if leaf.count() <= roomy { return column }
 
   upper = leaf.split()
-  node = Node { leaf: upper, run_starts: [upper.starts[0]; max_views] }
+  node = Node { leaf: upper, run_starts: [upper.starts[0]; lanes] }
   id = @spare_ids.pop() else @nodes.size
   if id == @nodes.size { @nodes.push(node) } else { @nodes[id] = node }
   @outlook.split(upper.starts[0], id)
   @outlook.column_at(offset)
+}
+
+// Joins a leaf to its emptier neighbor, if there's room.
+simd fn Pieces.join(edit self, column: Int) {
+  if @leaf(column).is_empty() { return @remove(column) }
+  below = if column > @outlook.first { @leaf(column - 1).count() } else { lanes }
+  above = if column + 1 < @outlook.end { @leaf(column + 1).count() } else { lanes }
+  if @leaf(column).count() + min(below, above) > roomy + 2 { return }
+
+  upper = column + Int(above < below)
+  moved = copy @leaf(upper)
+  @leaf(upper - 1).append(moved)
+  @outlook.expire(upper - 1)
+  @remove(upper)
 }
 
 // Removes an empty leaf, unless it's the only one. The leaf before it, if any, takes its column.
