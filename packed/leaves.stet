@@ -79,25 +79,24 @@ pub inline fn Leaf.runs(self, table: Holds, known: Stamps, run_start: Units, low
 // Adds a piece, which mustn't overlap another. The leaf mustn't be full.
 pub inline fn Leaf.add(edit self, start: Units, end: Units, hold: Hold) {
   (starts, ends, holds) = (@starts, @ends, @holds)
-  var moved = Leaf {}
-  for k in 0..lanes { moved.starts[k] = starts[max(k - 1, 0)] }
-  for k in 0..lanes { moved.ends[k] = ends[max(k - 1, 0)] }
-  for k in 0..lanes { moved.holds[k] = holds[max(k - 1, 0)] }
+  var lower = Leaf {}
   for k in 0..lanes {
-    is_later = (moved.starts[k] > start) & (k > 0)
-    moved.starts[k] = if is_later { moved.starts[k] } else { start }
-    moved.ends[k] = if is_later { moved.ends[k] } else { end }
-    moved.holds[k] = if is_later { moved.holds[k] } else { hold }
+    lower.starts[k] = if k == 0 { 0 } else { starts[max(k - 1, 0)] }
   }
 
   for k in 0..lanes {
-    is_earlier = starts[k] < start
-    moved.starts[k] = if is_earlier { starts[k] } else { moved.starts[k] }
-    moved.ends[k] = if is_earlier { ends[k] } else { moved.ends[k] }
-    moved.holds[k] = if is_earlier { holds[k] } else { moved.holds[k] }
+    lower.ends[k] = if k == 0 { 0 } else { ends[max(k - 1, 0)] }
   }
 
-  self = moved
+  for k in 0..lanes { lower.holds[k] = holds[max(k - 1, 0)] }
+
+  // Each lane gets the middle one of its own piece, the new one and the one from the lane below.
+  for k in 0..lanes { @starts[k] = min(starts[k], max(lower.starts[k], start)) }
+  for k in 0..lanes { @ends[k] = min(ends[k], max(lower.ends[k], end)) }
+  for k in 0..lanes {
+    moved = if lower.starts[k] > start { lower.holds[k] } else { hold }
+    @holds[k] = if starts[k] < start { holds[k] } else { moved }
+  }
 }
 
 // The merged restrictions of the pieces that overlap `start..end`, of which there must be one.

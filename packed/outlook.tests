@@ -1,9 +1,9 @@
-// Three streams, and leaves at 0, 10, 20 and so on, in which no view has seen any piece.
+// Leaves at 0, 10, 20 and so on, in which no view has seen any piece.
 fn empty_leaves(count: Int) -> Outlook {
-  var outlook = Outlook(3)
+  var outlook = Outlook()
   for id in 1..count { outlook.split(i32(10 * id), id) }
   for column in outlook.first..outlook.end {
-    for view in 0..=3 { outlook.record(view, column, 0, max_stamp) }
+    for view in 0..max_views { outlook.record(view, column, 0, max_stamp) }
   }
 
   outlook
@@ -35,7 +35,7 @@ test "a new piece is a candidate for its own stream at once, and for another whe
   var outlook = empty_leaves(3)
   first = outlook.first
   outlook.note_piece(first + 1, 41)
-  expect [0, 1, 2, 3].map(view => outlook.candidates(view, first, 1)) == [0, 0b10, 0, 0b10]
+  expect [0, 1, 2, whole_view].map(view => outlook.candidates(view, first, 1)) == [0, 0b10, 0, 0b10]
 
   outlook.advance(0, stamps.only(33))
   expect outlook.candidates(0, first, 1) == 0

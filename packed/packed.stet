@@ -50,7 +50,7 @@ pub fn Packed.new(
     alignment,
     shift: if alignment.is_power_of_two() { alignment.trailing_zeros() } else { none },
     order: Order(streams),
-    pieces: Pieces(i32(capacity / alignment), streams),
+    pieces: Pieces(i32(capacity / alignment)),
   }
 }
 

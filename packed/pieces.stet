@@ -4,7 +4,7 @@
 import masks
 import ./holds { Hold, Holds }
 import ./leaves { Leaf, Runs, Units, lanes }
-import ./outlook { Outlook, View, window }
+import ./outlook { Column, Outlook, View, window }
 import ./stamps { Stamp, Stamps, Stream, max_stamp }
 
 // A full leaf is split unless tidying leaves it with no more pieces than this.
@@ -19,16 +19,16 @@ const sparse = 3
 type Node { leaf: Leaf, run_starts: [Units; lanes] }
 
 // A run starts at `start`, and is long enough by the leaf in `column`.
-data Fit { start: Units, column: Int }
+data Fit { start: Units, column: Column }
 
 pub type Pieces { nodes: List<Node>, spare_ids: List<Int>, outlook: Outlook, holds: Holds }
 
 // Starts with the whole region free, and safe for every stream.
-pub fn Pieces.new(capacity: Units, streams: Size) -> Pieces {
+pub fn Pieces.new(capacity: Units) -> Pieces {
   var leaf = Leaf()
   if capacity > 0 { leaf.add(0, capacity, 0) }
   nodes: List<Node> = [Node { leaf, run_starts: [0; lanes] }]
-  Pieces { nodes, spare_ids: [], outlook: Outlook(streams), holds: Holds() }
+  Pieces { nodes, spare_ids: [], outlook: Outlook(), holds: Holds() }
 }
 
 pub fn Pieces.leaf_count(self) -> Int { @outlook.end - @outlook.first }
@@ -42,7 +42,7 @@ pub inline fn Pieces.add(
   uses: Stamps,
   settled: fn() -> Stamps,
 ) {
-  var column = @outlook.column_at(start)
+  var column: Column = @outlook.column_at(start)
   if @leaf(column).is_full() { column = @make_room(column, start, settled()) }
   @leaf(column).add(start, end, @holds.of(uses))
 
@@ -75,7 +75,7 @@ pub inline fn Pieces.take_safe(
 // their merged restrictions.
 pub simd fn Pieces.restriction_of_run(edit self, size: Units, from: Units) -> Stamps? {
   for lowest in [from, 0] {
-    fit = @find(@outlook.whole_view(), size, lowest, @outlook.column_at(lowest)) else continue
+    fit = @find(outlook.whole_view, size, lowest, @outlook.column_at(lowest)) else continue
     return @restriction(fit.start, fit.start + size)
   }
 
@@ -100,9 +100,15 @@ pub fn Pieces.each(self, visit: fn(Units, Units, Stamps)) {
 }
 
 // Finds the view's lowest run of `size` units at or after `from`, which is in `first_column`.
-inline fn Pieces.find(edit self, view: View, size: Units, from: Units, first_column: Int) -> Fit? {
+inline fn Pieces.find(
+  edit self,
+  view: View,
+  size: Units,
+  from: Units,
+  first_column: Column,
+) -> Fit? {
   known = @outlook.clock(view)
-  var at = first_column
+  var at: Column = first_column
   while at < @outlook.end {
     var candidates = @outlook.candidates(view, at, size)
     while candidates != 0 {
@@ -133,7 +139,7 @@ inline fn Pieces.find(edit self, view: View, size: Units, from: Units, first_col
 inline fn Pieces.record(
   edit self,
   view: View,
-  column: Int,
+  column: Column,
   ends: [Units; lanes],
   runs: Runs,
 ) -> Bool {
@@ -156,7 +162,7 @@ inline fn Pieces.record(
 }
 
 // Whether the view still has a run from `start` to a later leaf. If not, it's corrected.
-simd fn Pieces.confirm_run(edit self, view: View, start: Units, last_column: Int) -> Bool {
+simd fn Pieces.confirm_run(edit self, view: View, start: Units, last_column: Column) -> Bool {
   var reached = @outlook.low(last_column), column = last_column
   while reached > start and reached == @outlook.low(column) {
     column -= 1
@@ -209,7 +215,7 @@ simd fn Pieces.take_across(edit self, start: Units, end: Units) -> Stamps {
 }
 
 // Tidies or splits a full leaf, and returns the column that then has `offset`.
-simd fn Pieces.make_room(edit self, column: Int, offset: Units, settled: Stamps) -> Int {
+simd fn Pieces.make_room(edit self, column: Column, offset: Units, settled: Stamps) -> Column {
   edit leaf = @nodes[@outlook.id(column)].leaf
   leaf.tidy(edit @holds, settled)
   if leaf.count() <= roomy { return column }
@@ -223,7 +229,7 @@ simd fn Pieces.make_room(edit self, column: Int, offset: Units, settled: Stamps)
 }
 
 // Joins a leaf to its emptier neighbor, if there's room.
-simd fn Pieces.join(edit self, column: Int) {
+simd fn Pieces.join(edit self, column: Column) {
   if @leaf(column).is_empty() { return @remove(column) }
   below = if column > @outlook.first { @leaf(column - 1).count() } else { lanes }
   above = if column + 1 < @outlook.end { @leaf(column + 1).count() } else { lanes }
@@ -237,11 +243,11 @@ simd fn Pieces.join(edit self, column: Int) {
 }
 
 // Removes an empty leaf, unless it's the only one. The leaf before it, if any, takes its column.
-fn Pieces.remove(edit self, column: Int) {
+fn Pieces.remove(edit self, column: Column) {
   if @leaf_count() == 1 { return }
   @spare_ids.push(@outlook.id(column))
   @outlook.remove(column)
   @nodes[@outlook.id(@outlook.first)].run_starts.fill(0)
 }
 
-inline fn Pieces.leaf(self, column: Int) -> edit Leaf { @nodes[@outlook.id(column)].leaf }
+inline fn Pieces.leaf(self, column: Column) -> edit Leaf { @nodes[@outlook.id(column)].leaf }

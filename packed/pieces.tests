@@ -41,7 +41,7 @@ test "the leaves agree with a scan of every unit" (seed: u32) {
   set_time_limit(120s)
   var rng = random.new(seed)
   capacity = 40 + rng.below(160)
-  var pieces = Pieces(i32(capacity), streams), blocks = List<(Int, Int)>()
+  var pieces = Pieces(i32(capacity)), blocks = List<(Int, Int)>()
   var model = Model { units: List<Stamps?>.filled(capacity, stamps.nothing) }
 
   // A stream's own work is always safe for it.
@@ -86,7 +86,7 @@ test "the leaves agree with a scan of every unit" (seed: u32) {
 }
 
 test "a run across several leaves is found again after it's broken and grows back" {
-  var pieces = Pieces(60, streams)
+  var pieces = Pieces(60)
   _ = pieces.take_safe(0, all, 60)
   for unit in 0..60 {
     pieces.add(i32(unit), i32(unit + 1), stamps.only(i32(8 * unit + 8)), () => stamps.nothing)
