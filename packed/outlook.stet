@@ -17,11 +17,14 @@ pub type View = Int where 0 <= it < max_views
 // The view that counts every piece as safe.
 pub const whole_view = max_streams
 
-// A leaf has at least one unit, and there are at most two columns for each.
-pub type Column = Int where 0 <= it <= 2 * max_units
+// A leaf has at least one unit, and takes up only a few columns.
+pub type Column = Int where 0 <= it <= 4 * max_units
 
 // A search looks at this many leaves at once.
 pub const window = 32
+
+// Columns are moved this many at a time, so at least this many unused ones come before the first.
+const batch = 16
 
 // The table has these rows, and then two for each view: the longest run, and when that expires.
 const low_row = 0
@@ -50,9 +53,15 @@ pub type Outlook {
 
 // Starts with one leaf, whose id is 0.
 pub fn Outlook.new() -> Outlook {
-  var outlook = Outlook { first: 0, end: 1, table: blank_table(1), sights: first_sights }
-  outlook.set_low(0, 0)
-  outlook.expire(0)
+  var outlook = Outlook {
+    first: batch,
+    end: batch + 1,
+    table: blank_table(batch + 1),
+    sights: first_sights,
+  }
+
+  outlook.set_low(batch, 0)
+  outlook.expire(batch)
   outlook
 }
 
@@ -126,10 +135,10 @@ pub inline fn Outlook.expire(edit self, column: Column) {
 // Splits a leaf's stretch at `offset`, and gives the upper part to a new leaf. Lower columns move
 // down.
 pub simd fn Outlook.split(edit self, offset: Units, id: Int) {
-  if @first == 0 { @grow() }
+  if @first == batch { @grow() }
   column = @column_at(offset)
-  for row in 0..rows {
-    @row(row).copy_items(@first, @first - 1, column + 1 - @first)
+  for left in reverse 1..=(column + 1 - @first).ceil_div(batch) {
+    @move_batch(column + 1 - left * batch, -1)
   }
 
   @first -= 1
@@ -140,10 +149,10 @@ pub simd fn Outlook.split(edit self, offset: Units, id: Int) {
 }
 
 // Gives an empty leaf's stretch to a neighbor. Lower columns move up.
-pub fn Outlook.remove(edit self, column: Column) {
+pub simd fn Outlook.remove(edit self, column: Column) {
   require @end - @first >= 2
 
-  for row in 0..rows { @row(row).copy_items(@first, @first + 1, column - @first) }
+  for done in 1..=(column - @first).ceil_div(batch) { @move_batch(column - done * batch, 1) }
   @first += 1
   @cell(low_row, @first) = 0
 }
@@ -152,6 +161,16 @@ pub fn Outlook.remove(edit self, column: Column) {
 pub fn Outlook.restart(edit self) {
   @sights = first_sights
   for column in @first..@end { @expire(column) }
+}
+
+inline fn Outlook.move_batch(edit self, from: Column, step: Int) {
+  for row in 0..rows {
+    var moved = [i32(0); batch]
+    cells = @cells(row, from)
+    for k in 0..batch { moved[k] = cells[k] }
+    edit target = @cells(row, from + step)
+    for k in 0..batch { target[k] = moved[k] }
+  }
 }
 
 // Doubles the number of columns.
@@ -181,7 +200,7 @@ inline fn Outlook.cell(self, row: Row, column: Column) -> edit i32 {
 }
 
 // A window of one row.
-inline fn Outlook.cells(self, row: Row, at: Column) -> [i32] {
+inline fn Outlook.cells(self, row: Row, at: Column) -> edit [i32] {
   start = row * (@end + window) + at
   @table[start..start + window]
 }

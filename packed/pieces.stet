@@ -19,7 +19,7 @@ const sparse = 3
 type Node { leaf: Leaf, run_starts: [Units; lanes] }
 
 // A run starts at `start`, and is long enough by the leaf in `column`.
-data Fit { start: Units, column: Column }
+data Fit { start: Units, column: Column, id: Int, is_across: Bool }
 
 pub type Pieces { nodes: List<Node>, spare_ids: List<Int>, outlook: Outlook, holds: Holds }
 
@@ -43,9 +43,13 @@ pub inline fn Pieces.add(
   settled: fn() -> Stamps,
 ) {
   var column: Column = @outlook.column_at(start)
-  if @leaf(column).is_full() { column = @make_room(column, start, settled()) }
-  @leaf(column).add(start, end, @holds.of(uses))
+  var id = @outlook.id(column)
+  if @nodes[id].leaf.is_full() {
+    column = @make_room(column, start, settled())
+    id = @outlook.id(column)
+  }
 
+  @nodes[id].leaf.add(start, end, @holds.of(uses))
   var latest: Stamp = 0
   for stamp in uses { latest = max(latest, stamp) }
   @outlook.note_piece(column, latest)
@@ -60,11 +64,11 @@ pub inline fn Pieces.take_safe(
   size: Units,
 ) -> (Units, Stamps)? {
   @outlook.advance(stream, known)
-  Fit { start, column } = try @find(stream, size, 0, @outlook.first)
+  Fit { start, column, id, is_across } = try @find(stream, size, 0, @outlook.first)
   end: Units = start + size
-  if start < @outlook.low(column) { return (start, @take_across(start, end)) }
+  if is_across { return (start, @take_across(start, end)) }
 
-  edit leaf = @nodes[@outlook.id(column)].leaf
+  edit leaf = @nodes[id].leaf
   restriction = leaf.restriction(@holds, start, end)
   leaf.cut(edit @holds, start, end)
   if leaf.has_at_most(sparse) { @join(column) }
@@ -115,13 +119,15 @@ inline fn Pieces.find(
       bit = candidates.trailing_zeros()
       column = at + bit
       low = @outlook.low(column)
-      node = @nodes[@outlook.id(column)]
+      id = @outlook.id(column)
+      node = @nodes[id]
       ends = node.leaf.ends
       runs = node.leaf.runs(@holds, known, node.run_starts[view], low)
       fits = masks.bitmask_x16(k => ends[k] - max(runs.starts[k], from) >= size)
       if fits != 0 {
         start = max(runs.starts[fits.trailing_zeros()], from)
-        if start >= low or @confirm_run(view, start, column) { return Fit { start, column } }
+        if start >= low { return Fit { start, column, id, is_across: false } }
+        if @confirm_run(view, start, column) { return Fit { start, column, id, is_across: true } }
         continue
       }
 
