@@ -2,8 +2,9 @@
 // each stream, and one more that counts every piece as safe.
 //
 // A wait or a completion changes nothing here. Instead a view measures the *progress* of its clock,
-// which grows by at least as much as any lane does, and what it saw *expires* at the progress that
-// could first make another of the leaf's pieces safe. Until then, the leaf's runs can only shrink.
+// which grows by at least as much as any lane that could release a piece. What it saw *expires* at
+// the progress that could first make another of the leaf's pieces safe. Until then, the leaf's runs
+// can only shrink.
 
 import masks
 import ./holds { Hold }
@@ -49,6 +50,9 @@ pub type Outlook {
   pub readonly end: Column,
   table: List<i32>,
   sights: [Sight; max_views],
+
+  // The latest work that has held up any piece. A clock makes no progress by going beyond it.
+  horizon: Stamps = stamps.nothing,
 }
 
 // Starts with one leaf, whose id is 0.
@@ -90,7 +94,10 @@ pub inline fn Outlook.column_at(self, offset: Units) -> Column {
 pub inline fn Outlook.advance(edit self, stream: Stream, known: Stamps) {
   edit sight = @sights[stream]
   var gain: Hold = 0
-  for lane in 0..max_streams { gain = max(gain, known[lane] - sight.clock[lane]) }
+  for lane in 0..max_streams {
+    gain = max(gain, min(known[lane], @horizon[lane]) - sight.clock[lane])
+  }
+
   sight = sight_of(stamps.merged(sight.clock, known), sight.progress + gain)
 }
 
@@ -113,8 +120,11 @@ pub inline fn Outlook.record(
   @cell(longest_row(view), column) = longest
 }
 
-// Notes that a leaf has a new piece, which is safe for no stream that hasn't got to `stamp`.
-pub inline fn Outlook.note_piece(edit self, column: Column, stamp: Stamp) {
+// Notes that a leaf has a new piece, which the work in `uses` holds up.
+pub inline fn Outlook.note_piece(edit self, column: Column, uses: Stamps) {
+  @horizon = stamps.merged(@horizon, uses)
+  var stamp: Stamp = 0
+  for used in uses { stamp = max(stamp, used) }
   lane = stamps.stream_of(stamp)
   @expire_for(whole_view, column)
   for stream in 0..max_streams {
@@ -157,8 +167,9 @@ pub simd fn Outlook.remove(edit self, column: Column) {
   @cell(low_row, @first) = 0
 }
 
-// Forgets the views' clocks, and so all that they saw.
-pub fn Outlook.restart(edit self) {
+// Counts stamps from `origin`. The views forget their clocks, and so all that they saw.
+pub fn Outlook.rebase(edit self, origin: Stamps) {
+  stamps.rebase(edit @horizon, origin)
   @sights = first_sights
   for column in @first..@end { @expire(column) }
 }

@@ -34,11 +34,22 @@ test "a leaf is a candidate if its run is long enough, or if it has just been sp
 test "a new piece is a candidate for its own stream at once, and for another when it catches up" {
   var outlook = empty_leaves(3)
   first = outlook.first
-  outlook.note_piece(first + 1, 41)
+  outlook.note_piece(first + 1, stamps.only(41))
   expect [0, 1, 2, whole_view].map(view => outlook.candidates(view, first, 1)) == [0, 0b10, 0, 0b10]
 
   outlook.advance(0, stamps.only(33))
   expect outlook.candidates(0, first, 1) == 0
   outlook.advance(0, stamps.only(41))
   expect outlook.candidates(0, first, 1) == 0b10 and outlook.candidates(2, first, 1) == 0
+}
+
+test "waiting for a stream whose work has held up no piece expires nothing" {
+  var outlook = empty_leaves(1)
+  outlook.note_piece(outlook.first, stamps.only(41))
+  outlook.advance(0, stamps.only(802))
+  expect outlook.candidates(0, outlook.first, 1) == 0
+
+  outlook.note_piece(outlook.first, stamps.only(810))
+  outlook.advance(0, stamps.only(810))
+  expect outlook.candidates(0, outlook.first, 1) == 1
 }

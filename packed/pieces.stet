@@ -5,7 +5,7 @@ import masks
 import ./holds { Hold, Holds }
 import ./leaves { Leaf, Runs, Units, lanes }
 import ./outlook { Column, Outlook, View, window }
-import ./stamps { Stamp, Stamps, Stream, max_stamp }
+import ./stamps { Stamps, Stream, max_stamp }
 
 // A full leaf is split unless tidying leaves it with no more pieces than this.
 const roomy = 12
@@ -50,9 +50,7 @@ pub inline fn Pieces.add(
   }
 
   @nodes[id].leaf.add(start, end, @holds.of(uses))
-  var latest: Stamp = 0
-  for stamp in uses { latest = max(latest, stamp) }
-  @outlook.note_piece(column, latest)
+  @outlook.note_piece(column, uses)
 }
 
 // Takes the lowest `size` units in a row that are safe for a stream, whose clock is `known`. It
@@ -90,7 +88,7 @@ pub simd fn Pieces.restriction_of_run(edit self, size: Units, from: Units) -> St
 pub fn Pieces.rebase(edit self, origin: Stamps) {
   for edit node in @nodes { node.leaf.rebase(origin) }
   @holds.rebase(origin)
-  @outlook.restart()
+  @outlook.rebase(origin)
 }
 
 // Visits each piece's start, end and restriction.
