@@ -168,3 +168,26 @@ test "blocks and restrictions carry over when the packed engine is outgrown" {
   memory.wait(1, events[9])
   expect memory.block(1, 10).offset == 0 and memory.allocate(1, 1) == :wait_for([events[10]])
 }
+
+test "the general engine takes over if searches keep going through a stalled stream's pieces" {
+  var memory = Allocator(2001, 3)
+  limits = packed.Limits { excess_misses: 100 }
+  memory.engine = :packed(Packed(2001, 3, 1, limits) else panic("it should fit"))
+  blocks = List.filled_by(2000, _ => memory.block(0, 1))
+  stalled = memory.use(0, blocks)
+  for index in 0..1000 { memory.free(blocks[2 * index]) }
+
+  expect memory.engine is :packed(_)
+  is_refused = each(true, false)
+  for round in 0..20 {
+    stream = 1 + round % 2
+    if is_refused { expect memory.allocate(stream, 2) fails :out_of_memory }
+    block = memory.block(stream, 1)
+    expect block.offset == 2000
+    memory.complete(memory.use(stream, [block]))
+    memory.free(block)
+  }
+
+  expect memory.engine is :general(_)
+  expect memory.block(1, 1).offset == 2000 and memory.allocate(1, 1) == :wait_for([stalled])
+}

@@ -81,7 +81,32 @@ fn checkerboard(pieces: Int) {
   })
 }
 
+// A stalled stream holds up many pieces, while two others keep passing a block above them.
+fn stalled(pieces: Int) {
+  var memory = Allocator(3 * (2 * pieces + 10), streams: 4, alignment: 3)
+  blocks = List.filled_by(2 * pieces, _ => allocate(edit memory, 0, 3))
+  memory.use(0, blocks)
+  for index in 0..pieces { memory.free(blocks[2 * index]) }
+
+  time("passing a block above {pieces} stalled pieces", rounds / 10, round => {
+    block = allocate(edit memory, 1 + round % 2, 3)
+    if block.offset != 6 * pieces { panic("the block wasn't reused") }
+    event = memory.use(1 + round % 2, [block])
+    memory.free(block)
+    memory.complete(event)
+  })
+}
+
+fn tiny() {
+  time("a new allocator and its first block", rounds / 10, _ => {
+    var memory = Allocator(1024, streams: 2, alignment: 256)
+    if allocate(edit memory, 0, 1).offset != 0 { panic("it isn't the lowest block") }
+  })
+}
+
 fn main() {
+  tiny()
+  for pieces in [100, 10_000] { stalled(pieces) }
   scratch()
   for (streams, live) in [(4, 1000), (16, 1000), (64, 1000), (4, 1_000_000)] {
     churn(streams, live)

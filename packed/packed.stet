@@ -21,13 +21,16 @@ pub data Limits {
   // A search's worst case and a split both take time for each leaf, where a tree's wouldn't.
   leaves: Int = 2048,
 
+  // If a stalled stream holds up many leaves while others run, each search looks in them all again.
+  excess_misses: Int = 1 << 17,
+
   // Stamps are counted afresh when one passes this, and a stream's unsettled work has to fit in
   // half.
   stamp: Int = max_stamp - 2 * max_streams,
 }
 
 pub type Packed {
-  // Once this is true, the next call has to be `widened`.
+  // If this is true after a `use` or a `free`, the next call has to be `widened`.
   pub readonly is_outgrown: Bool = false,
   limits: Limits,
   alignment: Size,
@@ -57,6 +60,7 @@ pub fn Packed.new(
 // Gives a slot the lowest `size` bytes in a row that are safe for a stream, and returns their
 // offset.
 pub simd fn Packed.take_safe(edit self, stream: Stream, size: Size, slot: Int) -> Int? {
+  if @pieces.excess_misses > @limits.excess_misses { @is_outgrown = true }
   known = @order.clock(stream)
   (start, restriction) = try @pieces.take_safe(stream, known, @units(size))
 
@@ -101,7 +105,7 @@ pub fn Packed.wait_for_use(self, stream: Stream, slots: [Int]) -> List<Event> {
 
 pub simd fn Packed.free(edit self, start: Size, end: Size, slot: Int) {
   @pieces.add(@units(start), @units(end), @slots[slot].latest, () => @order.settled())
-  @is_outgrown = @pieces.leaf_count() > @limits.leaves
+  @is_outgrown |= @pieces.leaf_count() > @limits.leaves
 }
 
 // Returns false, and changes nothing, if the event hasn't been queued.

@@ -13,6 +13,9 @@ const roomy = 12
 // A leaf with no more pieces than this is joined to a neighbor, if they'd still be roomy.
 const sparse = 3
 
+// A search that looks in this many leaves in vain takes about as long as a tree's would.
+const fair_misses = 32
+
 // For each view, `run_starts` has the start of the run that reaches this leaf from those before it,
 // or this leaf's own start. A block may have been taken from that run since. It has a lane to spare
 // for some views that don't exist, which makes a node four whole cache lines.
@@ -21,7 +24,14 @@ type Node { leaf: Leaf, run_starts: [Units; lanes] }
 // A run starts at `start`, and is long enough by the leaf in `column`.
 data Fit { start: Units, column: Column, id: Int, is_across: Bool }
 
-pub type Pieces { nodes: List<Node>, spare_ids: List<Int>, outlook: Outlook, holds: Holds }
+pub type Pieces {
+  // Roughly how many leaves the searches have looked in to no purpose, less `fair_misses` for each.
+  pub readonly excess_misses: Int = 0,
+  nodes: List<Node>,
+  spare_ids: List<Int>,
+  outlook: Outlook,
+  holds: Holds,
+}
 
 // Starts with the whole region free, and safe for every stream.
 pub fn Pieces.new(capacity: Units) -> Pieces {
@@ -61,6 +71,7 @@ pub inline fn Pieces.take_safe(
   known: Stamps,
   size: Units,
 ) -> (Units, Stamps)? {
+  @excess_misses = max(@excess_misses - fair_misses, 0)
   @outlook.advance(stream, known)
   Fit { start, column, id, is_across } = try @find(stream, size, 0, @outlook.first)
   end: Units = start + size
@@ -113,6 +124,7 @@ inline fn Pieces.find(
   var at: Column = first_column
   while at < @outlook.end {
     var candidates = @outlook.candidates(view, at, size)
+    misses = candidates.count_ones()
     while candidates != 0 {
       bit = candidates.trailing_zeros()
       column = at + bit
@@ -133,6 +145,7 @@ inline fn Pieces.find(
       candidates = (candidates & (candidates - 1)) | u32.wrap(u64(Int(is_longer)) << (bit + 1))
     }
 
+    @excess_misses += misses
     at += window
   }
 
