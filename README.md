@@ -53,11 +53,28 @@ demo/main.stet is a longer program, with a pipeline of two streams.
 
 - A block may be used on any stream. But if that stream could overtake the uses that the bytes had before they were allocated, `use` fails with `:must_wait(events)`. Ordering your own uses of one block, such as a write and then a read, is up to you.
 - A freed block, an unknown stream, an event that wasn't queued or a size below 1 fails with a `Problem`, and changes nothing.
-- Report completions now and then. Until you do, the allocator keeps a word for each piece of work and a clock for each wait.
+- Report completions now and then. Until you do, the allocator may keep a word for each piece of work and a clock for each wait.
 
 ## How it works
+streamalloc.stet checks each call and passes it to one of two engines, which give the same answers.
+
+The *packed* engine is the fast one. It's for up to 8 streams and fewer than 2^31 - 1 units of the alignment, which is about 512 GiB at 256 bytes.
+
+| File in packed/ | Its job |
+|-|-|
+| packed.stet | The engine's calls, and when it hands over |
+| stamps.stet | Vector clocks that fit in a vector register |
+| order.stet | What each stream comes after, through chains of waits and completions |
+| holds.stet | A free piece's restriction, in one number |
+| leaves.stet | Up to 16 free pieces, whose safe runs are found with vector code |
+| outlook.stet | What each stream last saw in each leaf, and when that could change |
+| pieces.stet | The row of leaves, and the search for the lowest safe run |
+
+The *general* engine does everything else. It also takes over, for good, if there come to be more than 2,048 leaves, which is typically 20,000 free pieces, if a stream gets about 8 million pieces of work ahead of what's known to be complete, or if searches keep going through many leaves in vain. The call that hands over copies the state, so it's slower than the rest.
+
 | File | Its job |
 |-|-|
+| general.stet | The engine's calls |
 | clocks.stet | Vector clocks, which have a counter for each stream |
 | timeline.stet | What each stream comes after, through chains of waits and completions |
 | free_space.stet | Free pieces, each with a clock of the work that may still touch it |
@@ -67,23 +84,31 @@ demo/main.stet is a longer program, with a pipeline of two streams.
 Free neighbors with different restrictions are merged only when a block spans them. So a busy piece never makes a stream wait for the safe bytes beside it.
 
 ## Speed
-A search goes down a tree that's no deeper than an offset has bits. Beyond that, a call takes time for each piece that it spans or releases, and that time grows with the number of streams. These are rough times from one core of a shared server. To get your own, run `stet build bench/main.stet -o tmp/bench && tmp/bench`.
+These are rough times from one core of a shared server with AVX-512. With only AVX2, the training job takes about a fifth longer. To get your own, run `stet build bench/training.stet -o tmp/training && tmp/training`, and the same for bench/main.stet.
 
-| Load | Time |
-|-|-:|
-| Allocate, use and free a scratch buffer | 0.2 µs |
-| Free, allocate, use, sometimes wait, and complete, with 1,000 blocks on 4 streams | 1.2 µs |
-| The same on 16 streams, and on 64 | 1.8 µs, 4 µs |
-| The same with a million blocks on 4 streams | 4.5 µs |
-| Find a wait for a small block among a million held-up pieces | 0.6 µs |
-| Find a wait for one block that spans all million of them | 70 ms |
+| Load | Engine | Time |
+|-|-|-:|
+| A training job on 8 streams: an allocation, with its uses, free, waits and completions | packed | 0.3 µs |
+| Allocate, use and free a scratch buffer | packed | 0.2 µs |
+| Make an allocator, and allocate its first block | packed | 0.5 µs |
+| Pass a block between two streams, above 10,000 pieces that a stalled one holds up | both | 1.8 µs |
+| Free, allocate, use, sometimes wait, and complete, with 1,000 blocks on 4 streams in 1 TiB | general | 2.3 µs |
+| The same on 16 streams, and on 64 | general | 3.4 µs, 7.4 µs |
+| The same with a million blocks on 4 streams | general | 8.2 µs |
+| Find a wait for a small block among a million held-up pieces | general | 0.9 µs |
+| Find a wait for one block that spans all million of them | general | 50 ms |
+
+The training job's whole process peaks at about 1.4 MB.
+
+The packed engine's search skims a summary of 32 leaves at a time, and in the training job looks inside about three. The general engine's goes down a tree that's no deeper than an offset has bits. Beyond that, a call takes time for each piece that it spans or releases, and that time grows with the number of streams.
 
 ## What's proved, checked and tested
-**Proved:** a clock is accepted as covering another exactly when none of its counters is lower. Merging two clocks gives one that a stream covers exactly when it covers both, so a merge neither drops a restriction nor invents one. That the allocator gives those two functions the right clocks is only tested.
+**Proved:** in both engines, a clock is accepted as covering another exactly when none of its counters is lower. Merging two clocks gives one that a stream covers exactly when it covers both, so a merge neither drops a restriction nor invents one. That the allocator gives those functions the right clocks is only tested, and so is the packed engine's shortening of them, which leaves out work that the rest of a clock implies or that every stream comes after.
 
 **Checked on every call:** before `allocate` hands out a block, it compares the block's clock with the stream's, and panics if the block isn't safe. Indexes and sums that aren't proved are checked at run time too.
 
 **Only tested:** everything else, including that the loops end.
-- tests/model.tests compares random calls with a plain version that keeps a set of uses for each byte. It checks that a block is safe, that a safe one is found whenever there is one, that a wait is enough and names no needless event, that merged blocks keep their restrictions, and that no byte is shared or lost.
+- tests/model.tests compares random calls with a plain version that keeps a set of uses for each byte. It checks that a block is safe, that a safe one is found whenever there is one, that a wait is enough and names no needless event, that merged blocks keep their restrictions, and that no byte is shared or lost. It tries both engines.
+- packed/packed.tests checks that the two engines give the same answer to each of many random calls, including after a handover. test/training.sh checks the training job's answers against those that the general engine gave.
 - tests/device.tests runs the streams at once on a simulated device, at different speeds, and checks that no work finds its bytes reused and that the waits never deadlock.
 - test/scale.sh runs the benchmark's loads of a million blocks.
