@@ -6,7 +6,6 @@ import random
 import streamalloc { Allocator, Block, Event }
 
 const capacity = 256
-const streams = 4
 
 // `age` counts the blocks that were allocated before this one.
 data Buffer { block: Block, age: Int }
@@ -14,9 +13,13 @@ data Buffer { block: Block, age: Int }
 type Command = run(Buffer) | wait(Event)
 
 type Device {
-  queues: List<Deque<Command>> = List.filled(streams, Deque<Command>()),
-  done: List<Int> = List.filled(streams, 0),
+  queues: List<Deque<Command>>,
+  done: List<Int>,
   last_user: List<Int> = List.filled(capacity, 0),
+}
+
+fn Device.new(streams: Int) -> Device {
+  Device { queues: List.filled(streams, Deque<Command>()), done: List.filled(streams, 0) }
 }
 
 // Runs a stream's next command, unless that's a wait which isn't over.
@@ -35,12 +38,7 @@ fn Device.step(edit self, stream: Int) {
   @queues[stream].pop_front()
 }
 
-type Host {
-  memory: Allocator,
-  device: Device = Device {},
-  buffers: List<Buffer> = [],
-  allocations: Int = 0,
-}
+type Host { memory: Allocator, device: Device, buffers: List<Buffer> = [], allocations: Int = 0 }
 
 fn Host.wait(edit self, stream: Int, events: [Event]) {
   for event in events {
@@ -75,9 +73,10 @@ fn Host.use(edit self, stream: Int, buffer: Buffer) {
 }
 
 test "however the streams interleave, no work finds its bytes reused" (seed: u32) {
-  // Eight idle streams are too many for the packed engine, so those runs try the general one.
+  // More than eight streams are too many for the packed engine, so those runs try the general one.
   var rng = random.new(seed)
-  var host = Host { memory: Allocator(capacity, streams + 8 * rng.below(2)) }
+  streams = [4, 8, 9, 13][rng.below(4)]
+  var host = Host { memory: Allocator(capacity, streams), device: Device(streams) }
 
   // Streams run at very different speeds, and one with 0 stands still until the end.
   speeds = List.filled_by(streams, _ => rng.below(4))

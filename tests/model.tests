@@ -16,16 +16,17 @@ type Model {
   up_to: Map<Event, Set<Event>> = Map(),  // Each event, with all that comes before it.
   finished: Set<Event> = Set(),
   held: List<Held> = [],
+  newest_end: Int = 0,  // Where the newest block ends.
 }
 
 fn Model.is_after(self, stream: Int, uses: Set<Event>) -> Bool {
   uses.all(event => @queued[stream].has(event) or @finished.has(event))
 }
 
-fn Model.lowest_run(self, size: Int, fits: fn(Byte) -> Bool) -> Int? {
+fn Model.lowest_run(self, size: Int, from: Int, fits: fn(Byte) -> Bool) -> Int? {
   var run = 0
   for offset, byte in @bytes {
-    run = if byte.is_free and fits(byte) { run + 1 } else { 0 }
+    run = if offset >= from and byte.is_free and fits(byte) { run + 1 } else { 0 }
     if run == size { return offset + 1 - size }
   }
 
@@ -33,7 +34,18 @@ fn Model.lowest_run(self, size: Int, fits: fn(Byte) -> Bool) -> Int? {
 }
 
 fn Model.safe_offset(self, stream: Int, size: Int) -> Int? {
-  @lowest_run(size, byte => @is_after(stream, byte.uses))
+  @lowest_run(size, 0, byte => @is_after(stream, byte.uses))
+}
+
+// The bytes that a wait is for.
+fn Model.awaited_offset(self, size: Int) -> Int? {
+  @lowest_run(size, @newest_end, _ => true) else @lowest_run(size, 0, _ => true)
+}
+
+fn Model.uses_of(self, offset: Int, size: Int) -> Set<Event> {
+  var uses = Set<Event>()
+  for byte in @bytes[offset..offset + size] { uses.add_all(byte.uses) }
+  uses
 }
 
 fn Model.wait(edit self, stream: Int, event: Event) { @queued[stream].add_all(@before(event)) }
@@ -54,7 +66,7 @@ fn Model.after_waits(self, stream: Int, events: [Event]) -> Model {
 
 fn allocate(edit memory: Allocator, edit model: Model, stream: Int, asked: Int) {
   size = asked.round_up(model.alignment)
-  if model.lowest_run(size, _ => true) is none {
+  awaited = model.awaited_offset(size) else {
     expect memory.allocate(stream, asked) fails :out_of_memory
     return
   }
@@ -62,14 +74,16 @@ fn allocate(edit memory: Allocator, edit model: Model, stream: Int, asked: Int) 
   match memory.allocate(stream, asked) {
     :ready(block) => {
       expect block.offset == model.safe_offset(stream, size) and block.size == size
-      var earlier = Set<Event>()
-      for byte in model.bytes[block.offset..block.offset + size] { earlier.add_all(byte.uses) }
+      earlier = model.uses_of(block.offset, size)
       model.bytes[block.offset..block.offset + size].fill(Byte { is_free: false, uses: earlier })
       model.held.push(Held { block, earlier })
+      model.newest_end = block.offset + size
     }
     :wait_for(events) => {
       expect model.safe_offset(stream, size) is none
-      expect model.after_waits(stream, events).safe_offset(stream, size) is not none
+      uses = model.uses_of(awaited, size)
+      expect events.all(event => uses.has(event))
+      expect model.after_waits(stream, events).is_after(stream, uses)
       expect memory.allocate(stream, asked) == :wait_for(events)
 
       var trial = copy memory
@@ -85,6 +99,7 @@ fn use(edit memory: Allocator, edit model: Model, stream: Int, held: [Held]) {
     after = model.after_waits(stream, events)
     expect not held.all(one => model.is_after(stream, one.earlier))
     expect held.all(one => after.is_after(stream, one.earlier))
+    expect events.all(needed => held.any(one => one.earlier.has(needed)))
     return
   }
 
@@ -105,8 +120,13 @@ fn free(edit memory: Allocator, edit model: Model, index: Int) {
   for edit byte in model.bytes[block.offset..block.offset + block.size] { byte.is_free = true }
 }
 
-fn take_step(edit memory: Allocator, edit model: Model, edit rng: random.Rng, completions: Int) {
-  stream = rng.below(model.queued.size)
+fn take_step(
+  edit memory: Allocator,
+  edit model: Model,
+  edit rng: random.Rng,
+  stream: Int,
+  completions: Int,
+) {
   recent = model.up_to.keys()
   match rng.below(20 + completions) {
     0..=5 =>
@@ -130,10 +150,15 @@ fn take_step(edit memory: Allocator, edit model: Model, edit rng: random.Rng, co
 test "the allocator agrees with a plain version that tracks every byte" (seed: u32) {
   set_time_limit(120s)
   var rng = random.new(seed)
-  (capacity, streams, alignment) = (1 + rng.below(48), 1 + rng.below(5), 1 + rng.below(3))
+  (capacity, alignment) = (1 + rng.below(48), 1 + rng.below(3))
 
-  // Eight idle streams are too many for the packed engine, so those runs try the general one.
-  var memory = Allocator(capacity, streams + 8 * rng.below(2), alignment)
+  // Half of the runs have too many streams for the packed engine. Any of them may be at work.
+  streams = [rng.between(1, 8), rng.between(9, 20)][rng.below(2)]
+  var working = List.filled_by(streams, stream => stream)
+  rng.shuffle(edit working)
+  working.truncate([rng.between(1, 5), streams][rng.below(2)])
+
+  var memory = Allocator(capacity, streams, alignment)
   var model = Model {
     alignment,
     bytes: List.filled(capacity, Byte {}),
@@ -143,7 +168,8 @@ test "the allocator agrees with a plain version that tracks every byte" (seed: u
   // In some runs nothing ever completes, so that restrictions pile up.
   completions = rng.below(4)
   for _ in 0..200 {
-    take_step(edit memory, edit model, edit rng, completions)
+    stream = working[rng.below(working.size)]
+    take_step(edit memory, edit model, edit rng, stream, completions)
     expect memory.allocated_bytes == model.bytes.count(byte => not byte.is_free)
   }
 
