@@ -1,0 +1,222 @@
+// A plain version of the allocator that's quick enough for a real job. It keeps the region as a
+// list of stretches, which it scans from the start. Its clocks are whole, and are never shortened.
+//
+// `Checked` makes each call on both, and panics if their answers differ.
+
+import random
+import streamalloc { Allocation, Allocator, Block, Event }
+
+// For each stream, a number of pieces of work.
+type Clock = List<Int>
+
+// `uses` is the work that has touched these bytes. For a block, `earlier` is the part of it that
+// came before the block was handed out.
+data Stretch { start: Int, end: Int, is_free: Bool, uses: Clock, earlier: Clock = [] }
+
+type Plain {
+  stretches: List<Stretch>,
+  known: List<Clock>,  // For each stream, the work that ends before it starts anything more.
+  up_to: Map<Event, Clock> = Map(),  // Each event, with all that comes before it.
+  newest_end: Int = 0,
+}
+
+fn Plain.new(usable: Int, streams: Int) -> Plain {
+  nothing = List.filled(streams, 0)
+  Plain {
+    stretches: [Stretch { start: 0, end: usable, is_free: true, uses: nothing }],
+    known: List.filled(streams, nothing),
+  }
+}
+
+fn add(edit clock: Clock, other: Clock) {
+  for stream, count in other { clock[stream] = max(clock[stream], count) }
+}
+
+fn Plain.is_after(self, stream: Int, uses: Clock) -> Bool {
+  every other, count in uses { count <= @known[stream][other] }
+}
+
+fn Plain.clock_of(self, event: Event) -> Clock { @up_to.get(event) else panic("no such event") }
+
+fn Plain.lowest_run(self, size: Int, from: Int, fits: fn(Stretch) -> Bool) -> Int? {
+  var start = from
+  for stretch in @stretches {
+    if not (stretch.is_free and fits(stretch)) { start = max(stretch.end, from) }
+    if stretch.end - start >= size { return start }
+  }
+
+  none
+}
+
+fn Plain.index_at(self, offset: Int) -> Int { @stretches.partition_point(one => one.end <= offset) }
+
+fn Plain.uses_of(self, start: Int, end: Int) -> Clock {
+  var uses = List.filled(@known.size, 0)
+  for stretch in @stretches[@index_at(start)..=@index_at(end - 1)] { add(edit uses, stretch.uses) }
+  uses
+}
+
+// The uses that a stream doesn't come after, less those that another of them comes after.
+fn Plain.missing(self, stream: Int, uses: Clock) -> List<Event> {
+  latest = List.filled_by(uses.size, other => Event { stream: other, number: uses[other] })
+  unknown = latest.filter(event => event.number > @known[stream][event.stream])
+  unknown.filter(event => unknown.count(one => @clock_of(one)[event.stream] >= event.number) == 1)
+}
+
+// A safe run starts where a stretch does, so only its last stretch can be split.
+fn Plain.take_run(edit self, start: Int, end: Int) {
+  uses = @uses_of(start, end)
+  @stretches.remove_range(@index_at(start), @index_at(end))
+  at = @index_at(end)
+  if edit @stretches.get(at) is some(next) { next.start = end }
+  @stretches.insert(at, Stretch { start, end, is_free: false, uses, earlier: uses })
+  @newest_end = end
+}
+
+pub type Checked {
+  memory: Allocator,
+  plain: Plain,
+  pub readonly blocks: List<Block> = [],
+  pub readonly events: List<Event> = [],
+  pub readonly waits_offered: Int = 0,
+}
+
+pub fn Checked.new(capacity: Size, streams: Int, alignment: Int) -> Checked {
+  Checked {
+    memory: Allocator(capacity, streams, alignment),
+    plain: Plain(capacity - capacity % alignment, streams),
+  }
+}
+
+// How many free stretches have a block right after them. No engine can join two of those.
+pub fn Checked.gaps(self) -> Int {
+  stretches = @plain.stretches
+  var count = 0
+  for at in 1..stretches.size {
+    count += Int(stretches[at - 1].is_free and not stretches[at].is_free)
+  }
+
+  count
+}
+
+// Returns none if the region is out of memory.
+pub fn Checked.allocate(edit self, stream: Int, asked: Int) -> ignorable Allocation? {
+  size = asked.round_up(@memory.alignment)
+  answer: Allocation? = @memory.allocate(stream, asked) catch :out_of_memory { none }
+  if @plain.lowest_run(size, 0, one => @plain.is_after(stream, one.uses)) is some(start) {
+    some(:ready(block)) = answer else panic("the bytes at {start} are safe")
+    if (block.offset, block.size) != (start, size) { panic("{block.offset} should be {start}") }
+    @plain.take_run(start, start + size)
+    @blocks.push(block)
+    return answer
+  }
+
+  awaited =
+    @plain.lowest_run(size, @plain.newest_end, _ => true) else @plain.lowest_run(size, 0, _ => true)
+  if awaited is some(start) {
+    events = @plain.missing(stream, @plain.uses_of(start, start + size))
+    if answer != :wait_for(events) { panic("the stream should wait for {events}") }
+    @waits_offered += 1
+  } else if answer is not none {
+    panic("no {size} bytes in a row are free")
+  }
+
+  answer
+}
+
+// Waits first, if the use is refused.
+pub fn Checked.use(edit self, stream: Int, blocks: [Block]) -> ignorable Event {
+  var earlier = List.filled(@plain.known.size, 0)
+  for block in blocks {
+    add(edit earlier, @plain.stretches[@plain.index_at(block.offset)].earlier)
+  }
+
+  needed = @plain.missing(stream, earlier)
+  if not needed.is_empty() {
+    told: List<Event> = {
+      _ = @memory.use(stream, blocks)
+      []
+    } catch :must_wait(events) {
+      events
+    }
+
+    if told != needed { panic("the use should wait for {needed}, and not {told}") }
+    for event in needed { @wait(stream, event) }
+  }
+
+  event = @queue(stream, blocks)
+  @plain.up_to[event] = @plain.known[stream]
+  @events.push(event)
+  for block in blocks {
+    @plain.stretches[@plain.index_at(block.offset)].uses[stream] = event.number
+  }
+
+  event
+}
+
+// Queues work that uses no block, and that no later call names.
+pub fn Checked.keep_busy(edit self, stream: Int, count: Int) {
+  for _ in 0..count { _ = @queue(stream, []) }
+}
+
+fn Checked.queue(edit self, stream: Int, blocks: [Block]) -> Event {
+  @plain.known[stream][stream] += 1
+  event = Event { stream, number: @plain.known[stream][stream] }
+  if @memory.use(stream, blocks) != event { panic("the work should be {event}") }
+  event
+}
+
+// Frees `blocks[index]`, whose place the last block takes.
+pub fn Checked.free(edit self, index: Int) {
+  block = @blocks.swap_remove(index)
+  @memory.free(block)
+  @plain.stretches[@plain.index_at(block.offset)].is_free = true
+}
+
+pub fn Checked.wait(edit self, stream: Int, event: Event) {
+  @memory.wait(stream, event)
+  clock = @plain.clock_of(event)
+  add(edit @plain.known[stream], clock)
+}
+
+pub fn Checked.complete(edit self, event: Event) {
+  @memory.complete(event)
+  clock = @plain.clock_of(event)
+  for edit known in @plain.known { add(edit known, clock) }
+}
+
+// What a random job is like. Blocks have up to `largest` bytes, and most are far smaller. Waits and
+// completions are for one of the last `lag` events, and each is that many calls in 100.
+pub data Job { largest: Int, lag: Int = 50, waits: Int = 10, completions: Int = 2 }
+
+// Makes random calls, which steer the number of blocks toward `goal`.
+pub fn Checked.run(edit self, edit rng: random.Rng, job: Job, goal: Int, calls: Int) {
+  for _ in 0..calls {
+    stream = rng.below(@plain.known.size)
+    choice = rng.below(100)
+    if choice < job.waits + job.completions {
+      event = rng.choice(@events.last_items(job.lag)) else continue
+      if choice < job.waits { @wait(stream, event) } else { @complete(event) }
+    } else if choice >= 70 {
+      @use(stream, List.filled_by(rng.below(4), _ => rng.choice(@blocks)).filter_map(one => one))
+    } else if @blocks.size > 0 and rng.below(4) < (if @blocks.size < goal { 1 } else { 3 }) {
+      index = rng.below(@blocks.size)
+      if rng.below(4) > 0 { @use(stream, [@blocks[index]]) }
+      @free(index)
+    } else {
+      size = 1 + rng.below(max(job.largest >> [0, 3, 5, 5, 6, 6, 6, 6][rng.below(8)], 1))
+      if @allocate(stream, size) is some(:wait_for(events)) and rng.below(2) == 0 {
+        for event in events { @wait(stream, event) }
+        if @allocate(stream, size) is not some(:ready(_)) { panic("the wait wasn't enough") }
+      }
+    }
+  }
+}
+
+// Frees and completes everything, after which the whole region has to fit in one block.
+pub fn Checked.finish(edit self) {
+  while @blocks.size > 0 { @free(@blocks.size - 1) }
+  for stream in 0..@plain.known.size { @complete(@use(stream, [])) }
+  usable = @memory.capacity - @memory.capacity % @memory.alignment
+  if @allocate(0, usable) is not some(:ready(_)) { panic("some bytes were lost") }
+}

@@ -1,0 +1,32 @@
+const most_packed_units = (1 << 31) - 2
+
+test "the allocator agrees with a list of stretches, in regions of every size" (seed: u32) {
+  set_time_limit(120s)
+  var rng = random.new(seed)
+  alignment = [1, 3, 256, 1 << 25][rng.below(4)]
+
+  // The last is one unit too many for the packed engine.
+  units = [2000, 1 << 20, most_packed_units, most_packed_units, most_packed_units + 1][rng.below(5)]
+  streams = [2, 3, 8, 8, 8, 9, 17, 70][rng.below(8)]
+  capacity = units * alignment + rng.below(alignment)
+  var checked = Checked(capacity, streams, alignment)
+  job = Job { largest: capacity / 8, waits: rng.below(20), completions: rng.below(3) }
+  for goal in [200, 20, 100] { checked.run(edit rng, job, goal, calls: 500) }
+  checked.finish()
+}
+
+test "the last units of the packed engine's largest region are handed out, held up and reused" {
+  alignment = each(1, 3, 1 << 25)
+  var checked = Checked(most_packed_units * alignment, 2, alignment)
+  checked.allocate(0, (most_packed_units - 40) * alignment)
+  for _ in 0..41 { checked.allocate(0, alignment) }
+  expect checked.blocks.size == 41
+
+  for index in reverse 1..41 {
+    checked.use(index % 2, [checked.blocks[index]])
+    checked.free(index)
+  }
+
+  expect checked.allocate(1, 40 * alignment) is some(:wait_for(_))
+  checked.finish()
+}
