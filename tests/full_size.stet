@@ -1,0 +1,78 @@
+// Takes the packed engine to each of its real limits and past it, and compares every answer with
+// the plain version's. It's too slow unless it's optimized, so test/full_size.sh builds it.
+
+import random
+import ./plain { Checked, Job }
+
+// The largest region that the packed engine takes, at this alignment.
+const alignment = 256
+const capacity = ((1 << 31) - 2) * alignment
+
+// A stamp has room for this much of one stream's work.
+const stamp_room = 1 << 24
+
+// A leaf has at most 16 pieces, so 3,200 gaps take at least 200 leaves.
+fn hundreds_of_leaves(edit rng: random.Rng) {
+  var checked = Checked(capacity, 8, alignment)
+  job = Job { largest: capacity / 1000, lag: 500, waits: rng.between(2, 15) }
+  for _ in 0..2 {
+    checked.run(edit rng, job, goal: 14_000, calls: 55_000)
+    for _ in 0..6000 { checked.free(rng.below(checked.blocks.size)) }
+    if checked.gaps() < 3200 { panic("there are only {checked.gaps()} gaps") }
+    checked.run(edit rng, job, goal: 8000, calls: 10_000)
+    checked.run(edit rng, job, goal: 0, calls: 30_000)
+  }
+
+  if checked.waits_offered == 0 { panic("no wait was compared") }
+  checked.finish()
+}
+
+// Streams run out of stamps in turn, while blocks are in use and pieces are held up. In the last
+// round, no other stream comes after the busy one, so counting afresh doesn't help.
+fn stamps_run_out(edit rng: random.Rng) {
+  var checked = Checked(capacity, 8, alignment)
+  job = Job { largest: capacity / 40 }
+  for (stream, is_stalled) in [(7, false), (0, false), (7, false), (3, true)] {
+    checked.keep_busy(stream, stamp_room - 3000)
+    if not is_stalled { checked.complete(checked.use(stream, [])) }
+
+    // Each piece of work near the limit comes right after a wait, which looks one stamp ahead.
+    for _ in 0..4000 {
+      checked.wait(stream, checked.use((stream + 1) % 8, []))
+      checked.use(stream, [])
+      if not is_stalled { checked.run(edit rng, job, goal: 500, calls: 1) }
+    }
+
+    checked.run(edit rng, job, goal: 500, calls: 5000)
+    for other in 0..8 { checked.complete(checked.use(other, [])) }
+  }
+
+  checked.finish()
+}
+
+// Pieces with different restrictions stay apart, and these don't fit in 2,048 leaves.
+fn too_many_leaves(edit rng: random.Rng) {
+  var checked = Checked(capacity, 8, alignment)
+  for _ in 0..36_000 { checked.allocate(0, capacity / 36_100) }
+  for _ in 0..34_000 {
+    index = rng.below(checked.blocks.size)
+    for _ in 0..1 + rng.below(2) { checked.use(rng.below(8), [checked.blocks[index]]) }
+    checked.free(index)
+  }
+
+  checked.run(edit rng, Job { largest: capacity / 3000, lag: 50_000 }, goal: 3000, calls: 5000)
+  checked.finish()
+}
+
+// The argument is a seed, which is optional.
+fn main() {
+  seed = match Env.args().first() {
+    some(arg) => arg.to_int() else panic("the argument is a seed")
+    none => 1
+  }
+
+  var rng = random.new(seed)
+  hundreds_of_leaves(edit rng)
+  stamps_run_out(edit rng)
+  too_many_leaves(edit rng)
+}
