@@ -33,16 +33,69 @@ pub fn merged_keeps_both(edit clock: [Int], other: [Int], known: [Int]) {
 }
 
 // Numbered clocks, side by side in one list so that none needs an allocation of its own.
-pub type ClockTable { streams: Size, counters: List<Int> }
+pub type ClockTable { pub readonly streams: Size, counters: List<Int> }
+
+// One counter. Those of the rows that the table has yet to grow are 0.
+pub spec fn ClockTable.at(self, row: Int, stream: Int) -> Int {
+  opaque
+  if row >= 0 and 0 <= stream < @streams {
+    @counters.get(row * @streams + stream) else 0
+  } else {
+    0
+  }
+}
 
 // Every counter starts at 0.
 pub fn ClockTable.new(streams: Size, rows: Size = 0) -> ClockTable {
+  claim result.streams == streams
+  claim every row: Int, stream: Int { result.at(row, stream) == 0 }
+
   ClockTable { streams, counters: List.filled(streams * rows, 0) }
 }
 
-pub fn ClockTable.row(self, number: Int) -> edit [Int] {
+pub fn ClockTable.row(self, number: Int) -> [Int] {
+  claim result.size == @streams
+  claim every stream in 0..@streams { result[stream] == @at(number, stream) }
+
   @counters[number * @streams..(number + 1) * @streams]
 }
 
+pub fn ClockTable.set(edit self, row: Int, stream: Int, count: Int) {
+  claim @streams == old @streams and 0 <= stream < @streams and @at(row, stream) == count
+  claim every other: Int, lane: Int {
+    (other == row and lane == stream) or @at(other, lane) == (old self).at(other, lane)
+  }
+
+  @counters[row * @streams..(row + 1) * @streams][stream] = count
+}
+
+pub fn ClockTable.set_row(edit self, row: Int, clock: [Int]) {
+  claim @streams == old @streams and clock.size == @streams
+  claim every stream in 0..@streams { @at(row, stream) == clock[stream] }
+  claim every other: Int, lane: Int {
+    other == row or @at(other, lane) == (old self).at(other, lane)
+  }
+
+  @counters[row * @streams..(row + 1) * @streams].copy_from(clock)
+}
+
+pub fn ClockTable.merge_into(edit self, row: Int, clock: [Int]) {
+  claim @streams == old @streams and clock.size == @streams
+  claim every stream in 0..@streams {
+    @at(row, stream) == max((old self).at(row, stream), clock[stream])
+  }
+
+  claim every other: Int, lane: Int {
+    other == row or @at(other, lane) == (old self).at(other, lane)
+  }
+
+  merge(edit @counters[row * @streams..(row + 1) * @streams], clock)
+}
+
 // Adds clocks of zeros until there are at least `rows`.
-pub fn ClockTable.grow_to(edit self, rows: Size) { @counters.grow_to(rows * @streams, 0) }
+pub fn ClockTable.grow_to(edit self, rows: Size) {
+  claim @streams == old @streams
+  claim every row: Int, stream: Int { @at(row, stream) == (old self).at(row, stream) }
+
+  @counters.grow_to(rows * @streams, 0)
+}

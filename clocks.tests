@@ -13,7 +13,7 @@ test "a merged clock has the later counter for each stream" {
 
 test "a table's clocks are separate, and survive its growth" {
   var table = ClockTable(2, 2)
-  table.row(1).copy_from([5, 6])
+  table.set_row(1, [5, 6])
   table.grow_to(3)
   table.grow_to(1)
   expect table.row(0) == [0, 0] and table.row(1) == [5, 6] and table.row(2) == [0, 0]

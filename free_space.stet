@@ -57,7 +57,7 @@ pub fn FreeSpace.add(edit self, start: Int, end: Int, uses: [Int], timeline: Tim
   @restrictions.grow_to(piece + 1)
   for stream, number in uses {
     is_pending = number > timeline.finished()[stream]
-    @restrictions.row(piece)[stream] = if is_pending { number } else { 0 }
+    @restrictions.set(piece, stream, if is_pending { number } else { 0 })
     if is_pending { @waitlists.add(piece, Event { stream, number }) }
   }
 
@@ -94,7 +94,8 @@ pub fn FreeSpace.restriction_of_run(self, size: Int, from: Int) -> List<Int>? {
 // Opens to a stream the pieces that its latest wait made safe.
 pub fn FreeSpace.after_wait(edit self, stream: Int, timeline: Timeline) {
   for other, number in timeline.clock(stream) {
-    seen = replace(edit @seen.row(stream)[other], number)
+    seen = @seen.row(stream)[other]
+    @seen.set(stream, other, number)
     if other == stream { continue }
     @waitlists.each(other, seen, number, piece => {
       find_views(@restrictions.row(piece), timeline, edit @is_open)
@@ -107,7 +108,7 @@ pub fn FreeSpace.after_wait(edit self, stream: Int, timeline: Timeline) {
 pub fn FreeSpace.after_completion(edit self, timeline: Timeline) {
   for stream, finished in timeline.finished() {
     while @waitlists.pop_finished(stream, finished) is some(piece) {
-      @restrictions.row(piece)[stream] = 0
+      @restrictions.set(piece, stream, 0)
       find_views(@restrictions.row(piece), timeline, edit @is_open)
       @tree.set_views(piece, @is_open)
       @merge_with_equals(piece)

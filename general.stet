@@ -38,8 +38,8 @@ pub fn General.resume(take order: Timeline, take space: FreeSpace) -> General {
 pub fn General.set_uses(edit self, slot: Int, earlier: [Int], all: [Int]) {
   @earlier_uses.grow_to(slot + 1)
   @all_uses.grow_to(slot + 1)
-  @earlier_uses.row(slot).copy_from(earlier)
-  @all_uses.row(slot).copy_from(all)
+  @earlier_uses.set_row(slot, earlier)
+  @all_uses.set_row(slot, all)
 }
 
 // Gives a slot the lowest `size` bytes in a row that are safe for a stream, and returns their
@@ -53,8 +53,8 @@ pub fn General.take_safe(edit self, stream: Int, size: Int, slot: Int) -> Int? {
 
   @earlier_uses.grow_to(slot + 1)
   @all_uses.grow_to(slot + 1)
-  @earlier_uses.row(slot).copy_from(@restriction)
-  @all_uses.row(slot).copy_from(@restriction)
+  @earlier_uses.set_row(slot, @restriction)
+  @all_uses.set_row(slot, @restriction)
   offset
 }
 
@@ -71,7 +71,7 @@ pub fn General.use(edit self, stream: Int, count: Int, slot_of: fn(Int) -> Int) 
   }
 
   number = @timeline.submit(stream).number
-  for index in 0..count { @all_uses.row(slot_of(index))[stream] = number }
+  for index in 0..count { @all_uses.set(slot_of(index), stream, number) }
   number
 }
 

@@ -1,7 +1,9 @@
 // Does timeline.stet's job in stamps: it tracks which work must already have happened when each
 // stream's next work starts.
 
-import ../timeline { Event, Timeline }
+import ../clocks { ClockTable }
+import ../snapshots { Snapshot }
+import ../timeline { Epoch, Event, Timeline }
 import ./stamps { Stamp, Stamps, Stream, max_stamp, max_streams }
 
 // Old epochs are looked for whenever a stream has a multiple of this many.
@@ -15,15 +17,78 @@ pub type Order {
   known: [Stamps; max_streams],
 
   // A stamp counts its stream's work from here.
-  bases: [Int; max_streams] = [0; max_streams],
+  pub readonly bases: [Int; max_streams] = [0; max_streams],
 
   // For each stream, oldest first, its clock as each wait left it. The stream's own lane has the
   // first work that came after the wait.
   epochs: List<Deque<Stamps>>,
 }
+  claim 1 <= @streams <= max_streams and @epochs.size == @streams
+  claim every base in @bases { base >= 0 }
+  claim every stream in @streams..max_streams, lane in 0..max_streams {
+    @known[stream][lane] == max_stamp
+  }
+
+  // No clock has work that hasn't been queued.
+  claim every stream in 0..@streams {
+    stamps.is_full_clock(@known[stream]) and is_queued(@known[stream], @known)
+  }
+  claim every stream in 0..@streams, epoch in @epochs[stream] { is_epoch(stream, epoch, @known) }
+
+spec fn is_queued(clock: Stamps, known: [Stamps; max_streams]) -> Bool {
+  every lane in 0..max_streams { clock[lane] <= known[lane][lane] }
+}
+
+spec fn is_epoch(stream: Int, epoch: Stamps, known: [Stamps; max_streams]) -> Bool {
+  stamps.is_clock(epoch) and every lane in 0..max_streams {
+    epoch[lane] <= known[lane][lane] + if lane == stream { max_streams } else { 0 }
+  }
+}
+
+// The number of the work that a lane's stamp stands for.
+pub spec fn Order.number(self, lane: Stream, stamp: Int) -> Int {
+  @bases[lane] + stamp / max_streams
+}
+
+// Whether a snapshot has all the work in a clock.
+pub spec fn Order.is_within(self, clock: Stamps, snapshot: Snapshot) -> Bool {
+  every lane in 0..@streams { @number(lane, clock[lane]) <= snapshot.count(lane) }
+}
+
+// These four mean what a Timeline's do.
+pub spec fn Order.queued(self, stream: Stream) -> Int { @number(stream, @known[stream][stream]) }
+
+pub spec fn Order.has_moved_on(self, stream: Stream, snapshot: Snapshot) -> Bool {
+  snapshot.count(stream) > @queued(stream)
+}
+
+pub spec fn Order.is_before(self, snapshot: Snapshot) -> Bool {
+  any stream in 0..@streams { @has_moved_on(stream, snapshot) }
+}
+
+pub spec fn Order.agrees_with(self, snapshot: Snapshot) -> Bool {
+  every stream in 0..@streams {
+    (if @has_moved_on(stream, snapshot) { @is_within(@known[stream], snapshot) })
+      and every epoch in @epochs[stream] {
+        if @number(stream, epoch[stream]) <= snapshot.count(stream) { @is_within(epoch, snapshot) }
+      }
+  }
+}
+
+pub spec fn Order.has_run(self, stamp: Stamp, snapshot: Snapshot) -> Bool {
+  stream = Int(stamp) % max_streams
+  @number(stream, stamp) <= snapshot.count(stream)
+}
+
+pub spec fn Order.has_stamp(self, stamp: Stamp) -> Bool {
+  stream = Int(stamp) % max_streams
+  stream < @streams and stamp <= @known[stream][stream]
+}
 
 pub fn Order.new(streams: Size) -> Order {
-  require streams <= max_streams
+  require 1 <= streams <= max_streams
+  claim result.streams == streams and every stream in 0..streams { result.queued(stream) == 0 }
+  claim every snapshot: Snapshot { result.agrees_with(snapshot) }
 
   var known: [Stamps; max_streams] = [[max_stamp; max_streams]; max_streams]
   for stream in 0..streams {
@@ -38,6 +103,9 @@ pub inline fn Order.clock(self, stream: Stream) -> Stamps { @known[stream] }
 
 // The work that every stream comes after. It's as good as finished, since it can hold up nothing.
 pub inline fn Order.settled(self) -> Stamps {
+  claim stamps.is_full_clock(result)
+  claim every stream in 0..@streams, lane in 0..max_streams { result[lane] <= @known[stream][lane] }
+
   var least = @known[0]
   for stream in 1..max_streams {
     for lane in 0..max_streams { least[lane] = min(least[lane], @known[stream][lane]) }
@@ -53,6 +121,14 @@ pub inline fn Order.event(self, stamp: Stamp) -> Event {
 
 // An event's stamp, or none if it hasn't been queued.
 pub inline fn Order.stamp(self, event: Event) -> Stamp? {
+  claim (result is not none)
+    == (0 <= event.stream < @streams and 1 <= event.number <= @queued(event.stream))
+  claim if result is some(stamp) {
+    @has_stamp(stamp)
+      and stamp % max_streams == event.stream
+      and @number(event.stream, stamp) == max(event.number, @bases[event.stream])
+  }
+
   Event { stream, number } = event
   if not 0 <= stream < @streams or number < 1 { return none }
   count = number - @bases[stream]
@@ -62,6 +138,17 @@ pub inline fn Order.stamp(self, event: Event) -> Stamp? {
 
 // Queues one piece of work.
 pub inline fn Order.submit(edit self, stream: Stream) -> Stamp {
+  proved require stream < @streams
+  claim @streams == old @streams and @bases == old @bases
+  claim result % max_streams == stream and @number(stream, result) == @queued(stream)
+  claim every lane in 0..@streams {
+    @queued(lane) == (old self).queued(lane) + Int(lane == stream)
+  }
+
+  claim every snapshot: Snapshot {
+    if (old self).agrees_with(snapshot) { @agrees_with(snapshot) }
+  }
+
   stamp: Stamp = @known[stream][stream] + max_streams
   @known[stream] = stamps.merged(@known[stream], stamps.only(stamp))
   stamp
@@ -69,10 +156,27 @@ pub inline fn Order.submit(edit self, stream: Stream) -> Stamp {
 
 // Orders the stream's later work after a stamp, and after all that the stamp comes after.
 pub simd fn Order.wait(edit self, stream: Stream, stamp: Stamp) {
+  proved require stream < @streams and @has_stamp(stamp)
+  claim @streams == old @streams and @bases == old @bases
+  claim every lane in 0..@streams { @queued(lane) == (old self).queued(lane) }
+  claim every snapshot: Snapshot {
+    if (old self).agrees_with(snapshot)
+        and (@has_run(stamp, snapshot) or not @has_moved_on(stream, snapshot)) {
+      @agrees_with(snapshot)
+    }
+  }
+
   before = @known[stream]
   if stamp <= before[stamps.stream_of(stamp)] { return }
   clock = stamps.merged(before, stamps.merged(@waited_for(stamp), stamps.only(stamp)))
   @known[stream] = clock
+  prove every snapshot: Snapshot {
+    if (old self).agrees_with(snapshot)
+        and (old self).has_run(stamp, snapshot)
+        and (old self).has_moved_on(stream, snapshot) {
+      (old self).is_within(clock, snapshot)
+    }
+  }
 
   first: Stamp = before[stream] + max_streams
   epoch = stamps.merged(clock, stamps.only(first))
@@ -82,6 +186,13 @@ pub simd fn Order.wait(edit self, stream: Stream, stamp: Stamp) {
   }
 
   @epochs[stream].push_back(epoch)
+  prove every snapshot: Snapshot {
+    if (old self).agrees_with(snapshot)
+        and (@has_run(stamp, snapshot) or not @has_moved_on(stream, snapshot)) {
+      @agrees_with(snapshot)
+    }
+  }
+
   if @epochs[stream].size % epochs_between_sweeps == 0 {
     _ = @drop_epochs(stream, @settled()[stream])
   }
@@ -89,6 +200,13 @@ pub simd fn Order.wait(edit self, stream: Stream, stamp: Stamp) {
 
 // Orders every stream's later work after a stamp, and after all that the stamp comes after.
 pub simd fn Order.complete(edit self, stamp: Stamp) {
+  proved require @has_stamp(stamp)
+  claim @streams == old @streams and @bases == old @bases
+  claim every lane in 0..@streams { @queued(lane) == (old self).queued(lane) }
+  claim every snapshot: Snapshot {
+    if (old self).agrees_with(snapshot) and @has_run(stamp, snapshot) { @agrees_with(snapshot) }
+  }
+
   finished = stamps.merged(@drop_epochs(stamps.stream_of(stamp), stamp), stamps.only(stamp))
   for stream in 0..max_streams { @known[stream] = stamps.merged(@known[stream], finished) }
 }
@@ -107,42 +225,167 @@ pub fn Order.missing(self, stream: Stream, needed: Stamps) -> List<Event> {
 
 // Counts each stream's stamps from its settled work, and returns the stamps that this had.
 pub fn Order.rebase(edit self) -> Stamps {
-  origin = @settled()
-  for stream in 0..@streams {
-    @bases[stream] = @event(origin[stream]).number
-    _ = @drop_epochs(stream, origin[stream])
-    for index in 0..@epochs[stream].size { stamps.rebase(edit @epochs[stream][index], origin) }
-    stamps.rebase(edit @known[stream], origin)
-    for lane in 0..max_streams { @known[stream][lane] |= i32(lane) }
+  claim @streams == old @streams and stamps.is_full_clock(result)
+  claim every lane in 0..@streams {
+    @bases[lane] == (old self).number(lane, result[lane])
+      and @queued(lane) == (old self).queued(lane)
   }
 
+  claim every snapshot: Snapshot {
+    if (old self).agrees_with(snapshot) and (old self).is_before(snapshot) {
+      @agrees_with(snapshot)
+    }
+  }
+
+  origin = @settled()
+  for stream in 0..@streams {
+    invariant @streams == old @streams and @bases == old @bases and @known == old @known
+    invariant every snapshot: Snapshot {
+      if (old self).agrees_with(snapshot) { @agrees_with(snapshot) }
+    }
+
+    _ = @drop_epochs(stream, origin[stream])
+  }
+
+  @count_from(origin)
   origin
+}
+
+fn Order.count_from(edit self, origin: Stamps) {
+  proved require stamps.is_full_clock(origin)
+  proved require every stream in 0..@streams, lane in 0..max_streams {
+    origin[lane] <= @known[stream][lane]
+  }
+
+  claim @streams == old @streams
+  claim every lane in 0..@streams {
+    @bases[lane] == (old self).number(lane, origin[lane])
+      and @queued(lane) == (old self).queued(lane)
+  }
+
+  claim every snapshot: Snapshot {
+    if (old self).agrees_with(snapshot) and (old self).is_within(origin, snapshot) {
+      @agrees_with(snapshot)
+    }
+  }
+
+  rebase_known(edit @known, @streams, origin)
+  rebase_epochs(edit @epochs, origin)
+  for lane in 0..max_streams { @bases[lane] += Int(origin[lane]) / max_streams }
+}
+
+fn rebase_known(edit known: [Stamps; max_streams], streams: Size, origin: Stamps) {
+  spec before = old known
+  proved require streams <= max_streams and stamps.is_full_clock(origin)
+  claim every stream in 0..max_streams, lane in 0..max_streams {
+    known[stream][lane]
+      == before[stream][lane] - if stream < streams { origin[lane] - lane } else { 0 }
+  }
+
+  for stream in 0..streams {
+    for lane in 0..max_streams { known[stream][lane] -= origin[lane] - i32(lane) }
+  }
+}
+
+fn rebase_epochs(edit epochs: [Deque<Stamps>], origin: Stamps) {
+  claim every stream in 0..epochs.size {
+    is_recounted(epochs[stream], (old epochs)[stream], origin)
+  }
+
+  for stream in 0..epochs.size {
+    invariant every done in 0..stream { is_recounted(epochs[done], (old epochs)[done], origin) }
+    invariant every rest in stream..epochs.size { identical(epochs[rest], (old epochs)[rest]) }
+
+    edit queue = epochs[stream]
+    for index in 0..queue.size {
+      invariant queue.size == (old epochs)[stream].size
+      invariant every done in 0..index {
+        stamps.is_recounted(queue[done], (old epochs)[stream][done], origin)
+      }
+
+      invariant every rest in index..queue.size { queue[rest] == (old epochs)[stream][rest] }
+
+      stamps.rebase(edit queue[index], origin)
+    }
+  }
+}
+
+spec fn is_recounted(after: Deque<Stamps>, before: Deque<Stamps>, origin: Stamps) -> Bool {
+  after.size == before.size
+    and every index in 0..after.size { stamps.is_recounted(after[index], before[index], origin) }
 }
 
 // A clock in the general form, with a number for each stream.
 pub fn Order.numbers(self, clock: Stamps) -> List<Int> {
+  claim result.size == @streams
+  claim every lane in 0..@streams { result[lane] == @number(lane, clock[lane]) }
+
   List.filled_by(@streams, stream => @bases[stream] + Int(clock[stream]) / max_streams)
 }
 
 // The same order in the general form, with the settled work as finished.
 pub fn Order.widened(self) -> Timeline {
-  var wide = Timeline(@streams)
-  for stream in 0..@streams {
-    for epoch in @epochs[stream] {
-      var clock = @numbers(epoch)
-      clock[stream] -= 1
-      wide.resume(stream, clock)
-    }
-
-    wide.resume(stream, @numbers(@known[stream]))
+  claim result.streams == @streams
+  claim every stream in 0..@streams { result.queued(stream) == @queued(stream) }
+  claim every snapshot: Snapshot {
+    if @agrees_with(snapshot) { result.agrees_with(snapshot) }
   }
 
-  for stream, number in @numbers(@settled()) { wide.complete(Event { stream, number }) }
+  var known = ClockTable(@streams, @streams + 1), epochs = List<Deque<Epoch>>()
+  settled = @settled()
+  known.set_row(@streams, @numbers(settled))
+  for stream in 0..@streams {
+    invariant known.streams == @streams and epochs.size == stream
+    invariant every lane in 0..@streams { known.at(@streams, lane) == @number(lane, settled[lane]) }
+    invariant every row in 0..stream, lane in 0..@streams {
+      known.at(row, lane) == @number(lane, @known[row][lane])
+    }
+
+    invariant every row in 0..stream { @are_widened(row, epochs[row]) }
+
+    known.set_row(stream, @numbers(@known[stream]))
+    epochs.push(@widened_epochs(stream))
+  }
+
+  Timeline.resume(known, epochs)
+}
+
+spec fn Order.are_widened(self, stream: Stream, wide: Deque<Epoch>) -> Bool {
+  stream < @streams
+    and wide.size == @epochs[stream].size
+    and every index in 0..wide.size { @is_widened(stream, @epochs[stream][index], wide[index]) }
+}
+
+spec fn Order.is_widened(self, stream: Stream, epoch: Stamps, wide: Epoch) -> Bool {
+  wide.first == @number(stream, epoch[stream])
+    and wide.clock.size == @streams
+    and every lane in 0..@streams {
+      wide.clock[lane] == @number(lane, epoch[lane]) - Int(lane == stream)
+    }
+}
+
+fn Order.widened_epochs(self, stream: Stream) -> Deque<Epoch> {
+  claim @are_widened(stream, result)
+
+  var wide = Deque<Epoch>()
+  for index, epoch in @epochs[stream] {
+    invariant wide.size == index
+    invariant every done in 0..index { @is_widened(stream, @epochs[stream][done], wide[done]) }
+
+    var clock = @numbers(epoch)
+    first = clock[stream]
+    clock[stream] = first - 1
+    wide.push_back(Epoch { first, clock })
+  }
+
   wide
 }
 
 // The work that a stamp's stream had waited for by then, perhaps without what's settled.
 inline fn Order.waited_for(self, stamp: Stamp) -> Stamps {
+  spec own = Int(stamp) % max_streams
+  claim result == stamps.nothing or (result[own] <= stamp and @epochs[own].items().has(result))
+
   stream = stamps.stream_of(stamp)
   epochs = @epochs[stream]
   latest = epochs.last() else return stamps.nothing
@@ -159,6 +402,18 @@ inline fn Order.waited_for(self, stamp: Stamp) -> Stamps {
 
 // Drops a stream's epochs that began by `stamp`, and returns the last of them.
 inline fn Order.drop_epochs(edit self, stream: Stream, stamp: Stamp) -> Stamps {
+  claim @streams == old @streams and @bases == old @bases
+  claim @known == old @known and stream < @streams
+  claim result == stamps.nothing
+    or (result[stream] <= stamp and (old @epochs)[stream].items().has(result))
+  claim every snapshot: Snapshot {
+    if (old self).agrees_with(snapshot) { @agrees_with(snapshot) }
+  }
+
+  claim every other in 0..@streams, epoch in @epochs[other] {
+    (old @epochs)[other].items().has(epoch)
+  }
+
   edit epochs = @epochs[stream]
   var last = stamps.nothing
   while epochs.first() is some(oldest) and oldest[stream] <= stamp {

@@ -14,10 +14,22 @@ pub type Stamps = [Stamp; max_streams]
 
 pub const nothing: Stamps = [0; max_streams]
 
-pub inline fn stream_of(stamp: Stamp) -> Stream { Int(stamp & (max_streams - 1)) }
+pub spec fn is_clock(clock: Stamps) -> Bool {
+  every lane in 0..max_streams { clock[lane] == 0 or clock[lane] % max_streams == lane }
+}
+
+pub inline fn stream_of(stamp: Stamp) -> Stream {
+  claim result == stamp % max_streams
+
+  Int(stamp & (max_streams - 1))
+}
 
 // The clock that has just this stamp.
 pub inline fn only(stamp: Stamp) -> Stamps {
+  claim every lane in 0..max_streams {
+    result[lane] == if lane == stamp % max_streams { stamp } else { 0 }
+  }
+
   var clock = nothing
   for lane in 0..max_streams {
     clock[lane] = if i32(lane) == stamp & (max_streams - 1) { stamp } else { 0 }
@@ -46,6 +58,10 @@ pub inline fn merged(first: Stamps, second: Stamps) -> Stamps {
 
 // The part of `needed` that `known` doesn't cover.
 pub inline fn beyond(known: Stamps, needed: Stamps) -> Stamps {
+  claim every lane in 0..max_streams {
+    result[lane] == if needed[lane] > known[lane] { needed[lane] } else { 0 }
+  }
+
   var clock = nothing
   for lane in 0..max_streams {
     clock[lane] = if needed[lane] > known[lane] { needed[lane] } else { 0 }
@@ -54,14 +70,34 @@ pub inline fn beyond(known: Stamps, needed: Stamps) -> Stamps {
   clock
 }
 
+// A clock with a stamp of each stream, even where that stands for no work.
+pub spec fn is_full_clock(clock: Stamps) -> Bool {
+  every lane in 0..max_streams { clock[lane] % max_streams == lane }
+}
+
+// A stamp of this lane, counted from `origin`.
+pub spec fn recounted(stamp: Int, lane: Stream, origin: Stamps) -> Int {
+  if stamp > origin[lane] { stamp - origin[lane] + lane } else { 0 }
+}
+
+pub spec fn is_recounted(after: Stamps, before: Stamps, origin: Stamps) -> Bool {
+  every lane in 0..max_streams { after[lane] == recounted(before[lane], lane, origin) }
+}
+
 // A stamp, counted from `origin`. Work up to there becomes 0.
 pub inline fn rebased(stamp: Stamp, origin: Stamps) -> Stamp {
+  claim result == recounted(stamp, stamp % max_streams, origin)
+
   lane = stream_of(stamp)
   if stamp > origin[lane] { stamp - origin[lane] + i32(lane) } else { 0 }
 }
 
 pub fn rebase(edit clock: Stamps, origin: Stamps) {
-  for edit stamp in clock { stamp = rebased(stamp, origin) }
+  claim is_recounted(clock, old clock, origin)
+
+  for lane, edit stamp in clock {
+    stamp = if stamp > origin[lane] { stamp - origin[lane] + i32(lane) } else { 0 }
+  }
 }
 
 // This is only here for its claim: merging neither drops a restriction nor invents one.
