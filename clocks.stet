@@ -4,6 +4,8 @@
 // A clock can say what's known to happen before a stream's next work, or what has to happen before
 // some bytes may be reused. The bytes are safe for the stream if the first covers the second.
 
+import ./snapshots { Snapshot }
+
 // Whether all the work in `needed` is also in `known`.
 pub fn covers(known: [Int], needed: [Int]) -> Bool {
   require known.size == needed.size
@@ -45,6 +47,17 @@ pub spec fn ClockTable.at(self, row: Int, stream: Int) -> Int {
   }
 }
 
+// Whether a snapshot has all the work in a row.
+pub spec fn ClockTable.is_within(self, row: Int, snapshot: Snapshot) -> Bool {
+  every stream in 0..@streams { @at(row, stream) <= snapshot.count(stream) }
+}
+
+// Whether two tables are the same, apart from one row.
+pub spec fn ClockTable.has_rows_of(self, other: ClockTable, changed: Int) -> Bool {
+  @streams == other.streams
+    and every row: Int, stream: Int { row == changed or @at(row, stream) == other.at(row, stream) }
+}
+
 // Every counter starts at 0.
 pub fn ClockTable.new(streams: Size, rows: Size = 0) -> ClockTable {
   claim result.streams == streams
@@ -70,24 +83,20 @@ pub fn ClockTable.set(edit self, row: Int, stream: Int, count: Int) {
 }
 
 pub fn ClockTable.set_row(edit self, row: Int, clock: [Int]) {
-  claim @streams == old @streams and clock.size == @streams
+  claim clock.size == @streams
   claim every stream in 0..@streams { @at(row, stream) == clock[stream] }
-  claim every other: Int, lane: Int {
-    other == row or @at(other, lane) == (old self).at(other, lane)
-  }
+  claim @has_rows_of(old self, row)
 
   @counters[row * @streams..(row + 1) * @streams].copy_from(clock)
 }
 
 pub fn ClockTable.merge_into(edit self, row: Int, clock: [Int]) {
-  claim @streams == old @streams and clock.size == @streams
+  claim clock.size == @streams
   claim every stream in 0..@streams {
     @at(row, stream) == max((old self).at(row, stream), clock[stream])
   }
 
-  claim every other: Int, lane: Int {
-    other == row or @at(other, lane) == (old self).at(other, lane)
-  }
+  claim @has_rows_of(old self, row)
 
   merge(edit @counters[row * @streams..(row + 1) * @streams], clock)
 }

@@ -6,11 +6,12 @@
 
 import ./clocks { ClockTable }
 import ./runs { Piece, RunTree }
+import ./snapshots { Snapshot }
 import ./timeline { Event, Timeline }
 import ./waitlists { Waitlists }
 
 pub type FreeSpace {
-  streams: Size,
+  pub readonly streams: Size,
 
   // View s has the pieces that are safe for stream s, and one more view, at the end, has them all.
   tree: RunTree,
@@ -23,9 +24,50 @@ pub type FreeSpace {
   seen: ClockTable,
   is_open: List<Bool>,  // Scratch space, with an item for each view.
 }
+  claim @restrictions.streams == @streams
+
+  // No two pieces share a byte.
+  claim every piece: Piece, other: Piece, offset: Int {
+    if @tree.is_in(piece, offset) and @tree.is_in(other, offset) { piece == other }
+  }
+
+pub spec fn FreeSpace.has(self, offset: Int) -> Bool {
+  any piece: Piece { @tree.is_in(piece, offset) }
+}
+
+// Whether a byte is free, and its restriction has work that a snapshot lacks.
+pub spec fn FreeSpace.is_held_up(self, offset: Int, snapshot: Snapshot) -> Bool {
+  any piece: Piece {
+    @tree.is_in(piece, offset) and not @restrictions.is_within(piece, snapshot)
+  }
+}
+
+// Whether this has the same bytes as it had before, and has dropped no restriction but finished
+// work.
+pub spec fn FreeSpace.keeps(self, before: FreeSpace, timeline: Timeline) -> Bool {
+  @streams == before.streams
+    and (every offset: Int { @has(offset) == before.has(offset) })
+    and every offset: Int, snapshot: Snapshot {
+      if before.is_held_up(offset, snapshot) and timeline.is_finished_in(snapshot) {
+        @is_held_up(offset, snapshot)
+      }
+    }
+}
+
+// The same, but with nothing dropped at all.
+spec fn FreeSpace.keeps_all(self, before: FreeSpace) -> Bool {
+  @streams == before.streams
+    and (every offset: Int { @has(offset) == before.has(offset) })
+    and every offset: Int, snapshot: Snapshot {
+      if before.is_held_up(offset, snapshot) { @is_held_up(offset, snapshot) }
+    }
+}
 
 // Starts with the whole region free, and safe for every stream.
 pub fn FreeSpace.new(capacity: Size, timeline: Timeline) -> FreeSpace {
+  claim result.streams == timeline.streams
+  claim every offset: Int { result.has(offset) == (0 <= offset < capacity) }
+
   var space = FreeSpace.empty(capacity, timeline)
   if capacity > 0 {
     space.add(0, capacity, List.filled(timeline.streams, 0), timeline)
@@ -36,6 +78,8 @@ pub fn FreeSpace.new(capacity: Size, timeline: Timeline) -> FreeSpace {
 
 // Starts with nothing free.
 pub fn FreeSpace.empty(capacity: Size, timeline: Timeline) -> FreeSpace {
+  claim result.streams == timeline.streams and every offset: Int { not result.has(offset) }
+
   streams = timeline.streams
   var space = FreeSpace {
     streams,
@@ -52,28 +96,77 @@ pub fn FreeSpace.empty(capacity: Size, timeline: Timeline) -> FreeSpace {
 
 // Frees some bytes, which the work in `uses` may still touch.
 pub fn FreeSpace.add(edit self, start: Int, end: Int, uses: [Int], timeline: Timeline) {
+  proved require uses.size == @streams and timeline.streams == @streams
+  proved require every offset in start..end { not @has(offset) }
+  claim @streams == old @streams
+  claim every offset: Int {
+    @has(offset) == ((old self).has(offset) or start <= offset < end)
+  }
+
+  claim every offset: Int, snapshot: Snapshot {
+    if (old self).is_held_up(offset, snapshot) { @is_held_up(offset, snapshot) }
+  }
+
+  claim every offset in start..end, snapshot: Snapshot {
+    if timeline.is_finished_in(snapshot) and not snapshot.covers(uses) {
+      @is_held_up(offset, snapshot)
+    }
+  }
+
   find_views(uses, timeline, edit @is_open)
   piece = @tree.insert(start, end, @is_open)
   @restrictions.grow_to(piece + 1)
   for stream, number in uses {
+    invariant @restrictions.streams == @streams
+      and @restrictions.has_rows_of(old @restrictions, piece)
+    invariant every lane in 0..stream {
+      @restrictions.at(piece, lane) == uses[lane] or uses[lane] <= timeline.count(@streams, lane)
+    }
+
     is_pending = number > timeline.finished()[stream]
     @restrictions.set(piece, stream, if is_pending { number } else { 0 })
     if is_pending { @waitlists.add(piece, Event { stream, number }) }
   }
 
+  prove every offset in start..end { @tree.is_in(piece, offset) }
   @merge_with_equals(piece)
+}
+
+// Whether this is `before` less the bytes in `start..end`, whose restrictions are all in `taken`.
+pub spec fn FreeSpace.lacks(self, before: FreeSpace, start: Int, end: Int, taken: [Int]) -> Bool {
+  @streams == before.streams
+    and (every offset in start..end { before.has(offset) })
+    and (every offset: Int {
+      @has(offset) == (before.has(offset) and not start <= offset < end)
+    })
+    and every offset: Int, snapshot: Snapshot {
+      if before.is_held_up(offset, snapshot) {
+        if start <= offset < end {
+          not snapshot.covers(taken)
+        } else {
+          @is_held_up(offset, snapshot)
+        }
+      }
+    }
 }
 
 // Takes the lowest `size` bytes in a row that are safe for the stream, and returns their offset.
 // Their restrictions are merged into `restriction`.
 pub fn FreeSpace.take_safe(edit self, stream: Int, size: Int, edit restriction: [Int]) -> Int? {
+  claim @streams == old @streams
+  claim if result is none { identical(self, old self) }
+  claim if result is some(start) { @lacks(old self, start, start + size, restriction) }
+
   start = try @tree.find(stream, size)
   var at = start
   while at < start + size {
+    invariant start <= at <= start + size and @lacks(old self, start, at, restriction)
+
     piece = @tree.piece_at(at)
+    if @tree.start(piece) != at or @tree.end(piece) <= at { panic("the run isn't free") }
     clocks.merge(edit restriction, @restrictions.row(piece))
-    at = @tree.end(piece)
-    if at <= start + size { @remove(piece) } else { @tree.set_start(piece, start + size) }
+    at = min(@tree.end(piece), start + size)
+    if at == @tree.end(piece) { @remove(piece) } else { @tree.set_start(piece, at) }
   }
 
   start
@@ -93,11 +186,17 @@ pub fn FreeSpace.restriction_of_run(self, size: Int, from: Int) -> List<Int>? {
 
 // Opens to a stream the pieces that its latest wait made safe.
 pub fn FreeSpace.after_wait(edit self, stream: Int, timeline: Timeline) {
+  claim @keeps(old self, timeline)
+
   for other, number in timeline.clock(stream) {
+    invariant @tree.has_pieces_of(old @tree)
+
     seen = @seen.row(stream)[other]
     @seen.set(stream, other, number)
     if other == stream { continue }
     @waitlists.each(other, seen, number, piece => {
+      invariant @tree.has_pieces_of(old @tree)
+
       find_views(@restrictions.row(piece), timeline, edit @is_open)
       @tree.set_views(piece, @is_open)
     })
@@ -106,30 +205,60 @@ pub fn FreeSpace.after_wait(edit self, stream: Int, timeline: Timeline) {
 
 // Drops the work that has finished from every restriction.
 pub fn FreeSpace.after_completion(edit self, timeline: Timeline) {
+  claim @keeps(old self, timeline)
+
   for stream, finished in timeline.finished() {
+    invariant @keeps(old self, timeline)
+
     while @waitlists.pop_finished(stream, finished) is some(piece) {
-      @restrictions.set(piece, stream, 0)
-      find_views(@restrictions.row(piece), timeline, edit @is_open)
-      @tree.set_views(piece, @is_open)
+      invariant @keeps(old self, timeline)
+
+      @drop_finished(piece, stream, timeline)
       @merge_with_equals(piece)
     }
   }
 }
 
+fn FreeSpace.drop_finished(edit self, piece: Piece, stream: Int, timeline: Timeline) {
+  claim @keeps(old self, timeline)
+
+  if @restrictions.row(piece)[stream] > timeline.finished()[stream] {
+    panic("the work hasn't finished")
+  }
+
+  @restrictions.set(piece, stream, 0)
+  find_views(@restrictions.row(piece), timeline, edit @is_open)
+  @tree.set_views(piece, @is_open)
+}
+
 // Of two pieces that merge, the higher one stays, since the tree knows a piece by its end.
 fn FreeSpace.merge_with_equals(edit self, piece: Piece) {
+  claim @keeps_all(old self)
+
   if @tree.before(piece) is some(lower) { @merge_if_equal(lower, piece) }
   if @tree.after(piece) is some(higher) { @merge_if_equal(piece, higher) }
 }
 
 fn FreeSpace.merge_if_equal(edit self, lower: Piece, higher: Piece) {
+  claim @keeps_all(old self)
+
   if @restrictions.row(lower) != @restrictions.row(higher) { return }
   start = @tree.start(lower)
+  seam = @tree.end(lower)
+  if seam != @tree.start(higher) or not start < seam < @tree.end(higher) {
+    panic("the pieces don't touch")
+  }
+
   @remove(lower)
   @tree.set_start(higher, start)
 }
 
 fn FreeSpace.remove(edit self, piece: Piece) {
+  claim @streams == old @streams and identical(@restrictions, old @restrictions)
+  claim every other: Piece {
+    @tree.span(other) == if other == piece { (0, 0) } else { (old @tree).span(other) }
+  }
+
   for stream, number in @restrictions.row(piece) {
     if number > 0 { @waitlists.remove(piece, Event { stream, number }) }
   }

@@ -12,11 +12,14 @@ type NodeId = Int
 
 const no_parent = -1
 
+// A branch, or `no_parent`. So a change to a parent is never a change to a piece.
+type BranchId = NodeId where it % 2 != 0
+
 type Node {
   // From the start of the first piece under this node to the end of the last.
   start: Int = 0,
   end: Int = 0,
-  parent: NodeId = no_parent,
+  parent: BranchId = no_parent,
 
   // For a branch: the highest bit in which the keys under it differ, which picks the child.
   bit: Int = 0,
@@ -35,7 +38,7 @@ type Runs {
 }
 
 // Adding a piece takes one leaf and one branch, and removing a piece gives back one of each.
-type Spare { leaf: NodeId, branch: NodeId }
+type Spare { leaf: NodeId, branch: BranchId }
 
 pub type RunTree {
   groups: Size,
@@ -44,10 +47,31 @@ pub type RunTree {
   runs: List<Runs>,  // Each node has a row, with an item for each group.
   spares: List<Spare>,
 }
+  claim @nodes.size % 2 == 0 and every spare in @spares { spare.leaf % 2 == 0 }
+
+// The proofs treat the tree as a table of pieces, and take none of its searches on trust. A number
+// that isn't in use has an empty piece.
+pub spec fn RunTree.span(self, piece: Piece) -> (Int, Int) {
+  if @nodes.get(2 * piece) is some(leaf) and leaf.start < leaf.end {
+    (leaf.start, leaf.end)
+  } else {
+    (0, 0)
+  }
+}
+
+pub spec fn RunTree.is_in(self, piece: Piece, offset: Int) -> Bool {
+  @span(piece).0 <= offset < @span(piece).1
+}
+
+pub spec fn RunTree.has_pieces_of(self, other: RunTree) -> Bool {
+  every piece: Piece { @span(piece) == other.span(piece) }
+}
 
 // The tree starts with an empty piece past the region's end, which touches nothing and is never
 // removed. So there's always a root, and every real piece has a parent.
 pub fn RunTree.new(capacity: Size, views: Size) -> RunTree {
+  claim every piece: Piece { result.span(piece) == (0, 0) }
+
   groups = views.ceil_div(lanes)
   RunTree {
     groups,
@@ -65,6 +89,8 @@ pub fn RunTree.end(self, piece: Piece) -> Int { @nodes[2 * piece].end }
 // Adds a piece, which mustn't overlap another. `is_open` has an item for each view.
 pub fn RunTree.insert(edit self, start: Int, end: Int, is_open: [Bool]) -> Piece {
   require 0 <= start < end
+  claim (old self).span(result) == (0, 0) and @span(result) == (start, end)
+  claim every other: Piece { other == result or @span(other) == (old self).span(other) }
 
   var sibling = @root
   while is_branch(sibling) {
@@ -85,7 +111,11 @@ pub fn RunTree.insert(edit self, start: Int, end: Int, is_open: [Bool]) -> Piece
 }
 
 pub fn RunTree.remove(edit self, piece: Piece) {
+  claim @span(piece) == (0, 0)
+  claim every other: Piece { other == piece or @span(other) == (old self).span(other) }
+
   leaf = 2 * piece
+  @nodes[leaf].start = @nodes[leaf].end
   branch = @nodes[leaf].parent
   children = @nodes[branch].children
   sibling = children[Int(children[0] == leaf)]
@@ -97,6 +127,8 @@ pub fn RunTree.remove(edit self, piece: Piece) {
 // Shrinks a piece, or grows it over bytes that are in no other.
 pub fn RunTree.set_start(edit self, piece: Piece, start: Int) {
   require 0 <= start < @end(piece)
+  claim @span(piece) == (start, (old self).end(piece))
+  claim every other: Piece { other == piece or @span(other) == (old self).span(other) }
 
   @nodes[2 * piece].start = start
   size = @end(piece) - start
@@ -114,6 +146,8 @@ pub fn RunTree.set_start(edit self, piece: Piece, start: Int) {
 
 // Says which views a piece is open to.
 pub fn RunTree.set_views(edit self, piece: Piece, is_open: [Bool]) {
+  claim @has_pieces_of(old self)
+
   size = @end(piece) - @start(piece)
   for group, edit runs in @row(2 * piece) {
     var open = [0; lanes]
@@ -218,12 +252,20 @@ fn RunTree.neighbor(self, piece: Piece, side: Int) -> Piece? {
 
 // Brings a node's ancestors up to date. Most changes stop showing within a few levels.
 simd fn RunTree.update_above(edit self, changed: NodeId) {
-  var id = @nodes[changed].parent
-  while id != no_parent and @update(id) { id = @nodes[id].parent }
+  claim @has_pieces_of(old self)
+
+  var id: BranchId = @nodes[changed].parent
+  while id != no_parent and @update(id) {
+    invariant @has_pieces_of(old self)
+
+    id = @nodes[id].parent
+  }
 }
 
 // Works out a branch from its children, and returns whether that changed it.
-inline fn RunTree.update(edit self, id: NodeId) -> Bool {
+inline fn RunTree.update(edit self, id: BranchId) -> Bool {
+  claim @has_pieces_of(old self)
+
   [low, high] = @nodes[id].children
   (start, low_end) = (@nodes[low].start, @nodes[low].end)
   (high_start, end) = (@nodes[high].start, @nodes[high].end)
@@ -264,6 +306,8 @@ inline fn RunTree.update(edit self, id: NodeId) -> Bool {
 }
 
 fn RunTree.put_in_place_of(edit self, replaced: NodeId, id: NodeId) {
+  claim @has_pieces_of(old self)
+
   parent = @nodes[replaced].parent
   @nodes[id].parent = parent
   if parent == no_parent {
@@ -275,7 +319,14 @@ fn RunTree.put_in_place_of(edit self, replaced: NodeId, id: NodeId) {
 }
 
 fn RunTree.take_spare(edit self) -> Spare {
-  if @spares.pop() is some(spare) { return spare }
+  claim @has_pieces_of(old self)
+  claim result.leaf % 2 == 0 and @span(result.leaf / 2) == (0, 0)
+
+  if @spares.pop() is some(spare) {
+    if @nodes[spare.leaf].start < @nodes[spare.leaf].end { panic("a spare leaf has a piece") }
+    return spare
+  }
+
   leaf = @nodes.size
   @nodes.grow_by(2, Node {})
   @runs.grow_by(2 * @groups, Runs {})

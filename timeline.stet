@@ -51,6 +51,10 @@ pub spec fn Timeline.is_before(self, snapshot: Snapshot) -> Bool {
   any stream in 0..@streams { @has_moved_on(stream, snapshot) }
 }
 
+pub spec fn Timeline.is_finished_in(self, snapshot: Snapshot) -> Bool {
+  every lane in 0..@streams { @count(@streams, lane) <= snapshot.count(lane) }
+}
+
 // Whether the snapshot bears out every clock: if it has some work, it has all that this comes
 // after.
 pub spec fn Timeline.agrees_with(self, snapshot: Snapshot) -> Bool {
