@@ -5,11 +5,12 @@
 
 import ./clocks { ClockTable }
 import ./free_space { FreeSpace }
+import ./snapshots { Snapshot }
 import ./timeline { Event, Timeline }
 
 pub type General {
-  timeline: Timeline,
-  space: FreeSpace,
+  pub readonly timeline: Timeline,
+  pub readonly space: FreeSpace,
 
   // Each slot has a row in both tables. `earlier_uses` is the work that touched its block's bytes
   // before it was handed out, and `all_uses` adds the work since.
@@ -17,14 +18,44 @@ pub type General {
   all_uses: ClockTable,
   restriction: List<Int>,  // Scratch space for one clock.
 }
+  claim @space.streams == @timeline.streams
+  claim @earlier_uses.streams == @timeline.streams and @all_uses.streams == @timeline.streams
+
+// Whether a snapshot lacks some of the work that a slot's bytes had before they were handed out.
+pub spec fn General.awaits_earlier(self, slot: Int, snapshot: Snapshot) -> Bool {
+  not @earlier_uses.is_within(slot, snapshot)
+}
+
+// The same, with the work since.
+pub spec fn General.awaits_any(self, slot: Int, snapshot: Snapshot) -> Bool {
+  not @all_uses.is_within(slot, snapshot)
+}
+
+// Whether a slot still has the restrictions that it had before.
+pub spec fn General.keeps_slot(self, before: General, slot: Int, snapshot: Snapshot) -> Bool {
+  (if before.awaits_earlier(slot, snapshot) { @awaits_earlier(slot, snapshot) })
+    and if before.awaits_any(slot, snapshot) { @awaits_any(slot, snapshot) }
+}
+
+pub spec fn General.has_slots_of(self, before: General) -> Bool {
+  identical(@earlier_uses, before.earlier_uses) and identical(@all_uses, before.all_uses)
+}
 
 pub fn General.new(capacity: Size, streams: Size) -> General {
+  claim result.timeline.streams == streams
+  claim every stream in 0..streams { result.timeline.queued(stream) == 0 }
+  claim every snapshot: Snapshot { result.timeline.agrees_with(snapshot) }
+  claim every offset: Int { result.space.has(offset) == (0 <= offset < capacity) }
+
   order = Timeline(streams)
   General.resume(order, FreeSpace(capacity, order))
 }
 
 // Takes over from another engine. Pass each of its slots to `set_uses`.
 pub fn General.resume(take order: Timeline, take space: FreeSpace) -> General {
+  proved require space.streams == order.streams
+  claim identical(result.timeline, order) and identical(result.space, space)
+
   streams = order.streams
   General {
     space,
@@ -36,6 +67,16 @@ pub fn General.resume(take order: Timeline, take space: FreeSpace) -> General {
 }
 
 pub fn General.set_uses(edit self, slot: Int, earlier: [Int], all: [Int]) {
+  claim identical(@timeline, old @timeline) and identical(@space, old @space)
+  claim every snapshot: Snapshot {
+    @awaits_earlier(slot, snapshot) == not snapshot.covers(earlier)
+      and @awaits_any(slot, snapshot) == not snapshot.covers(all)
+  }
+
+  claim every other: Int, snapshot: Snapshot {
+    other == slot or @keeps_slot(old self, other, snapshot)
+  }
+
   @earlier_uses.grow_to(slot + 1)
   @all_uses.grow_to(slot + 1)
   @earlier_uses.set_row(slot, earlier)
@@ -45,6 +86,41 @@ pub fn General.set_uses(edit self, slot: Int, earlier: [Int], all: [Int]) {
 // Gives a slot the lowest `size` bytes in a row that are safe for a stream, and returns their
 // offset.
 pub fn General.take_safe(edit self, stream: Int, size: Int, slot: Int) -> Int? {
+  proved require @timeline.has_stream(stream)
+  claim identical(@timeline, old @timeline)
+  claim if result is none { identical(@space, old @space) and @has_slots_of(old self) }
+  claim every other: Int, snapshot: Snapshot {
+    other == slot or @keeps_slot(old self, other, snapshot)
+  }
+
+  // The bytes were free, and no longer are. The slot gets the restrictions of them all.
+  claim if result is some(start) {
+    (every offset in start..start + size { (old @space).has(offset) }) and every offset: Int {
+      @space.has(offset) == ((old @space).has(offset) and not start <= offset < start + size)
+    }
+  }
+
+  claim if result is some(start) {
+    every offset: Int, snapshot: Snapshot {
+      if (old @space).is_held_up(offset, snapshot) {
+        if start <= offset < start + size {
+          @awaits_earlier(slot, snapshot) and @awaits_any(slot, snapshot)
+        } else {
+          @space.is_held_up(offset, snapshot)
+        }
+      }
+    }
+  }
+
+  // The stream comes after those restrictions.
+  claim every snapshot: Snapshot {
+    if result is not none
+        and @timeline.agrees_with(snapshot)
+        and @timeline.has_moved_on(stream, snapshot) {
+      not @awaits_earlier(slot, snapshot)
+    }
+  }
+
   @restriction.fill(0)
   offset = try @space.take_safe(stream, size, edit @restriction)
 
@@ -66,12 +142,54 @@ pub fn General.wait_for_run(self, stream: Int, size: Int, from: Int) -> List<Eve
 // Queues work that uses `count` blocks, and returns its number. If the stream could overtake their
 // earlier uses, this returns none and changes nothing.
 pub fn General.use(edit self, stream: Int, count: Int, slot_of: fn(Int) -> Int) -> Int? {
+  spec before = old self
+  proved require @timeline.has_stream(stream)
+  claim if result is none { identical(self, before) }
+  claim identical(@space, before.space)
+  claim every slot: Int, snapshot: Snapshot { @keeps_slot(before, slot, snapshot) }
+  claim every snapshot: Snapshot {
+    if before.timeline.agrees_with(snapshot) { @timeline.agrees_with(snapshot) }
+  }
+
+  claim if result is some(number) {
+    number == before.timeline.queued(stream) + 1 and every lane in 0..@timeline.streams {
+      @timeline.queued(lane) == before.timeline.queued(lane) + Int(lane == stream)
+    }
+  }
+
+  // The work comes after each block's earlier uses, and is added to its restriction.
+  claim if result is some(number) {
+    every index in 0..count, snapshot: Snapshot {
+      if number > snapshot.count(stream) {
+        @awaits_any(slot_of(index), snapshot)
+      } else {
+        not (before.timeline.agrees_with(snapshot)
+          and before.awaits_earlier(slot_of(index), snapshot))
+      }
+    }
+  }
+
   for index in 0..count {
+    invariant every done in 0..index, lane in 0..@timeline.streams {
+      @earlier_uses.at(slot_of(done), lane) <= @timeline.count(stream, lane)
+    }
+
     if not clocks.covers(@timeline.clock(stream), @earlier_uses.row(slot_of(index))) { return none }
   }
 
   number = @timeline.submit(stream).number
-  for index in 0..count { @all_uses.set(slot_of(index), stream, number) }
+  for index in 0..count {
+    invariant @all_uses.streams == @timeline.streams
+    invariant every slot: Int, lane: Int {
+      @all_uses.at(slot, lane) >= before.all_uses.at(slot, lane)
+    }
+
+    invariant every done in 0..index { @all_uses.at(slot_of(done), stream) >= number }
+
+    slot = slot_of(index)
+    @all_uses.set(slot, stream, max(@all_uses.row(slot)[stream], number))
+  }
+
   number
 }
 
@@ -83,11 +201,39 @@ pub fn General.wait_for_use(self, stream: Int, slots: [Int]) -> List<Event> {
 }
 
 pub fn General.free(edit self, start: Int, end: Int, slot: Int) {
+  proved require every offset in start..end { not @space.has(offset) }
+  claim identical(@timeline, old @timeline) and @has_slots_of(old self)
+  claim every offset: Int {
+    @space.has(offset) == ((old @space).has(offset) or start <= offset < end)
+  }
+
+  claim every offset: Int, snapshot: Snapshot {
+    if @timeline.leads_to(snapshot)
+        and ((old @space).is_held_up(offset, snapshot)
+          or (start <= offset < end and @awaits_any(slot, snapshot))) {
+      @space.is_held_up(offset, snapshot)
+    }
+  }
+
   @space.add(start, end, @all_uses.row(slot), @timeline)
 }
 
 // Returns false, and changes nothing, if the event hasn't been queued.
 pub fn General.wait(edit self, stream: Int, event: Event) -> Bool {
+  proved require @timeline.has_stream(stream)
+  claim result == (old @timeline).has_event(event) and (result or identical(self, old self))
+  claim @has_slots_of(old self) and @space.keeps(old @space, @timeline)
+  claim every lane in 0..@timeline.streams {
+    @timeline.queued(lane) == (old @timeline).queued(lane)
+  }
+
+  claim every snapshot: Snapshot {
+    if (old @timeline).agrees_with(snapshot)
+        and (snapshot.has(event) or not @timeline.has_moved_on(stream, snapshot)) {
+      @timeline.agrees_with(snapshot)
+    }
+  }
+
   if not @timeline.has_event(event) { return false }
   @timeline.wait(stream, event)
   @space.after_wait(stream, @timeline)
@@ -96,6 +242,18 @@ pub fn General.wait(edit self, stream: Int, event: Event) -> Bool {
 
 // Returns false, and changes nothing, if the event hasn't been queued.
 pub fn General.complete(edit self, event: Event) -> Bool {
+  claim result == (old @timeline).has_event(event) and (result or identical(self, old self))
+  claim @has_slots_of(old self) and @space.keeps(old @space, @timeline)
+  claim every lane in 0..@timeline.streams {
+    @timeline.queued(lane) == (old @timeline).queued(lane)
+  }
+
+  claim every snapshot: Snapshot {
+    if (old @timeline).agrees_with(snapshot) and snapshot.has(event) {
+      @timeline.agrees_with(snapshot)
+    }
+  }
+
   if not @timeline.has_event(event) { return false }
   @timeline.complete(event)
   @space.after_completion(@timeline)

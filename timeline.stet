@@ -68,6 +68,12 @@ pub spec fn Timeline.agrees_with(self, snapshot: Snapshot) -> Bool {
   }
 }
 
+pub spec fn Timeline.leads_to(self, snapshot: Snapshot) -> Bool {
+  claim if result { @is_finished_in(snapshot) }
+
+  @is_before(snapshot) and @agrees_with(snapshot)
+}
+
 pub fn Timeline.new(streams: Size) -> Timeline {
   claim result.streams == streams and every stream in 0..streams { result.queued(stream) == 0 }
   claim every snapshot: Snapshot { result.agrees_with(snapshot) }
