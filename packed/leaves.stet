@@ -1,9 +1,9 @@
 // The free pieces in one stretch of the region, with a vector lane for each. A leaf doesn't record
 // which pieces are safe for whom, since working that out from a clock takes a few instructions.
 
-import masks
+import masks { Lane16 }
 import ./holds { Hold, Holds }
-import ./stamps { Stamps, max_streams }
+import ./stamps { Stamp, Stamps, max_streams }
 
 pub const max_units = (1 << 31) - 1
 
@@ -20,14 +20,78 @@ pub type Leaf {
   pub readonly ends: [Units; lanes] = [max_units; lanes],
   pub readonly holds: [Hold; lanes] = [0; lanes],
 }
+  claim @is_orderly()
+
+spec fn Leaf.is_orderly(self) -> Bool {
+  (every k in 0..lanes { @starts[k] < @ends[k] < max_units or @is_blank(k) })
+    and every k in 0..lanes, j in 0..k { @ends[j] <= @starts[k] }
+}
+
+spec fn Leaf.is_blank(self, k: Lane16) -> Bool {
+  @starts[k] == max_units and @ends[k] == max_units and @holds[k] == 0
+}
+
+spec fn Leaf.is_copy(self, k: Lane16, other: Leaf, j: Lane16) -> Bool {
+  @starts[k] == other.starts[j] and @ends[k] == other.ends[j] and @holds[k] == other.holds[j]
+}
+
+pub spec fn Leaf.is_in(self, k: Lane16, unit: Int) -> Bool { @starts[k] <= unit < @ends[k] }
+
+pub spec fn Leaf.has(self, unit: Int) -> Bool {
+  any k in 0..lanes { @is_in(k, unit) }
+}
+
+// Whether the leaf has a unit, with a restriction that includes a stamp's work.
+pub spec fn Leaf.awaits(self, table: Holds, unit: Int, stamp: Stamp) -> Bool {
+  claim if result { @has(unit) }
+
+  any k in 0..lanes { @is_in(k, unit) and table.includes(@holds[k], stamp) }
+}
+
+pub spec fn Leaf.is_backed_by(self, table: Holds) -> Bool {
+  every k in 0..lanes { table.backs(@holds[k], @ends[k]) }
+}
+
+// Whether a change to the table has left alone the rows of other leaves.
+pub spec fn Leaf.spares_others(self, before: Holds, after: Holds) -> Bool {
+  every hold: Hold { @has(before.owner(hold) - 1) or after.keeps(before, hold) }
+}
+
+pub spec fn Leaf.means_the_same(self, before: Holds, after: Holds) -> Bool {
+  @is_backed_by(after) and every unit: Int, stamp: Stamp {
+    @awaits(after, unit, stamp) == @awaits(before, unit, stamp)
+  }
+}
+
+// All that a leaf depends on in the table is its own rows.
+pub proof fn rows_are_enough(leaf: Leaf, before: Holds, after: Holds) {
+  require leaf.is_backed_by(before)
+  require every hold: Hold {
+    if leaf.has(before.owner(hold) - 1) { after.keeps(before, hold) }
+  }
+
+  claim leaf.means_the_same(before, after)
+
+  prove every k in 0..lanes { leaf.is_blank(k) or leaf.is_in(k, leaf.ends[k] - 1) }
+  prove every k in 0..lanes { after.keeps(before, leaf.holds[k]) }
+}
 
 // What a stream finds in a leaf. For each piece, `starts` has the start of the run of safe pieces
 // that it ends, or its end if it isn't safe. `shortfalls` is above 0 for those that aren't.
 pub data Runs { starts: [Units; lanes], shortfalls: [Hold; lanes] }
 
-pub inline fn Leaf.new() -> Leaf { Leaf {} }
+pub inline fn Leaf.new() -> Leaf {
+  claim (every unit: Int { not result.has(unit) })
+    and every table: Holds { result.is_backed_by(table) }
 
-pub inline fn Leaf.count(self) -> Int { @ending_by(max_units - 1) }
+  Leaf {}
+}
+
+pub inline fn Leaf.count(self) -> Int {
+  claim 0 <= result <= lanes and every k in 0..lanes { @is_blank(k) == (k >= result) }
+
+  @ending_by(max_units - 1)
+}
 
 pub inline fn Leaf.is_empty(self) -> Bool { @starts[0] == max_units }
 
@@ -76,8 +140,26 @@ pub inline fn Leaf.runs(self, table: Holds, known: Stamps, run_start: Units, low
   Runs { starts: a, shortfalls }
 }
 
-// Adds a piece, which mustn't overlap another. The leaf mustn't be full.
 pub inline fn Leaf.add(edit self, start: Units, end: Units, hold: Hold) {
+  proved require not @is_full() and start < end < max_units
+  proved require every unit in start..end { not @has(unit) }
+  claim every unit: Int { @has(unit) == ((old self).has(unit) or start <= unit < end) }
+  claim every table: Holds {
+    if (old self).is_backed_by(table) and table.backs(hold, end) { @is_backed_by(table) }
+  }
+
+  claim every table: Holds, unit: Int, stamp: Stamp {
+    if (old self).awaits(table, unit, stamp)
+        or (start <= unit < end and table.includes(hold, stamp)) {
+      @awaits(table, unit, stamp)
+    }
+  }
+
+  prove every k in 0..lanes { @ends[k] <= start or end <= @starts[k] } by {
+    prove not @is_in(k, max(start, @starts[k])) or end <= @starts[k]
+  }
+
+  spec at = @ending_by(start)
   (starts, ends, holds) = (@starts, @ends, @holds)
   var lower = Leaf {}
   for k in 0..lanes {
@@ -97,34 +179,130 @@ pub inline fn Leaf.add(edit self, start: Units, end: Units, hold: Hold) {
     moved = if lower.starts[k] > start { lower.holds[k] } else { hold }
     @holds[k] = if starts[k] < start { holds[k] } else { moved }
   }
+
+  prove every k in 0..at { @is_copy(k, old self, k) }
+  prove @starts[at] == start and @ends[at] == end and @holds[at] == hold
+  prove every k in at..lanes - 1 { @is_copy(k + 1, old self, k) }
+}
+
+// Whether all of `start..end` is free, and a piece starts where it does.
+pub inline fn Leaf.has_run(self, start: Units, end: Units) -> Bool {
+  claim if result {
+    @starts.has(start) and start < end and every unit in start..end { @has(unit) }
+  }
+
+  (starts, ends) = (@starts, @ends)
+  var next_starts = starts
+  for k in 0..lanes { next_starts[k] = starts[min(k + 1, lanes - 1)] }
+  firsts = masks.bitmask_x16(k => starts[k] == start)
+  gaps = masks.bitmask_x16(k => (ends[k] > start) & (ends[k] < end) & (next_starts[k] != ends[k]))
+  firsts != 0 and gaps == 0 and start < end
 }
 
 // The merged restrictions of the pieces that overlap `start..end`, of which there must be one.
 pub inline fn Leaf.restriction(self, table: Holds, start: Units, end: Units) -> Stamps {
+  claim stamps.is_clock(result)
+  claim every unit in start..end, stamp: Stamp {
+    if @awaits(table, unit, stamp) { stamps.includes(result, stamp) }
+  }
+
   first = @ending_by(start)
-  last = masks.bitmask_x16(k => @starts[k] < end).count_ones() - 1
+  last = @starting_before(end) - 1
 
   // Most blocks span at most three pieces, and reading one twice is cheaper than a branch.
   var clock = stamps.merged(table.clock(@holds[first]), table.clock(@holds[last]))
   clock = stamps.merged(clock, table.clock(@holds[min(first + 1, last)]))
-  for lane in first + 2..last { clock = stamps.merged(clock, table.clock(@holds[lane])) }
+  for lane in first + 2..last {
+    invariant stamps.is_clock(clock)
+    invariant every k in first..=last, stamp: Stamp {
+      if (k < lane or k == last) and table.includes(@holds[k], stamp) {
+        stamps.includes(clock, stamp)
+      }
+    }
+
+    clock = stamps.merged(clock, table.clock(@holds[lane]))
+  }
+
   clock
 }
 
-// Removes the free units in `start..end`. No piece may have units on both sides of `start`.
+// Removes the free units in `start..end`.
 pub inline fn Leaf.cut(edit self, edit table: Holds, start: Units, end: Units) {
-  (starts, ends, holds) = (@starts, @ends, @holds)
+  proved require @starts.has(start) and start < end < max_units and @is_backed_by(table)
+  claim every unit: Int {
+    @has(unit) == ((old self).has(unit) and not start <= unit < end)
+  }
+
+  claim @is_backed_by(table) and (old self).spares_others(old table, table)
+  claim every unit: Int, stamp: Stamp {
+    if (old self).awaits(old table, unit, stamp) {
+      start <= unit < end or @awaits(table, unit, stamp)
+    }
+  }
+
+  @release_rows(edit table, start, end)
+  @close_up(start, end)
+}
+
+// Releases the holds of the pieces that end in `start + 1..=end`.
+inline fn Leaf.release_rows(self, edit table: Holds, start: Units, end: Units) {
+  proved require @is_backed_by(table)
+  claim @spares_others(old table, table)
+  claim every k in 0..lanes { start < @ends[k] <= end or table.keeps(old table, @holds[k]) }
+
+  (ends, holds) = (@ends, @holds)
   gone = masks.bitmask_x16(k => (ends[k] > start) & (ends[k] <= end))
   var in_table = gone & masks.bitmask_x16(k => holds[k] < 0)
   while in_table != 0 {
-    table.release(@holds[in_table.trailing_zeros()])
+    invariant @spares_others(old table, table)
+    invariant every k in 0..lanes {
+      if has_bit(in_table, k) { start < ends[k] <= end and holds[k] < 0 }
+    }
+
+    invariant every k in 0..lanes {
+      if has_bit(in_table, k) or not start < ends[k] <= end { table.keeps(old table, holds[k]) }
+    }
+
+    lane = in_table.trailing_zeros()
+    prove lane < lanes and has_bit(in_table, lane)
+    prove @is_in(lane, ends[lane] - 1)
+    prove every k in 0..lanes {
+      has_bit(in_table & (in_table - 1), k) == (has_bit(in_table, k) and k != lane)
+    } by bits
+
+    table.release(@holds[lane])
     in_table &= in_table - 1
   }
+}
 
-  shift = i32(gone.count_ones())
+inline fn Leaf.close_up(edit self, start: Units, end: Units) {
+  spec before = old self
+  spec first = before.ending_by(start)
+  spec gone = before.ending_by(end) - first
+  proved require @starts.has(start) and start < end < max_units
+  claim every k in 0..first { @is_copy(k, before, k) }
+  claim every k in first..lanes - gone {
+    @starts[k] == max(before.starts[k + gone], end)
+      and @ends[k] == before.ends[k + gone]
+      and @holds[k] == before.holds[k + gone]
+  }
+
+  claim every k in lanes - gone..lanes { @is_blank(k) }
+
+  (starts, ends, holds) = (@starts, @ends, @holds)
+  shift = i32(@ending_by(end) - @ending_by(start))
+  prove 0 <= first <= first + gone <= lanes and shift == gone
   var sources = [i32(0); lanes], moved = Leaf {}
   for k in 0..lanes {
     sources[k] = if ends[k] <= start { i32(k) } else { i32(k) + shift }
+  }
+
+  prove every k in 0..lanes {
+    sources[k] == if k < first { k } else { k + gone }
+  }
+
+  prove every k in 0..lanes {
+    sources[k] >= lanes or (sources[k] & (lanes - 1)) == sources[k]
   }
 
   for k in 0..lanes { moved.starts[k] = starts[Int(sources[k] & (lanes - 1))] }
@@ -137,16 +315,64 @@ pub inline fn Leaf.cut(edit self, edit table: Holds, start: Units, end: Units) {
     moved.holds[k] = if sources[k] < lanes { moved.holds[k] } else { 0 }
   }
 
+  prove every k in 0..first { moved.is_copy(k, before, k) }
+  prove every k in first..lanes - gone {
+    moved.starts[k] == max(starts[k + gone], end)
+      and moved.ends[k] == ends[k + gone]
+      and moved.holds[k] == holds[k + gone]
+  }
+
+  prove every k in lanes - gone..lanes { moved.is_blank(k) }
+  prove every k in 0..lanes {
+    moved.starts[k] < moved.ends[k] < max_units or moved.is_blank(k)
+  }
+
+  prove every k in 0..lanes, j in 0..k { moved.ends[j] <= moved.starts[k] }
   self = moved
 }
 
 // Drops the settled work from each hold, and joins neighbors whose holds are then the same. Joining
 // any others would make a stream wait for units that are safe for it.
 pub inline fn Leaf.tidy(edit self, edit table: Holds, settled: Stamps) {
+  proved require @is_backed_by(table)
+  claim every unit: Int { @has(unit) == (old self).has(unit) }
+  claim @is_backed_by(table) and (old self).spares_others(old table, table)
+  claim every unit: Int, stamp: Stamp {
+    if (old self).awaits(old table, unit, stamp) {
+      stamps.includes(settled, stamp) or @awaits(table, unit, stamp)
+    }
+  }
+
   var tidied = Leaf {}, count = 0, last_end: Units = max_units, last_hold: Hold = 0
   var start: Units = 0
   for lane in 0..@count() {
-    hold = table.without(@holds[lane], settled)
+    invariant 0 <= count <= lane
+      and tidied.is_orderly()
+      and every k in count..lanes { tidied.is_blank(k) }
+    invariant if lane == 0 {
+      last_end == max_units
+    } else {
+      count > 0
+        and last_end == @ends[lane - 1]
+        and tidied.starts[count - 1] == start
+        and tidied.ends[count - 1] == last_end
+        and tidied.holds[count - 1] == last_hold
+    }
+
+    invariant every unit: Int {
+      tidied.has(unit) == any k in 0..lane { @is_in(k, unit) }
+    }
+
+    invariant tidied.is_backed_by(table) and @spares_others(old table, table)
+    invariant every k in lane..lanes { table.keeps(old table, @holds[k]) }
+    invariant every k in 0..lane, unit: Int, stamp: Stamp {
+      if @is_in(k, unit) and (old table).includes(@holds[k], stamp) {
+        stamps.includes(settled, stamp) or tidied.awaits(table, unit, stamp)
+      }
+    }
+
+    prove @is_in(lane, @ends[lane] - 1)
+    hold = table.without(@holds[lane], @ends[lane], settled)
     is_new = (@starts[lane] != last_end) | (hold != last_hold)
     count += Int(is_new)
     start = if is_new { @starts[lane] } else { start }
@@ -159,15 +385,91 @@ pub inline fn Leaf.tidy(edit self, edit table: Holds, settled: Stamps) {
   self = tidied
 }
 
+pub spec fn Leaf.is_recounted(self, before: Leaf, origin: Stamps) -> Bool {
+  @starts == before.starts and @ends == before.ends and every k in 0..lanes {
+    hold = before.holds[k]
+    @holds[k] == if hold > 0 { stamps.recounted(hold, hold % max_streams, origin) } else { hold }
+  }
+}
+
+// Whether this leaf and its table say what two others did, but counted from `origin`.
+pub spec fn Leaf.stands_for(
+  self,
+  table: Holds,
+  before: Leaf,
+  old_table: Holds,
+  origin: Stamps,
+) -> Bool {
+  @is_backed_by(table)
+    and (every unit: Int { @has(unit) == before.has(unit) })
+    and every unit: Int, stamp: Stamp {
+      if before.awaits(old_table, unit, stamp) {
+        @awaits(table, unit, stamps.counted_from(origin, stamp))
+      }
+    }
+}
+
+pub proof fn recounting_keeps(
+  leaf: Leaf,
+  table: Holds,
+  before: Leaf,
+  old_table: Holds,
+  origin: Stamps,
+) {
+  require stamps.is_full_clock(origin) and before.is_backed_by(old_table)
+  require leaf.is_recounted(before, origin) and table.is_recounted(old_table, origin)
+  claim leaf.stands_for(table, before, old_table, origin)
+
+  prove every k in 0..lanes, stamp: Stamp {
+    if old_table.includes(before.holds[k], stamp) {
+      table.includes(leaf.holds[k], stamps.counted_from(origin, stamp))
+    }
+  }
+}
+
 // Counts the stamps from `origin`, apart from those in the table.
 pub fn Leaf.rebase(edit self, origin: Stamps) {
+  claim @is_recounted(old self, origin)
+
   for edit hold in @holds {
     if hold > 0 { hold = stamps.rebased(hold, origin) }
   }
 }
 
-// Adds the pieces of the next leaf, for which there has to be room.
+// Whether another leaf's pieces all come after this one's, and there's room for them.
+pub inline fn Leaf.can_append(self, next: Leaf) -> Bool {
+  count = @count()
+  count + next.count() <= lanes and (count == 0 or @ends[count - 1] <= next.starts[0])
+}
+
+// Whether this has the pieces of two others.
+pub spec fn Leaf.is_union(self, lower: Leaf, upper: Leaf) -> Bool {
+  (every unit: Int { @has(unit) == (lower.has(unit) or upper.has(unit)) })
+    and (every table: Holds {
+      @is_backed_by(table) == (lower.is_backed_by(table) and upper.is_backed_by(table))
+    })
+    and every table: Holds, unit: Int, stamp: Stamp {
+      @awaits(table, unit, stamp)
+        == (lower.awaits(table, unit, stamp) or upper.awaits(table, unit, stamp))
+    }
+}
+
+// A leaf that has one's first `count` lanes, and then another's, is their union.
+proof fn lanes_in_turn(whole: Leaf, lower: Leaf, upper: Leaf, count: Int) {
+  require 0 <= count <= lanes
+  require every k in 0..count { whole.is_copy(k, lower, k) }
+  require every k in 0..lanes - count { whole.is_copy(k + count, upper, k) }
+  require every k in count..lanes { lower.is_blank(k) }
+  require every k in lanes - count..lanes { upper.is_blank(k) }
+  claim whole.is_union(lower, upper)
+
+  prove every k in count..lanes { whole.is_copy(k, upper, k - count) }
+}
+
 pub inline fn Leaf.append(edit self, next: Leaf) {
+  proved require @can_append(next)
+  claim @is_union(old self, next)
+
   count = i32(@count())
   (starts, ends, holds) = (next.starts, next.ends, next.holds)
   var moved = Leaf {}
@@ -182,10 +484,15 @@ pub inline fn Leaf.append(edit self, next: Leaf) {
     @ends[k] = if i32(k) < count { @ends[k] } else { moved.ends[k] }
     @holds[k] = if i32(k) < count { @holds[k] } else { moved.holds[k] }
   }
+
+  proof lanes_in_turn(self, old self, next, count)
 }
 
 // Removes the upper half of the lanes, and returns them as a leaf.
 pub inline fn Leaf.split(edit self) -> Leaf {
+  claim (old self).is_union(self, result)
+  claim every unit: Int { not (@has(unit) and result.has(unit)) }
+
   var upper = Leaf {}
   upper.starts[..half].copy_from(@starts[half..])
   upper.ends[..half].copy_from(@ends[half..])
@@ -193,9 +500,26 @@ pub inline fn Leaf.split(edit self) -> Leaf {
   @starts[half..].fill(max_units)
   @ends[half..].fill(max_units)
   @holds[half..].fill(0)
+  proof lanes_in_turn(old self, self, upper, half)
   upper
 }
 
 inline fn Leaf.ending_by(self, offset: Units) -> Int {
-  masks.bitmask_x16(k => @ends[k] <= offset).count_ones()
+  claim 0 <= result <= lanes and every k in 0..lanes { (@ends[k] <= offset) == (k < result) }
+
+  count_of_first(masks.bitmask_x16(k => @ends[k] <= offset))
+}
+
+inline fn Leaf.starting_before(self, offset: Units) -> Int {
+  claim 0 <= result <= lanes and every k in 0..lanes { (@starts[k] < offset) == (k < result) }
+
+  count_of_first(masks.bitmask_x16(k => @starts[k] < offset))
+}
+
+// The number of lanes in a mask that has just the first few.
+inline fn count_of_first(mask: u16) -> Int {
+  proved require every k in 1..lanes { has_bit(mask, k - 1) or not has_bit(mask, k) }
+  claim 0 <= result <= lanes and every k in 0..lanes { has_bit(mask, k) == (k < result) } by bits
+
+  mask.count_ones()
 }

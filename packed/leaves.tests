@@ -34,12 +34,12 @@ test "a run ends at a gap or at a piece that isn't safe, and may come from an ea
 test "a piece that two streams hold up is only safe after both" {
   var table = Holds()
   both = stamps.merged(stamps.only(8), stamps.only(9))
-  var leaf = leaf_of([(0, 5, Int(table.of(both)))])
+  var leaf = leaf_of([(0, 5, Int(table.of(both, 5)))])
   expect leaf.runs(table, stamps.only(each(i32(8), i32(9))), 0, 0).starts[0] == 5
   expect leaf.runs(table, both, 0, 0).starts[0] == 0 and leaf.restriction(table, 0, 1) == both
 
   leaf.cut(edit table, 0, 5)
-  expect leaf.is_empty() and table.of(both) == -1
+  expect leaf.is_empty() and table.of(both, 5) == -1
 }
 
 test "a stretch has the restrictions of all its pieces, and of no others" {
@@ -74,4 +74,11 @@ test "a leaf can take over the next one's pieces" {
   var leaf = leaf_of(pieces[..at])
   leaf.append(leaf_of(pieces[at..]))
   expect leaf == leaf_of(pieces)
+}
+
+test "a run has to start where a piece does, and have no gap" {
+  leaf = leaf_of(pieces)
+  expect leaf.has_run(10, 22) and leaf.has_run(12, 13) and leaf.has_run(30, 31)
+  (start, end) = each((11, 12), (20, 23), (20, 31), (30, 32), (12, 12))
+  expect not leaf.has_run(i32(start), i32(end))
 }

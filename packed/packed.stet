@@ -124,9 +124,13 @@ pub inline fn Packed.complete(edit self, event: Event) -> Bool {
 pub fn Packed.widened(self, capacity: Size) -> General {
   timeline = @order.widened()
   var space = FreeSpace.empty(capacity, timeline)
-  @pieces.each((start, end, clock) => {
-    space.add(Int(start) * @alignment, Int(end) * @alignment, @order.numbers(clock), timeline)
-  })
+  for node in @pieces.inventory.nodes {
+    leaf = node.leaf
+    for k in 0..leaf.count() {
+      uses = @order.numbers(@pieces.inventory.holds.clock(leaf.holds[k]))
+      space.add(Int(leaf.starts[k]) * @alignment, Int(leaf.ends[k]) * @alignment, uses, timeline)
+    }
+  }
 
   var general = General.resume(timeline, space)
   for slot, uses in @slots {

@@ -24,6 +24,11 @@ pub inline fn stream_of(stamp: Stamp) -> Stream {
   Int(stamp & (max_streams - 1))
 }
 
+// Whether a clock has a stamp's work.
+pub spec fn includes(clock: Stamps, stamp: Stamp) -> Bool {
+  stamp <= clock[Int(stamp) % max_streams]
+}
+
 // The clock that has just this stamp.
 pub inline fn only(stamp: Stamp) -> Stamps {
   claim every lane in 0..max_streams {
@@ -78,6 +83,11 @@ pub spec fn is_full_clock(clock: Stamps) -> Bool {
 // A stamp of this lane, counted from `origin`.
 pub spec fn recounted(stamp: Int, lane: Stream, origin: Stamps) -> Int {
   if stamp > origin[lane] { stamp - origin[lane] + lane } else { 0 }
+}
+
+// What `rebased` returns, if `origin` is a full clock.
+pub spec fn counted_from(origin: Stamps, stamp: Stamp) -> Stamp {
+  i32(min(recounted(stamp, stamp % max_streams, origin), stamp))
 }
 
 pub spec fn is_recounted(after: Stamps, before: Stamps, origin: Stamps) -> Bool {
