@@ -55,6 +55,13 @@ const vacant = -1
 // Both give the same answers. The packed one is used for as long as everything fits it.
 type Engine = packed(Packed) | general(General)
 
+spec fn Engine.streams(self) -> Int {
+  match self {
+    :packed(fast) => fast.order.streams
+    :general(slow) => slow.timeline.streams
+  }
+}
+
 pub type Allocator {
   pub readonly capacity: Size,
   pub readonly alignment: Positive,
@@ -71,6 +78,7 @@ pub type Allocator {
   // turn then wait for the oldest of them, and not always for the lowest.
   cursor: Int = 0,
 }
+  claim @engine.streams() == @streams
 
 // The streams are numbered from 0. Each block's offset and size are multiples of `alignment`.
 pub fn Allocator.new(capacity: Size, streams: Positive, alignment: Positive = 1) -> Allocator {

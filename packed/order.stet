@@ -55,7 +55,7 @@ pub spec fn Order.is_within(self, clock: Stamps, snapshot: Snapshot) -> Bool {
   every lane in 0..@streams { @number(lane, clock[lane]) <= snapshot.count(lane) }
 }
 
-// These four mean what a Timeline's do.
+// These five mean what a Timeline's do.
 pub spec fn Order.queued(self, stream: Stream) -> Int { @number(stream, @known[stream][stream]) }
 
 pub spec fn Order.has_moved_on(self, stream: Stream, snapshot: Snapshot) -> Bool {
@@ -75,9 +75,17 @@ pub spec fn Order.agrees_with(self, snapshot: Snapshot) -> Bool {
   }
 }
 
+pub spec fn Order.leads_to(self, snapshot: Snapshot) -> Bool {
+  @is_before(snapshot) and @agrees_with(snapshot)
+}
+
 pub spec fn Order.has_run(self, stamp: Stamp, snapshot: Snapshot) -> Bool {
   stream = Int(stamp) % max_streams
   @number(stream, stamp) <= snapshot.count(stream)
+}
+
+pub spec fn Order.is_pending(self, stamp: Stamp, snapshot: Snapshot) -> Bool {
+  stamp % max_streams < @streams and not @has_run(stamp, snapshot)
 }
 
 pub spec fn Order.has_stamp(self, stamp: Stamp) -> Bool {
@@ -232,8 +240,8 @@ pub fn Order.rebase(edit self) -> Stamps {
   }
 
   claim every snapshot: Snapshot {
-    if (old self).agrees_with(snapshot) and (old self).is_before(snapshot) {
-      @agrees_with(snapshot)
+    if (old self).leads_to(snapshot) {
+      @agrees_with(snapshot) and (old self).is_within(result, snapshot)
     }
   }
 

@@ -6,8 +6,9 @@
 
 import ../free_space { FreeSpace }
 import ../general { General }
-import ../timeline { Event }
-import ./leaves { Units, max_units }
+import ../snapshots { Snapshot }
+import ../timeline { Event, Timeline }
+import ./leaves { Leaf, Units, max_units }
 import ./order { Order }
 import ./pieces { Pieces }
 import ./stamps { Stamp, Stamps, Stream, max_stamp, max_streams }
@@ -15,6 +16,7 @@ import ./stamps { Stamp, Stamps, Stream, max_stamp, max_streams }
 // `earlier` is the work that touched a block's bytes before it was handed out. `latest` adds the
 // work since, and leaves out whatever that work came after.
 type Uses { earlier: Stamps, latest: Stamps }
+  claim stamps.is_clock(@earlier) and stamps.is_clock(@latest)
 
 // Tests pass small ones.
 pub data Limits {
@@ -33,11 +35,75 @@ pub type Packed {
   // If this is true after a `use` or a `free`, the next call has to be `widened`.
   pub readonly is_outgrown: Bool = false,
   limits: Limits,
-  alignment: Size,
+  pub readonly alignment: Size,
   shift: Int?,  // Divides by the alignment, if that's a power of two.
-  order: Order,
+  pub readonly order: Order,
   pieces: Pieces,
   slots: List<Uses> = [],
+}
+  claim @alignment >= 1
+  claim if @shift is some(shift) { 0 <= shift < 63 and @alignment == 1 << shift }
+
+// The unit that a byte is in.
+spec fn unit_of(offset: Int, alignment: Int) -> Int {
+  opaque
+
+  claim -1 <= result <= max(offset, -1) and (result < 0) == (offset < 0)
+
+  if offset < 0 { -1 } else { offset / max(alignment, 1) }
+}
+
+// The bytes below a unit's first are those of the lower units.
+proof fn units_keep_order(unit: Int, alignment: Int) {
+  require unit >= 0 and alignment >= 1
+  claim every offset: Int {
+    (offset < unit * alignment) == (unit_of(offset, alignment) < unit)
+  }
+}
+
+pub spec fn Packed.reaches(self, offset: Int) -> Bool { offset < max_units * @alignment }
+
+pub spec fn Packed.is_free(self, offset: Int) -> Bool {
+  @pieces.inventory.has(unit_of(offset, @alignment))
+}
+
+// Whether a byte is free, and its restriction has work that a snapshot lacks.
+pub spec fn Packed.is_held_up(self, offset: Int, snapshot: Snapshot) -> Bool {
+  any stamp: Stamp {
+    @pieces.inventory.awaits(unit_of(offset, @alignment), stamp)
+      and @order.is_pending(stamp, snapshot)
+  }
+}
+
+// These three mean what a General's do.
+pub spec fn Packed.awaits_earlier(self, slot: Int, snapshot: Snapshot) -> Bool {
+  @slots.get(slot) is some(uses) and not @order.is_within(uses.earlier, snapshot)
+}
+
+pub spec fn Packed.awaits_any(self, slot: Int, snapshot: Snapshot) -> Bool {
+  @slots.get(slot) is some(uses) and not @order.is_within(uses.latest, snapshot)
+}
+
+pub spec fn Packed.keeps_slot(self, before: Packed, slot: Int, snapshot: Snapshot) -> Bool {
+  (if before.awaits_earlier(slot, snapshot) { @awaits_earlier(slot, snapshot) })
+    and if before.awaits_any(slot, snapshot) { @awaits_any(slot, snapshot) }
+}
+
+// Whether this has the same free bytes as before, and the same clocks and restrictions as far as
+// work that's yet to be queued can tell.
+pub spec fn Packed.keeps(self, before: Packed) -> Bool {
+  @alignment == before.alignment
+    and @order.streams == before.order.streams
+    and (every offset: Int { @is_free(offset) == before.is_free(offset) })
+    and every snapshot: Snapshot {
+      if before.order.agrees_with(snapshot) and @order.is_before(snapshot) {
+        @order.agrees_with(snapshot)
+          and (every slot: Int { @keeps_slot(before, slot, snapshot) })
+          and every offset: Int {
+            if before.is_held_up(offset, snapshot) { @is_held_up(offset, snapshot) }
+          }
+      }
+    }
 }
 
 // Returns none if the region or the number of streams is too large.
@@ -47,7 +113,19 @@ pub fn Packed.new(
   alignment: Size,
   limits: Limits = Limits {},
 ) -> Packed? {
+  claim if result is some(fast) {
+    fast.alignment == alignment
+      and fast.reaches(capacity)
+      and fast.order.streams == streams
+      and (every stream in 0..streams { fast.order.queued(stream) == 0 })
+      and (every snapshot: Snapshot { fast.order.agrees_with(snapshot) })
+      and every offset: Int {
+        fast.is_free(offset) == (0 <= offset < capacity - capacity % alignment)
+      }
+  }
+
   if streams > max_streams or capacity / alignment >= max_units { return none }
+  proof units_keep_order(capacity / alignment, alignment)
   Packed {
     limits,
     alignment,
@@ -60,6 +138,44 @@ pub fn Packed.new(
 // Gives a slot the lowest `size` bytes in a row that are safe for a stream, and returns their
 // offset.
 pub simd fn Packed.take_safe(edit self, stream: Stream, size: Size, slot: Int) -> Int? {
+  spec before = old self
+  proved require stream < @order.streams and size % @alignment == 0
+  claim @alignment == before.alignment and identical(@order, before.order)
+  claim if result is none { @keeps(before) }
+  claim every other: Int, snapshot: Snapshot {
+    other == slot or @keeps_slot(before, other, snapshot)
+  }
+
+  // The bytes were free, and no longer are. The slot gets the restrictions of them all.
+  claim if result is some(start) {
+    start % @alignment == 0
+      and (every offset in start..start + size { before.is_free(offset) })
+      and every offset: Int {
+        @is_free(offset) == (before.is_free(offset) and not start <= offset < start + size)
+      }
+  }
+
+  claim if result is some(start) {
+    every offset: Int, snapshot: Snapshot {
+      if before.is_held_up(offset, snapshot) {
+        if start <= offset < start + size {
+          @awaits_earlier(slot, snapshot) and @awaits_any(slot, snapshot)
+        } else {
+          @is_held_up(offset, snapshot)
+        }
+      }
+    }
+  }
+
+  // The stream comes after those restrictions.
+  claim every snapshot: Snapshot {
+    if result is not none
+        and @order.agrees_with(snapshot)
+        and @order.has_moved_on(stream, snapshot) {
+      not @awaits_earlier(slot, snapshot)
+    }
+  }
+
   if @pieces.excess_misses > @limits.excess_misses { @is_outgrown = true }
   known = @order.clock(stream)
   (start, restriction) = try @pieces.take_safe(stream, known, @units(size))
@@ -69,31 +185,96 @@ pub simd fn Packed.take_safe(edit self, stream: Stream, size: Size, slot: Int) -
 
   uses = Uses { earlier: restriction, latest: restriction }
   if slot == @slots.size { @slots.push(uses) } else { @slots[slot] = uses }
+  proof units_keep_order(start, @alignment)
+  proof units_keep_order(start + @units(size), @alignment)
   Int(start) * @alignment
 }
 
 // The events that would make `size` free bytes safe for a stream, at or after `from` if it can.
 pub fn Packed.wait_for_run(edit self, stream: Stream, size: Size, from: Size) -> List<Event>? {
+  claim @keeps(old self) and identical(@order, old @order)
+
   @order.missing(stream, try @pieces.restriction_of_run(@units(size), @units(from)))
 }
 
 // Queues work that uses `count` blocks, and returns its number. If the stream could overtake their
 // earlier uses, this returns none and changes nothing.
 pub simd fn Packed.use(edit self, stream: Stream, count: Int, slot_of: fn(Int) -> Int) -> Int? {
+  spec before = old self
+  proved require stream < @order.streams
+  claim if result is none { identical(self, before) }
+  claim @keeps(before)
+  claim if result is some(number) {
+    number == before.order.queued(stream) + 1 and every lane in 0..@order.streams {
+      @order.queued(lane) == before.order.queued(lane) + Int(lane == stream)
+    }
+  }
+
+  // The work comes after each block's earlier uses, and is added to its restriction.
+  claim if result is some(number) {
+    every index in 0..count, snapshot: Snapshot {
+      if before.order.agrees_with(snapshot) {
+        if number > snapshot.count(stream) {
+          @awaits_any(slot_of(index), snapshot) or not @order.is_before(snapshot)
+        } else {
+          not before.awaits_earlier(slot_of(index), snapshot)
+        }
+      }
+    }
+  }
+
   known = @order.clock(stream)
   for index in 0..count {
+    invariant every done in 0..index, snapshot: Snapshot {
+      if @order.is_within(known, snapshot) { not @awaits_earlier(slot_of(done), snapshot) }
+    }
+
     if not stamps.covers(known, @slots[slot_of(index)].earlier) { return none }
   }
 
   stamp = @order.submit(stream)
-  for index in 0..count {
-    edit latest = @slots[slot_of(index)].latest
-    latest = stamps.merged(stamps.beyond(known, latest), stamps.only(stamp))
+  spec submitted = self
+  prove every snapshot: Snapshot {
+    if before.order.agrees_with(snapshot) and @order.has_run(stamp, snapshot) {
+      @order.is_within(known, snapshot)
+    }
   }
 
+  for index in 0..count {
+    invariant identical(self, Packed { ..submitted, slots: @slots })
+    invariant every slot: Int, snapshot: Snapshot {
+      if before.order.agrees_with(snapshot) { @keeps_slot(submitted, slot, snapshot) }
+    }
+
+    invariant every done in 0..index, snapshot: Snapshot {
+      @order.has_run(stamp, snapshot) or @awaits_any(slot_of(done), snapshot)
+    }
+
+    @add_use(slot_of(index), stamp, known)
+  }
+
+  prove @keeps(before)
   number = @order.event(stamp).number
   if stamp > @limits.stamp { @rebase() }
   number
+}
+
+// Adds work to a slot's restriction, in place of the work in `known`, which it comes after.
+inline fn Packed.add_use(edit self, slot: Int, stamp: Stamp, known: Stamps) {
+  proved require stamp % max_streams < @order.streams
+  claim identical(self, Packed { ..old self, slots: @slots })
+  claim every snapshot: Snapshot {
+    @order.has_run(stamp, snapshot) or @awaits_any(slot, snapshot)
+  }
+
+  claim every other: Int, snapshot: Snapshot {
+    if @order.is_within(known, snapshot) or not @order.has_run(stamp, snapshot) {
+      @keeps_slot(old self, other, snapshot)
+    }
+  }
+
+  edit latest = @slots[slot].latest
+  latest = stamps.merged(stamps.beyond(known, latest), stamps.only(stamp))
 }
 
 // The events that a stream has to wait for before it can use the blocks in these slots.
@@ -104,12 +285,40 @@ pub fn Packed.wait_for_use(self, stream: Stream, slots: [Int]) -> List<Event> {
 }
 
 pub simd fn Packed.free(edit self, start: Size, end: Size, slot: Int) {
+  spec before = old self
+  proved require start % @alignment == 0 and end % @alignment == 0 and start < end and @reaches(end)
+  proved require every offset in start..end { not @is_free(offset) }
+  claim @alignment == before.alignment
+    and identical(@order, before.order)
+    and identical(@slots, before.slots)
+  claim every offset: Int {
+    @is_free(offset) == (before.is_free(offset) or start <= offset < end)
+  }
+
+  claim every offset: Int, snapshot: Snapshot {
+    if @order.leads_to(snapshot)
+        and (before.is_held_up(offset, snapshot)
+          or (start <= offset < end and @awaits_any(slot, snapshot))) {
+      @is_held_up(offset, snapshot)
+    }
+  }
+
+  proof units_keep_order(@units(start), @alignment)
+  proof units_keep_order(@units(end), @alignment)
+  prove every unit in @units(start)..@units(end) { not @pieces.inventory.has(unit) } by {
+    prove unit_of(unit * @alignment, @alignment) == unit
+    prove start <= unit * @alignment < end
+    prove not @is_free(unit * @alignment)
+  }
+
   @pieces.add(@units(start), @units(end), @slots[slot].latest, () => @order.settled())
   @is_outgrown |= @pieces.leaf_count() > @limits.leaves
 }
 
 // Returns false, and changes nothing, if the event hasn't been queued.
 pub inline fn Packed.wait(edit self, stream: Stream, event: Event) -> Bool {
+  proved require stream < @order.streams
+
   @order.wait(stream, @order.stamp(event) else return false)
   true
 }
@@ -122,37 +331,181 @@ pub inline fn Packed.complete(edit self, event: Event) -> Bool {
 
 // The general engine, in the same state.
 pub fn Packed.widened(self, capacity: Size) -> General {
-  timeline = @order.widened()
-  var space = FreeSpace.empty(capacity, timeline)
-  for node in @pieces.inventory.nodes {
-    leaf = node.leaf
-    for k in 0..leaf.count() {
-      uses = @order.numbers(@pieces.inventory.holds.clock(leaf.holds[k]))
-      space.add(Int(leaf.starts[k]) * @alignment, Int(leaf.ends[k]) * @alignment, uses, timeline)
+  claim result.timeline.streams == @order.streams
+  claim every stream in 0..@order.streams {
+    result.timeline.queued(stream) == @order.queued(stream)
+  }
+
+  claim every snapshot: Snapshot {
+    if @order.agrees_with(snapshot) { result.timeline.agrees_with(snapshot) }
+  }
+
+  claim every offset: Int { result.space.has(offset) == @is_free(offset) }
+  claim every offset: Int, snapshot: Snapshot {
+    if @is_held_up(offset, snapshot) and result.timeline.leads_to(snapshot) {
+      result.space.is_held_up(offset, snapshot)
     }
   }
 
-  var general = General.resume(timeline, space)
+  claim every slot in 0..@slots.size { @has_passed_on(slot, result) }
+
+  timeline = @order.widened()
+  var general = General.resume(timeline, @widened_space(capacity, timeline))
+  spec resumed = general
   for slot, uses in @slots {
+    invariant identical(general.timeline, resumed.timeline)
+      and identical(general.space, resumed.space)
+    invariant every done in 0..slot { @has_passed_on(done, general) }
+
     general.set_uses(slot, @order.numbers(uses.earlier), @order.numbers(uses.latest))
   }
 
   general
 }
 
-fn Packed.rebase(edit self) {
-  origin = @order.rebase()
-  @pieces.rebase(origin)
-  for edit uses in @slots {
-    stamps.rebase(edit uses.earlier, origin)
-    stamps.rebase(edit uses.latest, origin)
+pub spec fn Packed.has_passed_on(self, slot: Int, general: General) -> Bool {
+  every snapshot: Snapshot {
+    (if @awaits_earlier(slot, snapshot) { general.awaits_earlier(slot, snapshot) })
+      and if @awaits_any(slot, snapshot) { general.awaits_any(slot, snapshot) }
+  }
+}
+
+fn Packed.widened_space(self, capacity: Size, timeline: Timeline) -> FreeSpace {
+  spec nodes = @pieces.inventory.nodes
+  spec holds = @pieces.inventory.holds
+  proved require timeline.streams == @order.streams
+  claim result.streams == @order.streams
+  claim every offset: Int { result.has(offset) == @is_free(offset) }
+  claim every offset: Int, snapshot: Snapshot {
+    if @is_held_up(offset, snapshot) and timeline.is_finished_in(snapshot) {
+      result.is_held_up(offset, snapshot)
+    }
   }
 
+  var space = FreeSpace.empty(capacity, timeline)
+  for id, node in @pieces.inventory.nodes {
+    invariant space.streams == @order.streams
+    invariant every offset: Int {
+      space.has(offset) == any done in 0..id { nodes[done].leaf.has(unit_of(offset, @alignment)) }
+    }
+
+    invariant every done in 0..id, offset: Int, stamp: Stamp, snapshot: Snapshot {
+      if nodes[done].leaf.awaits(holds, unit_of(offset, @alignment), stamp)
+          and @order.is_pending(stamp, snapshot)
+          and timeline.is_finished_in(snapshot) {
+        space.is_held_up(offset, snapshot)
+      }
+    }
+
+    @widen_leaf(node.leaf, timeline, edit space)
+  }
+
+  space
+}
+
+fn Packed.widen_leaf(self, leaf: Leaf, timeline: Timeline, edit space: FreeSpace) {
+  spec holds = @pieces.inventory.holds
+  proved require timeline.streams == @order.streams and space.streams == @order.streams
+  proved require every offset: Int {
+    not (space.has(offset) and leaf.has(unit_of(offset, @alignment)))
+  }
+
+  claim space.streams == @order.streams
+  claim every offset: Int {
+    space.has(offset) == ((old space).has(offset) or leaf.has(unit_of(offset, @alignment)))
+  }
+
+  claim every offset: Int, snapshot: Snapshot {
+    if (old space).is_held_up(offset, snapshot) { space.is_held_up(offset, snapshot) }
+  }
+
+  claim every offset: Int, stamp: Stamp, snapshot: Snapshot {
+    if leaf.awaits(holds, unit_of(offset, @alignment), stamp)
+        and @order.is_pending(stamp, snapshot)
+        and timeline.is_finished_in(snapshot) {
+      space.is_held_up(offset, snapshot)
+    }
+  }
+
+  for lane in 0..leaf.count() {
+    invariant space.streams == @order.streams
+    invariant every offset: Int {
+      space.has(offset)
+        == ((old space).has(offset)
+          or any k in 0..lane { leaf.is_in(k, unit_of(offset, @alignment)) })
+    }
+
+    invariant every offset: Int, snapshot: Snapshot {
+      if (old space).is_held_up(offset, snapshot) { space.is_held_up(offset, snapshot) }
+    }
+
+    invariant every k in 0..lane, offset: Int, stamp: Stamp, snapshot: Snapshot {
+      if leaf.is_in(k, unit_of(offset, @alignment))
+          and holds.includes(leaf.holds[k], stamp)
+          and @order.is_pending(stamp, snapshot)
+          and timeline.is_finished_in(snapshot) {
+        space.is_held_up(offset, snapshot)
+      }
+    }
+
+    (start, end) = (Int(leaf.starts[lane]) * @alignment, Int(leaf.ends[lane]) * @alignment)
+    prove every offset: Int {
+      leaf.is_in(lane, unit_of(offset, @alignment)) == (start <= offset < end)
+    } by {
+      units_keep_order(leaf.starts[lane], @alignment)
+      units_keep_order(leaf.ends[lane], @alignment)
+    }
+
+    uses = @order.numbers(@pieces.inventory.holds.clock(leaf.holds[lane]))
+    prove every stamp: Stamp, snapshot: Snapshot {
+      if holds.includes(leaf.holds[lane], stamp) and @order.is_pending(stamp, snapshot) {
+        not snapshot.covers(uses)
+      }
+    }
+
+    space.add(start, end, uses, timeline)
+  }
+}
+
+fn Packed.rebase(edit self) {
+  spec before = old self
+  claim @keeps(before)
+  claim every stream in 0..@order.streams { @order.queued(stream) == before.order.queued(stream) }
+
+  origin = @order.rebase()
+  @pieces.rebase(origin)
+  rebase_slots(edit @slots, origin)
+  prove every snapshot: Snapshot {
+    if before.order.leads_to(snapshot) { before.order.is_within(origin, snapshot) }
+  }
+
+  prove every stamp: Stamp, snapshot: Snapshot {
+    if before.order.is_within(origin, snapshot) and before.order.is_pending(stamp, snapshot) {
+      @order.is_pending(stamps.counted_from(origin, stamp), snapshot)
+    }
+  }
+
+  prove every slot: Int, snapshot: Snapshot { @keeps_slot(before, slot, snapshot) }
   for stream in 0..@order.streams {
     @is_outgrown |= @order.clock(stream)[stream] > @limits.stamp / 2
   }
 }
 
+fn rebase_slots(edit slots: [Uses], origin: Stamps) {
+  proved require stamps.is_full_clock(origin)
+  claim every slot, uses in slots {
+    stamps.is_recounted(uses.earlier, (old slots)[slot].earlier, origin)
+      and stamps.is_recounted(uses.latest, (old slots)[slot].latest, origin)
+  }
+
+  for edit uses in slots {
+    stamps.rebase(edit uses.earlier, origin)
+    stamps.rebase(edit uses.latest, origin)
+  }
+}
+
 inline fn Packed.units(self, bytes: Size) -> Units {
+  claim result * @alignment == bytes - bytes % @alignment
+
   i32(if @shift is some(shift) { bytes >> shift } else { bytes / @alignment })
 }
