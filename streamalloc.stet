@@ -7,8 +7,8 @@
 
 pub module
 
-import ./general { General }
-import ./packed/packed { Packed }
+import ./slots { Slots }
+import ./engine { Engine }
 import ./timeline
 
 // The end of one piece of work, as `Event { stream, number }`. Each stream numbers its work from 1.
@@ -17,9 +17,7 @@ pub type Event = timeline.Event
 pub type Positive = Size where it >= 1
 
 // The bytes `offset..offset + size`. Use a block only with the allocator that it came from.
-pub type Block { pub readonly offset: Int, pub readonly size: Int, slot: Int, serial: Int }
-
-Block is Equal
+pub type Block = slots.Block
 
 // Either a block that's safe for the stream, or the events that would make one safe. To get that
 // block, report each event to `wait` or to `complete`, and ask again.
@@ -47,74 +45,88 @@ Problem is Shown {
   }
 }
 
-// An allocated block. A vacant slot's serial is `vacant`, and its offset is the next vacant slot.
-type Slot { offset: Int, size: Int, serial: Int }
-
-const vacant = -1
-
-// Both give the same answers. The packed one is used for as long as everything fits it.
-type Engine = packed(Packed) | general(General)
-
-spec fn Engine.streams(self) -> Int {
-  match self {
-    :packed(fast) => fast.order.streams
-    :general(slow) => slow.timeline.streams
-  }
-}
-
 pub type Allocator {
   pub readonly capacity: Size,
   pub readonly alignment: Positive,
   pub readonly allocated_bytes: Int = 0,
   streams: Positive,
   engine: Engine,
-  slots: List<Slot> = [],
-  next_slot: Int = 0,  // The first vacant slot, or else `slots.size`.
-
-  // Tells a freed block from a later one in the same slot.
-  next_serial: Int = 0,
+  slots: Slots,
 
   // Where the search for a wait starts, which is after the newest block. Buffers that are reused in
   // turn then wait for the oldest of them, and not always for the lowest.
   cursor: Int = 0,
 }
-  claim @engine.streams() == @streams
+  claim @engine.is_for(@capacity, @streams, @alignment)
+
+  // No two blocks share a byte.
+  claim every block: Block, other: Block, offset: Int {
+    if @slots.has(block) and @slots.has(other) and block.has(offset) and other.has(offset) {
+      block == other
+    }
+  }
+
+  // No byte is lost: each is either free or in a block, and never both.
+  claim every offset in 0..@capacity - @capacity % @alignment {
+    @engine.is_free(offset) or any block: Block { @slots.has(block) and block.has(offset) }
+  }
+  claim every block: Block, offset: Int {
+    if @slots.has(block) and block.has(offset) { not @engine.is_free(offset) }
+  }
+
+  // Nothing is outside the region.
+  claim every offset: Int {
+    if @engine.is_free(offset) { 0 <= offset < @capacity }
+  }
+  claim every block: Block {
+    if @slots.has(block) { 0 <= block.offset < block.offset + block.size <= @capacity }
+  }
+
+  // The packed engine can only take back whole units.
+  claim every block: Block {
+    if @slots.has(block) and @engine is :packed(_) {
+      block.offset % @alignment == 0 and (block.offset + block.size) % @alignment == 0
+    }
+  }
 
 // The streams are numbered from 0. Each block's offset and size are multiples of `alignment`.
 pub fn Allocator.new(capacity: Size, streams: Positive, alignment: Positive = 1) -> Allocator {
-  engine: Engine = match Packed(capacity, streams, alignment) {
-    some(fast) => :packed(fast)
-    none => :general(General(capacity, streams))
-  }
+  claim result.capacity == capacity and result.streams == streams and result.alignment == alignment
+  claim every block: Block { not result.has(block) }
 
-  Allocator { capacity, alignment, streams, engine }
+  Allocator {
+    capacity,
+    alignment,
+    streams,
+    engine: Engine(capacity, streams, alignment),
+    slots: Slots(),
+  }
 }
 
 // Finds at least `size` bytes for a stream: the lowest that are safe for it, or else a wait. A wait
 // reserves nothing. If no wait could help until more is freed, this fails with `:out_of_memory`.
 pub fn Allocator.allocate(edit self, stream: Int, size: Int) -> Allocation fails Problem {
+  // A block is large enough and new, and the others stay allocated.
+  claim if succeeds and result is :ready(block) {
+    size <= block.size < size + @alignment
+      and not (old self).has(block)
+      and every other: Block { @has(other) == ((old self).has(other) or other == block) }
+  } else {
+    identical(self, Allocator { ..old self, engine: @engine })
+  }
+
   if not @has_stream(stream) { fail :unknown_stream(stream) }
   if size < 1 { fail :bad_size(size) }
   if size > @capacity { fail :out_of_memory }
 
   rounded = size.round_up(@alignment)
-  slot = @next_slot
-  taken = match edit @engine {
-    :packed(fast) => fast.take_safe(stream, rounded, slot)
-    :general(slow) => slow.take_safe(stream, rounded, slot)
-  }
+  offset = @engine.take_safe(stream, rounded, @slots.next_slot)
+    else return :wait_for(@engine.wait_for_run(stream, rounded, @cursor) else fail :out_of_memory)
 
-  offset = taken else return :wait_for(@wait_for_run(stream, rounded) else fail :out_of_memory)
-  if slot == @slots.size {
-    @slots.push(Slot { offset: slot + 1, size: 0, serial: vacant })
-  }
-
-  serial = @next_serial
-  @next_slot = replace(edit @slots[slot], Slot { offset, size: rounded, serial }).offset
-  @next_serial += 1
+  prove (old @engine).is_free(offset) and (old @engine).is_free(offset + rounded - 1)
   @allocated_bytes += rounded
   @cursor = offset + rounded
-  :ready(Block { offset, size: rounded, slot, serial })
+  :ready(@slots.add(offset, rounded))
 }
 
 // Reports one piece of work on a stream, with the blocks that it uses, if any, and returns the
@@ -122,79 +134,52 @@ pub fn Allocator.allocate(edit self, stream: Int, size: Int) -> Allocation fails
 // stream could overtake the uses that a block's bytes had before it was allocated. That never
 // happens on the stream that the block was allocated for.
 pub fn Allocator.use(edit self, stream: Int, blocks: [Block]) -> ignorable Event fails Problem {
+  claim if fails { identical(self, old self) }
+  claim identical(@slots, old @slots)
+
   if not @has_stream(stream) { fail :unknown_stream(stream) }
   for block in blocks {
     if not @has(block) { fail :not_allocated(block) }
   }
 
-  queued = match edit @engine {
-    :packed(fast) => fast.use(stream, blocks.size, index => blocks[index].slot)
-    :general(slow) => slow.use(stream, blocks.size, index => blocks[index].slot)
-  }
+  number = @engine.use(stream, blocks.size, index => blocks[index].slot)
+    else fail :must_wait(@engine.wait_for_use(stream, blocks.map(block => block.slot)))
 
-  number = queued else fail :must_wait(@wait_for_use(stream, blocks))
-  @widen_if_outgrown()
+  @engine.widen_if_outgrown(@capacity)
   Event { stream, number }
 }
 
 // Gives a block back. The work that uses it needn't have run, but it must all have been reported.
 pub fn Allocator.free(edit self, block: Block) fails Problem {
-  if not @has(block) { fail :not_allocated(block) }
-  match edit @engine {
-    :packed(fast) => fast.free(block.offset, block.offset + block.size, block.slot)
-    :general(slow) => slow.free(block.offset, block.offset + block.size, block.slot)
-  }
+  claim succeeds == (old self).has(block) and (succeeds or identical(self, old self))
+  claim every other: Block { @has(other) == ((old self).has(other) and other != block) }
 
-  @widen_if_outgrown()
-  @slots[block.slot] = Slot { offset: @next_slot, size: 0, serial: vacant }
-  @next_slot = block.slot
+  if not @has(block) { fail :not_allocated(block) }
+  @engine.free(block.offset, block.offset + block.size, block.slot)
+  @engine.widen_if_outgrown(@capacity)
+  @slots.remove(block)
   @allocated_bytes -= block.size
 }
 
 // Reports that whatever is queued on a stream from now on starts only after the event.
 pub fn Allocator.wait(edit self, stream: Int, event: Event) fails Problem {
-  if not @has_stream(stream) { fail :unknown_stream(stream) }
-  is_known = match edit @engine {
-    :packed(fast) => fast.wait(stream, event)
-    :general(slow) => slow.wait(stream, event)
-  }
+  claim if fails { identical(self, old self) }
+  claim identical(@slots, old @slots)
 
-  if not is_known { fail :unknown_event(event) }
+  if not @has_stream(stream) { fail :unknown_stream(stream) }
+  if not @engine.wait(stream, event) { fail :unknown_event(event) }
 }
 
 // Reports that an event has happened, and so has the work before it on its stream and all that
 // this work waited for. The allocator keeps a little for each event and wait until then.
 pub fn Allocator.complete(edit self, event: Event) fails Problem {
-  is_known = match edit @engine {
-    :packed(fast) => fast.complete(event)
-    :general(slow) => slow.complete(event)
-  }
+  claim if fails { identical(self, old self) }
+  claim identical(@slots, old @slots)
 
-  if not is_known { fail :unknown_event(event) }
+  if not @engine.complete(event) { fail :unknown_event(event) }
 }
 
 // Whether a block is still allocated.
-pub fn Allocator.has(self, block: Block) -> Bool {
-  @slots.get(block.slot) == Slot { offset: block.offset, size: block.size, serial: block.serial }
-}
+pub fn Allocator.has(self, block: Block) -> Bool { @slots.has(block) }
 
 fn Allocator.has_stream(self, stream: Int) -> Bool { 0 <= stream < @streams }
-
-fn Allocator.wait_for_run(edit self, stream: Int, size: Int) -> List<Event>? {
-  match edit @engine {
-    :packed(fast) => fast.wait_for_run(stream, size, @cursor)
-    :general(slow) => slow.wait_for_run(stream, size, @cursor)
-  }
-}
-
-fn Allocator.wait_for_use(self, stream: Int, blocks: [Block]) -> List<Event> {
-  slots = blocks.map(block => block.slot)
-  match @engine {
-    :packed(fast) => fast.wait_for_use(stream, slots)
-    :general(slow) => slow.wait_for_use(stream, slots)
-  }
-}
-
-inline fn Allocator.widen_if_outgrown(edit self) {
-  if @engine is :packed(fast) and fast.is_outgrown { @engine = :general(fast.widened(@capacity)) }
-}

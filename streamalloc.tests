@@ -1,3 +1,5 @@
+import ./packed/packed { Packed }
+
 fn Allocator.block(edit self, stream: Int, size: Int) -> Block {
   :ready(block) = @allocate(stream, size) else panic("a safe block was expected")
   block

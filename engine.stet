@@ -1,0 +1,106 @@
+// Passes each call to the engine that's in charge. The spec functions give the allocator's proofs
+// one set of words for both.
+
+import ./general { General }
+import ./packed/packed { Packed }
+import ./timeline { Event }
+
+// Both give the same answers. The packed one is used for as long as everything fits it.
+pub type Engine = packed(Packed) | general(General)
+
+pub spec fn Engine.is_for(self, capacity: Int, streams: Int, alignment: Int) -> Bool {
+  match self {
+    :packed(fast) =>
+      fast.order.streams == streams and fast.alignment == alignment and fast.reaches(capacity)
+    :general(slow) => slow.timeline.streams == streams
+  }
+}
+
+pub spec fn Engine.streams(self) -> Int {
+  match self {
+    :packed(fast) => fast.order.streams
+    :general(slow) => slow.timeline.streams
+  }
+}
+
+// The packed engine only deals in whole units.
+pub spec fn Engine.is_aligned(self, bytes: Int) -> Bool {
+  if self is :packed(fast) { bytes % fast.alignment == 0 }
+}
+
+pub spec fn Engine.is_free(self, offset: Int) -> Bool {
+  match self {
+    :packed(fast) => fast.is_free(offset)
+    :general(slow) => slow.space.has(offset)
+  }
+}
+
+pub fn Engine.new(capacity: Size, streams: Size, alignment: Size) -> Engine {
+  match Packed(capacity, streams, alignment) {
+    some(fast) => :packed(fast)
+    none => :general(General(capacity, streams))
+  }
+}
+
+pub inline fn Engine.take_safe(edit self, stream: Int, size: Int, slot: Int) -> Int? {
+  proved require 0 <= stream < @streams() and @is_aligned(size)
+
+  match edit self {
+    :packed(fast) => fast.take_safe(stream, size, slot)
+    :general(slow) => slow.take_safe(stream, size, slot)
+  }
+}
+
+pub fn Engine.wait_for_run(edit self, stream: Int, size: Int, from: Int) -> List<Event>? {
+  match edit self {
+    :packed(fast) => fast.wait_for_run(stream, size, from)
+    :general(slow) => slow.wait_for_run(stream, size, from)
+  }
+}
+
+pub inline fn Engine.use(edit self, stream: Int, count: Int, slot_of: fn(Int) -> Int) -> Int? {
+  proved require 0 <= stream < @streams()
+
+  match edit self {
+    :packed(fast) => fast.use(stream, count, slot_of)
+    :general(slow) => slow.use(stream, count, slot_of)
+  }
+}
+
+pub fn Engine.wait_for_use(self, stream: Int, slots: [Int]) -> List<Event> {
+  match self {
+    :packed(fast) => fast.wait_for_use(stream, slots)
+    :general(slow) => slow.wait_for_use(stream, slots)
+  }
+}
+
+pub inline fn Engine.free(edit self, start: Int, end: Int, slot: Int) {
+  proved require start < end and @is_aligned(start) and @is_aligned(end)
+  proved require if self is :packed(fast) { fast.reaches(end) }
+  proved require every offset in start..end { not @is_free(offset) }
+
+  match edit self {
+    :packed(fast) => fast.free(start, end, slot)
+    :general(slow) => slow.free(start, end, slot)
+  }
+}
+
+pub inline fn Engine.wait(edit self, stream: Int, event: Event) -> Bool {
+  proved require 0 <= stream < @streams()
+
+  match edit self {
+    :packed(fast) => fast.wait(stream, event)
+    :general(slow) => slow.wait(stream, event)
+  }
+}
+
+pub inline fn Engine.complete(edit self, event: Event) -> Bool {
+  match edit self {
+    :packed(fast) => fast.complete(event)
+    :general(slow) => slow.complete(event)
+  }
+}
+
+pub inline fn Engine.widen_if_outgrown(edit self, capacity: Size) {
+  if self is :packed(fast) and fast.is_outgrown { self = :general(fast.widened(capacity)) }
+}
