@@ -3,6 +3,7 @@
 
 import ./general { General }
 import ./packed/packed { Packed }
+import ./snapshots { Snapshot }
 import ./timeline { Event }
 
 // Both give the same answers. The packed one is used for as long as everything fits it.
@@ -32,6 +33,20 @@ pub spec fn Engine.is_free(self, offset: Int) -> Bool {
   match self {
     :packed(fast) => fast.is_free(offset)
     :general(slow) => slow.space.has(offset)
+  }
+}
+
+pub spec fn Engine.queued(self, stream: Int) -> Int {
+  match self {
+    :packed(fast) => if 0 <= stream < @streams() { fast.order.queued(stream) } else { 0 }
+    :general(slow) => slow.timeline.queued(stream)
+  }
+}
+
+pub spec fn Engine.agrees_with(self, snapshot: Snapshot) -> Bool {
+  match self {
+    :packed(fast) => fast.order.agrees_with(snapshot)
+    :general(slow) => slow.timeline.agrees_with(snapshot)
   }
 }
 

@@ -7,8 +7,10 @@
 
 pub module
 
-import ./slots { Slots }
 import ./engine { Engine }
+import ./history { History }
+import ./slots { Slots }
+import ./snapshots { Snapshot }
 import ./timeline
 
 // The end of one piece of work, as `Event { stream, number }`. Each stream numbers its work from 1.
@@ -56,6 +58,7 @@ pub type Allocator {
   // Where the search for a wait starts, which is after the newest block. Buffers that are reused in
   // turn then wait for the oldest of them, and not always for the lowest.
   cursor: Int = 0,
+  history: ProofOnly<History>,
 }
   claim @engine.is_for(@capacity, @streams, @alignment)
 
@@ -89,6 +92,13 @@ pub type Allocator {
     }
   }
 
+  // The engine's clocks say no more than the waits and completions imply.
+  claim @history.streams == @streams
+  claim every stream in 0..@streams { @engine.queued(stream) == @history.queued(stream) }
+  claim every snapshot: Snapshot {
+    if @history.leads_to(snapshot) { @engine.agrees_with(snapshot) }
+  }
+
 // The streams are numbered from 0. Each block's offset and size are multiples of `alignment`.
 pub fn Allocator.new(capacity: Size, streams: Positive, alignment: Positive = 1) -> Allocator {
   claim result.capacity == capacity and result.streams == streams and result.alignment == alignment
@@ -100,6 +110,7 @@ pub fn Allocator.new(capacity: Size, streams: Positive, alignment: Positive = 1)
     streams,
     engine: Engine(capacity, streams, alignment),
     slots: Slots(),
+    history: proof_only(History { streams, work: [], waits: [] }),
   }
 }
 
@@ -136,6 +147,11 @@ pub fn Allocator.allocate(edit self, stream: Int, size: Int) -> Allocation fails
 pub fn Allocator.use(edit self, stream: Int, blocks: [Block]) -> ignorable Event fails Problem {
   claim if fails { identical(self, old self) }
   claim identical(@slots, old @slots)
+  claim if succeeds {
+    result.stream == stream
+      and result.number == (old @history).queued(stream) + 1
+      and identical(@history, (old @history).with_work(stream, blocks))
+  }
 
   if not @has_stream(stream) { fail :unknown_stream(stream) }
   for block in blocks {
@@ -146,6 +162,7 @@ pub fn Allocator.use(edit self, stream: Int, blocks: [Block]) -> ignorable Event
     else fail :must_wait(@engine.wait_for_use(stream, blocks.map(block => block.slot)))
 
   @engine.widen_if_outgrown(@capacity)
+  @history = proof_only(@history.with_work(stream, blocks))
   Event { stream, number }
 }
 
@@ -165,9 +182,12 @@ pub fn Allocator.free(edit self, block: Block) fails Problem {
 pub fn Allocator.wait(edit self, stream: Int, event: Event) fails Problem {
   claim if fails { identical(self, old self) }
   claim identical(@slots, old @slots)
+  claim succeeds == (0 <= stream < @streams and (old @history).has_event(event))
+  claim if succeeds { identical(@history, (old @history).with_wait(stream, event)) }
 
   if not @has_stream(stream) { fail :unknown_stream(stream) }
   if not @engine.wait(stream, event) { fail :unknown_event(event) }
+  @history = proof_only(@history.with_wait(stream, event))
 }
 
 // Reports that an event has happened, and so has the work before it on its stream and all that
@@ -175,8 +195,11 @@ pub fn Allocator.wait(edit self, stream: Int, event: Event) fails Problem {
 pub fn Allocator.complete(edit self, event: Event) fails Problem {
   claim if fails { identical(self, old self) }
   claim identical(@slots, old @slots)
+  claim succeeds == (old @history).has_event(event)
+  claim if succeeds { identical(@history, (old @history).with_completion(event)) }
 
   if not @engine.complete(event) { fail :unknown_event(event) }
+  @history = proof_only(@history.with_completion(event))
 }
 
 // Whether a block is still allocated.

@@ -325,6 +325,10 @@ pub inline fn Packed.wait(edit self, stream: Stream, event: Event) -> Bool {
 
 // Returns false, and changes nothing, if the event hasn't been queued.
 pub inline fn Packed.complete(edit self, event: Event) -> Bool {
+  claim every snapshot: Snapshot {
+    if (old @order).leads_to(snapshot) and snapshot.has(event) { @order.agrees_with(snapshot) }
+  }
+
   @order.complete(@order.stamp(event) else return false)
   true
 }

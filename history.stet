@@ -1,0 +1,54 @@
+// The proofs' record of what the caller has reported. It has no clocks and forgets nothing, so it
+// says what's safe without an engine's help. None of this is compiled.
+
+import ./slots { Block }
+import ./snapshots { Snapshot }
+import ./timeline { Event }
+
+pub spec data Work { stream: Int, number: Int, blocks: List<Block> }
+
+// After its first `queued` pieces of work, the stream starts no more until the event has happened.
+pub spec data Wait { stream: Int, queued: Int, event: Event }
+
+pub spec data History { streams: Int, work: List<Work>, waits: List<Wait> }
+
+pub spec fn History.queued(self, stream: Int) -> Int { @work.count(work => work.stream == stream) }
+
+pub spec fn History.has_event(self, event: Event) -> Bool {
+  0 <= event.stream < @streams and 1 <= event.number <= @queued(event.stream)
+}
+
+pub spec fn History.with_work(self, stream: Int, blocks: [Block]) -> History {
+  History { ..self, work: @work + [Work { stream, number: @queued(stream) + 1, blocks }] }
+}
+
+pub spec fn History.with_wait(self, stream: Int, event: Event) -> History {
+  History { ..self, waits: @waits + [Wait { stream, queued: @queued(stream), event }] }
+}
+
+// An event that has happened comes before whatever any stream queues from now on.
+pub spec fn History.with_completion(self, event: Event) -> History {
+  claim every snapshot: Snapshot {
+    if result.leads_to(snapshot) { @leads_to(snapshot) and snapshot.has(event) }
+  }
+
+  waits = range_list(0, @streams).map(stream => Wait { stream, queued: @queued(stream), event })
+  History { ..self, waits: @waits + waits }
+}
+
+// Whether the streams could get to a snapshot without going past a wait that isn't over.
+pub spec fn History.allows(self, snapshot: Snapshot) -> Bool {
+  every wait in @waits {
+    snapshot.count(wait.stream) <= wait.queued or snapshot.has(wait.event)
+  }
+}
+
+// Whether they could, and the snapshot has the next work of this stream.
+pub spec fn History.lets_run(self, stream: Int, snapshot: Snapshot) -> Bool {
+  @allows(snapshot) and snapshot.count(stream) > @queued(stream)
+}
+
+// Whether they could, and the snapshot has any work that's yet to be queued.
+pub spec fn History.leads_to(self, snapshot: Snapshot) -> Bool {
+  any stream in 0..@streams { @lets_run(stream, snapshot) }
+}
