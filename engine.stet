@@ -50,6 +50,27 @@ pub spec fn Engine.agrees_with(self, snapshot: Snapshot) -> Bool {
   }
 }
 
+pub spec fn Engine.is_held_up(self, offset: Int, snapshot: Snapshot) -> Bool {
+  match self {
+    :packed(fast) => fast.is_held_up(offset, snapshot)
+    :general(slow) => slow.space.is_held_up(offset, snapshot)
+  }
+}
+
+pub spec fn Engine.awaits_earlier(self, slot: Int, snapshot: Snapshot) -> Bool {
+  match self {
+    :packed(fast) => fast.awaits_earlier(slot, snapshot)
+    :general(slow) => slow.awaits_earlier(slot, snapshot)
+  }
+}
+
+pub spec fn Engine.awaits_any(self, slot: Int, snapshot: Snapshot) -> Bool {
+  match self {
+    :packed(fast) => fast.awaits_any(slot, snapshot)
+    :general(slow) => slow.awaits_any(slot, snapshot)
+  }
+}
+
 pub fn Engine.new(capacity: Size, streams: Size, alignment: Size) -> Engine {
   match Packed(capacity, streams, alignment) {
     some(fast) => :packed(fast)

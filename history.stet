@@ -52,3 +52,26 @@ pub spec fn History.lets_run(self, stream: Int, snapshot: Snapshot) -> Bool {
 pub spec fn History.leads_to(self, snapshot: Snapshot) -> Bool {
   any stream in 0..@streams { @lets_run(stream, snapshot) }
 }
+
+pub spec fn History.has_used(self, block: Block) -> Bool {
+  any work in @work { work.blocks.has(block) }
+}
+
+// Whether a snapshot lacks some of the work that uses a block, which may have been freed since.
+pub spec fn History.is_busy(self, block: Block, snapshot: Snapshot) -> Bool {
+  any work in @work {
+    work.blocks.has(block) and work.number > snapshot.count(work.stream)
+  }
+}
+
+// Whether a stream's next work could run before some use that a block's bytes had as part of
+// another block. This is the harm that the allocator is there to prevent.
+pub spec fn History.could_overtake(self, stream: Int, block: Block) -> Bool {
+  any other: Block, offset: Int, snapshot: Snapshot {
+    other != block
+      and other.has(offset)
+      and block.has(offset)
+      and @lets_run(stream, snapshot)
+      and @is_busy(other, snapshot)
+  }
+}

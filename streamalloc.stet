@@ -99,10 +99,32 @@ pub type Allocator {
     if @history.leads_to(snapshot) { @engine.agrees_with(snapshot) }
   }
 
+  // No use of a byte is forgotten while it could still matter, whether the byte is free or has gone
+  // to another block since, alone or merged with others.
+  claim every used: Block, offset: Int, snapshot: Snapshot {
+    if @history.leads_to(snapshot) and @history.is_busy(used, snapshot) and used.has(offset) {
+      if @engine.is_free(offset) { @engine.is_held_up(offset, snapshot) }
+    }
+  }
+  claim every used: Block, offset: Int, snapshot: Snapshot, block: Block {
+    if @history.leads_to(snapshot) and @history.is_busy(used, snapshot) and used.has(offset) {
+      if @slots.has(block) and block.has(offset) {
+        @engine.awaits_any(block.slot, snapshot)
+          and (block == used or @engine.awaits_earlier(block.slot, snapshot))
+      }
+    }
+  }
+
+  // A new block is never taken for one that was used before.
+  claim every block: Block {
+    if @history.has_used(block) { block.serial < @slots.next_serial }
+  }
+
 // The streams are numbered from 0. Each block's offset and size are multiples of `alignment`.
 pub fn Allocator.new(capacity: Size, streams: Positive, alignment: Positive = 1) -> Allocator {
   claim result.capacity == capacity and result.streams == streams and result.alignment == alignment
   claim every block: Block { not result.has(block) }
+  claim result.history.work.is_empty() and result.history.waits.is_empty()
 
   Allocator {
     capacity,
@@ -124,6 +146,12 @@ pub fn Allocator.allocate(edit self, stream: Int, size: Int) -> Allocation fails
       and every other: Block { @has(other) == ((old self).has(other) or other == block) }
   } else {
     identical(self, Allocator { ..old self, engine: @engine })
+  }
+
+  // The stream is sure to run after every use that any of the block's bytes has ever had.
+  claim identical(@history, old @history)
+  claim if succeeds and result is :ready(block) {
+    not @history.has_used(block) and not @history.could_overtake(stream, block)
   }
 
   if not @has_stream(stream) { fail :unknown_stream(stream) }
@@ -153,6 +181,13 @@ pub fn Allocator.use(edit self, stream: Int, blocks: [Block]) -> ignorable Event
       and identical(@history, (old @history).with_work(stream, blocks))
   }
 
+  // The work is sure to run after every use that its bytes had as part of other blocks.
+  claim if succeeds {
+    every block in blocks {
+      @has(block) and not (old @history).could_overtake(stream, block)
+    }
+  }
+
   if not @has_stream(stream) { fail :unknown_stream(stream) }
   for block in blocks {
     if not @has(block) { fail :not_allocated(block) }
@@ -170,6 +205,7 @@ pub fn Allocator.use(edit self, stream: Int, blocks: [Block]) -> ignorable Event
 pub fn Allocator.free(edit self, block: Block) fails Problem {
   claim succeeds == (old self).has(block) and (succeeds or identical(self, old self))
   claim every other: Block { @has(other) == ((old self).has(other) and other != block) }
+  claim identical(@history, old @history)
 
   if not @has(block) { fail :not_allocated(block) }
   @engine.free(block.offset, block.offset + block.size, block.slot)
@@ -188,6 +224,11 @@ pub fn Allocator.wait(edit self, stream: Int, event: Event) fails Problem {
   if not @has_stream(stream) { fail :unknown_stream(stream) }
   if not @engine.wait(stream, event) { fail :unknown_event(event) }
   @history = proof_only(@history.with_wait(stream, event))
+  prove every snapshot: Snapshot {
+    if @history.leads_to(snapshot) and @engine is :general(slow) {
+      slow.timeline.leads_to(snapshot)
+    }
+  }
 }
 
 // Reports that an event has happened, and so has the work before it on its stream and all that
