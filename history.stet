@@ -75,3 +75,37 @@ pub spec fn History.could_overtake(self, stream: Int, block: Block) -> Bool {
       and @is_busy(other, snapshot)
   }
 }
+
+// Tries the definitions above on three streams, since a slip in one could make anything look safe.
+pub proof fn only_the_right_wait_helps(used: Block, block: Block) {
+  spec (first, second) = (Event { stream: 0, number: 1 }, Event { stream: 0, number: 2 })
+  spec busy = History { streams: 3, work: [], waits: [] }.with_work(0, []).with_work(0, [used])
+
+  require used != block and used.has(0) and block.has(0)
+
+  // Another stream could overtake the use, even after a wait or a completion that falls short, or
+  // a wait by a third stream.
+  claim busy.could_overtake(1, block)
+  claim busy.with_wait(1, first).could_overtake(1, block)
+  claim busy.with_completion(first).could_overtake(1, block)
+  claim busy.with_wait(2, second).could_overtake(1, block)
+
+  // A wait doesn't hold back the work that was queued before it.
+  claim busy.with_work(2, [])
+    .with_wait(2, second)
+    .with_wait(1, Event { stream: 2, number: 1 })
+    .could_overtake(1, block)
+
+  claim not busy.could_overtake(0, block)
+  claim not busy.with_wait(1, second).could_overtake(1, block)
+  claim not busy.with_completion(second).could_overtake(1, block)
+
+  spec early = Snapshot { counts: [1, 1, 0] }
+  spec third =
+    busy.with_work(2, []).with_wait(2, second).with_wait(1, Event { stream: 2, number: 1 })
+  prove busy.lets_run(1, early) and busy.is_busy(used, early)
+  prove busy.with_wait(1, first).lets_run(1, early)
+  prove busy.with_completion(first).lets_run(1, early)
+  prove busy.with_wait(2, second).lets_run(1, early)
+  prove third.lets_run(1, Snapshot { counts: [1, 1, 1] })
+}
