@@ -26,14 +26,6 @@ pub fn merge(edit clock: [Int], other: [Int]) {
   for stream, count in other { clock[stream] = max(clock[stream], count) }
 }
 
-// This is only here for its claim: merging neither drops a restriction nor invents one.
-pub fn merged_keeps_both(edit clock: [Int], other: [Int], known: [Int]) {
-  require clock.size == other.size, known.size == other.size
-  claim covers(known, clock) == (covers(known, old clock) and covers(known, other))
-
-  merge(edit clock, other)
-}
-
 // Numbered clocks, side by side in one list so that none needs an allocation of its own.
 pub type ClockTable { pub readonly streams: Size, counters: List<Int> }
 

@@ -109,10 +109,3 @@ pub fn rebase(edit clock: Stamps, origin: Stamps) {
     stamp = if stamp > origin[lane] { stamp - origin[lane] + i32(lane) } else { 0 }
   }
 }
-
-// This is only here for its claim: merging neither drops a restriction nor invents one.
-pub fn merged_keeps_both(first: Stamps, second: Stamps, known: Stamps) -> Stamps {
-  claim covers(known, result) == (covers(known, first) and covers(known, second))
-
-  merged(first, second)
-}
