@@ -156,9 +156,10 @@ pub fn Allocator.allocate(edit self, stream: Int, size: Int) -> Allocation fails
 
   if not @has_stream(stream) { fail :unknown_stream(stream) }
   if size < 1 { fail :bad_size(size) }
-  if size > @capacity { fail :out_of_memory }
-
+  if size > @capacity { fail :out_of_memory }  // Rounding it up could overflow.
   rounded = size.round_up(@alignment)
+  if rounded > @capacity { fail :out_of_memory }
+
   offset = @engine.take_safe(stream, rounded, @slots.next_slot)
     else return :wait_for(@engine.wait_for_run(stream, rounded, @cursor) else fail :out_of_memory)
 

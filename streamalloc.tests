@@ -193,3 +193,24 @@ test "the general engine takes over if searches keep going through a stalled str
   expect memory.engine is :general(_)
   expect memory.block(1, 1).offset == 2000 and memory.allocate(1, 1) == :wait_for([stalled])
 }
+
+test "a size that only fits until it's rounded up is out of memory, however large the region" {
+  (capacity, alignment) = each(
+    (1 << 56, 3),
+    (1 << 56, (1 << 25) + 1),
+    (1 << 56, (1 << 56) - 1),
+    (((1 << 31) - 1) * 256 - 1, 256),  // The packed engine's largest.
+  )
+
+  var memory = Allocator(capacity, each(1, 9), alignment)
+  expect memory.allocate(0, capacity) fails :out_of_memory
+  expect memory.block(0, capacity - capacity % alignment).offset == 0
+}
+
+test "a new allocator has room for its whole units, and no more" (capacity: Size, unit: Positive) {
+  usable = capacity - capacity % unit
+  var memory = Allocator(capacity, each(1, 9), alignment: unit)
+  expect memory.allocate(0, usable + 1) fails :out_of_memory
+  if usable > 0 { expect memory.block(0, usable - unit + 1).size == usable }
+  expect memory.allocate(0, 1) fails :out_of_memory
+}
