@@ -1,4 +1,9 @@
 fn leaf_of(listed: [(Int, Int, Int)]) -> Leaf {
+  require listed.size <= lanes and listed.all(((start, end, _)) => 0 <= start < end < max_units)
+  require every j in 0..listed.size, i in 0..j {
+    listed[i].1 <= listed[j].0 or listed[j].1 <= listed[i].0
+  }
+
   var leaf = Leaf()
   for (start, end, hold) in listed { leaf.add(i32(start), i32(end), i32(hold)) }
   leaf
