@@ -110,9 +110,10 @@ test "a freed block is refused, even after its bytes are allocated again" {
 }
 
 test "streams, events and sizes that don't exist are refused" {
-  var memory = Allocator(100, 2)
+  streams = each(2, 9)
+  var memory = Allocator(100, streams)
   event = memory.use(0, [])
-  stream = each(-1, 2)
+  stream = each(-1, streams)
   expect memory.allocate(stream, 1) fails Problem.unknown_stream(stream)
   expect memory.use(stream, []) fails Problem.unknown_stream(stream)
   expect memory.wait(stream, event) fails Problem.unknown_stream(stream)
@@ -126,11 +127,14 @@ test "streams, events and sizes that don't exist are refused" {
 }
 
 test "an event that was refused releases nothing" {
-  var memory = Allocator(100, 2)
+  streams = each(2, 9)
+  var memory = Allocator(100, streams)
   event = memory.use_once(0, 100)
-  future = Event { stream: 0, number: 2 }
-  expect memory.wait(1, future) fails Problem.unknown_event(future)
-  expect memory.complete(future) fails Problem.unknown_event(future)
+  (stream, number) =
+    each((0, 2), (0, Int.max_value()), (0, 0), (0, Int.min_value()), (-1, 1), (streams, 1))
+  unknown = Event { stream, number }
+  expect memory.wait(1, unknown) fails Problem.unknown_event(unknown)
+  expect memory.complete(unknown) fails Problem.unknown_event(unknown)
   expect memory.allocate(1, 100) == :wait_for([event])
 }
 
