@@ -117,8 +117,6 @@ pub fn FreeSpace.add(edit self, start: Int, end: Int, uses: [Int], timeline: Tim
   piece = @tree.insert(start, end, @is_open)
   @restrictions.grow_to(piece + 1)
   for stream, number in uses {
-    invariant @restrictions.streams == @streams
-      and @restrictions.has_rows_of(old @restrictions, piece)
     invariant every lane in 0..stream {
       @restrictions.at(piece, lane) == uses[lane] or uses[lane] <= timeline.count(@streams, lane)
     }
@@ -128,7 +126,6 @@ pub fn FreeSpace.add(edit self, start: Int, end: Int, uses: [Int], timeline: Tim
     if is_pending { @waitlists.add(piece, Event { stream, number }) }
   }
 
-  prove every offset in start..end { @tree.is_in(piece, offset) }
   @merge_with_equals(piece)
 }
 
@@ -195,8 +192,6 @@ pub fn FreeSpace.after_wait(edit self, stream: Int, timeline: Timeline) {
     @seen.set(stream, other, number)
     if other == stream { continue }
     @waitlists.each(other, seen, number, piece => {
-      invariant @tree.has_pieces_of(old @tree)
-
       find_views(@restrictions.row(piece), timeline, edit @is_open)
       @tree.set_views(piece, @is_open)
     })
@@ -211,8 +206,6 @@ pub fn FreeSpace.after_completion(edit self, timeline: Timeline) {
     invariant @keeps(old self, timeline)
 
     while @waitlists.pop_finished(stream, finished) is some(piece) {
-      invariant @keeps(old self, timeline)
-
       @drop_finished(piece, stream, timeline)
       @merge_with_equals(piece)
     }

@@ -179,11 +179,6 @@ pub fn General.use(edit self, stream: Int, count: Int, slot_of: fn(Int) -> Int) 
 
   number = @timeline.submit(stream).number
   for index in 0..count {
-    invariant @all_uses.streams == @timeline.streams
-    invariant every slot: Int, lane: Int {
-      @all_uses.at(slot, lane) >= before.all_uses.at(slot, lane)
-    }
-
     invariant every done in 0..index { @all_uses.at(slot_of(done), stream) >= number }
 
     slot = slot_of(index)

@@ -255,11 +255,7 @@ simd fn RunTree.update_above(edit self, changed: NodeId) {
   claim @has_pieces_of(old self)
 
   var id: BranchId = @nodes[changed].parent
-  while id != no_parent and @update(id) {
-    invariant @has_pieces_of(old self)
-
-    id = @nodes[id].parent
-  }
+  while id != no_parent and @update(id) { id = @nodes[id].parent }
 }
 
 // Works out a branch from its children, and returns whether that changed it.

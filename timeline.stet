@@ -208,7 +208,6 @@ fn finish(edit known: ClockTable, event: Event) {
 
   if event.number <= known.row(known.streams)[event.stream] { return }
   for row in 0..known.streams + 1 {
-    invariant known.streams == last
     invariant every other in 0..=last, lane in 0..last {
       known.at(other, lane)
         == if lane == event.stream and other < row {

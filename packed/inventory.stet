@@ -99,10 +99,8 @@ pub inline fn Inventory.take_run(edit self, id: Int, start: Units, end: Units) -
 
   edit leaf = @nodes[id].leaf
   if not leaf.has_run(start, end) { panic("the run isn't free") }
-  prove leaf.has(end - 1)
   restriction = leaf.restriction(@holds, start, end)
   leaf.cut(edit @holds, start, end)
-  proof every_leaf_is_kept(old @nodes, old @holds, @holds, id)
   restriction
 }
 
@@ -114,7 +112,6 @@ pub inline fn Inventory.tidy(edit self, id: Int, settled: Stamps) {
   }
 
   @nodes[id].leaf.tidy(edit @holds, settled)
-  proof every_leaf_is_kept(old @nodes, old @holds, @holds, id)
 }
 
 // Moves the upper half of a leaf to a new one, and returns the new one's id.
@@ -138,7 +135,6 @@ inline fn Inventory.move_upper_half(edit self, id: Int, new_id: Int) {
   claim @keeps(old self)
 
   if new_id == id or not @nodes[new_id].leaf.is_empty() { panic("the leaf is in use") }
-  prove every unit: Int { not @nodes[new_id].leaf.has(unit) }
   upper = @nodes[id].leaf.split()
   @nodes[new_id] = Node { leaf: upper, run_starts: [upper.starts[0]; lanes] }
 }
@@ -167,21 +163,12 @@ pub fn Inventory.rebase(edit self, origin: Stamps) {
     if (old self).awaits(unit, stamp) { @awaits(unit, stamps.counted_from(origin, stamp)) }
   }
 
-  for id in 0..@nodes.size {
-    invariant @nodes.size == old @nodes.size
-    invariant every done in 0..id {
-      @nodes[done].leaf.is_recounted((old @nodes)[done].leaf, origin)
-    }
-
-    invariant every rest in id..@nodes.size { identical(@nodes[rest], (old @nodes)[rest]) }
-
-    @nodes[id].leaf.rebase(origin)
-  }
-
+  for id in 0..@nodes.size { @nodes[id].leaf.rebase(origin) }
   @holds.rebase(origin)
   prove every id in 0..@nodes.size {
     @nodes[id].leaf.stands_for(@holds, (old @nodes)[id].leaf, old @holds, origin)
   } by {
+    // Each hold was counted afresh once: in its leaf if it's a stamp, and otherwise in the table.
     leaves.recounting_keeps(@nodes[id].leaf, @holds, (old @nodes)[id].leaf, old @holds, origin)
   }
 }
@@ -196,6 +183,7 @@ proof fn every_leaf_is_kept(nodes: [Node], before: Holds, after: Holds, changed:
   claim every id in 0..nodes.size {
     id == changed or nodes[id].leaf.means_the_same(before, after)
   } by {
+    // A row belongs to the leaf that has its owner's last unit.
     if id != changed { leaves.rows_are_enough(nodes[id].leaf, before, after) }
   }
 }

@@ -71,9 +71,6 @@ pub proof fn rows_are_enough(leaf: Leaf, before: Holds, after: Holds) {
   }
 
   claim leaf.means_the_same(before, after)
-
-  prove every k in 0..lanes { leaf.is_blank(k) or leaf.is_in(k, leaf.ends[k] - 1) }
-  prove every k in 0..lanes { after.keeps(before, leaf.holds[k]) }
 }
 
 // What a stream finds in a leaf. For each piece, `starts` has the start of the run of safe pieces
@@ -213,7 +210,6 @@ pub inline fn Leaf.restriction(self, table: Holds, start: Units, end: Units) -> 
   var clock = stamps.merged(table.clock(@holds[first]), table.clock(@holds[last]))
   clock = stamps.merged(clock, table.clock(@holds[min(first + 1, last)]))
   for lane in first + 2..last {
-    invariant stamps.is_clock(clock)
     invariant every k in first..=last, stamp: Stamp {
       if (k < lane or k == last) and table.includes(@holds[k], stamp) {
         stamps.includes(clock, stamp)
@@ -254,7 +250,6 @@ inline fn Leaf.release_rows(self, edit table: Holds, start: Units, end: Units) {
   gone = masks.bitmask_x16(k => (ends[k] > start) & (ends[k] <= end))
   var in_table = gone & masks.bitmask_x16(k => holds[k] < 0)
   while in_table != 0 {
-    invariant @spares_others(old table, table)
     invariant every k in 0..lanes {
       if has_bit(in_table, k) { start < ends[k] <= end and holds[k] < 0 }
     }
@@ -264,12 +259,6 @@ inline fn Leaf.release_rows(self, edit table: Holds, start: Units, end: Units) {
     }
 
     lane = in_table.trailing_zeros()
-    prove lane < lanes and has_bit(in_table, lane)
-    prove @is_in(lane, ends[lane] - 1)
-    prove every k in 0..lanes {
-      has_bit(in_table & (in_table - 1), k) == (has_bit(in_table, k) and k != lane)
-    } by bits
-
     table.release(@holds[lane])
     in_table &= in_table - 1
   }
@@ -316,17 +305,6 @@ inline fn Leaf.close_up(edit self, start: Units, end: Units) {
   }
 
   prove every k in 0..first { moved.is_copy(k, before, k) }
-  prove every k in first..lanes - gone {
-    moved.starts[k] == max(starts[k + gone], end)
-      and moved.ends[k] == ends[k + gone]
-      and moved.holds[k] == holds[k + gone]
-  }
-
-  prove every k in lanes - gone..lanes { moved.is_blank(k) }
-  prove every k in 0..lanes {
-    moved.starts[k] < moved.ends[k] < max_units or moved.is_blank(k)
-  }
-
   prove every k in 0..lanes, j in 0..k { moved.ends[j] <= moved.starts[k] }
   self = moved
 }
@@ -419,12 +397,6 @@ pub proof fn recounting_keeps(
   require stamps.is_full_clock(origin) and before.is_backed_by(old_table)
   require leaf.is_recounted(before, origin) and table.is_recounted(old_table, origin)
   claim leaf.stands_for(table, before, old_table, origin)
-
-  prove every k in 0..lanes, stamp: Stamp {
-    if old_table.includes(before.holds[k], stamp) {
-      table.includes(leaf.holds[k], stamps.counted_from(origin, stamp))
-    }
-  }
 }
 
 // Counts the stamps from `origin`, apart from those in the table.
@@ -462,8 +434,6 @@ proof fn lanes_in_turn(whole: Leaf, lower: Leaf, upper: Leaf, count: Int) {
   require every k in count..lanes { lower.is_blank(k) }
   require every k in lanes - count..lanes { upper.is_blank(k) }
   claim whole.is_union(lower, upper)
-
-  prove every k in count..lanes { whole.is_copy(k, upper, k - count) }
 }
 
 pub inline fn Leaf.append(edit self, next: Leaf) {
@@ -500,7 +470,6 @@ pub inline fn Leaf.split(edit self) -> Leaf {
   @starts[half..].fill(max_units)
   @ends[half..].fill(max_units)
   @holds[half..].fill(0)
-  proof lanes_in_turn(old self, self, upper, half)
   upper
 }
 

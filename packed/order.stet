@@ -246,15 +246,7 @@ pub fn Order.rebase(edit self) -> Stamps {
   }
 
   origin = @settled()
-  for stream in 0..@streams {
-    invariant @streams == old @streams and @bases == old @bases and @known == old @known
-    invariant every snapshot: Snapshot {
-      if (old self).agrees_with(snapshot) { @agrees_with(snapshot) }
-    }
-
-    _ = @drop_epochs(stream, origin[stream])
-  }
-
+  for stream in 0..@streams { _ = @drop_epochs(stream, origin[stream]) }
   @count_from(origin)
   origin
 }
@@ -301,12 +293,8 @@ fn rebase_epochs(edit epochs: [Deque<Stamps>], origin: Stamps) {
   }
 
   for stream in 0..epochs.size {
-    invariant every done in 0..stream { is_recounted(epochs[done], (old epochs)[done], origin) }
-    invariant every rest in stream..epochs.size { identical(epochs[rest], (old epochs)[rest]) }
-
     edit queue = epochs[stream]
     for index in 0..queue.size {
-      invariant queue.size == (old epochs)[stream].size
       invariant every done in 0..index {
         stamps.is_recounted(queue[done], (old epochs)[stream][done], origin)
       }
@@ -378,7 +366,6 @@ fn Order.widened_epochs(self, stream: Stream) -> Deque<Epoch> {
   var wide = Deque<Epoch>()
   for index, epoch in @epochs[stream] {
     invariant wide.size == index
-    invariant every done in 0..index { @is_widened(stream, @epochs[stream][done], wide[done]) }
 
     var clock = @numbers(epoch)
     first = clock[stream]

@@ -125,7 +125,6 @@ pub fn Packed.new(
   }
 
   if streams > max_streams or capacity / alignment >= max_units { return none }
-  proof units_keep_order(capacity / alignment, alignment)
   Packed {
     limits,
     alignment,
@@ -388,7 +387,6 @@ fn Packed.widened_space(self, capacity: Size, timeline: Timeline) -> FreeSpace {
 
   var space = FreeSpace.empty(capacity, timeline)
   for id, node in @pieces.inventory.nodes {
-    invariant space.streams == @order.streams
     invariant every offset: Int {
       space.has(offset) == any done in 0..id { nodes[done].leaf.has(unit_of(offset, @alignment)) }
     }
@@ -432,15 +430,10 @@ fn Packed.widen_leaf(self, leaf: Leaf, timeline: Timeline, edit space: FreeSpace
   }
 
   for lane in 0..leaf.count() {
-    invariant space.streams == @order.streams
     invariant every offset: Int {
       space.has(offset)
         == ((old space).has(offset)
           or any k in 0..lane { leaf.is_in(k, unit_of(offset, @alignment)) })
-    }
-
-    invariant every offset: Int, snapshot: Snapshot {
-      if (old space).is_held_up(offset, snapshot) { space.is_held_up(offset, snapshot) }
     }
 
     invariant every k in 0..lane, offset: Int, stamp: Stamp, snapshot: Snapshot {
@@ -455,18 +448,9 @@ fn Packed.widen_leaf(self, leaf: Leaf, timeline: Timeline, edit space: FreeSpace
     (start, end) = (Int(leaf.starts[lane]) * @alignment, Int(leaf.ends[lane]) * @alignment)
     prove every offset: Int {
       leaf.is_in(lane, unit_of(offset, @alignment)) == (start <= offset < end)
-    } by {
-      units_keep_order(leaf.starts[lane], @alignment)
-      units_keep_order(leaf.ends[lane], @alignment)
     }
 
     uses = @order.numbers(@pieces.inventory.holds.clock(leaf.holds[lane]))
-    prove every stamp: Stamp, snapshot: Snapshot {
-      if holds.includes(leaf.holds[lane], stamp) and @order.is_pending(stamp, snapshot) {
-        not snapshot.covers(uses)
-      }
-    }
-
     space.add(start, end, uses, timeline)
   }
 }

@@ -102,8 +102,6 @@ pub simd fn Pieces.restriction_of_run(edit self, size: Units, from: Units) -> St
   claim @inventory.keeps(old @inventory)
 
   for lowest in [from, 0] {
-    invariant @inventory.keeps(old @inventory)
-
     fit = @find(outlook.whole_view, size, lowest, @outlook.column_at(lowest)) else continue
     return @restriction(fit.start, fit.start + size)
   }
@@ -143,8 +141,6 @@ inline fn Pieces.find(
     var candidates = @outlook.candidates(view, at, size)
     misses = candidates.count_ones()
     while candidates != 0 {
-      invariant @inventory.keeps(old @inventory)
-
       bit = candidates.trailing_zeros()
       column = at + bit
       low = @outlook.low(column)
@@ -219,8 +215,6 @@ simd fn Pieces.confirm_run(edit self, view: View, start: Units, last_column: Col
 
   // A leaf that kept the longer run wouldn't pass it on if the run grew back.
   for later in column + 1..=last_column {
-    invariant @inventory.keeps(old @inventory)
-
     @inventory.set_run_start(@outlook.id(later), view, reached)
   }
 
