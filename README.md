@@ -56,7 +56,7 @@ demo/main.stet is a longer program, with a pipeline of two streams.
 - Report completions now and then. Until you do, the allocator may keep a word for each piece of work and a clock for each wait.
 
 ## How it works
-streamalloc.stet checks each call and passes it to one of two engines, which give the same answers.
+streamalloc.stet checks each call, slots.stet keeps the allocated blocks, and engine.stet passes the call to one of two engines, which give the same answers.
 
 The *packed* engine is the fast one. It's for up to 8 streams and fewer than 2^31 - 1 units of the alignment, which is about 512 GiB at 256 bytes.
 
@@ -67,6 +67,7 @@ The *packed* engine is the fast one. It's for up to 8 streams and fewer than 2^3
 | order.stet | What each stream comes after, through chains of waits and completions |
 | holds.stet | A free piece's restriction, in one number |
 | leaves.stet | Up to 16 free pieces, whose safe runs are found with vector code |
+| inventory.stet | The leaves and their holds, where every change to a free piece is made |
 | outlook.stet | What each stream last saw in each leaf, and when that could change |
 | pieces.stet | The row of leaves, and the search for the lowest safe run |
 
@@ -103,12 +104,33 @@ The training job's whole process peaks at about 1.4 MB.
 The packed engine's search skims a summary of 32 leaves at a time, and in the training job looks inside about three. The general engine's goes down a tree that's no deeper than an offset has bits. Beyond that, a call takes time for each piece that it spans or releases, and that time grows with the number of streams.
 
 ## What's proved, checked and tested
-**Proved:** in both engines, a clock is accepted as covering another exactly when none of its counters is lower. Merging two clocks gives one that a stream covers exactly when it covers both, so a merge neither drops a restriction nor invents one. That the allocator gives those functions the right clocks is only tested, and so is the packed engine's shortening of them, which leaves out work that the rest of a clock implies or that every stream comes after.
+The numbers are those of the rules in NOTES.md.
 
-**Checked on every call:** before `allocate` hands out a block, it compares the block's clock with the stream's, and panics if the block isn't safe. Indexes and sums that aren't proved are checked at run time too.
+**Proved,** of the allocator's own calls, in any order, with either engine and across a handover:
+- No use of a byte is forgotten while a stream could still overtake it. That holds when free blocks are merged (5), and when a clock is shortened, a leaf is tidied or the stamps are counted afresh.
+- `use` accepts work only if it's sure to run after every use that its bytes had as part of other blocks (1).
+- If `allocate` returns a block, the stream is sure to run after every use that its bytes have ever had (1). This rests on the first check below.
+- No two allocated blocks share a byte, each is inside the region, and each byte of the region's whole units is either free or in a block (2). This rests on the second check below.
+- A block has at least the size that was asked for, and less than one unit more. It stays allocated until it's freed.
+- `free` accepts exactly the allocated blocks, and `wait` and `complete` exactly the streams and events that exist.
+- A `use`, `free`, `wait` or `complete` that fails changes nothing. An `allocate` that fails or offers a wait leaves the blocks as they were (6).
 
-**Only tested:** everything else, including that the loops end.
-- tests/model.tests compares random calls with a plain version that keeps a set of uses for each byte. It checks that a block is safe, that a safe one is found whenever there is one, that a wait is enough and names no needless event, that merged blocks keep their restrictions, and that no byte is shared or lost. It tries both engines.
+The claims are in streamalloc.stet. What "sure to run after" means is in history.stet and snapshots.stet, which go by the work, waits and completions that you reported, and not by an engine's clocks.
+
+**Where the proofs stop:**
+- They take your reports as true.
+- They're about calls that return, and don't rule out a panic or an endless loop.
+- They leave out the searches, and don't say that `allocate` or `use` ever succeeds. An allocator that waited needlessly, or never found some free bytes, would meet them.
+
+**Checked on every call,** with a panic if it fails:
+- The bytes that a search found are safe for the stream. This compares the stream's clock with their restrictions, which are proved to have left nothing out.
+- Those bytes are all free. The general engine also checks that the pieces it joins touch, and that the work it drops from a restriction has finished.
+- Indexes and sums that aren't proved are in range.
+
+**Only tested:** that a safe block is found whenever there is one (3), and that it's the lowest. That a wait is enough (4), is for the right stretch and names no needless event. That `use` and `allocate` refuse only what they have to. That an `allocate` which gives no block changes no later answer (6). Also `allocated_bytes`, the alignment of the general engine's blocks, and that no call panics or runs forever.
+- tests/model.tests compares random calls with a plain version that keeps a set of uses for each byte, in up to 48 bytes and with up to 20 streams at work.
+- tests/plain.tests compares every answer with a plain list of stretches, on up to 70 streams and in regions on both sides of the packed engine's largest.
+- test/full_size.sh does the same at the packed engine's real limits. It has hundreds of leaves, runs out of stamps, and hands over both for unsettled work and for too many leaves.
 - packed/packed.tests checks that the two engines give the same answer to each of many random calls, including after a handover. test/training.sh checks the training job's answers against those that the general engine gave.
-- tests/device.tests runs the streams at once on a simulated device, at different speeds, and checks that no work finds its bytes reused and that the waits never deadlock.
+- tests/device.tests runs up to 13 streams at once on a simulated device, at different speeds, and checks that no work finds its bytes reused and that the waits never deadlock.
 - test/scale.sh runs the benchmark's loads of a million blocks.
