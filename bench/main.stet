@@ -97,6 +97,21 @@ fn stalled(pieces: Int) {
   })
 }
 
+// Each stream waits for the one before it, and reuses its buffer. Nothing ever completes, so the
+// buffer is held up by every stream at once.
+fn ring(streams: Int) {
+  var memory = Allocator(1 << 34, streams, alignment: 256)
+  var latest = memory.use(0, [])
+  time("passing a buffer round {streams} streams", 3000, round => {
+    stream = round % streams
+    memory.wait(stream, latest)
+    block = allocate(edit memory, stream, 4096)
+    if block.offset != 0 { panic("the buffer wasn't reused") }
+    latest = memory.use(stream, [block])
+    memory.free(block)
+  })
+}
+
 fn tiny() {
   time("a new allocator and its first block", rounds / 10, _ => {
     var memory = Allocator(1024, streams: 2, alignment: 256)
@@ -108,6 +123,7 @@ fn main() {
   tiny()
   for pieces in [100, 10_000] { stalled(pieces) }
   scratch()
+  for streams in [64, 600] { ring(streams) }
   for (streams, live) in [(4, 1000), (16, 1000), (64, 1000), (4, 1_000_000)] {
     churn(streams, live)
   }
