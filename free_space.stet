@@ -181,7 +181,9 @@ pub fn FreeSpace.restriction_of_run(self, size: Int, from: Int) -> List<Int>? {
   }
 }
 
-// Opens to a stream the pieces that its latest wait made safe.
+// Opens to a stream the pieces that its latest wait made safe. A piece comes up once for each
+// counter that the wait covered, so the other streams' views, which can't have changed, aren't
+// worked out.
 pub fn FreeSpace.after_wait(edit self, stream: Int, timeline: Timeline) {
   claim @keeps(old self, timeline)
 
@@ -192,8 +194,9 @@ pub fn FreeSpace.after_wait(edit self, stream: Int, timeline: Timeline) {
     @seen.set(stream, other, number)
     if other == stream { continue }
     @waitlists.each(other, seen, number, piece => {
-      find_views(@restrictions.row(piece), timeline, edit @is_open)
-      @tree.set_views(piece, @is_open)
+      if clocks.covers(timeline.clock(stream), @restrictions.row(piece)) {
+        @tree.open(piece, stream)
+      }
     })
   }
 }
@@ -212,6 +215,8 @@ pub fn FreeSpace.after_completion(edit self, timeline: Timeline) {
   }
 }
 
+// The piece has just left the list for this stream's work. Any other finished work goes too, so
+// that its views are only worked out once.
 fn FreeSpace.drop_finished(edit self, piece: Piece, stream: Int, timeline: Timeline) {
   claim @keeps(old self, timeline)
 
@@ -220,6 +225,13 @@ fn FreeSpace.drop_finished(edit self, piece: Piece, stream: Int, timeline: Timel
   }
 
   @restrictions.set(piece, stream, 0)
+  for other, finished in timeline.finished() {
+    number = @restrictions.row(piece)[other]
+    if not 0 < number <= finished { continue }
+    @waitlists.remove(piece, Event { stream: other, number })
+    @restrictions.set(piece, other, 0)
+  }
+
   find_views(@restrictions.row(piece), timeline, edit @is_open)
   @tree.set_views(piece, @is_open)
 }

@@ -158,6 +158,17 @@ pub fn RunTree.set_views(edit self, piece: Piece, is_open: [Bool]) {
   @update_above(2 * piece)
 }
 
+// Opens a piece to one more view.
+pub fn RunTree.open(edit self, piece: Piece, view: Size) {
+  claim @has_pieces_of(old self)
+
+  size = @end(piece) - @start(piece)
+  edit runs = @row(2 * piece)[view / lanes]
+  runs.longest[view % lanes] = size
+  runs = whole(runs.longest)
+  @update_above(2 * piece)
+}
+
 // The piece that ends where this one starts.
 pub fn RunTree.before(self, piece: Piece) -> Piece? { @neighbor(piece, 0) }
 

@@ -61,7 +61,7 @@ fn change_both(edit tree: RunTree, edit bytes: List<Byte?>, edit rng: random.Rng
   }
 
   (start, end) = (tree.start(piece), tree.end(piece))
-  match rng.below(4) {
+  match rng.below(5) {
     0 => {
       tree.remove(piece)
       bytes[start..end].fill(none)
@@ -69,6 +69,13 @@ fn change_both(edit tree: RunTree, edit bytes: List<Byte?>, edit rng: random.Rng
     1 => {
       tree.set_start(piece, at)
       bytes[start..at].fill(none)
+    }
+    2 => {
+      view = rng.below(view_count)
+      tree.open(piece, view)
+      for offset in start..end {
+        if edit bytes[offset] is some(byte) { byte.is_open[view] = true }
+      }
     }
     else => {
       tree.set_views(piece, is_open)

@@ -6,7 +6,7 @@ import streamalloc { Allocator, Event, Problem }
 
 const streams = 1000
 
-// For each pair of streams. The slowest calls take about a twentieth of this.
+// For each pair of streams. The slowest calls take about a thirtieth of this.
 const nanoseconds_allowed = 100
 
 // A busy machine can slow any one try, so there are several.
