@@ -198,6 +198,48 @@ test "the general engine takes over if searches keep going through a stalled str
   expect memory.block(1, 1).offset == 2000 and memory.allocate(1, 1) == :wait_for([stalled])
 }
 
+test "it also takes over while a stream only waits and asks again" {
+  var memory = Allocator(2002, 3)
+  limits = packed.Limits { excess_misses: 100 }
+  memory.engine = :packed(Packed(2002, 3, 1, limits) else panic("it should fit"))
+  blocks = List.filled_by(2000, _ => memory.block(0, 1))
+  memory.use(0, blocks)
+  early = List.filled_by(20, _ => memory.use(1, []))
+  last = memory.use_once(1, 2)
+  for index in 0..1000 { memory.free(blocks[2 * index]) }
+
+  expect memory.engine is :packed(_)
+  for event in early {
+    memory.wait(2, event)
+    expect memory.allocate(2, 2) == :wait_for([last])
+  }
+
+  expect memory.engine is :general(_)
+  memory.wait(2, last)
+  expect memory.block(2, 2).offset == 2000
+}
+
+test "it also takes over if searches keep following a long run that's just too short" {
+  var memory = Allocator(1001, 2)
+  limits = packed.Limits { excess_misses: 1000 }
+  memory.engine = :packed(Packed(1001, 2, 1, limits) else panic("it should fit"))
+  blocks = List.filled_by(1001, _ => memory.block(0, 1))
+  for block in blocks[..1000] {
+    memory.use(0, [block])
+    memory.free(block)
+  }
+
+  for _ in 0..20 {
+    expect memory.allocate(0, 1001) fails :out_of_memory
+    first = memory.block(0, 1)
+    expect memory.allocate(0, 1000) fails :out_of_memory
+    memory.free(first)
+  }
+
+  expect memory.engine is :general(_)
+  expect memory.block(0, 1000).offset == 0
+}
+
 test "a size that only fits until it's rounded up is out of memory, however large the region" {
   (capacity, alignment) = each(
     (1 << 56, 3),
