@@ -17,6 +17,8 @@ pub spec fn Engine.is_for(self, capacity: Int, streams: Int, alignment: Int) -> 
   }
 }
 
+pub spec fn Engine.is_outgrown(self) -> Bool { self is :packed(fast) and fast.is_outgrown }
+
 pub spec fn Engine.streams(self) -> Int {
   match self {
     :packed(fast) => fast.order.streams

@@ -62,6 +62,9 @@ pub type Allocator {
 }
   claim @engine.is_for(@capacity, @streams, @alignment)
 
+  // No call leaves the packed engine in charge once it has found that it's outgrown.
+  claim not @engine.is_outgrown()
+
   // No two blocks share a byte.
   claim every block: Block, other: Block, offset: Int {
     if @slots.has(block) and @slots.has(other) and block.has(offset) and other.has(offset) {

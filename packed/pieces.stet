@@ -133,6 +133,9 @@ inline fn Pieces.find(
 ) -> Fit? {
   claim @inventory.keeps(old @inventory)
 
+  // Every leaf that's looked in to no purpose is counted.
+  claim @excess_misses == old @excess_misses + Pieces.record.calls.size
+
   known = @outlook.clock(view)
   var at: Column = first_column
   while at < @outlook.end {
