@@ -163,7 +163,9 @@ pub fn Allocator.allocate(edit self, stream: Int, size: Int) -> Allocation fails
   rounded = size.round_up(@alignment)
   if rounded > @capacity { fail :out_of_memory }
 
-  offset = @engine.take_safe(stream, rounded, @slots.next_slot)
+  found = @engine.take_safe(stream, rounded, @slots.next_slot)
+  @engine.widen_if_outgrown(@capacity)
+  offset = found
     else return :wait_for(@engine.wait_for_run(stream, rounded, @cursor) else fail :out_of_memory)
 
   prove (old @engine).is_free(offset) and (old @engine).is_free(offset + rounded - 1)

@@ -32,7 +32,7 @@ pub data Limits {
 }
 
 pub type Packed {
-  // If this is true after a `use` or a `free`, the next call has to be `widened`.
+  // Once this is true, the next call has to be `widened`.
   pub readonly is_outgrown: Bool = false,
   limits: Limits,
   pub readonly alignment: Size,

@@ -142,7 +142,6 @@ inline fn Pieces.find(
     invariant @inventory.keeps(old @inventory)
 
     var candidates = @outlook.candidates(view, at, size)
-    misses = candidates.count_ones()
     while candidates != 0 {
       bit = candidates.trailing_zeros()
       column = at + bit
@@ -159,11 +158,11 @@ inline fn Pieces.find(
         continue
       }
 
+      @excess_misses += 1
       is_longer = @record(view, column, ends, runs)
       candidates = (candidates & (candidates - 1)) | u32.wrap(u64(Int(is_longer)) << (bit + 1))
     }
 
-    @excess_misses += misses
     at += window
   }
 
