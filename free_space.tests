@@ -58,3 +58,13 @@ test "pieces become one again when their work finishes" {
   expect space.tree.piece_at(0) == space.tree.piece_at(29)
   expect space.take_from(2, 30) == (0, [0, 0, 0])
 }
+
+test "freed bytes join the neighbors that have the same restriction" {
+  var (space, timeline) = three_pieces()
+  expect space.take_from(0, 4) == (0, [1, 0, 0]) and space.take_from(2, 4) == (20, [0, 0, 0])
+  space.add(0, 4, [1, 0, 0], timeline)
+  space.add(20, 24, [0, 1, 0], timeline)
+  expect space.tree.piece_at(0) == space.tree.piece_at(9)
+  expect space.tree.piece_at(10) == space.tree.piece_at(23)
+  expect space.tree.piece_at(23) != space.tree.piece_at(24)
+}

@@ -95,3 +95,13 @@ fn scan(bytes: [Byte?], view: Int, size: Int, from: Int) -> Int? {
 
   none
 }
+
+test "the nodes of removed pieces are reused" {
+  var tree = RunTree(100, 1)
+  for start in 0..50 {
+    pieces = [tree.insert(start, start + 1, [true]), tree.insert(start + 2, start + 5, [true])]
+    for piece in pieces { tree.remove(piece) }
+  }
+
+  expect tree.nodes.size == 6
+}

@@ -109,6 +109,15 @@ test "a freed block is refused, even after its bytes are allocated again" {
   expect memory.has(block) and memory.use(0, []).number == 1
 }
 
+test "the slots of freed blocks are reused" {
+  var memory = Allocator(100, 1)
+  for _ in 0..3 {
+    blocks = List.filled_by(4, _ => memory.block(0, 1))
+    expect blocks.map(block => block.slot).sorted() == [0, 1, 2, 3]
+    for index in [2, 0, 3, 1] { memory.free(blocks[index]) }
+  }
+}
+
 test "streams, events and sizes that don't exist are refused" {
   streams = each(2, 9)
   var memory = Allocator(100, streams)

@@ -97,3 +97,17 @@ test "a run across several leaves is found again after it's broken and grows bac
   pieces.add(0, 1, stamps.nothing, () => stamps.nothing)
   expect pieces.take_safe(0, all, 60) is some((0, _))
 }
+
+test "the leaves that are emptied are reused" {
+  var pieces = Pieces(60), most = 0
+  for _ in 0..5 {
+    expect pieces.take_safe(0, all, 60) is some((0, _))
+    for unit in 0..60 {
+      pieces.add(i32(unit), i32(unit + 1), stamps.only(i32(8 * unit + 8)), () => stamps.nothing)
+    }
+
+    most = max(most, pieces.leaf_count())
+  }
+
+  expect most > 3 and pieces.inventory.nodes.size == most
+}
