@@ -53,6 +53,7 @@ demo/main.stet is a longer program, with a pipeline of two streams.
 
 - A block may be used on any stream. But if that stream could overtake the uses that the bytes had before they were allocated, `use` fails with `:must_wait(events)`. Ordering your own uses of one block, such as a write and then a read, is up to you.
 - A freed block, an unknown stream, an event that wasn't queued or a size below 1 fails with a `Problem`, and changes nothing.
+- Keep each block and event with the allocator that it came from, and don't use two copies of one allocator. A mix-up often goes unnoticed, and then bytes that are in use can be handed out again.
 - Report completions now and then. Until you do, the allocator may keep a word for each piece of work and a clock for each wait.
 
 ## How it works
@@ -96,12 +97,13 @@ These are rough times from one core of a shared server with AVX-512. With only A
 | Free, allocate, use, sometimes wait, and complete, with 1,000 blocks on 4 streams in 1 TiB | general | 2.3 µs |
 | The same on 16 streams, and on 64 | general | 3.4 µs, 7.4 µs |
 | The same with a million blocks on 4 streams | general | 8.2 µs |
+| Pass a buffer round 64 streams that all hold it up, and round 600 | general | 16 µs, 1.2 ms |
 | Find a wait for a small block among a million held-up pieces | general | 0.9 µs |
 | Find a wait for one block that spans all million of them | general | 50 ms |
 
-The training job's whole process peaks at about 1.4 MB.
+The training job's whole process peaks at about 1.4 MB. The general engine also needs 16 bytes for each pair of streams, which is 16 MB for a thousand.
 
-The packed engine's search skims a summary of 32 leaves at a time, and in the training job looks inside about three. The general engine's goes down a tree that's no deeper than an offset has bits. Beyond that, a call takes time for each piece that it spans or releases, and that time grows with the number of streams.
+The packed engine's search skims a summary of 32 leaves at a time, and in the training job looks inside about three. The general engine's goes down a tree that's no deeper than an offset has bits. Beyond that, a call takes time for each piece that it spans, or that the work it reports was holding up. That time grows with the number of streams, and with its square if they all hold up the piece. A request that gets a wait pays for its pieces every time, so report all of the wait's events before you ask again.
 
 ## What's proved, checked and tested
 The numbers are those of the rules in NOTES.md.
@@ -118,7 +120,7 @@ The numbers are those of the rules in NOTES.md.
 The claims are in streamalloc.stet. What "sure to run after" means is in history.stet and snapshots.stet, which go by the work, waits and completions that you reported, and not by an engine's clocks.
 
 **Where the proofs stop:**
-- They take your reports as true.
+- They take your reports as true, and your blocks and events as this allocator's own.
 - They're about calls that return, and don't rule out a panic or an endless loop.
 - They leave out the searches, and don't say that `allocate` or `use` ever succeeds. An allocator that waited needlessly, or never found some free bytes, would meet them.
 
@@ -133,4 +135,4 @@ The claims are in streamalloc.stet. What "sure to run after" means is in history
 - test/full_size.sh does the same at the packed engine's real limits. It has hundreds of leaves, runs out of stamps, and hands over both for unsettled work and for too many leaves.
 - packed/packed.tests checks that the two engines give the same answer to each of many random calls, including after a handover. test/training.sh checks the training job's answers against those that the general engine gave.
 - tests/device.tests runs up to 13 streams at once on a simulated device, at different speeds, and checks that no work finds its bytes reused and that the waits never deadlock.
-- test/scale.sh runs the benchmark's loads of a million blocks.
+- test/scale.sh runs the benchmark's loads of a million blocks. test/many_streams.sh times single calls on a piece that up to a thousand streams hold up.

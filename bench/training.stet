@@ -1,5 +1,5 @@
-// Times the calls that a training job makes for one accelerator, as TICKET.md describes them. Each
-// run prints a digest of every answer that it got, so that two builds can be compared.
+// Times the calls that a training job makes for one accelerator. Each run prints a digest of every
+// answer that it got, so that two builds can be compared.
 
 import random
 import streamalloc { Allocator, Block, Event }
@@ -11,8 +11,8 @@ const layer_count = 3000
 const completion_lag = 4000
 const completion_batch = 32
 
-// The ticket leaves open how closely the streams follow each other, which decides how long freed
-// bytes are held up. So the job is timed in each of these shapes.
+// How closely the streams follow each other decides how long freed bytes are held up. So the job is
+// timed in each of these shapes.
 data Shape {
   // Whether a layer waits for the one before it, when that ran on another stream.
   is_chained: Bool = false,
