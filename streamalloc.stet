@@ -33,6 +33,7 @@ pub type Problem =
   | bad_size(Int)
   | unknown_stream(Int)
   | unknown_event(Event)
+  | wrong_allocator(Int)  // The id of the block or event that was passed in.
 
 Problem is Shown {
   fn text(self) -> Text {
@@ -43,11 +44,13 @@ Problem is Shown {
       :bad_size(size) => "a block can't have {size} bytes"
       :unknown_stream(stream) => "there's no stream {stream}"
       :unknown_event(event) => "stream {event.stream} hasn't queued work number {event.number}"
+      :wrong_allocator(id) => "the block or event belongs to allocator {id}"
     }
   }
 }
 
 pub type Allocator {
+  pub readonly id: Int,
   pub readonly capacity: Size,
   pub readonly alignment: Positive,
   pub readonly allocated_bytes: Int = 0,
@@ -124,12 +127,20 @@ pub type Allocator {
   }
 
 // The streams are numbered from 0. Each block's offset and size are multiples of `alignment`.
-pub fn Allocator.new(capacity: Size, streams: Positive, alignment: Positive = 1) -> Allocator {
+// Give each of a program's allocators a different `id`.
+pub fn Allocator.new(
+  capacity: Size,
+  streams: Positive,
+  alignment: Positive = 1,
+  id: Int = 0,
+) -> Allocator {
+  claim result.id == id
   claim result.capacity == capacity and result.streams == streams and result.alignment == alignment
   claim every block: Block { not result.has(block) }
   claim result.history.work.is_empty() and result.history.waits.is_empty()
 
   Allocator {
+    id,
     capacity,
     alignment,
     streams,

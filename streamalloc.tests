@@ -157,6 +157,7 @@ test "a problem says what was wrong" {
     :bad_size(0),
     :unknown_stream(3),
     :unknown_event(event),
+    :wrong_allocator(-5),
   ]
 
   expect problems.map(problem => "{problem}") == [
@@ -166,6 +167,7 @@ test "a problem says what was wrong" {
     "a block can't have 0 bytes",
     "there's no stream 3",
     "stream 1 hasn't queued work number 7",
+    "the block or event belongs to allocator -5",
   ]
 }
 
@@ -268,4 +270,10 @@ test "a new allocator has room for its whole units, and no more" (capacity: Size
   expect memory.allocate(0, usable + 1) fails :out_of_memory
   if usable > 0 { expect memory.block(0, usable - unit + 1).size == usable }
   expect memory.allocate(0, 1) fails :out_of_memory
+}
+
+test "an id is any integer, and is 0 if it's left out" {
+  id = each(1, -5, Int.min_value(), Int.max_value())
+  expect Allocator(100, 2, id: id).id == id and Allocator(100, 2, 4, id).id == id
+  expect Allocator(100, 2).id == 0
 }
