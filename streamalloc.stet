@@ -263,4 +263,10 @@ pub fn Allocator.complete(edit self, event: Event) fails Problem {
 // Whether a block is still allocated.
 pub fn Allocator.has(self, block: Block) -> Bool { @slots.has(block) }
 
+// No block is accepted on two devices, since `free` and `use` take only those that `has` finds.
+pub proof fn no_block_has_two_allocators(first: Allocator, second: Allocator, block: Block) {
+  require first.id != second.id
+  claim not (first.has(block) and second.has(block))
+}
+
 fn Allocator.has_stream(self, stream: Int) -> Bool { 0 <= stream < @streams }

@@ -1,6 +1,7 @@
 // A job with two devices has an allocator for each, and passes one of them what the other gave out.
 
-import streamalloc { Allocator, Block }
+import random
+import streamalloc { Allocator, Block, Event, Problem }
 
 fn get_block(edit memory: Allocator, stream: Int, size: Int) -> Block {
   :ready(block) = memory.allocate(stream, size) else panic("a safe block was expected")
@@ -22,4 +23,106 @@ test "freeing another allocator's block doesn't free its twin" {
   expect x.offset == 0 and y.offset == 0 and x != y and not a.has(y)
   expect a.has(x) and b.has(y) and a.allocated_bytes == 1024
   expect a.allocate(1, 1) fails :out_of_memory
+}
+
+// Both allocators get the same calls, but `ours` is first offered what `theirs` gave out. That has
+// to change nothing, so their answers stay the same. Each pair has ours first.
+type Twins {
+  ours: Allocator,
+  theirs: Allocator,
+  blocks: List<(Block, Block)> = [],  // The freed ones stay here too.
+  events: List<(Event, Event)> = [],
+}
+
+fn Twins.add_events(edit self, ours: [Event], theirs: [Event]) {
+  expect ours.size == theirs.size
+  for index, event in ours {
+    expect event == theirs[index]
+    @events.push((event, theirs[index]))
+  }
+}
+
+fn Twins.allocate(edit self, stream: Int, size: Int) {
+  theirs = @theirs.allocate(stream, size) catch :out_of_memory {
+    expect @ours.allocate(stream, size) fails :out_of_memory
+    return
+  }
+
+  match (@ours.allocate(stream, size), theirs) {
+    (:ready(block), :ready(twin)) => {
+      expect block.offset == twin.offset and block.size == twin.size and block != twin
+      @blocks.push((block, twin))
+    }
+    (:wait_for(events), :wait_for(twins)) => @add_events(events, twins)
+    else => panic("only one of them gave a block")
+  }
+}
+
+// The work's event, or else the events that it has to wait for.
+fn events_of_use(edit memory: Allocator, stream: Int, blocks: [Block]) -> List<Event> {
+  [memory.use(stream, blocks)] catch :must_wait(events) { events }
+}
+
+fn Twins.use(edit self, stream: Int, pairs: [(Block, Block)]) {
+  // Whichever block is swapped for its twin is refused, unless a freed one comes before it.
+  (ours, theirs, id) = (pairs.map(pair => pair.0), pairs.map(pair => pair.1), @theirs.id)
+  for index, twin in theirs {
+    var mixed = copy ours
+    mixed[index] = twin
+    expect @ours.use(-1, mixed) fails :unknown_stream(-1)
+    if ours[..index].first_where(block => not @ours.has(block)) is some(freed) {
+      expect @ours.use(stream, mixed) fails Problem.not_allocated(freed)
+    } else {
+      expect @ours.use(stream, mixed) fails Problem.wrong_allocator(id)
+    }
+  }
+
+  if not theirs.all(twin => @theirs.has(twin)) { return }
+  @add_events(events_of_use(edit @ours, stream, ours), events_of_use(edit @theirs, stream, theirs))
+}
+
+fn Twins.free(edit self, block: Block, twin: Block) {
+  id = @theirs.id
+  expect @ours.free(twin) fails Problem.wrong_allocator(id)
+  expect not @ours.has(twin) and @ours.has(block) == @theirs.has(twin)
+  if @ours.has(block) {
+    @ours.free(block)
+    @theirs.free(twin)
+  }
+}
+
+fn Twins.wait(edit self, stream: Int, event: Event, twin: Event) {
+  @ours.wait(stream, event)
+  @theirs.wait(stream, twin)
+}
+
+fn Twins.complete(edit self, event: Event, twin: Event) {
+  @ours.complete(event)
+  @theirs.complete(twin)
+}
+
+test "whatever is mixed up is refused, and changes no later answer" (seed: u32, id: Int) {
+  var rng = random.new(seed)
+  streams = [2, 8, 9][rng.below(3)]
+
+  // The ids may differ in just one bit, and either may be 0.
+  ids = rng.sample(Set.of([id, id ^ (1 << rng.below(63)), ~id, 0]).keys(), 2)
+  var twins = Twins {
+    ours: Allocator(64, streams, id: ids[0]),
+    theirs: Allocator(64, streams, id: ids[1]),
+  }
+
+  for _ in 0..300 {
+    stream = rng.below(streams)
+    (blocks, events) = (twins.blocks.last_items(8), twins.events.last_items(8))
+    match rng.below(12) {
+      0..=2 => twins.allocate(stream, 1 + rng.below(16))
+      3..=5 => twins.use(stream, rng.sample(blocks, min(rng.below(4), blocks.size)))
+      6..=9 => if rng.choice(blocks) is some((block, twin)) { twins.free(block, twin) }
+      10 => if rng.choice(events) is some((event, twin)) { twins.wait(stream, event, twin) }
+      else => if rng.choice(events) is some((event, twin)) { twins.complete(event, twin) }
+    }
+
+    expect twins.ours.allocated_bytes == twins.theirs.allocated_bytes
+  }
 }
