@@ -1,9 +1,10 @@
 // The blocks that are allocated. Each has a slot, by which an engine knows it.
 
-// The bytes `offset..offset + size`. Use a block only with the allocator that it came from.
+// The bytes `offset..offset + size` of the allocator whose id is `allocator`.
 pub type Block {
   pub readonly offset: Int,
   pub readonly size: Int,
+  pub readonly allocator: Int,
   internal readonly slot: Int,
 
   // How many blocks came before it. This tells a freed block from a later one in the same slot.
@@ -21,6 +22,7 @@ type Slot { offset: Int, size: Int, serial: Int }
 const vacant = -1
 
 pub type Slots {
+  pub readonly allocator: Int,
   slots: List<Slot> = [],
   pub readonly next_slot: Int = 0,  // The first vacant slot, or else `slots.size`.
   pub readonly next_serial: Int = 0,
@@ -42,14 +44,17 @@ spec fn is_vacant(slots: [Slot], index: Int) -> Bool {
   index == slots.size or (slots.get(index) is some(slot) and slot.serial == vacant)
 }
 
-pub fn Slots.new() -> Slots {
+pub fn Slots.new(allocator: Int) -> Slots {
+  claim result.allocator == allocator
   claim result.next_serial == 0 and every block: Block { not result.has(block) }
 
-  Slots {}
+  Slots { allocator }
 }
 
 pub inline fn Slots.has(self, block: Block) -> Bool {
-  @slots.get(block.slot) == Slot { offset: block.offset, size: block.size, serial: block.serial }
+  block.allocator == @allocator
+    and @slots.get(block.slot)
+      == Slot { offset: block.offset, size: block.size, serial: block.serial }
 }
 
 // Puts a new block in `next_slot`.
@@ -68,7 +73,7 @@ pub inline fn Slots.add(edit self, offset: Int, size: Int) -> Block {
 
   @next_slot = replace(edit @slots[slot], Slot { offset, size, serial }).offset
   @next_serial += 1
-  Block { offset, size, slot, serial }
+  Block { offset, size, allocator: @allocator, slot, serial }
 }
 
 pub inline fn Slots.remove(edit self, block: Block) {

@@ -18,7 +18,7 @@ pub type Event = timeline.Event
 
 pub type Positive = Size where it >= 1
 
-// The bytes `offset..offset + size`. Use a block only with the allocator that it came from.
+// The bytes `offset..offset + size` of the allocator whose id is `allocator`.
 pub type Block = slots.Block
 
 // Either a block that's safe for the stream, or the events that would make one safe. To get that
@@ -63,7 +63,8 @@ pub type Allocator {
   cursor: Int = 0,
   history: ProofOnly<History>,
 }
-  claim @engine.is_for(@capacity, @streams, @alignment)
+  claim @engine.is_for(@capacity, @streams, @alignment) and @slots.allocator == @id
+  claim every method { @id == old @id }
 
   // No call leaves the packed engine in charge once it has found that it's outgrown.
   claim not @engine.is_outgrown()
@@ -145,7 +146,7 @@ pub fn Allocator.new(
     alignment,
     streams,
     engine: Engine(capacity, streams, alignment),
-    slots: Slots(),
+    slots: Slots(id),
     history: proof_only(History { streams, work: [], waits: [] }),
   }
 }
@@ -161,6 +162,9 @@ pub fn Allocator.allocate(edit self, stream: Int, size: Int) -> Allocation fails
   } else {
     identical(self, Allocator { ..old self, engine: @engine })
   }
+
+  claim if succeeds and result is :ready(block) { block.allocator == @id }
+  claim never fails :wrong_allocator(_)
 
   // The stream is sure to run after every use that any of the block's bytes has ever had.
   claim identical(@history, old @history)
@@ -205,9 +209,22 @@ pub fn Allocator.use(edit self, stream: Int, blocks: [Block]) -> ignorable Event
     }
   }
 
+  // After an unknown stream, the first bad block is the problem. Only a foreign one is called so.
+  claim if not 0 <= stream < @streams {
+    fails :unknown_stream(stream)
+  } else if blocks.first_where(block => not (old self).has(block)) is some(bad) {
+    if bad.allocator == @id {
+      fails :not_allocated(bad)
+    } else {
+      fails :wrong_allocator(bad.allocator)
+    }
+  } else {
+    succeeds or fails :must_wait(_)
+  }
+
   if not @has_stream(stream) { fail :unknown_stream(stream) }
   for block in blocks {
-    if not @has(block) { fail :not_allocated(block) }
+    if not @has(block) { fail @problem_with(block) }
   }
 
   number = @engine.use(stream, blocks.size, index => blocks[index].slot)
@@ -223,8 +240,13 @@ pub fn Allocator.free(edit self, block: Block) fails Problem {
   claim succeeds == (old self).has(block) and (succeeds or identical(self, old self))
   claim every other: Block { @has(other) == ((old self).has(other) and other != block) }
   claim identical(@history, old @history)
+  claim if block.allocator == @id {
+    succeeds or fails :not_allocated(block)
+  } else {
+    fails :wrong_allocator(block.allocator)
+  }
 
-  if not @has(block) { fail :not_allocated(block) }
+  if not @has(block) { fail @problem_with(block) }
   @engine.free(block.offset, block.offset + block.size, block.slot)
   @engine.widen_if_outgrown(@capacity)
   @slots.remove(block)
@@ -260,8 +282,12 @@ pub fn Allocator.complete(edit self, event: Event) fails Problem {
   @history = proof_only(@history.with_completion(event))
 }
 
-// Whether a block is still allocated.
-pub fn Allocator.has(self, block: Block) -> Bool { @slots.has(block) }
+// Whether a block is this allocator's, and is still allocated.
+pub fn Allocator.has(self, block: Block) -> Bool {
+  claim if result { block.allocator == @id }
+
+  @slots.has(block)
+}
 
 // No block is accepted on two devices, since `free` and `use` take only those that `has` finds.
 pub proof fn no_block_has_two_allocators(first: Allocator, second: Allocator, block: Block) {
@@ -270,3 +296,8 @@ pub proof fn no_block_has_two_allocators(first: Allocator, second: Allocator, bl
 }
 
 fn Allocator.has_stream(self, stream: Int) -> Bool { 0 <= stream < @streams }
+
+// Why a block that this allocator doesn't have is refused.
+fn Allocator.problem_with(self, block: Block) -> Problem {
+  if block.allocator == @id { :not_allocated(block) } else { :wrong_allocator(block.allocator) }
+}

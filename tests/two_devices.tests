@@ -20,9 +20,22 @@ test "freeing another allocator's block doesn't free its twin" {
   var (a, x) = filled(1, streams)
   (b, y) = filled(2, streams)
   expect a.free(y) fails :wrong_allocator(2)
-  expect x.offset == 0 and y.offset == 0 and x != y and not a.has(y)
+  expect (x.offset, x.allocator, y.offset, y.allocator) == (0, 1, 0, 2)
+  expect x != y and not a.has(y)
   expect a.has(x) and b.has(y) and a.allocated_bytes == 1024
   expect a.allocate(1, 1) fails :out_of_memory
+}
+
+test "an unknown stream is the first problem, and then the first bad block" {
+  streams = each(2, 9)
+  var (a, x) = filled(1, streams)
+  (_, y) = filled(2, streams)
+  expect a.use(0, [x, y]) fails :wrong_allocator(2)
+  expect a.use(99, [y]) fails :unknown_stream(99)
+  expect a.use(0, []).number == 1
+  a.free(x)
+  expect a.use(0, [x, y]) fails Problem.not_allocated(x)
+  expect a.use(0, [y, x]) fails :wrong_allocator(2)
 }
 
 // Both allocators get the same calls, but `ours` is first offered what `theirs` gave out. That has
@@ -51,6 +64,7 @@ fn Twins.allocate(edit self, stream: Int, size: Int) {
   match (@ours.allocate(stream, size), theirs) {
     (:ready(block), :ready(twin)) => {
       expect block.offset == twin.offset and block.size == twin.size and block != twin
+      expect block.allocator == @ours.id and twin.allocator == @theirs.id
       @blocks.push((block, twin))
     }
     (:wait_for(events), :wait_for(twins)) => @add_events(events, twins)
