@@ -26,6 +26,20 @@ test "freeing another allocator's block doesn't free its twin" {
   expect a.allocate(1, 1) fails :out_of_memory
 }
 
+test "another allocator's event releases nothing" {
+  streams = each(2, 9)
+  var (a, x) = filled(1, streams)
+  var (b, _) = filled(2, streams)
+  ours = a.use(0, [x])
+  a.free(x)
+  theirs = b.use(0, [])
+  expect a.complete(theirs) fails :wrong_allocator(2)
+  expect a.wait(1, theirs) fails :wrong_allocator(2)
+  expect a.allocate(1, 1024) == :wait_for([ours])
+  a.wait(1, ours)
+  expect get_block(edit a, 1, 1024).offset == 0
+}
+
 test "an unknown stream is the first problem, and then the first bad block" {
   streams = each(2, 9)
   var (a, x) = filled(1, streams)
