@@ -64,8 +64,23 @@ type Twins {
 fn Twins.add_events(edit self, ours: [Event], theirs: [Event]) {
   expect ours.size == theirs.size
   for index, event in ours {
-    expect event == theirs[index]
-    @events.push((event, theirs[index]))
+    twin = theirs[index]
+    @refuse(twin)
+    expect event.stream == twin.stream and event.number == twin.number and event != twin
+    @events.push((event, twin))
+  }
+}
+
+// Offers one of their events in every call that takes one, and then does the same with events of
+// theirs that don't exist.
+fn Twins.refuse(edit self, twin: Event) {
+  id = @theirs.id
+  for event in [twin, Event { ..twin, number: Int.max_value() }, Event { ..twin, stream: -1 }] {
+    expect @ours.complete(event) fails Problem.wrong_allocator(id)
+    expect @ours.wait(-1, event) fails :unknown_stream(-1)
+    for stream in 0..2 {
+      expect @ours.wait(stream, event) fails Problem.wrong_allocator(id)
+    }
   }
 }
 
