@@ -13,8 +13,28 @@ import ./slots { Slots }
 import ./snapshots { Snapshot }
 import ./timeline
 
-// The end of one piece of work, as `Event { stream, number }`. Each stream numbers its work from 1.
-pub type Event = timeline.Event
+// The end of one piece of work, in the allocator whose id is `allocator`. Each stream numbers its
+// work from 1.
+pub data Event { stream: Int, number: Int, allocator: Int = 0 }
+
+// An event prints as it's written, so an id of 0 is left out.
+Event is Shown {
+  fn text(self) -> LogLine {
+    if @allocator == 0 { return "Event \{ stream: {@stream}, number: {@number} }" }
+    "Event \{ stream: {@stream}, number: {@number}, allocator: {@allocator} }"
+  }
+}
+
+// The engines and the history only ever see one allocator's events, so theirs have no id.
+fn Event.without_id(self) -> timeline.Event {
+  claim result.stream == @stream and result.number == @number
+
+  timeline.Event { stream: @stream, number: @number }
+}
+
+fn with_id(events: [timeline.Event], allocator: Int) -> List<Event> {
+  events.map(event => Event { stream: event.stream, number: event.number, allocator })
+}
 
 pub type Positive = Size where it >= 1
 
@@ -163,8 +183,13 @@ pub fn Allocator.allocate(edit self, stream: Int, size: Int) -> Allocation fails
     identical(self, Allocator { ..old self, engine: @engine })
   }
 
-  claim if succeeds and result is :ready(block) { block.allocator == @id }
-  claim never fails :wrong_allocator(_)
+  // Whatever it gives out has this allocator's id.
+  claim if succeeds {
+    match result {
+      :ready(block) => block.allocator == @id
+      :wait_for(events) => every event in events { event.allocator == @id }
+    }
+  }
 
   // The stream is sure to run after every use that any of the block's bytes has ever had.
   claim identical(@history, old @history)
@@ -180,8 +205,10 @@ pub fn Allocator.allocate(edit self, stream: Int, size: Int) -> Allocation fails
 
   found = @engine.take_safe(stream, rounded, @slots.next_slot)
   @engine.widen_if_outgrown(@capacity)
-  offset = found
-    else return :wait_for(@engine.wait_for_run(stream, rounded, @cursor) else fail :out_of_memory)
+  offset = found else {
+    events = @engine.wait_for_run(stream, rounded, @cursor) else fail :out_of_memory
+    return :wait_for(with_id(events, @id))
+  }
 
   prove (old @engine).is_free(offset) and (old @engine).is_free(offset + rounded - 1)
   @allocated_bytes += rounded
@@ -209,6 +236,12 @@ pub fn Allocator.use(edit self, stream: Int, blocks: [Block]) -> ignorable Event
     }
   }
 
+  // Whatever it gives out has this allocator's id.
+  claim if succeeds { result.allocator == @id }
+  claim if fails :must_wait(events) {
+    every event in events { event.allocator == @id }
+  }
+
   // After an unknown stream, the first bad block is the problem. Only a foreign one is called so.
   claim if not 0 <= stream < @streams {
     fails :unknown_stream(stream)
@@ -227,12 +260,14 @@ pub fn Allocator.use(edit self, stream: Int, blocks: [Block]) -> ignorable Event
     if not @has(block) { fail @problem_with(block) }
   }
 
-  number = @engine.use(stream, blocks.size, index => blocks[index].slot)
-    else fail :must_wait(@engine.wait_for_use(stream, blocks.map(block => block.slot)))
+  number = @engine.use(stream, blocks.size, index => blocks[index].slot) else {
+    events = @engine.wait_for_use(stream, blocks.map(block => block.slot))
+    fail :must_wait(with_id(events, @id))
+  }
 
   @engine.widen_if_outgrown(@capacity)
   @history = proof_only(@history.with_work(stream, blocks))
-  Event { stream, number }
+  Event { stream, number, allocator: @id }
 }
 
 // Gives a block back. The work that uses it needn't have run, but it must all have been reported.
@@ -257,12 +292,20 @@ pub fn Allocator.free(edit self, block: Block) fails Problem {
 pub fn Allocator.wait(edit self, stream: Int, event: Event) fails Problem {
   claim if fails { identical(self, old self) }
   claim identical(@slots, old @slots)
-  claim succeeds == (0 <= stream < @streams and (old @history).has_event(event))
-  claim if succeeds { identical(@history, (old @history).with_wait(stream, event)) }
+  claim if not 0 <= stream < @streams {
+    fails :unknown_stream(stream)
+  } else if event.allocator != @id {
+    fails :wrong_allocator(event.allocator)
+  } else if not (old @history).has_event(event.without_id()) {
+    fails :unknown_event(event)
+  } else {
+    succeeds and identical(@history, (old @history).with_wait(stream, event.without_id()))
+  }
 
   if not @has_stream(stream) { fail :unknown_stream(stream) }
-  if not @engine.wait(stream, event) { fail :unknown_event(event) }
-  @history = proof_only(@history.with_wait(stream, event))
+  if event.allocator != @id { fail :wrong_allocator(event.allocator) }
+  if not @engine.wait(stream, event.without_id()) { fail :unknown_event(event) }
+  @history = proof_only(@history.with_wait(stream, event.without_id()))
   prove every snapshot: Snapshot {
     if @history.leads_to(snapshot) and @engine is :general(slow) {
       slow.timeline.leads_to(snapshot)
@@ -275,11 +318,17 @@ pub fn Allocator.wait(edit self, stream: Int, event: Event) fails Problem {
 pub fn Allocator.complete(edit self, event: Event) fails Problem {
   claim if fails { identical(self, old self) }
   claim identical(@slots, old @slots)
-  claim succeeds == (old @history).has_event(event)
-  claim if succeeds { identical(@history, (old @history).with_completion(event)) }
+  claim if event.allocator != @id {
+    fails :wrong_allocator(event.allocator)
+  } else if not (old @history).has_event(event.without_id()) {
+    fails :unknown_event(event)
+  } else {
+    succeeds and identical(@history, (old @history).with_completion(event.without_id()))
+  }
 
-  if not @engine.complete(event) { fail :unknown_event(event) }
-  @history = proof_only(@history.with_completion(event))
+  if event.allocator != @id { fail :wrong_allocator(event.allocator) }
+  if not @engine.complete(event.without_id()) { fail :unknown_event(event) }
+  @history = proof_only(@history.with_completion(event.without_id()))
 }
 
 // Whether a block is this allocator's, and is still allocated.

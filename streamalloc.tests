@@ -153,6 +153,7 @@ test "a problem says what was wrong" {
   problems: List<Problem> = [
     :out_of_memory,
     :must_wait([event]),
+    :must_wait([Event { ..event, allocator: 2 }]),
     :not_allocated(memory.block(0, 1)),
     :bad_size(0),
     :unknown_stream(3),
@@ -163,6 +164,7 @@ test "a problem says what was wrong" {
   expect problems.map(problem => "{problem}") == [
     "no stretch of free bytes is large enough",
     "the stream first has to wait for [Event \{ stream: 1, number: 7 }]",
+    "the stream first has to wait for [Event \{ stream: 1, number: 7, allocator: 2 }]",
     "the block at offset 0 isn't allocated",
     "a block can't have 0 bytes",
     "there's no stream 3",
@@ -276,4 +278,34 @@ test "an id is any integer, and is 0 if it's left out" {
   id = each(1, -5, Int.min_value(), Int.max_value())
   expect Allocator(100, 2, id: id).id == id and Allocator(100, 2, 4, id).id == id
   expect Allocator(100, 2).id == 0
+}
+
+test "blocks and events keep their id across a handover, and another's are still refused" {
+  var memory = Allocator(100, 2, id: -5), other = Allocator(100, 2, id: 2)
+  limits = each(packed.Limits { leaves: 1 }, packed.Limits { stamp: 200 })
+  memory.engine = :packed(Packed(100, 2, 1, limits) else panic("it should fit"))
+  (kept, foreign) = (memory.block(0, 1), other.block(0, 1))
+  (early, foreign_event) = (memory.use(0, [kept]), other.use(0, [foreign]))
+  expect memory.engine is :packed(_)
+  for block in List.filled_by(99, _ => memory.block(0, 1)) {
+    memory.use(0, [block])
+    memory.free(block)
+  }
+
+  expect memory.engine is :general(_)
+  expect memory.free(foreign) fails :wrong_allocator(2)
+  expect memory.use(0, [foreign]) fails :wrong_allocator(2)
+  expect memory.wait(1, foreign_event) fails :wrong_allocator(2)
+  expect memory.complete(foreign_event) fails :wrong_allocator(2)
+  expect memory.has(kept) and not memory.has(foreign)
+
+  memory.wait(1, early)
+  memory.complete(early)
+  expect memory.use(1, [kept]) == Event { stream: 1, number: 1, allocator: -5 }
+  memory.free(kept)
+  last = Event { stream: 0, number: 100, allocator: -5 }
+  expect memory.allocate(1, 100) == :wait_for([last])
+  block = memory.block(0, 99)
+  expect block.allocator == -5
+  expect memory.use(1, [block]) fails Problem.must_wait([last])
 }

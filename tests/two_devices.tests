@@ -33,6 +33,8 @@ test "another allocator's event releases nothing" {
   ours = a.use(0, [x])
   a.free(x)
   theirs = b.use(0, [])
+  expect ours == Event { stream: 0, number: 1, allocator: 1 }
+  expect theirs == Event { stream: 0, number: 1, allocator: 2 }
   expect a.complete(theirs) fails :wrong_allocator(2)
   expect a.wait(1, theirs) fails :wrong_allocator(2)
   expect a.allocate(1, 1024) == :wait_for([ours])
@@ -46,10 +48,29 @@ test "an unknown stream is the first problem, and then the first bad block" {
   (_, y) = filled(2, streams)
   expect a.use(0, [x, y]) fails :wrong_allocator(2)
   expect a.use(99, [y]) fails :unknown_stream(99)
-  expect a.use(0, []).number == 1
+  expect a.use(0, []) == Event { stream: 0, number: 1, allocator: 1 }
   a.free(x)
   expect a.use(0, [x, y]) fails Problem.not_allocated(x)
   expect a.use(0, [y, x]) fails :wrong_allocator(2)
+}
+
+test "what's foreign is a problem before a needed wait is, and before an unknown event" {
+  streams = each(2, 9)
+  var (a, x) = filled(1, streams)
+  (_, y) = filled(2, streams)
+  a.use(0, [x])
+  a.free(x)
+  z = get_block(edit a, 0, 1024)
+  used = Event { stream: 0, number: 1, allocator: 1 }
+  expect a.use(1, [z, y]) fails :wrong_allocator(2)
+  expect a.use(1, [z]) fails Problem.must_wait([used])
+
+  future = Event { stream: 0, number: 7, allocator: 1 }
+  expect a.complete(Event { stream: 0, number: 1 }) fails :wrong_allocator(0)
+  expect a.complete(Event { ..future, allocator: 2 }) fails :wrong_allocator(2)
+  expect a.complete(future) fails Problem.unknown_event(future)
+  a.complete(used)
+  expect a.use(1, [z]) == Event { stream: 1, number: 1, allocator: 1 }
 }
 
 // Both allocators get the same calls, but `ours` is first offered what `theirs` gave out. That has
@@ -67,6 +88,7 @@ fn Twins.add_events(edit self, ours: [Event], theirs: [Event]) {
     twin = theirs[index]
     @refuse(twin)
     expect event.stream == twin.stream and event.number == twin.number and event != twin
+    expect event.allocator == @ours.id and twin.allocator == @theirs.id
     @events.push((event, twin))
   }
 }
