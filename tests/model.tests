@@ -10,6 +10,7 @@ data Byte { is_free: Bool = true, uses: Set<Event> = Set() }
 data Held { block: Block, earlier: Set<Event> }
 
 type Model {
+  id: Int,
   alignment: Int,
   bytes: List<Byte>,
   queued: List<Set<Event>>,  // For each stream, the work that it has queued or waited for.
@@ -74,6 +75,7 @@ fn allocate(edit memory: Allocator, edit model: Model, stream: Int, asked: Int) 
   match memory.allocate(stream, asked) {
     :ready(block) => {
       expect block.offset == model.safe_offset(stream, size) and block.size == size
+      expect block.allocator == model.id
       earlier = model.uses_of(block.offset, size)
       model.bytes[block.offset..block.offset + size].fill(Byte { is_free: false, uses: earlier })
       model.held.push(Held { block, earlier })
@@ -104,8 +106,8 @@ fn use(edit memory: Allocator, edit model: Model, stream: Int, held: [Held]) {
   }
 
   expect held.all(one => model.is_after(stream, one.earlier))
-  expect event
-    == Event { stream, number: 1 + model.up_to.count((old_event, _) => old_event.stream == stream) }
+  number = 1 + model.up_to.count((old_event, _) => old_event.stream == stream)
+  expect event == Event { stream, number, allocator: model.id }
   model.queued[stream].add(event)
   model.up_to[event] = model.queued[stream]
   for Held { block, .. } in held {
@@ -147,7 +149,7 @@ fn take_step(
   }
 }
 
-test "the allocator agrees with a plain version that tracks every byte" (seed: u32) {
+test "the allocator agrees with a plain version that tracks every byte" (seed: u32, id: Int) {
   set_time_limit(120s)
   var rng = random.new(seed)
   (capacity, alignment) = (1 + rng.below(48), 1 + rng.below(3))
@@ -158,8 +160,9 @@ test "the allocator agrees with a plain version that tracks every byte" (seed: u
   rng.shuffle(edit working)
   working.truncate([rng.between(1, 5), streams][rng.below(2)])
 
-  var memory = Allocator(capacity, streams, alignment)
+  var memory = Allocator(capacity, streams, alignment, id)
   var model = Model {
+    id,
     alignment,
     bytes: List.filled(capacity, Byte {}),
     queued: List.filled(streams, Set<Event>()),

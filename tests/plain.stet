@@ -6,6 +6,9 @@
 import random
 import streamalloc { Allocation, Allocator, Block, Event }
 
+// The allocator's id. It isn't the default, so that a block or event that lost it would show.
+const id = -5
+
 // For each stream, a number of pieces of work.
 type Clock = List<Int>
 
@@ -58,7 +61,8 @@ fn Plain.uses_of(self, start: Int, end: Int) -> Clock {
 
 // The uses that a stream doesn't come after, less those that another of them comes after.
 fn Plain.missing(self, stream: Int, uses: Clock) -> List<Event> {
-  latest = List.filled_by(uses.size, other => Event { stream: other, number: uses[other] })
+  latest =
+    List.filled_by(uses.size, other => Event { stream: other, number: uses[other], allocator: id })
   unknown = latest.filter(event => event.number > @known[stream][event.stream])
   unknown.filter(event => unknown.count(one => @clock_of(one)[event.stream] >= event.number) == 1)
 }
@@ -83,7 +87,7 @@ pub type Checked {
 
 pub fn Checked.new(capacity: Size, streams: Int, alignment: Int) -> Checked {
   Checked {
-    memory: Allocator(capacity, streams, alignment),
+    memory: Allocator(capacity, streams, alignment, id),
     plain: Plain(capacity - capacity % alignment, streams),
   }
 }
@@ -106,6 +110,7 @@ pub fn Checked.allocate(edit self, stream: Int, asked: Int) -> ignorable Allocat
   if @plain.lowest_run(size, 0, one => @plain.is_after(stream, one.uses)) is some(start) {
     some(:ready(block)) = answer else panic("the bytes at {start} are safe")
     if (block.offset, block.size) != (start, size) { panic("{block.offset} should be {start}") }
+    if block.allocator != id { panic("the block has the id {block.allocator}") }
     @plain.take_run(start, start + size)
     @blocks.push(block)
     return answer
@@ -161,7 +166,7 @@ pub fn Checked.keep_busy(edit self, stream: Int, count: Int) {
 
 fn Checked.queue(edit self, stream: Int, blocks: [Block]) -> Event {
   @plain.known[stream][stream] += 1
-  event = Event { stream, number: @plain.known[stream][stream] }
+  event = Event { stream, number: @plain.known[stream][stream], allocator: id }
   if @memory.use(stream, blocks) != event { panic("the work should be {event}") }
   event
 }
