@@ -69,7 +69,8 @@ Problem is Shown {
   }
 }
 
-pub type Allocator {
+// It's unique because a copy would hand out the same bytes. See `duplicate`.
+pub unique type Allocator {
   pub readonly id: Int,
   pub readonly capacity: Size,
   pub readonly alignment: Positive,
@@ -168,6 +169,24 @@ pub fn Allocator.new(
     engine: Engine(capacity, streams, alignment),
     slots: Slots(id),
     history: proof_only(History { streams, work: [], waits: [] }),
+  }
+}
+
+// A copy with the same id, blocks and answers, for trying calls on. Only one of the two may drive a
+// device, since both hand out the same bytes.
+pub fn Allocator.duplicate(self) -> Allocator {
+  claim identical(result, self)
+
+  Allocator {
+    id: @id,
+    capacity: @capacity,
+    alignment: @alignment,
+    allocated_bytes: @allocated_bytes,
+    streams: @streams,
+    engine: @engine,
+    slots: @slots,
+    cursor: @cursor,
+    history: @history,
   }
 }
 

@@ -12,7 +12,7 @@ const nanoseconds_allowed = 100
 // A busy machine can slow any one try, so there are several.
 fn check_time(edit memory: Allocator, call: fn(edit Allocator) fails Problem) {
   for _ in 0..5 {
-    var trial = copy memory
+    var trial = memory.duplicate()
     start = Clock.monotonic()
     call(edit trial)
     if (Clock.monotonic() - start).micros() * 1000 <= nanoseconds_allowed * streams * streams {

@@ -88,7 +88,7 @@ fn allocate(edit memory: Allocator, edit model: Model, stream: Int, asked: Int) 
       expect model.after_waits(stream, events).is_after(stream, uses)
       expect memory.allocate(stream, asked) == :wait_for(events)
 
-      var trial = copy memory
+      var trial = memory.duplicate()
       for event in events { trial.wait(stream, event) }
       expect trial.allocate(stream, asked) is :ready(_)
     }

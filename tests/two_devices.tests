@@ -73,6 +73,21 @@ test "what's foreign is a problem before a needed wait is, and before an unknown
   expect a.use(1, [z]) == Event { stream: 1, number: 1, allocator: 1 }
 }
 
+test "calls on a duplicate or on its original leave the other alone" {
+  var (a, x) = filled(1, each(2, 9))
+  var d = a.duplicate()
+  expect d.id == 1 and d.allocated_bytes == 1024
+  d.free(x)
+  low = get_block(edit d, 1, 512)
+  expect low.offset == 0 and a.has(x) and not a.has(low)
+  expect a.allocate(1, 512) fails :out_of_memory
+
+  used = a.use(0, [x])
+  a.free(x)
+  expect d.complete(used) fails Problem.unknown_event(used)
+  expect d.has(low) and get_block(edit d, 1, 512).offset == 512
+}
+
 // Both allocators get the same calls, but `ours` is first offered what `theirs` gave out. That has
 // to change nothing, so their answers stay the same. Each pair has ours first.
 type Twins {
