@@ -43,18 +43,42 @@ demo/main.stet is a longer program, with a pipeline of two streams.
 
 | Call | What it does |
 |-|-|
-| `Allocator(capacity, streams, alignment = 1)` | Makes an allocator whose streams are numbered from 0. Offsets and sizes are multiples of the alignment. |
+| `Allocator(capacity, streams, alignment = 1, id = 0)` | Makes an allocator whose streams are numbered from 0. Offsets and sizes are multiples of the alignment. The `id` is any integer, and can be read back. |
 | `allocate(stream, size)` | Returns `:ready(block)` if enough free bytes in a row are safe for the stream, and otherwise `:wait_for(events)`. Wait for those or complete them, and ask again. It fails with `:out_of_memory` if no wait could help. |
 | `use(stream, blocks)` | Reports one piece of work, and returns the `Event` of its end. With no blocks, it just marks a point in the stream. |
 | `free(block)` | Gives a block back. Report all of its uses first. |
 | `wait(stream, event)` | Reports that the stream's later work starts only after the event. |
 | `complete(event)` | Reports that the event has happened, and so has all that it came after. |
-| `has(block)`, `allocated_bytes` | Say whether a block is still allocated, and how many bytes are. |
+| `has(block)`, `allocated_bytes` | Say whether a block is still allocated here, and how many bytes are. |
+| `duplicate()` | Returns a copy with the same id, blocks and answers, for trying calls on. Calls on either leave the other alone. |
 
 - A block may be used on any stream. But if that stream could overtake the uses that the bytes had before they were allocated, `use` fails with `:must_wait(events)`. Ordering your own uses of one block, such as a write and then a read, is up to you.
-- A freed block, an unknown stream, an event that wasn't queued or a size below 1 fails with a `Problem`, and changes nothing.
-- Keep each block and event with the allocator that it came from, and don't use two copies of one allocator. A mix-up often goes unnoticed, and then bytes that are in use can be handed out again.
+- A freed block, an unknown stream, an event that wasn't queued, a block or event with another allocator's id, or a size below 1 fails with a `Problem`, and changes nothing. If several things are wrong, an unknown stream comes first, then the first block in the list that's foreign or freed, and a needed wait last.
+- An allocator can be moved, stored and edited in place, but a program that copies one without `duplicate()` doesn't compile. Only one of an allocator and its duplicate may drive a device, since both hand out the same bytes.
 - Report completions now and then. Until you do, the allocator may keep a word for each piece of work and a clock for each wait.
+
+## Several devices
+Give each device's allocator a different `id`. Every block and event has its allocator's id, as `allocator`. If that's another's, `free`, `use`, `wait` and `complete` fail with `:wrong_allocator(id)`, which holds the id of what you passed in, and `has` is false.
+
+```stet
+import gpu/streamalloc { Allocator }
+
+fn main() {
+  var devices = List.filled_by(2, id => Allocator(1024, streams: 2, id: id))
+  :ready(first) = devices[0].allocate(0, 1024) else panic("a new region is safe")
+  :ready(second) = devices[1].allocate(0, 1024) else panic("a new region is safe")
+
+  devices[0].free(second) catch problem { Console.print("refused: {problem}") }
+  for block in [first, second] { devices[block.allocator].free(block) }
+  Console.print("allocated: {devices.map(device => device.allocated_bytes)}")
+}
+```
+```text
+refused: the block or event belongs to allocator 1
+allocated: [0, 0]
+```
+- **Two allocators with the same id can't be told apart.** That includes two whose id was left out, and an allocator and its duplicate. A mix-up between them often goes unnoticed, and then bytes that are in use can be handed out again.
+- `Event { stream, number }` has the id 0. To write an event for any other allocator, use `Event { stream, number, allocator: memory.id }`.
 
 ## How it works
 streamalloc.stet checks each call, slots.stet keeps the allocated blocks, and engine.stet passes the call to one of two engines, which give the same answers.
@@ -114,13 +138,16 @@ The numbers are those of the rules in NOTES.md.
 - If `allocate` returns a block, the stream is sure to run after every use that its bytes have ever had (1). This rests on the first check below.
 - No two allocated blocks share a byte, each is inside the region, and each byte of the region's whole units is either free or in a block (2). This rests on the second check below.
 - A block has at least the size that was asked for, and less than one unit more. It stays allocated until it's freed.
-- `free` accepts exactly the allocated blocks, and `wait` and `complete` exactly the streams and events that exist.
+- `free` accepts exactly the allocated blocks, and `wait` and `complete` exactly the streams that exist and the events that this allocator has queued.
+- A block or an event with another id is always refused, and `has` is false for such a block (7). If several things are wrong, the problem is the first in the order given above.
+- Every block and event that an allocator gives out has its id, which never changes. Nothing with that id is refused as foreign (8).
+- A duplicate starts out identical to its original.
 - A `use`, `free`, `wait` or `complete` that fails changes nothing. An `allocate` that fails or offers a wait leaves the blocks as they were (6).
 
 The claims are in streamalloc.stet. What "sure to run after" means is in history.stet and snapshots.stet, which go by the work, waits and completions that you reported, and not by an engine's clocks.
 
 **Where the proofs stop:**
-- They take your reports as true, and your blocks and events as this allocator's own.
+- They take your reports as true, and any block or event with this allocator's id as its own.
 - They're about calls that return, and don't rule out a panic or an endless loop.
 - They leave out the searches, and don't say that `allocate` or `use` ever succeeds. An allocator that waited needlessly, or never found some free bytes, would meet them.
 
@@ -135,4 +162,6 @@ The claims are in streamalloc.stet. What "sure to run after" means is in history
 - test/full_size.sh does the same at the packed engine's real limits. It has hundreds of leaves, runs out of stamps, and hands over both for unsettled work and for too many leaves.
 - packed/packed.tests checks that the two engines give the same answer to each of many random calls, including after a handover. test/training.sh checks the training job's answers against those that the general engine gave.
 - tests/device.tests runs up to 13 streams at once on a simulated device, at different speeds, and checks that no work finds its bytes reused and that the waits never deadlock.
+- tests/two_devices.tests gives two allocators the same random calls, and checks that one refuses each of the other's blocks and events, with no change to its later answers.
+- test/copies.sh checks that nine ways to copy an allocator don't compile, and test/readme.sh runs this page's examples.
 - test/scale.sh runs the benchmark's loads of a million blocks. test/many_streams.sh times single calls on a piece that up to a thousand streams hold up.

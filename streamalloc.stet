@@ -261,7 +261,7 @@ pub fn Allocator.use(edit self, stream: Int, blocks: [Block]) -> ignorable Event
     every event in events { event.allocator == @id }
   }
 
-  // After an unknown stream, the first bad block is the problem. Only a foreign one is called so.
+  // An unknown stream comes first, then the first bad block, and a needed wait last.
   claim if not 0 <= stream < @streams {
     fails :unknown_stream(stream)
   } else if blocks.first_where(block => not (old self).has(block)) is some(bad) {

@@ -1,0 +1,16 @@
+#!/bin/sh
+# Runs each example in README.md, and compares what it prints with the text below it.
+set -e
+rm -rf tmp/readme
+mkdir -p tmp/readme
+awk '
+  /^```stet$/ { file = "tmp/readme/example" ++count ".stet"; next }
+  /^```text$/ { file = "tmp/readme/example" count ".txt"; next }
+  /^```$/ { file = "" }
+  file { sub("^import gpu/", "import "); print > file }
+' README.md
+
+for example in tmp/readme/*.stet; do
+  stet run "$example" > tmp/readme/printed
+  diff "${example%.stet}.txt" tmp/readme/printed
+done
