@@ -159,7 +159,7 @@ The claims are in streamalloc.stet. What "sure to run after" means is in history
 **Only tested:** that a safe block is found whenever there is one (3), and that it's the lowest. That a wait is enough (4), is for the right stretch and names no needless event. That `use` and `allocate` refuse only what they have to. That an `allocate` which gives no block changes no later answer (6). Also `allocated_bytes`, the alignment of the general engine's blocks, and that no call panics or runs forever.
 - tests/model.tests compares random calls with a plain version that keeps a set of uses for each byte, in up to 48 bytes and with up to 20 streams at work.
 - tests/plain.tests compares every answer with a plain list of stretches, on up to 70 streams and in regions on both sides of the packed engine's largest.
-- test/full_size.sh does the same at the packed engine's real limits. It has hundreds of leaves, runs out of stamps, and hands over both for unsettled work and for too many leaves.
+- test/full_size.sh does the same at the packed engine's real limits. It has hundreds of leaves, runs out of stamps, and hands over both for unfinished work and for too many leaves.
 - packed/packed.tests checks that the two engines give the same answer to each of many random calls, including after a handover. test/training.sh checks the training job's answers against those that the general engine gave.
 - tests/device.tests runs up to 13 streams at once on a simulated device, at different speeds, and checks that no work finds its bytes reused and that the waits never deadlock.
 - tests/two_devices.tests gives two allocators the same random calls, and checks that one refuses each of the other's blocks and events, with no change to its later answers.

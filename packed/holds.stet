@@ -81,21 +81,21 @@ pub fn Holds.release(edit self, hold: Hold) {
   @owners = proof_only(@owners.with_item_at(-1 - hold, 0))
 }
 
-// Replaces a hold with one that leaves out the work in `settled`.
-pub inline fn Holds.without(edit self, hold: Hold, end: Int, settled: Stamps) -> Hold {
+// Replaces a hold with one that leaves out the work in `finished`.
+pub inline fn Holds.without(edit self, hold: Hold, end: Int, finished: Stamps) -> Hold {
   proved require @backs(hold, end)
   claim @backs(result, end) and every other: Hold { other == hold or @keeps(old self, other) }
   claim every stamp: Stamp {
     if (old self).includes(hold, stamp) {
-      @includes(result, stamp) or stamps.includes(settled, stamp)
+      @includes(result, stamp) or stamps.includes(finished, stamp)
     }
   }
 
   if hold >= 0 {
-    return if hold > settled[stamps.stream_of(hold)] { hold } else { 0 }
+    return if hold > finished[stamps.stream_of(hold)] { hold } else { 0 }
   }
 
-  left = stamps.beyond(settled, @clock(hold))
+  left = stamps.beyond(finished, @clock(hold))
   @release(hold)
   @of(left, end)
 }

@@ -15,7 +15,7 @@ test "the shortfall is that of the lane that's furthest behind" {
   expect holds.shortfall(hold, two_streams) == 0
 }
 
-test "settled work is left out, and a row that's no longer needed is reused" {
+test "finished work is left out, and a row that's no longer needed is reused" {
   var holds = Holds()
   expect holds.without(holds.of(two_streams, 5), 5, stamps.only(16)) == 42
   expect holds.without(42, 5, stamps.only(34)) == 42 and holds.without(42, 5, stamps.only(42)) == 0

@@ -104,14 +104,14 @@ pub inline fn Inventory.take_run(edit self, id: Int, start: Units, end: Units) -
   restriction
 }
 
-// Drops the settled work from a leaf's restrictions, which may leave it with fewer pieces.
-pub inline fn Inventory.tidy(edit self, id: Int, settled: Stamps) {
+// Drops the finished work from a leaf's restrictions, which may leave it with fewer pieces.
+pub inline fn Inventory.tidy(edit self, id: Int, finished: Stamps) {
   claim @has_units_of(old self)
   claim every unit: Int, stamp: Stamp {
-    if (old self).awaits(unit, stamp) { stamps.includes(settled, stamp) or @awaits(unit, stamp) }
+    if (old self).awaits(unit, stamp) { stamps.includes(finished, stamp) or @awaits(unit, stamp) }
   }
 
-  @nodes[id].leaf.tidy(edit @holds, settled)
+  @nodes[id].leaf.tidy(edit @holds, finished)
 }
 
 // Moves the upper half of a leaf to a new one, and returns the new one's id.

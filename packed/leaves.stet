@@ -309,15 +309,15 @@ inline fn Leaf.close_up(edit self, start: Units, end: Units) {
   self = moved
 }
 
-// Drops the settled work from each hold, and joins neighbors whose holds are then the same. Joining
-// any others would make a stream wait for units that are safe for it.
-pub inline fn Leaf.tidy(edit self, edit table: Holds, settled: Stamps) {
+// Drops the finished work from each hold, and joins neighbors whose holds are then the same.
+// Joining any others would make a stream wait for units that are safe for it.
+pub inline fn Leaf.tidy(edit self, edit table: Holds, finished: Stamps) {
   proved require @is_backed_by(table)
   claim every unit: Int { @has(unit) == (old self).has(unit) }
   claim @is_backed_by(table) and (old self).spares_others(old table, table)
   claim every unit: Int, stamp: Stamp {
     if (old self).awaits(old table, unit, stamp) {
-      stamps.includes(settled, stamp) or @awaits(table, unit, stamp)
+      stamps.includes(finished, stamp) or @awaits(table, unit, stamp)
     }
   }
 
@@ -345,12 +345,12 @@ pub inline fn Leaf.tidy(edit self, edit table: Holds, settled: Stamps) {
     invariant every k in lane..lanes { table.keeps(old table, @holds[k]) }
     invariant every k in 0..lane, unit: Int, stamp: Stamp {
       if @is_in(k, unit) and (old table).includes(@holds[k], stamp) {
-        stamps.includes(settled, stamp) or tidied.awaits(table, unit, stamp)
+        stamps.includes(finished, stamp) or tidied.awaits(table, unit, stamp)
       }
     }
 
     prove @is_in(lane, @ends[lane] - 1)
-    hold = table.without(@holds[lane], @ends[lane], settled)
+    hold = table.without(@holds[lane], @ends[lane], finished)
     is_new = (@starts[lane] != last_end) | (hold != last_hold)
     count += Int(is_new)
     start = if is_new { @starts[lane] } else { start }

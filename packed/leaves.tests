@@ -60,7 +60,7 @@ test "what's left of a cut piece keeps its hold" {
   expect leaf == leaf_of([(10, 12, 8), (21, 22, 16), (30, 31, 0)])
 }
 
-test "neighbors become one piece when their work is settled" {
+test "neighbors become one piece when their work is finished" {
   var leaf = leaf_of(pieces), table = Holds()
   leaf.tidy(edit table, stamps.only(16))
   expect leaf == leaf_of([(10, 15, 0), (15, 20, 9), (20, 22, 0), (30, 31, 0)])

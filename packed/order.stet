@@ -9,12 +9,19 @@ import ./stamps { Stamp, Stamps, Stream, max_stamp, max_streams }
 // Old epochs are looked for whenever a stream has a multiple of this many.
 const epochs_between_sweeps = 16
 
+// Each stream's stamp with a count of 0.
+const no_work: Stamps = [0, 1, 2, 3, 4, 5, 6, 7]
+
 pub type Order {
   pub readonly streams: Size,
 
   // For each stream, the work that ends before it starts anything more. A clock that has some work
   // also has all that this work waited for. The streams that don't exist come after everything.
   known: [Stamps; max_streams],
+
+  // The work that's known to be complete. Work that every stream has waited for may still be
+  // running, so it isn't here.
+  pub readonly finished: Stamps = no_work,
 
   // A stamp counts its stream's work from here.
   pub readonly bases: [Int; max_streams] = [0; max_streams],
@@ -27,6 +34,12 @@ pub type Order {
   claim every base in @bases { base >= 0 }
   claim every stream in @streams..max_streams, lane in 0..max_streams {
     @known[stream][lane] == max_stamp
+  }
+
+  // Every stream comes after the finished work.
+  claim stamps.is_full_clock(@finished)
+  claim every stream in 0..@streams, lane in 0..max_streams {
+    @finished[lane] <= @known[stream][lane]
   }
 
   // No clock has work that hasn't been queued.
@@ -99,28 +112,12 @@ pub fn Order.new(streams: Size) -> Order {
   claim every snapshot: Snapshot { result.agrees_with(snapshot) }
 
   var known: [Stamps; max_streams] = [[max_stamp; max_streams]; max_streams]
-  for stream in 0..streams {
-    for lane in 0..max_streams { known[stream][lane] = i32(lane) }
-  }
-
+  for stream in 0..streams { known[stream] = no_work }
   Order { streams, known, epochs: List.filled(streams, Deque<Stamps>()) }
 }
 
 // The work that ends before whatever is queued next on `stream`.
 pub inline fn Order.clock(self, stream: Stream) -> Stamps { @known[stream] }
-
-// The work that every stream comes after. It's as good as finished, since it can hold up nothing.
-pub inline fn Order.settled(self) -> Stamps {
-  claim stamps.is_full_clock(result)
-  claim every stream in 0..@streams, lane in 0..max_streams { result[lane] <= @known[stream][lane] }
-
-  var least = @known[0]
-  for stream in 1..max_streams {
-    for lane in 0..max_streams { least[lane] = min(least[lane], @known[stream][lane]) }
-  }
-
-  least
-}
 
 pub inline fn Order.event(self, stamp: Stamp) -> Event {
   stream = stamps.stream_of(stamp)
@@ -202,11 +199,11 @@ pub simd fn Order.wait(edit self, stream: Stream, stamp: Stamp) {
   }
 
   if @epochs[stream].size % epochs_between_sweeps == 0 {
-    _ = @drop_epochs(stream, @settled()[stream])
+    _ = @drop_epochs(stream, @finished[stream])
   }
 }
 
-// Orders every stream's later work after a stamp, and after all that the stamp comes after.
+// Marks a stamp as finished, along with all that it comes after.
 pub simd fn Order.complete(edit self, stamp: Stamp) {
   proved require @has_stamp(stamp)
   claim @streams == old @streams and @bases == old @bases
@@ -217,6 +214,7 @@ pub simd fn Order.complete(edit self, stamp: Stamp) {
 
   finished = stamps.merged(@drop_epochs(stamps.stream_of(stamp), stamp), stamps.only(stamp))
   for stream in 0..max_streams { @known[stream] = stamps.merged(@known[stream], finished) }
+  @finished = stamps.merged(@finished, finished)
 }
 
 // The fewest events that `stream` has to wait for to come after all the work in `needed`.
@@ -231,7 +229,7 @@ pub fn Order.missing(self, stream: Stream, needed: Stamps) -> List<Event> {
   left.filter(stamp => stamp != 0).map(stamp => @event(stamp))
 }
 
-// Counts each stream's stamps from its settled work, and returns the stamps that this had.
+// Counts each stream's stamps from its finished work, and returns the stamps that this had.
 pub fn Order.rebase(edit self) -> Stamps {
   claim @streams == old @streams and stamps.is_full_clock(result)
   claim every lane in 0..@streams {
@@ -245,18 +243,14 @@ pub fn Order.rebase(edit self) -> Stamps {
     }
   }
 
-  origin = @settled()
+  origin = @finished
   for stream in 0..@streams { _ = @drop_epochs(stream, origin[stream]) }
   @count_from(origin)
   origin
 }
 
 fn Order.count_from(edit self, origin: Stamps) {
-  proved require stamps.is_full_clock(origin)
-  proved require every stream in 0..@streams, lane in 0..max_streams {
-    origin[lane] <= @known[stream][lane]
-  }
-
+  proved require origin == @finished
   claim @streams == old @streams
   claim every lane in 0..@streams {
     @bases[lane] == (old self).number(lane, origin[lane])
@@ -272,6 +266,7 @@ fn Order.count_from(edit self, origin: Stamps) {
   rebase_known(edit @known, @streams, origin)
   rebase_epochs(edit @epochs, origin)
   for lane in 0..max_streams { @bases[lane] += Int(origin[lane]) / max_streams }
+  @finished = no_work
 }
 
 fn rebase_known(edit known: [Stamps; max_streams], streams: Size, origin: Stamps) {
@@ -319,7 +314,7 @@ pub fn Order.numbers(self, clock: Stamps) -> List<Int> {
   List.filled_by(@streams, stream => @bases[stream] + Int(clock[stream]) / max_streams)
 }
 
-// The same order in the general form, with the settled work as finished.
+// The same order in the general form.
 pub fn Order.widened(self) -> Timeline {
   claim result.streams == @streams
   claim every stream in 0..@streams { result.queued(stream) == @queued(stream) }
@@ -328,11 +323,13 @@ pub fn Order.widened(self) -> Timeline {
   }
 
   var known = ClockTable(@streams, @streams + 1), epochs = List<Deque<Epoch>>()
-  settled = @settled()
-  known.set_row(@streams, @numbers(settled))
+  known.set_row(@streams, @numbers(@finished))
   for stream in 0..@streams {
     invariant known.streams == @streams and epochs.size == stream
-    invariant every lane in 0..@streams { known.at(@streams, lane) == @number(lane, settled[lane]) }
+    invariant every lane in 0..@streams {
+      known.at(@streams, lane) == @number(lane, @finished[lane])
+    }
+
     invariant every row in 0..stream, lane in 0..@streams {
       known.at(row, lane) == @number(lane, @known[row][lane])
     }
@@ -376,7 +373,7 @@ fn Order.widened_epochs(self, stream: Stream) -> Deque<Epoch> {
   wide
 }
 
-// The work that a stamp's stream had waited for by then, perhaps without what's settled.
+// The work that a stamp's stream had waited for by then, perhaps without what has finished.
 inline fn Order.waited_for(self, stamp: Stamp) -> Stamps {
   spec own = Int(stamp) % max_streams
   claim result == stamps.nothing or (result[own] <= stamp and @epochs[own].items().has(result))

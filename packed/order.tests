@@ -29,15 +29,30 @@ test "it agrees with the general timeline" (seed: u32) {
     }
 
     expect order.numbers(order.clock(stream)) == plain.clock(stream)
+    expect order.numbers(order.finished) == plain.finished()
     expect order.missing(stream, needed) == plain.missing(stream, order.numbers(needed))
   }
 }
 
-test "waits are forgotten once every stream comes after them" {
+test "work that every stream comes after hasn't finished until a completion says so" {
+  var order = Order(2), stamp: Stamp = 0
+  for _ in 0..100 {
+    order.wait(1, order.submit(0))
+    stamp = order.submit(1)
+    order.wait(0, stamp)
+  }
+
+  expect order.numbers(order.finished) == [0, 0]
+  order.complete(stamp)
+  expect order.numbers(order.finished) == [100, 100]
+}
+
+test "waits are forgotten once the work behind them finishes, even if that's only implied" {
   var order = Order(2)
   for _ in 0..100 {
     order.wait(1, order.submit(0))
     order.wait(0, order.submit(1))
+    order.complete(order.submit(0))
   }
 
   expect order.epochs.all(epochs => epochs.size <= epochs_between_sweeps)

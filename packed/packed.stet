@@ -26,7 +26,7 @@ pub data Limits {
   // If a stalled stream holds up many leaves while others run, each search looks in them all again.
   excess_misses: Int = 1 << 17,
 
-  // Stamps are counted afresh when one passes this, and a stream's unsettled work has to fit in
+  // Stamps are counted afresh when one passes this, and a stream's unfinished work has to fit in
   // half.
   stamp: Int = max_stamp - 2 * max_streams,
 }
@@ -310,7 +310,7 @@ pub simd fn Packed.free(edit self, start: Size, end: Size, slot: Int) {
     prove not @is_free(unit * @alignment)
   }
 
-  @pieces.add(@units(start), @units(end), @slots[slot].latest, () => @order.settled())
+  @pieces.add(@units(start), @units(end), @slots[slot].latest, @order.finished)
   @is_outgrown |= @pieces.leaf_count() > @limits.leaves
 }
 

@@ -91,7 +91,7 @@ test "stamps are counted afresh as they run out, which changes no answer" (seed:
   expect pair.events.any(event => event.number > 400 / max_streams)
 }
 
-test "it's outgrown by too much unsettled work, or by too many pieces" {
+test "it's outgrown by too much unfinished work, or by too many pieces" {
   var fast = Packed(100, 2, 1, Limits { leaves: 2, stamp: 400 }) else panic("it should fit")
   if each(true, false) {
     for _ in 0..50 { _ = fast.use(0, 0, _ => 0) }

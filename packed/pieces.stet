@@ -39,15 +39,8 @@ pub fn Pieces.new(capacity: Units) -> Pieces {
 
 pub fn Pieces.leaf_count(self) -> Int { @outlook.end - @outlook.first }
 
-// Frees a block, which the work in `uses` may still touch. `settled` gives the work that every
-// stream comes after.
-pub inline fn Pieces.add(
-  edit self,
-  start: Units,
-  end: Units,
-  uses: Stamps,
-  settled: fn() -> Stamps,
-) {
+// Frees a block, which the work in `uses` may still touch.
+pub inline fn Pieces.add(edit self, start: Units, end: Units, uses: Stamps, finished: Stamps) {
   proved require stamps.is_clock(uses) and start < end < max_units
   proved require every unit in start..end { not @inventory.has(unit) }
   claim every unit: Int {
@@ -57,14 +50,14 @@ pub inline fn Pieces.add(
   claim every unit: Int, stamp: Stamp {
     if (old @inventory).awaits(unit, stamp)
         or (start <= unit < end and stamps.includes(uses, stamp)) {
-      stamps.includes(settled(), stamp) or @inventory.awaits(unit, stamp)
+      stamps.includes(finished, stamp) or @inventory.awaits(unit, stamp)
     }
   }
 
   var column: Column = @outlook.column_at(start)
   var id = @outlook.id(column)
   if @inventory.nodes[id].leaf.is_full() {
-    column = @make_room(column, start, settled())
+    column = @make_room(column, start, finished)
     id = @outlook.id(column)
   }
 
@@ -263,15 +256,15 @@ simd fn Pieces.take_across(edit self, start: Units, end: Units) -> Stamps {
 }
 
 // Tidies or splits a full leaf, and returns the column that then has `offset`.
-simd fn Pieces.make_room(edit self, column: Column, offset: Units, settled: Stamps) -> Column {
+simd fn Pieces.make_room(edit self, column: Column, offset: Units, finished: Stamps) -> Column {
   claim @inventory.has_units_of(old @inventory)
   claim every unit: Int, stamp: Stamp {
     if (old @inventory).awaits(unit, stamp) {
-      stamps.includes(settled, stamp) or @inventory.awaits(unit, stamp)
+      stamps.includes(finished, stamp) or @inventory.awaits(unit, stamp)
     }
   }
 
-  @inventory.tidy(@outlook.id(column), settled)
+  @inventory.tidy(@outlook.id(column), finished)
   if @leaf(column).count() <= roomy { return column }
 
   id = @inventory.split(@outlook.id(column))

@@ -63,7 +63,7 @@ test "the leaves agree with a scan of every unit" (seed: u32) {
     } else if blocks.size > 0 and rng.below(10) < [1, 8][round / 150 % 2] {
       (start, size) = blocks.swap_remove(rng.below(blocks.size))
       uses = any_uses(least, edit rng)
-      pieces.add(i32(start), i32(start + size), uses, () => least)
+      pieces.add(i32(start), i32(start + size), uses, least)
       model.units[start..start + size].fill(uses)
     } else {
       size = 1 + rng.below([1, 1, 1, 2, 2, 8, 60][rng.below(7)])
@@ -89,12 +89,12 @@ test "a run across several leaves is found again after it's broken and grows bac
   var pieces = Pieces(60)
   _ = pieces.take_safe(0, all, 60)
   for unit in 0..60 {
-    pieces.add(i32(unit), i32(unit + 1), stamps.only(i32(8 * unit + 8)), () => stamps.nothing)
+    pieces.add(i32(unit), i32(unit + 1), stamps.only(i32(8 * unit + 8)), stamps.nothing)
   }
 
   expect pieces.leaf_count() > 3 and pieces.take_safe(0, all, 61) is none
   expect pieces.take_safe(0, all, 1) is some((0, _)) and pieces.take_safe(0, all, 60) is none
-  pieces.add(0, 1, stamps.nothing, () => stamps.nothing)
+  pieces.add(0, 1, stamps.nothing, stamps.nothing)
   expect pieces.take_safe(0, all, 60) is some((0, _))
 }
 
@@ -103,7 +103,7 @@ test "the leaves that are emptied are reused" {
   for _ in 0..5 {
     expect pieces.take_safe(0, all, 60) is some((0, _))
     for unit in 0..60 {
-      pieces.add(i32(unit), i32(unit + 1), stamps.only(i32(8 * unit + 8)), () => stamps.nothing)
+      pieces.add(i32(unit), i32(unit + 1), stamps.only(i32(8 * unit + 8)), stamps.nothing)
     }
 
     most = max(most, pieces.leaf_count())
