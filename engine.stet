@@ -1,5 +1,7 @@
 // Passes each call to the engine that's in charge. The spec functions give the allocator's proofs
 // one set of words for both.
+//
+// An engine has only the region's whole units, and is told where they end when it needs to know.
 
 import ./general { General }
 import ./packed/packed { Packed }
@@ -139,6 +141,22 @@ pub inline fn Engine.complete(edit self, event: Event) -> Bool {
   }
 }
 
-pub inline fn Engine.widen_if_outgrown(edit self, capacity: Size) {
-  if self is :packed(fast) and fast.is_outgrown { self = :general(fast.widened(capacity)) }
+// Moves the region's end up, from `start` to `end`.
+pub fn Engine.grow(edit self, start: Size, end: Size) {
+  proved require start <= end and @is_aligned(start) and @is_aligned(end)
+  proved require every offset in start..end { not @is_free(offset) }
+
+  if start == end { return }
+  if self is :packed(fast) and not packed.fits(end, fast.alignment) {
+    self = :general(fast.widened())
+  }
+
+  match edit self {
+    :packed(fast) => fast.grow(start, end)
+    :general(slow) => slow.grow(start, end)
+  }
+}
+
+pub inline fn Engine.widen_if_outgrown(edit self) {
+  if self is :packed(fast) and fast.is_outgrown { self = :general(fast.widened()) }
 }

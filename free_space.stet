@@ -68,7 +68,7 @@ pub fn FreeSpace.new(capacity: Size, timeline: Timeline) -> FreeSpace {
   claim result.streams == timeline.streams
   claim every offset: Int { result.has(offset) == (0 <= offset < capacity) }
 
-  var space = FreeSpace.empty(capacity, timeline)
+  var space = FreeSpace.empty(timeline)
   if capacity > 0 {
     space.add(0, capacity, List.filled(timeline.streams, 0), timeline)
   }
@@ -77,13 +77,13 @@ pub fn FreeSpace.new(capacity: Size, timeline: Timeline) -> FreeSpace {
 }
 
 // Starts with nothing free.
-pub fn FreeSpace.empty(capacity: Size, timeline: Timeline) -> FreeSpace {
+pub fn FreeSpace.empty(timeline: Timeline) -> FreeSpace {
   claim result.streams == timeline.streams and every offset: Int { not result.has(offset) }
 
   streams = timeline.streams
   var space = FreeSpace {
     streams,
-    tree: RunTree(capacity, streams + 1),
+    tree: RunTree(streams + 1),
     restrictions: ClockTable(streams),
     waitlists: Waitlists(streams),
     seen: ClockTable(streams, streams),

@@ -213,6 +213,14 @@ pub fn General.free(edit self, start: Int, end: Int, slot: Int) {
   @space.add(start, end, @all_uses.row(slot), @timeline)
 }
 
+// Adds bytes that no work can touch.
+pub fn General.grow(edit self, start: Int, end: Int) {
+  proved require every offset in start..end { not @space.has(offset) }
+
+  @restriction.fill(0)
+  @space.add(start, end, @restriction, @timeline)
+}
+
 // Returns false, and changes nothing, if the event hasn't been queued.
 pub fn General.wait(edit self, stream: Int, event: Event) -> Bool {
   proved require @timeline.has_stream(stream)

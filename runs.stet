@@ -12,6 +12,9 @@ type NodeId = Int
 
 const no_parent = -1
 
+// It has a higher bit than any Size does.
+const past_every_region = 1 << 57
+
 // A branch, or `no_parent`. So a change to a parent is never a change to a piece.
 type BranchId = NodeId where it % 2 != 0
 
@@ -67,16 +70,16 @@ pub spec fn RunTree.has_pieces_of(self, other: RunTree) -> Bool {
   every piece: Piece { @span(piece) == other.span(piece) }
 }
 
-// The tree starts with an empty piece past the region's end, which touches nothing and is never
-// removed. So there's always a root, and every real piece has a parent.
-pub fn RunTree.new(capacity: Size, views: Size) -> RunTree {
+// The tree starts with an empty piece past any region's end, which touches nothing and is never
+// removed. So there's always a root, and the real pieces are all under its lower child.
+pub fn RunTree.new(views: Size) -> RunTree {
   claim every piece: Piece { result.span(piece) == (0, 0) }
 
   groups = views.ceil_div(lanes)
   RunTree {
     groups,
     root: 0,
-    nodes: [Node { start: capacity + 1, end: capacity + 1 }, Node {}],
+    nodes: [Node { start: past_every_region, end: past_every_region }, Node {}],
     runs: List.filled(2 * groups, Runs {}),
     spares: [],
   }
@@ -185,7 +188,7 @@ pub fn RunTree.find(self, view: Size, size: Int) -> Int? {
   @find_under(@root, view, size)
 }
 
-// The same, but only among the bytes at or after `from`, which is at most the region's size.
+// The same, but only among the bytes at or after `from`, which may be past the region's end.
 pub fn RunTree.find_from(self, view: Size, size: Int, from: Int) -> Int? {
   require size >= 1
 

@@ -1,7 +1,7 @@
 import random
 
 test "a run spans touching pieces, but only those that are open to the view" {
-  var tree = RunTree(100, 2)
+  var tree = RunTree(2)
   _ = tree.insert(0, 10, [true, true])
   middle = tree.insert(10, 20, [true, false])
   _ = tree.insert(20, 35, [true, true])
@@ -21,7 +21,7 @@ const view_count = 6
 data Byte { piece: Piece, is_open: [Bool; view_count] }
 
 test "the tree agrees with a scan of every byte" (seed: u32) {
-  var rng = random.new(seed), tree = RunTree(capacity, view_count)
+  var rng = random.new(seed), tree = RunTree(view_count)
   var bytes = List<Byte?>.filled(capacity, none)
   for _ in 0..100 {
     change_both(edit tree, edit bytes, edit rng)
@@ -97,7 +97,7 @@ fn scan(bytes: [Byte?], view: Int, size: Int, from: Int) -> Int? {
 }
 
 test "the nodes of removed pieces are reused" {
-  var tree = RunTree(100, 1)
+  var tree = RunTree(1)
   for start in 0..50 {
     pieces = [tree.insert(start, start + 1, [true]), tree.insert(start + 2, start + 5, [true])]
     for piece in pieces { tree.remove(piece) }

@@ -38,6 +38,11 @@ fn with_id(events: [timeline.Event], allocator: Int) -> List<Event> {
 
 pub type Positive = Size where it >= 1
 
+const max_capacity = 1 << 56
+
+// The bytes of a region that can be handed out.
+fn whole_units(capacity: Size, alignment: Positive) -> Size { capacity - capacity % alignment }
+
 // The bytes `offset..offset + size` of the allocator whose id is `allocator`.
 pub type Block = slots.Block
 
@@ -51,6 +56,7 @@ pub type Problem =
   | must_wait(List<Event>)
   | not_allocated(Block)
   | bad_size(Int)
+  | bad_capacity(Int)
   | unknown_stream(Int)
   | unknown_event(Event)
   | wrong_allocator(Int)  // The id of the block or event that was passed in.
@@ -62,6 +68,7 @@ Problem is Shown {
       :must_wait(events) => "the stream first has to wait for {events}"
       :not_allocated(block) => "the block at offset {block.offset} isn't allocated"
       :bad_size(size) => "a block can't have {size} bytes"
+      :bad_capacity(capacity) => "this call can't make the region {capacity} bytes"
       :unknown_stream(stream) => "there's no stream {stream}"
       :unknown_event(event) => "stream {event.stream} hasn't queued work number {event.number}"
       :wrong_allocator(id) => "the block or event belongs to allocator {id}"
@@ -80,12 +87,14 @@ pub unique type Allocator {
   slots: Slots,
 
   // Where the search for a wait starts, which is after the newest block. Buffers that are reused in
-  // turn then wait for the oldest of them, and not always for the lowest.
+  // turn then wait for the oldest of them, and not always for the lowest. It may be past the
+  // region's end.
   cursor: Int = 0,
   history: ProofOnly<History>,
 }
   claim @engine.is_for(@capacity, @streams, @alignment) and @slots.allocator == @id
   claim every method { @id == old @id }
+  claim every method except [grow] { @capacity == old @capacity }
 
   // No call leaves the packed engine in charge once it has found that it's outgrown.
   claim not @engine.is_outgrown()
@@ -105,12 +114,14 @@ pub unique type Allocator {
     if @slots.has(block) and block.has(offset) { not @engine.is_free(offset) }
   }
 
-  // Nothing is outside the region.
+  // Nothing is outside the region's whole units.
   claim every offset: Int {
-    if @engine.is_free(offset) { 0 <= offset < @capacity }
+    if @engine.is_free(offset) { 0 <= offset < @capacity - @capacity % @alignment }
   }
   claim every block: Block {
-    if @slots.has(block) { 0 <= block.offset < block.offset + block.size <= @capacity }
+    if @slots.has(block) {
+      0 <= block.offset < block.offset + block.size <= @capacity - @capacity % @alignment
+    }
   }
 
   // The packed engine can only take back whole units.
@@ -166,7 +177,7 @@ pub fn Allocator.new(
     capacity,
     alignment,
     streams,
-    engine: Engine(capacity, streams, alignment),
+    engine: Engine(whole_units(capacity, alignment), streams, alignment),
     slots: Slots(id),
     history: proof_only(History { streams, work: [], waits: [] }),
   }
@@ -223,7 +234,7 @@ pub fn Allocator.allocate(edit self, stream: Int, size: Int) -> Allocation fails
   if rounded > @capacity { fail :out_of_memory }
 
   found = @engine.take_safe(stream, rounded, @slots.next_slot)
-  @engine.widen_if_outgrown(@capacity)
+  @engine.widen_if_outgrown()
   offset = found else {
     events = @engine.wait_for_run(stream, rounded, @cursor) else fail :out_of_memory
     return :wait_for(with_id(events, @id))
@@ -284,7 +295,7 @@ pub fn Allocator.use(edit self, stream: Int, blocks: [Block]) -> ignorable Event
     fail :must_wait(with_id(events, @id))
   }
 
-  @engine.widen_if_outgrown(@capacity)
+  @engine.widen_if_outgrown()
   @history = proof_only(@history.with_work(stream, blocks))
   Event { stream, number, allocator: @id }
 }
@@ -302,7 +313,7 @@ pub fn Allocator.free(edit self, block: Block) fails Problem {
 
   if not @has(block) { fail @problem_with(block) }
   @engine.free(block.offset, block.offset + block.size, block.slot)
-  @engine.widen_if_outgrown(@capacity)
+  @engine.widen_if_outgrown()
   @slots.remove(block)
   @allocated_bytes -= block.size
 }
@@ -348,6 +359,24 @@ pub fn Allocator.complete(edit self, event: Event) fails Problem {
   if event.allocator != @id { fail :wrong_allocator(event.allocator) }
   if not @engine.complete(event.without_id()) { fail :unknown_event(event) }
   @history = proof_only(@history.with_completion(event.without_id()))
+}
+
+// Makes the region exactly this large. Map the new bytes first, since any stream may have them at
+// once.
+pub fn Allocator.grow(edit self, capacity: Int) fails Problem {
+  claim if old @capacity <= capacity <= 1 << 56 {
+    succeeds and @capacity == capacity
+  } else {
+    fails :bad_capacity(capacity)
+  }
+
+  claim if fails or capacity == old @capacity { identical(self, old self) }
+  claim identical(self, Allocator { ..old self, capacity: @capacity, engine: @engine })
+
+  if not @capacity <= capacity <= max_capacity { fail :bad_capacity(capacity) }
+  @engine.grow(whole_units(@capacity, @alignment), whole_units(capacity, @alignment))
+  @engine.widen_if_outgrown()
+  @capacity = capacity
 }
 
 // Whether a block is this allocator's, and is still allocated.

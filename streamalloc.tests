@@ -156,6 +156,7 @@ test "a problem says what was wrong" {
     :must_wait([Event { ..event, allocator: 2 }]),
     :not_allocated(memory.block(0, 1)),
     :bad_size(0),
+    :bad_capacity(-1),
     :unknown_stream(3),
     :unknown_event(event),
     :wrong_allocator(-5),
@@ -167,6 +168,7 @@ test "a problem says what was wrong" {
     "the stream first has to wait for [Event \{ stream: 1, number: 7, allocator: 2 }]",
     "the block at offset 0 isn't allocated",
     "a block can't have 0 bytes",
+    "this call can't make the region -1 bytes",
     "there's no stream 3",
     "stream 1 hasn't queued work number 7",
     "the block or event belongs to allocator -5",
@@ -308,4 +310,27 @@ test "blocks and events keep their id across a handover, and another's are still
   block = memory.block(0, 99)
   expect block.allocator == -5
   expect memory.use(1, [block]) fails Problem.must_wait([last])
+}
+
+test "blocks and restrictions carry over when the region grows too large for the packed engine" {
+  var memory = Allocator(1000, 2, alignment: 256)
+  (kept, event) = (memory.block(0, 256), memory.use_once(0, 512))
+  too_large = ((1 << 31) - 1) * 256
+  memory.grow(too_large - 1)
+  expect memory.engine is :packed(_)
+  memory.grow(too_large)
+  expect memory.engine is :general(_) and memory.has(kept)
+  expect memory.allocate(1, too_large - 256) == :wait_for([event])
+  expect memory.block(1, too_large - 768).offset == 768
+}
+
+test "growing hands over if the new bytes take one leaf too many" {
+  var memory = Allocator(32, 1)
+  memory.engine = :packed(Packed(32, 1, 1, packed.Limits { leaves: 1 }) else panic("it should fit"))
+  blocks = List.filled_by(32, _ => memory.block(0, 1))
+  for index in 0..16 { memory.free(blocks[2 * index]) }
+
+  expect memory.engine is :packed(_)
+  memory.grow(34)
+  expect memory.engine is :general(_) and memory.block(0, 2).offset == 32
 }

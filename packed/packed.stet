@@ -106,6 +106,13 @@ pub spec fn Packed.keeps(self, before: Packed) -> Bool {
     }
 }
 
+// Whether a region of this size fits the lanes.
+pub fn fits(capacity: Size, alignment: Size) -> Bool {
+  claim result == (capacity < max_units * alignment)
+
+  capacity / alignment < max_units
+}
+
 // Returns none if the region or the number of streams is too large.
 pub fn Packed.new(
   capacity: Size,
@@ -124,7 +131,7 @@ pub fn Packed.new(
       }
   }
 
-  if streams > max_streams or capacity / alignment >= max_units { return none }
+  if streams > max_streams or not fits(capacity, alignment) { return none }
   Packed {
     limits,
     alignment,
@@ -284,7 +291,24 @@ pub fn Packed.wait_for_use(self, stream: Stream, slots: [Int]) -> List<Event> {
 }
 
 pub simd fn Packed.free(edit self, start: Size, end: Size, slot: Int) {
+  proved require start % @alignment == 0 and end % @alignment == 0 and start < end and @reaches(end)
+  proved require every offset in start..end { not @is_free(offset) }
+
+  @add(start, end, @slots[slot].latest)
+}
+
+// Adds bytes that no work can touch.
+pub fn Packed.grow(edit self, start: Size, end: Size) {
+  proved require start % @alignment == 0 and end % @alignment == 0 and start < end and @reaches(end)
+  proved require every offset in start..end { not @is_free(offset) }
+
+  @add(start, end, stamps.nothing)
+}
+
+// Frees some bytes, which the work in `uses` may still touch.
+inline fn Packed.add(edit self, start: Size, end: Size, uses: Stamps) {
   spec before = old self
+  proved require stamps.is_clock(uses)
   proved require start % @alignment == 0 and end % @alignment == 0 and start < end and @reaches(end)
   proved require every offset in start..end { not @is_free(offset) }
   claim @alignment == before.alignment
@@ -297,7 +321,7 @@ pub simd fn Packed.free(edit self, start: Size, end: Size, slot: Int) {
   claim every offset: Int, snapshot: Snapshot {
     if @order.leads_to(snapshot)
         and (before.is_held_up(offset, snapshot)
-          or (start <= offset < end and @awaits_any(slot, snapshot))) {
+          or (start <= offset < end and not @order.is_within(uses, snapshot))) {
       @is_held_up(offset, snapshot)
     }
   }
@@ -310,7 +334,7 @@ pub simd fn Packed.free(edit self, start: Size, end: Size, slot: Int) {
     prove not @is_free(unit * @alignment)
   }
 
-  @pieces.add(@units(start), @units(end), @slots[slot].latest, @order.finished)
+  @pieces.add(@units(start), @units(end), uses, @order.finished)
   @is_outgrown |= @pieces.leaf_count() > @limits.leaves
 }
 
@@ -333,7 +357,7 @@ pub inline fn Packed.complete(edit self, event: Event) -> Bool {
 }
 
 // The general engine, in the same state.
-pub fn Packed.widened(self, capacity: Size) -> General {
+pub fn Packed.widened(self) -> General {
   claim result.timeline.streams == @order.streams
   claim every stream in 0..@order.streams {
     result.timeline.queued(stream) == @order.queued(stream)
@@ -353,7 +377,7 @@ pub fn Packed.widened(self, capacity: Size) -> General {
   claim every slot in 0..@slots.size { @has_passed_on(slot, result) }
 
   timeline = @order.widened()
-  var general = General.resume(timeline, @widened_space(capacity, timeline))
+  var general = General.resume(timeline, @widened_space(timeline))
   spec resumed = general
   for slot, uses in @slots {
     invariant identical(general.timeline, resumed.timeline)
@@ -373,7 +397,7 @@ pub spec fn Packed.has_passed_on(self, slot: Int, general: General) -> Bool {
   }
 }
 
-fn Packed.widened_space(self, capacity: Size, timeline: Timeline) -> FreeSpace {
+fn Packed.widened_space(self, timeline: Timeline) -> FreeSpace {
   spec nodes = @pieces.inventory.nodes
   spec holds = @pieces.inventory.holds
   proved require timeline.streams == @order.streams
@@ -385,7 +409,7 @@ fn Packed.widened_space(self, capacity: Size, timeline: Timeline) -> FreeSpace {
     }
   }
 
-  var space = FreeSpace.empty(capacity, timeline)
+  var space = FreeSpace.empty(timeline)
   for id, node in @pieces.inventory.nodes {
     invariant every offset: Int {
       space.has(offset) == any done in 0..id { nodes[done].leaf.has(unit_of(offset, @alignment)) }

@@ -70,7 +70,7 @@ test "it gives the general engine's answers" (seed: u32) {
   // In half of the runs, the general engine is replaced by one that takes over from the packed one.
   handover = rng.below(3000)
   for round in 0..1500 {
-    if round == handover { pair.plain = pair.fast.widened(capacity) }
+    if round == handover { pair.plain = pair.fast.widened() }
     pair.step(edit rng, round / 300 % 2 == 1, waits, completions)
   }
 }
@@ -82,7 +82,7 @@ test "stamps are counted afresh as they run out, which changes no answer" (seed:
   fast = Packed(200, streams, 1, Limits { stamp: 400 }) else panic("it should fit")
   var pair = Pair { streams, alignment: 1, fast, plain: General(200, streams) }
   for round in 0..1500 {
-    if round == 1200 { pair.plain = pair.fast.widened(200) }
+    if round == 1200 { pair.plain = pair.fast.widened() }
     pair.step(edit rng, round / 300 % 2 == 1, 2, 1)
     if pair.events.size > 20 { pair.complete(pair.events[pair.events.size - 20]) }
     expect not pair.fast.is_outgrown and pair.fast.order.clock(0)[0] <= 400

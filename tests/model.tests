@@ -122,6 +122,16 @@ fn free(edit memory: Allocator, edit model: Model, index: Int) {
   for edit byte in model.bytes[block.offset..block.offset + block.size] { byte.is_free = true }
 }
 
+fn grow(edit memory: Allocator, edit model: Model, capacity: Int) {
+  if capacity < model.bytes.size {
+    expect memory.grow(capacity) fails Problem.bad_capacity(capacity)
+    return
+  }
+
+  memory.grow(capacity)
+  model.bytes.grow_to(capacity, Byte {})
+}
+
 fn take_step(
   edit memory: Allocator,
   edit model: Model,
@@ -170,15 +180,21 @@ test "the allocator agrees with a plain version that tracks every byte" (seed: u
 
   // In some runs nothing ever completes, so that restrictions pile up.
   completions = rng.below(4)
+  resizes = rng.below(3)
   for _ in 0..200 {
     stream = working[rng.below(working.size)]
+    if rng.below(20) < resizes {
+      grow(edit memory, edit model, min(model.bytes.size + rng.between(-1, 4), 48))
+    }
+
     take_step(edit memory, edit model, edit rng, stream, completions)
+    expect memory.capacity == model.bytes.size
     expect memory.allocated_bytes == model.bytes.count(byte => not byte.is_free)
   }
 
   // No byte has been lost.
   for held in model.held { memory.free(held.block) }
   for event in model.up_to.keys() { memory.complete(event) }
-  usable = capacity - capacity % alignment
+  usable = memory.capacity - memory.capacity % alignment
   if usable > 0 { expect memory.allocate(0, usable) is :ready(_) }
 }

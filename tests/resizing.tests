@@ -1,0 +1,60 @@
+// A job moves its region's end. Two streams take the packed engine, and nine the general one.
+
+import streamalloc { Allocator, Block, Event, Problem }
+
+fn four_units(streams: Int) -> Allocator { Allocator(1024, streams, alignment: 256, id: 1) }
+
+fn event(stream: Int, number: Int) -> Event { Event { stream, number, allocator: 1 } }
+
+fn get_block(edit memory: Allocator, stream: Int, size: Int) -> Block {
+  :ready(block) = memory.allocate(stream, size) else panic("a safe block was expected")
+  block
+}
+
+// Allocates a block, uses it on the same stream and frees it.
+fn use_once(edit memory: Allocator, stream: Int, size: Int) -> ignorable Block {
+  block = get_block(edit memory, stream, size)
+  memory.use(stream, [block])
+  memory.free(block)
+  block
+}
+
+test "new bytes are handed out once they fill their units" {
+  var memory = four_units(each(2, 9))
+  x = get_block(edit memory, 0, 1024)
+  memory.grow(1535)
+  expect memory.capacity == 1535
+  expect memory.allocate(1, 300) fails :out_of_memory
+  memory.grow(1536)
+  block = get_block(edit memory, 1, 300)
+  expect (block.offset, block.size) == (1024, 512) and memory.has(x)
+}
+
+test "new bytes join the free ones at the old end, which keep their restrictions" {
+  var memory = four_units(each(2, 9))
+  _ = get_block(edit memory, 0, 512)
+  use_once(edit memory, 0, 512)
+  memory.grow(1536)
+  expect memory.allocate(1, 1024) == :wait_for([event(0, 1)])
+  block = get_block(edit memory, 0, 1024)
+  expect block.offset == 512
+  expect memory.use(1, [block]) fails Problem.must_wait([event(0, 1)])
+}
+
+test "old bytes that didn't fill a unit are used once they do" {
+  var memory = Allocator(1000, each(2, 9), alignment: 256)
+  memory.grow(1023)
+  expect memory.allocate(0, 1000) fails :out_of_memory
+  memory.grow(1024)
+  expect get_block(edit memory, 0, 1000).offset == 0
+}
+
+test "a capacity that's out of range is refused, and the present one is accepted" {
+  var memory = four_units(each(2, 9))
+  for capacity in [1023, (1 << 56) + 1, -1, Int.min_value(), Int.max_value()] {
+    expect memory.grow(capacity) fails Problem.bad_capacity(capacity)
+  }
+
+  memory.grow(1024)
+  expect memory.capacity == 1024
+}
