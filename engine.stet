@@ -155,6 +155,39 @@ pub fn Engine.grow(edit self, start: Size, end: Size) {
     :packed(fast) => fast.grow(start, end)
     :general(slow) => slow.grow(start, end)
   }
+
+  @widen_if_outgrown()
+}
+
+// Where the free bytes at the region's end start, which is where the highest block ends.
+pub fn Engine.free_from(self, end: Size) -> Size {
+  match self {
+    :packed(fast) => fast.free_from(end)
+    :general(slow) => slow.space.free_from(end)
+  }
+}
+
+// The same, for the *idle* bytes, which are free and whose work has all finished.
+pub fn Engine.idle_from(self, end: Size) -> Size {
+  match self {
+    :packed(fast) => fast.idle_from(end)
+    :general(slow) => slow.space.idle_from(end)
+  }
+}
+
+// Moves the region's end down, from `end` to `start`, which has to be `idle_from(end)`.
+pub fn Engine.give_back(edit self, start: Size, end: Size) {
+  match edit self {
+    :packed(fast) => fast.give_back(start, end)
+    :general(slow) => slow.give_back(start, end)
+  }
+}
+
+pub fn Engine.unfinished(self, start: Size, end: Size) -> List<Event> {
+  match self {
+    :packed(fast) => fast.unfinished(start, end)
+    :general(slow) => slow.unfinished(start, end)
+  }
 }
 
 pub inline fn Engine.widen_if_outgrown(edit self) {

@@ -155,18 +155,36 @@ pub fn FreeSpace.take_safe(edit self, stream: Int, size: Int, edit restriction: 
   claim if result is some(start) { @lacks(old self, start, start + size, restriction) }
 
   start = try @tree.find(stream, size)
+  @take_run(start, start + size, edit restriction)
+  start
+}
+
+// Takes free bytes that start where a piece does, and merges their restrictions into `restriction`.
+pub fn FreeSpace.take_run(edit self, start: Int, end: Int, edit restriction: [Int]) {
+  require start <= end
+  claim @lacks(old self, start, end, restriction)
+
   var at = start
-  while at < start + size {
-    invariant start <= at <= start + size and @lacks(old self, start, at, restriction)
+  while at < end {
+    invariant start <= at <= end and @lacks(old self, start, at, restriction)
 
     piece = @tree.piece_at(at)
     if @tree.start(piece) != at or @tree.end(piece) <= at { panic("the run isn't free") }
     clocks.merge(edit restriction, @restrictions.row(piece))
-    at = min(@tree.end(piece), start + size)
+    at = min(@tree.end(piece), end)
     if at == @tree.end(piece) { @remove(piece) } else { @tree.set_start(piece, at) }
   }
+}
 
-  start
+// Where the free bytes at the region's end start.
+pub fn FreeSpace.free_from(self, end: Int) -> Int { @tree.run_to(@streams, end) }
+
+// The same, for those whose work has all finished. They have equal restrictions, so they're one
+// piece.
+pub fn FreeSpace.idle_from(self, end: Int) -> Int {
+  if @free_from(end) == end { return end }
+  piece = @tree.piece_at(end - 1)
+  if @restrictions.row(piece).all(number => number == 0) { @tree.start(piece) } else { end }
 }
 
 // Looks for `size` free bytes in a row, safe or not, at or after `from` if it can, and returns

@@ -221,6 +221,18 @@ pub fn General.grow(edit self, start: Int, end: Int) {
   @space.add(start, end, @restriction, @timeline)
 }
 
+// Removes the bytes from `idle_from(end)` on.
+pub fn General.give_back(edit self, start: Int, end: Int) {
+  @restriction.fill(0)
+  @space.take_run(start, end, edit @restriction)
+  if not clocks.covers(@timeline.finished(), @restriction) { panic("the bytes aren't idle") }
+}
+
+// The fewest events that finish the uses of some free bytes.
+pub fn General.unfinished(self, start: Int, end: Int) -> List<Event> {
+  @timeline.unfinished(@space.restriction_of_run(end - start, start) else panic("they aren't free"))
+}
+
 // Returns false, and changes nothing, if the event hasn't been queued.
 pub fn General.wait(edit self, stream: Int, event: Event) -> Bool {
   proved require @timeline.has_stream(stream)

@@ -210,6 +210,13 @@ pub fn RunTree.find_from(self, view: Size, size: Int, from: Int) -> Int? {
   none
 }
 
+// The start of the view's run that reaches `end`, or else `end`. No piece may go past it.
+pub fn RunTree.run_to(self, view: Size, end: Int) -> Int {
+  if not is_branch(@root) { return end }
+  all = @nodes[@root].children[0]
+  if @nodes[all].end == end { end - @group(all, view).tail[view % lanes] } else { end }
+}
+
 fn RunTree.find_under(self, top: NodeId, view: Size, size: Int) -> Int? {
   if @longest(top, view) < size { return none }
   var id = top

@@ -35,9 +35,11 @@ test "the tree agrees with a scan of every byte" (seed: u32) {
 
     for view in 0..view_count {
       size = 1 + rng.below(12)
-      from = rng.below(capacity + 1)
+      from = rng.below(capacity + 5)
       expect tree.find(view, size) == scan(bytes, view, size, 0)
       expect tree.find_from(view, size, from) == scan(bytes, view, size, from)
+      closed = bytes.find_last_where(byte => not (byte is some(held) and held.is_open[view]))
+      expect tree.run_to(view, capacity) == (closed else -1) + 1
     }
   }
 }

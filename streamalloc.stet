@@ -54,6 +54,8 @@ pub type Allocation = ready(Block) | wait_for(List<Event>)
 pub type Problem =
   | out_of_memory
   | must_wait(List<Event>)
+  | must_complete(List<Event>)
+  | still_allocated(Int)  // Where the highest block ends.
   | not_allocated(Block)
   | bad_size(Int)
   | bad_capacity(Int)
@@ -66,6 +68,8 @@ Problem is Shown {
     match self {
       :out_of_memory => "no stretch of free bytes is large enough"
       :must_wait(events) => "the stream first has to wait for {events}"
+      :must_complete(events) => "the bytes are busy until {events} complete"
+      :still_allocated(end) => "a block that ends at {end} is still allocated"
       :not_allocated(block) => "the block at offset {block.offset} isn't allocated"
       :bad_size(size) => "a block can't have {size} bytes"
       :bad_capacity(capacity) => "this call can't make the region {capacity} bytes"
@@ -94,7 +98,7 @@ pub unique type Allocator {
 }
   claim @engine.is_for(@capacity, @streams, @alignment) and @slots.allocator == @id
   claim every method { @id == old @id }
-  claim every method except [grow] { @capacity == old @capacity }
+  claim every method except [grow, shrink] { @capacity == old @capacity }
 
   // No call leaves the packed engine in charge once it has found that it's outgrown.
   claim not @engine.is_outgrown()
@@ -375,8 +379,49 @@ pub fn Allocator.grow(edit self, capacity: Int) fails Problem {
 
   if not @capacity <= capacity <= max_capacity { fail :bad_capacity(capacity) }
   @engine.grow(whole_units(@capacity, @alignment), whole_units(capacity, @alignment))
-  @engine.widen_if_outgrown()
   @capacity = capacity
+}
+
+// Makes the region exactly this large, if no block has the bytes above that and all of their uses
+// are known to be complete. A unit that the new end cuts counts among them. Unmap them afterward.
+pub fn Allocator.shrink(edit self, capacity: Int) fails Problem {
+  claim if 0 <= capacity <= old @capacity {
+    (succeeds and @capacity == capacity) or fails :still_allocated(_) or fails :must_complete(_)
+  } else {
+    fails :bad_capacity(capacity)
+  }
+
+  claim if fails { identical(self, old self) }
+  claim if capacity == old @capacity { succeeds and identical(self, old self) }
+  claim identical(self, Allocator { ..old self, capacity: @capacity, engine: @engine })
+
+  // Whatever it gives out has this allocator's id.
+  claim if fails :must_complete(events) {
+    every event in events { event.allocator == @id }
+  }
+
+  if not 0 <= capacity <= @capacity { fail :bad_capacity(capacity) }
+  (kept, end) = (whole_units(capacity, @alignment), whole_units(@capacity, @alignment))
+  if kept < end {
+    smallest = @engine.idle_from(end)
+    if kept < smallest {
+      highest = @engine.free_from(end)
+      if kept < highest { fail :still_allocated(highest) }
+      fail :must_complete(with_id(@engine.unfinished(kept, end), @id))
+    }
+
+    // An engine can't take bytes from the middle of a piece, so the idle ones all go, and those
+    // that are kept come back as one.
+    @engine.give_back(smallest, end)
+    @engine.grow(smallest, kept)
+  }
+
+  @capacity = capacity
+}
+
+// The smallest capacity that `shrink` would accept now.
+pub fn Allocator.smallest_capacity(self) -> Size {
+  @engine.idle_from(whole_units(@capacity, @alignment))
 }
 
 // Whether a block is this allocator's, and is still allocated.

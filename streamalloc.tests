@@ -154,6 +154,8 @@ test "a problem says what was wrong" {
     :out_of_memory,
     :must_wait([event]),
     :must_wait([Event { ..event, allocator: 2 }]),
+    :must_complete([event]),
+    :still_allocated(256),
     :not_allocated(memory.block(0, 1)),
     :bad_size(0),
     :bad_capacity(-1),
@@ -166,6 +168,8 @@ test "a problem says what was wrong" {
     "no stretch of free bytes is large enough",
     "the stream first has to wait for [Event \{ stream: 1, number: 7 }]",
     "the stream first has to wait for [Event \{ stream: 1, number: 7, allocator: 2 }]",
+    "the bytes are busy until [Event \{ stream: 1, number: 7 }] complete",
+    "a block that ends at 256 is still allocated",
     "the block at offset 0 isn't allocated",
     "a block can't have 0 bytes",
     "this call can't make the region -1 bytes",

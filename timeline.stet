@@ -176,9 +176,17 @@ pub fn Timeline.complete(edit self, event: Event) {
 
 // The fewest events that `stream` has to wait for to come after all the work in `needed`.
 pub fn Timeline.missing(self, stream: Int, needed: [Int]) -> List<Event> {
+  @beyond(@clock(stream), needed)
+}
+
+// The fewest events that have to complete for all the work in `needed` to have finished.
+pub fn Timeline.unfinished(self, needed: [Int]) -> List<Event> { @beyond(@finished(), needed) }
+
+// The work in `needed` that isn't in `known`, less any that the rest comes after.
+fn Timeline.beyond(self, known: [Int], needed: [Int]) -> List<Event> {
   var events = List<Event>()
-  for other, number in needed {
-    if number > @clock(stream)[other] { events.push(Event { stream: other, number }) }
+  for stream, number in needed {
+    if number > known[stream] { events.push(Event { stream, number }) }
   }
 
   events.filter(event => not events.any(later => later != event and @has_waited_for(later, event)))

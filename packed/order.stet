@@ -219,7 +219,15 @@ pub simd fn Order.complete(edit self, stamp: Stamp) {
 
 // The fewest events that `stream` has to wait for to come after all the work in `needed`.
 pub fn Order.missing(self, stream: Stream, needed: Stamps) -> List<Event> {
-  var left = stamps.beyond(@known[stream], needed)
+  @beyond(@known[stream], needed)
+}
+
+// The fewest events that have to complete for all the work in `needed` to have finished.
+pub fn Order.unfinished(self, needed: Stamps) -> List<Event> { @beyond(@finished, needed) }
+
+// The work in `needed` that isn't in `known`, less any that the rest comes after.
+fn Order.beyond(self, known: Stamps, needed: Stamps) -> List<Event> {
+  var left = stamps.beyond(known, needed)
   for lane, stamp in needed {
     if left[lane] == 0 { continue }
     left = stamps.beyond(@waited_for(stamp), left)

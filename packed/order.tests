@@ -31,6 +31,7 @@ test "it agrees with the general timeline" (seed: u32) {
     expect order.numbers(order.clock(stream)) == plain.clock(stream)
     expect order.numbers(order.finished) == plain.finished()
     expect order.missing(stream, needed) == plain.missing(stream, order.numbers(needed))
+    expect order.unfinished(needed) == plain.unfinished(order.numbers(needed))
   }
 }
 

@@ -305,6 +305,23 @@ pub fn Packed.grow(edit self, start: Size, end: Size) {
   @add(start, end, stamps.nothing)
 }
 
+// Where the free bytes at the region's end start.
+pub fn Packed.free_from(self, end: Size) -> Size { @run_to(stamps.everything, end) }
+
+// The same, for those whose work has all finished.
+pub fn Packed.idle_from(self, end: Size) -> Size { @run_to(@order.finished, end) }
+
+// Removes the bytes from `idle_from(end)` on.
+pub fn Packed.give_back(edit self, start: Size, end: Size) {
+  restriction = @pieces.take_last(@units(start), @units(end))
+  if not stamps.covers(@order.finished, restriction) { panic("the bytes aren't idle") }
+}
+
+// The fewest events that finish the uses of some free bytes.
+pub fn Packed.unfinished(self, start: Size, end: Size) -> List<Event> {
+  @order.unfinished(@pieces.restriction(@units(start), @units(end)))
+}
+
 // Frees some bytes, which the work in `uses` may still touch.
 inline fn Packed.add(edit self, start: Size, end: Size, uses: Stamps) {
   spec before = old self
@@ -514,6 +531,10 @@ fn rebase_slots(edit slots: [Uses], origin: Stamps) {
     stamps.rebase(edit uses.earlier, origin)
     stamps.rebase(edit uses.latest, origin)
   }
+}
+
+fn Packed.run_to(self, known: Stamps, end: Size) -> Size {
+  Int(@pieces.run_to(known, @units(end))) * @alignment
 }
 
 inline fn Packed.units(self, bytes: Size) -> Units {

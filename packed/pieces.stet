@@ -80,13 +80,32 @@ pub inline fn Pieces.take_safe(
 
   @excess_misses = max(@excess_misses - fair_misses, 0)
   @outlook.advance(stream, known)
-  Fit { start, column, id, is_across } = try @find(stream, size, 0, @outlook.first)
-  end: Units = start + size
-  if is_across { return (start, @take_across(start, end)) }
+  fit = try @find(stream, size, 0, @outlook.first)
+  (fit.start, @take_fit(fit, fit.start + size))
+}
 
-  restriction = @inventory.take_run(id, start, end)
-  if @inventory.nodes[id].leaf.has_at_most(sparse) { @join(column) }
-  (start, restriction)
+// Takes the units from a piece's start to the region's end, which are all free, and returns their
+// merged restrictions.
+pub simd fn Pieces.take_last(edit self, start: Units, end: Units) -> Stamps {
+  claim @inventory.lacks(old @inventory, start, end, result)
+
+  column = @outlook.end - 1
+  is_across = start < @outlook.low(column)
+  @take_fit(Fit { start, column, id: @outlook.id(column), is_across }, end)
+}
+
+// The start of the run that a clock covers and that reaches the region's end, or else that end.
+pub simd fn Pieces.run_to(self, known: Stamps, end: Units) -> Units {
+  var reached = end
+  for column in reverse @outlook.first..@outlook.end {
+    leaf = @leaf(column)
+    low = @outlook.low(column)
+    last = leaf.count() - 1
+    if last < 0 or leaf.ends[last] != reached { break }
+    reached = leaf.runs(@inventory.holds, known, low, low).starts[last]
+  }
+
+  reached
 }
 
 // Looks for `size` free units in a row, safe or not, at or after `from` if it can, and returns
@@ -217,7 +236,7 @@ simd fn Pieces.confirm_run(edit self, view: View, start: Units, last_column: Col
 }
 
 // The merged restrictions of some units, which are all free.
-inline fn Pieces.restriction(self, start: Units, end: Units) -> Stamps {
+pub inline fn Pieces.restriction(self, start: Units, end: Units) -> Stamps {
   var clock = stamps.nothing, column = @outlook.column_at(start)
   while @outlook.low(column) < end {
     clock = stamps.merged(clock, @leaf(column).restriction(@inventory.holds, start, end))
@@ -225,6 +244,16 @@ inline fn Pieces.restriction(self, start: Units, end: Units) -> Stamps {
   }
 
   clock
+}
+
+// Takes a run up to `end`, and returns its merged restrictions.
+inline fn Pieces.take_fit(edit self, fit: Fit, end: Units) -> Stamps {
+  claim @inventory.lacks(old @inventory, fit.start, end, result)
+
+  if fit.is_across { return @take_across(fit.start, end) }
+  restriction = @inventory.take_run(fit.id, fit.start, end)
+  if @inventory.nodes[fit.id].leaf.has_at_most(sparse) { @join(fit.column) }
+  restriction
 }
 
 // Takes free units from several leaves, and returns their merged restrictions. The first leaf's

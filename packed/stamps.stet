@@ -14,6 +14,8 @@ pub type Stamps = [Stamp; max_streams]
 
 pub const nothing: Stamps = [0; max_streams]
 
+pub const everything: Stamps = [max_stamp; max_streams]
+
 pub spec fn is_clock(clock: Stamps) -> Bool {
   every lane in 0..max_streams { clock[lane] == 0 or clock[lane] % max_streams == lane }
 }

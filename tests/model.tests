@@ -132,6 +132,54 @@ fn grow(edit memory: Allocator, edit model: Model, capacity: Int) {
   model.bytes.grow_to(capacity, Byte {})
 }
 
+// Where the last byte of some kind ends.
+fn Model.end_of_last(self, is_kind: fn(Byte) -> Bool) -> Int {
+  (@bytes.find_last_where(is_kind) else -1) + 1
+}
+
+fn Model.smallest_capacity(self) -> Int {
+  @end_of_last(byte => not byte.is_free or not @finished.has_all(byte.uses))
+}
+
+fn shrink(edit memory: Allocator, edit model: Model, capacity: Int) {
+  if not 0 <= capacity <= model.bytes.size {
+    expect memory.shrink(capacity) fails Problem.bad_capacity(capacity)
+    return
+  }
+
+  highest = model.end_of_last(byte => not byte.is_free)
+  if highest > capacity {
+    expect memory.shrink(capacity) fails Problem.still_allocated(highest)
+    return
+  }
+
+  kept = capacity - capacity % model.alignment
+  running = model.uses_of(kept, model.bytes.size - kept).difference(model.finished).keys()
+  if not running.is_empty() {
+    last = running.filter(event => running.count(other => model.before(other).has(event)) == 1)
+    events = last.sorted_by(event => event.stream)
+    expect memory.shrink(capacity) fails Problem.must_complete(events)
+
+    var trial = memory.duplicate()
+    for event in events { trial.complete(event) }
+    trial.shrink(capacity)
+    return
+  }
+
+  memory.shrink(capacity)
+  model.bytes.truncate(kept)
+  model.bytes.grow_to(capacity, Byte {})
+}
+
+fn resize(edit memory: Allocator, edit model: Model, edit rng: random.Rng) {
+  capacity = model.bytes.size
+  match rng.below(4) {
+    0 | 1 => grow(edit memory, edit model, min(capacity + rng.between(-1, 12), 48))
+    2 => shrink(edit memory, edit model, rng.between(-1, capacity + 1))
+    else => shrink(edit memory, edit model, model.smallest_capacity() + rng.between(-4, 4))
+  }
+}
+
 fn take_step(
   edit memory: Allocator,
   edit model: Model,
@@ -141,8 +189,12 @@ fn take_step(
 ) {
   recent = model.up_to.keys()
   match rng.below(20 + completions) {
-    0..=5 =>
-      allocate(edit memory, edit model, stream, 1 + rng.below(1 + rng.below(model.bytes.size)))
+    0..=5 => allocate(
+      edit memory,
+      edit model,
+      stream,
+      1 + rng.below(1 + rng.below(max(model.bytes.size, 1))),
+    )
     6..=11 => {
       held = model.held.filter(_ => rng.below(3) == 0)
       use(edit memory, edit model, stream, held)
@@ -178,17 +230,15 @@ test "the allocator agrees with a plain version that tracks every byte" (seed: u
     queued: List.filled(streams, Set<Event>()),
   }
 
-  // In some runs nothing ever completes, so that restrictions pile up.
+  // In some runs nothing ever completes, so that restrictions pile up, and some never resize.
   completions = rng.below(4)
   resizes = rng.below(3)
   for _ in 0..200 {
     stream = working[rng.below(working.size)]
-    if rng.below(20) < resizes {
-      grow(edit memory, edit model, min(model.bytes.size + rng.between(-1, 4), 48))
-    }
-
+    if rng.below(8) < resizes { resize(edit memory, edit model, edit rng) }
     take_step(edit memory, edit model, edit rng, stream, completions)
     expect memory.capacity == model.bytes.size
+    expect memory.smallest_capacity() == model.smallest_capacity()
     expect memory.allocated_bytes == model.bytes.count(byte => not byte.is_free)
   }
 

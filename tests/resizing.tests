@@ -55,6 +55,78 @@ test "a capacity that's out of range is refused, and the present one is accepted
     expect memory.grow(capacity) fails Problem.bad_capacity(capacity)
   }
 
+  for capacity in [1025, -1, Int.min_value(), Int.max_value()] {
+    expect memory.shrink(capacity) fails Problem.bad_capacity(capacity)
+  }
+
   memory.grow(1024)
+  memory.shrink(1024)
   expect memory.capacity == 1024
+}
+
+test "a shrink is held up by the blocks and the work above the new end, and by nothing else" {
+  var memory = four_units(each(2, 9))
+  _ = get_block(edit memory, 0, 256)
+  (y, z) = (get_block(edit memory, 0, 256), get_block(edit memory, 1, 512))
+  for stream, block in [y, z] {
+    memory.use(stream, [block])
+    memory.free(block)
+  }
+
+  expect memory.smallest_capacity() == 1024
+  expect memory.shrink(0) fails :still_allocated(256)
+  expect memory.shrink(256) fails Problem.must_complete([event(0, 1), event(1, 1)])
+  expect memory.shrink(512) fails Problem.must_complete([event(1, 1)])
+
+  memory.complete(event(1, 1))
+  expect memory.smallest_capacity() == 512
+  expect memory.shrink(511) fails Problem.must_complete([event(0, 1)])
+  memory.shrink(600)
+  expect memory.capacity == 600
+  expect memory.allocate(0, 512) fails :out_of_memory
+  memory.complete(event(0, 1))
+  expect memory.smallest_capacity() == 256
+}
+
+test "a wait is never enough to give bytes back" {
+  var memory = four_units(each(2, 9))
+  x = use_once(edit memory, 0, 1024)
+  memory.wait(1, event(0, 1))
+  expect memory.shrink(0) fails Problem.must_complete([event(0, 1)])
+  expect use_once(edit memory, 1, 512).offset == 0
+  expect memory.shrink(0) fails Problem.must_complete([event(1, 1)])
+  expect memory.shrink(512) fails Problem.must_complete([event(0, 1)])
+
+  memory.complete(event(1, 1))
+  memory.shrink(0)
+  expect memory.allocate(0, 1) fails :out_of_memory
+  memory.grow(1024)
+  expect get_block(edit memory, 0, 1024).offset == 0
+  expect memory.free(x) fails Problem.not_allocated(x)
+}
+
+test "the region grows to the largest size and comes back, with its restrictions" {
+  var memory = four_units(each(2, 9))
+  use_once(edit memory, 0, 1024)
+  memory.grow(1 << 56)
+  block = get_block(edit memory, 1, 1 << 55)
+  expect block.offset == 1024
+  memory.free(block)
+  memory.shrink(1024)
+  expect memory.shrink(768) fails Problem.must_complete([event(0, 1)])
+}
+
+test "a wait is still found when the newest block ended past the end of the region" {
+  var memory = four_units(each(2, 9))
+  blocks = List.filled_by(2, _ => get_block(edit memory, 0, 256))
+  memory.free(get_block(edit memory, 0, 512))
+  for block in blocks {
+    memory.use(0, [block])
+    memory.free(block)
+  }
+
+  memory.shrink(512)
+  expect memory.allocate(1, 256) == :wait_for([event(0, 1)])
+  memory.grow(768)
+  expect memory.allocate(1, 512) == :wait_for([event(0, 2)])
 }
