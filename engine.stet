@@ -175,6 +175,13 @@ pub fn Engine.idle_from(self, end: Size) -> Size {
   }
 }
 
+pub fn Engine.ends_for(self, stream: Int, size: Size, end: Size) -> (Int, Int) {
+  match self {
+    :packed(fast) => fast.ends_for(stream, size, end)
+    :general(slow) => slow.ends_for(stream, size, end)
+  }
+}
+
 // Moves the region's end down, from `end` to `start`, which has to be `idle_from(end)`.
 pub fn Engine.give_back(edit self, start: Size, end: Size) {
   match edit self {

@@ -176,6 +176,11 @@ pub fn FreeSpace.take_run(edit self, start: Int, end: Int, edit restriction: [In
   }
 }
 
+// The lowest end at which a view would have a run of `size` bytes, if the region grew from `end`.
+pub fn FreeSpace.end_for(self, view: Size, size: Int, end: Int) -> Int {
+  if @tree.find(view, size) is none { @tree.run_to(view, end) + size } else { end }
+}
+
 // Where the free bytes at the region's end start.
 pub fn FreeSpace.free_from(self, end: Int) -> Int { @tree.run_to(@streams, end) }
 

@@ -221,6 +221,12 @@ pub fn General.grow(edit self, start: Int, end: Int) {
   @space.add(start, end, @restriction, @timeline)
 }
 
+// How far the region has to grow to have `size` bytes in a row that are safe for a stream, and to
+// have that many that are free.
+pub fn General.ends_for(self, stream: Int, size: Int, end: Int) -> (Int, Int) {
+  (@space.end_for(stream, size, end), @space.end_for(@space.streams, size, end))
+}
+
 // Removes the bytes from `idle_from(end)` on.
 pub fn General.give_back(edit self, start: Int, end: Int) {
   @restriction.fill(0)

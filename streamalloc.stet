@@ -50,6 +50,9 @@ pub type Block = slots.Block
 // block, report each event to `wait` or to `complete`, and ask again.
 pub type Allocation = ready(Block) | wait_for(List<Event>)
 
+// The smallest capacities at which a request would get a block, and either a block or a wait.
+pub data Capacities { at_once: Size, after_wait: Size }
+
 // A call that fails has changed nothing.
 pub type Problem =
   | out_of_memory
@@ -422,6 +425,32 @@ pub fn Allocator.shrink(edit self, capacity: Int) fails Problem {
 // The smallest capacity that `shrink` would accept now.
 pub fn Allocator.smallest_capacity(self) -> Size {
   @engine.idle_from(whole_units(@capacity, @alignment))
+}
+
+// How far the region has to grow for a request, if at all. It fails with `:out_of_memory` if no
+// region could be large enough to give it a block at once.
+pub fn Allocator.capacity_for(self, stream: Int, size: Int) -> Capacities fails Problem {
+  claim if not 0 <= stream < @streams {
+    fails :unknown_stream(stream)
+  } else if size < 1 {
+    fails :bad_size(size)
+  } else {
+    succeeds or fails :out_of_memory
+  }
+
+  claim if succeeds {
+    result.at_once >= @capacity and result.after_wait >= @capacity
+  }
+
+  if not @has_stream(stream) { fail :unknown_stream(stream) }
+  if size < 1 { fail :bad_size(size) }
+  if size > max_capacity { fail :out_of_memory }  // Rounding it up could overflow.
+  rounded = size.round_up(@alignment)
+  if rounded > max_capacity { fail :out_of_memory }
+
+  (at_once, after_wait) = @engine.ends_for(stream, rounded, whole_units(@capacity, @alignment))
+  if at_once > max_capacity { fail :out_of_memory }
+  Capacities { at_once: max(at_once, @capacity), after_wait: max(after_wait, @capacity) }
 }
 
 // Whether a block is this allocator's, and is still allocated.

@@ -311,6 +311,12 @@ pub fn Packed.free_from(self, end: Size) -> Size { @run_to(stamps.everything, en
 // The same, for those whose work has all finished.
 pub fn Packed.idle_from(self, end: Size) -> Size { @run_to(@order.finished, end) }
 
+// How far the region has to grow to have `size` bytes in a row that are safe for a stream, and to
+// have that many that are free.
+pub fn Packed.ends_for(self, stream: Stream, size: Size, end: Size) -> (Int, Int) {
+  (@end_for(@order.clock(stream), size, end), @end_for(stamps.everything, size, end))
+}
+
 // Removes the bytes from `idle_from(end)` on.
 pub fn Packed.give_back(edit self, start: Size, end: Size) {
   restriction = @pieces.take_last(@units(start), @units(end))
@@ -531,6 +537,11 @@ fn rebase_slots(edit slots: [Uses], origin: Stamps) {
     stamps.rebase(edit uses.earlier, origin)
     stamps.rebase(edit uses.latest, origin)
   }
+}
+
+fn Packed.end_for(self, known: Stamps, size: Size, end: Size) -> Int {
+  if size <= end and @pieces.has_run(known, @units(size)) { return end }
+  @run_to(known, end) + size
 }
 
 fn Packed.run_to(self, known: Stamps, end: Size) -> Size {

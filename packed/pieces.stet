@@ -94,6 +94,27 @@ pub simd fn Pieces.take_last(edit self, start: Units, end: Units) -> Stamps {
   @take_fit(Fit { start, column, id: @outlook.id(column), is_across }, end)
 }
 
+// Whether a clock covers `size` units in a row. This has to change nothing, so it can't bring the
+// outlook up to date, and looks in each leaf.
+pub simd fn Pieces.has_run(self, known: Stamps, size: Units) -> Bool {
+  var run_start: Units = 0
+  for column in @outlook.first..@outlook.end {
+    leaf = @leaf(column)
+    runs = leaf.runs(@inventory.holds, known, run_start, @outlook.low(column))
+    high = @outlook.low(column + 1)
+    var longest = i32(0)
+    run_start = high
+    for k in 0..lanes {
+      longest = max(longest, leaf.ends[k] - runs.starts[k])
+      run_start = min(run_start, if leaf.ends[k] == high { runs.starts[k] } else { high })
+    }
+
+    if longest >= size { return true }
+  }
+
+  false
+}
+
 // The start of the run that a clock covers and that reaches the region's end, or else that end.
 pub simd fn Pieces.run_to(self, known: Stamps, end: Units) -> Units {
   var reached = end

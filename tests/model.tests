@@ -2,7 +2,7 @@
 // uses for each byte, and for each piece of work the set of all the work that comes before it.
 
 import random
-import streamalloc { Allocator, Block, Event, Problem }
+import streamalloc { Allocator, Block, Capacities, Event, Problem }
 
 data Byte { is_free: Bool = true, uses: Set<Event> = Set() }
 
@@ -171,6 +171,16 @@ fn shrink(edit memory: Allocator, edit model: Model, capacity: Int) {
   model.bytes.grow_to(capacity, Byte {})
 }
 
+// Tries one capacity after another.
+fn check_capacity_for(memory: Allocator, model: Model, stream: Int, asked: Int) {
+  size = asked.round_up(model.alignment)
+  var grown = copy model
+  while grown.awaited_offset(size) is none { grown.bytes.push(Byte {}) }
+  after_wait = grown.bytes.size
+  while grown.safe_offset(stream, size) is none { grown.bytes.push(Byte {}) }
+  expect memory.capacity_for(stream, asked) == Capacities { at_once: grown.bytes.size, after_wait }
+}
+
 fn resize(edit memory: Allocator, edit model: Model, edit rng: random.Rng) {
   capacity = model.bytes.size
   match rng.below(4) {
@@ -235,6 +245,7 @@ test "the allocator agrees with a plain version that tracks every byte" (seed: u
   resizes = rng.below(3)
   for _ in 0..200 {
     stream = working[rng.below(working.size)]
+    if rng.below(8) == 0 { check_capacity_for(memory, model, stream, 1 + rng.below(20)) }
     if rng.below(8) < resizes { resize(edit memory, edit model, edit rng) }
     take_step(edit memory, edit model, edit rng, stream, completions)
     expect memory.capacity == model.bytes.size

@@ -1,10 +1,12 @@
 // A job moves its region's end. Two streams take the packed engine, and nine the general one.
 
-import streamalloc { Allocator, Block, Event, Problem }
+import streamalloc { Allocator, Block, Capacities, Event, Problem }
 
 fn four_units(streams: Int) -> Allocator { Allocator(1024, streams, alignment: 256, id: 1) }
 
 fn event(stream: Int, number: Int) -> Event { Event { stream, number, allocator: 1 } }
+
+fn capacities(at_once: Size, after_wait: Size) -> Capacities { Capacities { at_once, after_wait } }
 
 fn get_block(edit memory: Allocator, stream: Int, size: Int) -> Block {
   :ready(block) = memory.allocate(stream, size) else panic("a safe block was expected")
@@ -22,6 +24,7 @@ fn use_once(edit memory: Allocator, stream: Int, size: Int) -> ignorable Block {
 test "new bytes are handed out once they fill their units" {
   var memory = four_units(each(2, 9))
   x = get_block(edit memory, 0, 1024)
+  expect memory.capacity_for(1, 300) == capacities(1536, 1536)
   memory.grow(1535)
   expect memory.capacity == 1535
   expect memory.allocate(1, 300) fails :out_of_memory
@@ -34,6 +37,11 @@ test "new bytes join the free ones at the old end, which keep their restrictions
   var memory = four_units(each(2, 9))
   _ = get_block(edit memory, 0, 512)
   use_once(edit memory, 0, 512)
+  expect memory.capacity_for(0, 512) == capacities(1024, 1024)
+  expect memory.capacity_for(1, 512) == capacities(1536, 1024)
+  expect memory.capacity_for(0, 1024) == capacities(1536, 1536)
+  expect memory.capacity_for(1, 1024) == capacities(2048, 1536)
+
   memory.grow(1536)
   expect memory.allocate(1, 1024) == :wait_for([event(0, 1)])
   block = get_block(edit memory, 0, 1024)
@@ -111,6 +119,7 @@ test "the region grows to the largest size and comes back, with its restrictions
   memory.grow(1 << 56)
   block = get_block(edit memory, 1, 1 << 55)
   expect block.offset == 1024
+  expect memory.capacity_for(1, 1 << 55) fails :out_of_memory
   memory.free(block)
   memory.shrink(1024)
   expect memory.shrink(768) fails Problem.must_complete([event(0, 1)])
@@ -129,4 +138,27 @@ test "a wait is still found when the newest block ended past the end of the regi
   expect memory.allocate(1, 256) == :wait_for([event(0, 1)])
   memory.grow(768)
   expect memory.allocate(1, 512) == :wait_for([event(0, 2)])
+}
+
+test "an empty region says how far to grow, and its duplicate grows alone" {
+  memory = Allocator(0, 2, alignment: 256)
+  expect memory.smallest_capacity() == 0 and memory.capacity_for(0, 1) == capacities(256, 256)
+  expect memory.capacity_for(2, 0) fails :unknown_stream(2)
+  expect memory.capacity_for(0, 0) fails :bad_size(0)
+
+  var twin = memory.duplicate()
+  twin.grow(256)
+  expect get_block(edit twin, 0, 1).offset == 0 and memory.capacity == 0
+}
+
+test "no capacity is named that a region couldn't have" {
+  var memory = four_units(each(2, 9))
+  expect memory.capacity_for(0, 1 << 56) == capacities(1 << 56, 1 << 56)
+  expect memory.capacity_for(0, each((1 << 56) + 1, Int.max_value())) fails :out_of_memory
+  expect Allocator(0, 1, alignment: 3).capacity_for(0, 1 << 56) fails :out_of_memory
+
+  // A wait would be enough here, but the first figure has to fit too.
+  use_once(edit memory, 0, 1024)
+  expect memory.capacity_for(1, 1 << 56) fails :out_of_memory
+  expect memory.capacity_for(1, (1 << 56) - 1024) == capacities(1 << 56, (1 << 56) - 1024)
 }
