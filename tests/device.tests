@@ -1,6 +1,6 @@
 // Looks for the harm itself, with no rule about what's safe. A simulated device runs the streams at
 // the same time, in any order that their waits allow, and no work may find that a later block has
-// already been at its bytes.
+// already been at its bytes, or that they've been given back.
 
 import random
 import streamalloc { Allocator, Block, Event }
@@ -72,17 +72,29 @@ fn Host.use(edit self, stream: Int, buffer: Buffer) {
   @device.queues[stream].push_back(:run(buffer))
 }
 
+// Whoever gets the bytes writes to them at once, and is later than every block so far.
+fn Host.shrink(edit self, end: Int) {
+  before = @memory.capacity
+  @memory.shrink(end) catch problem {
+    expect problem is :still_allocated(_) | :must_complete(_)
+    return
+  }
+
+  @device.last_user[end..before].fill(@allocations)
+}
+
 test "however the streams interleave, no work finds its bytes reused" (seed: u32) {
   // More than eight streams are too many for the packed engine, so those runs try the general one.
   var rng = random.new(seed)
-  streams = [4, 8, 9, 13][rng.below(4)]
+  streams = [1, 2, 4, 8, 9, 13][rng.below(6)]
   var host = Host { memory: Allocator(capacity, streams), device: Device(streams) }
 
   // Streams run at very different speeds, and one with 0 stands still until the end.
   speeds = List.filled_by(streams, _ => rng.below(4))
+  resizes = 2 * rng.below(2)
   for _ in 0..1000 {
     stream = rng.below(streams)
-    match rng.below(12) {
+    match rng.below(12 + resizes) {
       0..=2 => host.allocate(stream, 1 + rng.below(48))
       3..=5 => if rng.choice(host.buffers) is some(buffer) { host.use(stream, buffer) }
       6..=8 => if host.buffers.size > 0 {
@@ -91,6 +103,8 @@ test "however the streams interleave, no work finds its bytes reused" (seed: u32
       9 => if host.device.done[stream] > 0 {
         host.memory.complete(Event { stream, number: host.device.done[stream] })
       }
+      12 => host.shrink(host.memory.capacity - rng.below(1 + host.memory.capacity / 4))
+      13 => host.memory.grow(rng.between(host.memory.capacity, capacity))
       else => for _ in 0..speeds[stream] { host.device.step(stream) }
     }
   }

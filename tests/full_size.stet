@@ -64,6 +64,32 @@ fn too_many_leaves(edit rng: random.Rng) {
   checked.finish()
 }
 
+// The region starts empty. It ends in hundreds of leaves of pieces with different restrictions,
+// which are given back a few at a time and then all at once, while stamps run out.
+fn resizing(edit rng: random.Rng) {
+  var checked = Checked(0, 8, alignment)
+  job = Job { largest: 1 << 20, lag: 5000, completions: 0, resizes: 10 }
+  for _ in 0..3 {
+    checked.keep_busy(0, stamp_room - 500)
+    checked.complete(checked.use(0, []))
+    checked.grow(checked.smallest_capacity() + (1 << 30))
+    for _ in 0..5000 { checked.allocate(rng.below(8), 1 + rng.below(1 << 16)) }
+    while checked.blocks.size > 500 {
+      index = checked.blocks.size - 1 - rng.below(100)
+      for _ in 0..rng.below(3) { checked.use(rng.below(8), [checked.blocks[index]]) }
+      checked.free(index)
+    }
+
+    checked.run(edit rng, job, goal: 500, calls: 100)
+    checked.run(edit rng, Job { ..job, completions: 1 }, goal: 3000, calls: 20_000)
+    checked.run(edit rng, job, goal: 0, calls: 10_000)
+    for stream in 0..8 { checked.complete(checked.use(stream, [])) }
+    checked.shrink(checked.smallest_capacity())
+  }
+
+  checked.finish()
+}
+
 // The argument is a seed, which is optional.
 fn main() {
   seed = match Env.args().first() {
@@ -75,4 +101,5 @@ fn main() {
   hundreds_of_leaves(edit rng)
   stamps_run_out(edit rng)
   too_many_leaves(edit rng)
+  resizing(edit rng)
 }

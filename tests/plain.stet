@@ -4,7 +4,7 @@
 // `Checked` makes each call on both, and panics if their answers differ.
 
 import random
-import streamalloc { Allocation, Allocator, Block, Event }
+import streamalloc { Allocation, Allocator, Block, Capacities, Event, Problem }
 
 // The allocator's id. It isn't the default, so that a block or event that lost it would show.
 const id = -5
@@ -19,25 +19,42 @@ data Stretch { start: Int, end: Int, is_free: Bool, uses: Clock, earlier: Clock 
 type Plain {
   stretches: List<Stretch>,
   known: List<Clock>,  // For each stream, the work that ends before it starts anything more.
+  finished: Clock,
   up_to: Map<Event, Clock> = Map(),  // Each event, with all that comes before it.
   newest_end: Int = 0,
 }
 
 fn Plain.new(usable: Int, streams: Int) -> Plain {
   nothing = List.filled(streams, 0)
-  Plain {
-    stretches: [Stretch { start: 0, end: usable, is_free: true, uses: nothing }],
-    known: List.filled(streams, nothing),
+  var plain = Plain { stretches: [], known: List.filled(streams, nothing), finished: nothing }
+
+  plain.move_end(usable)
+  plain
+}
+
+fn Plain.move_end(edit self, end: Int) {
+  @stretches.retain(one => one.start < end)
+  if edit @stretches.last() is some(last) { last.end = min(last.end, end) }
+  start = @end_of_last(_ => true)
+  if start < end {
+    @stretches.push(Stretch { start, end, is_free: true, uses: List.filled(@known.size, 0) })
   }
+}
+
+// Where the last stretch of some kind ends.
+fn Plain.end_of_last(self, is_kind: fn(Stretch) -> Bool) -> Int {
+  @stretches.last_where(is_kind)?.end else 0
 }
 
 fn add(edit clock: Clock, other: Clock) {
   for stream, count in other { clock[stream] = max(clock[stream], count) }
 }
 
-fn Plain.is_after(self, stream: Int, uses: Clock) -> Bool {
-  every other, count in uses { count <= @known[stream][other] }
+fn covers(known: Clock, uses: Clock) -> Bool {
+  every stream, count in uses { count <= known[stream] }
 }
+
+fn Plain.is_after(self, stream: Int, uses: Clock) -> Bool { covers(@known[stream], uses) }
 
 fn Plain.clock_of(self, event: Event) -> Clock { @up_to.get(event) else panic("no such event") }
 
@@ -59,11 +76,11 @@ fn Plain.uses_of(self, start: Int, end: Int) -> Clock {
   uses
 }
 
-// The uses that a stream doesn't come after, less those that another of them comes after.
-fn Plain.missing(self, stream: Int, uses: Clock) -> List<Event> {
+// The uses that a clock doesn't have, less those that another of them comes after.
+fn Plain.missing(self, known: Clock, uses: Clock) -> List<Event> {
   latest =
     List.filled_by(uses.size, other => Event { stream: other, number: uses[other], allocator: id })
-  unknown = latest.filter(event => event.number > @known[stream][event.stream])
+  unknown = latest.filter(event => event.number > known[event.stream])
   unknown.filter(event => unknown.count(one => @clock_of(one)[event.stream] >= event.number) == 1)
 }
 
@@ -119,7 +136,7 @@ pub fn Checked.allocate(edit self, stream: Int, asked: Int) -> ignorable Allocat
   awaited =
     @plain.lowest_run(size, @plain.newest_end, _ => true) else @plain.lowest_run(size, 0, _ => true)
   if awaited is some(start) {
-    events = @plain.missing(stream, @plain.uses_of(start, start + size))
+    events = @plain.missing(@plain.known[stream], @plain.uses_of(start, start + size))
     if answer != :wait_for(events) { panic("the stream should wait for {events}") }
     @waits_offered += 1
   } else if answer is not none {
@@ -136,7 +153,7 @@ pub fn Checked.use(edit self, stream: Int, blocks: [Block]) -> ignorable Event {
     add(edit earlier, @plain.stretches[@plain.index_at(block.offset)].earlier)
   }
 
-  needed = @plain.missing(stream, earlier)
+  needed = @plain.missing(@plain.known[stream], earlier)
   if not needed.is_empty() {
     told: List<Event> = {
       _ = @memory.use(stream, blocks)
@@ -188,15 +205,97 @@ pub fn Checked.complete(edit self, event: Event) {
   @memory.complete(event)
   clock = @plain.clock_of(event)
   for edit known in @plain.known { add(edit known, clock) }
+  add(edit @plain.finished, clock)
+}
+
+pub fn Checked.grow(edit self, capacity: Int) {
+  @memory.grow(capacity)
+  @plain.move_end(capacity - capacity % @memory.alignment)
+}
+
+// Returns the problem, if it's refused.
+pub fn Checked.shrink(edit self, capacity: Int) -> ignorable Problem? {
+  (kept, end) = (capacity - capacity % @memory.alignment, @plain.end_of_last(_ => true))
+  highest = @plain.end_of_last(one => not one.is_free)
+  events = if kept < end { @plain.missing(@plain.finished, @plain.uses_of(kept, end)) } else { [] }
+  expected: Problem? = if highest > capacity {
+    :still_allocated(highest)
+  } else if not events.is_empty() {
+    :must_complete(events)
+  } else {
+    none
+  }
+
+  answer: Problem? = {
+    @memory.shrink(capacity)
+    none
+  } catch problem {
+    problem
+  }
+
+  if answer != expected { panic("the shrink to {capacity} gave the wrong answer") }
+  if answer is none { @plain.move_end(kept) }
+  answer
+}
+
+pub fn Checked.smallest_capacity(self) -> Int {
+  smallest = @plain.end_of_last(one => not (one.is_free and covers(@plain.finished, one.uses)))
+  if @memory.smallest_capacity() != smallest { panic("the smallest capacity is {smallest}") }
+  smallest
+}
+
+// Returns none if no region would be large enough.
+pub fn Checked.capacity_for(self, stream: Int, asked: Int) -> Capacities? {
+  size = asked.round_up(@memory.alignment)
+  at_once = @capacity_with_run(size, one => @plain.is_after(stream, one.uses))
+  expected: Capacities? = if at_once <= 1 << 56 {
+    Capacities { at_once, after_wait: @capacity_with_run(size, _ => true) }
+  } else {
+    none
+  }
+
+  answer: Capacities? = @memory.capacity_for(stream, asked) catch :out_of_memory { none }
+  if answer != expected { panic("the capacities for {asked} bytes are wrong") }
+  answer
+}
+
+fn Checked.capacity_with_run(self, size: Int, fits: fn(Stretch) -> Bool) -> Int {
+  if @plain.lowest_run(size, 0, fits) is not none { return @memory.capacity }
+  @plain.end_of_last(one => not (one.is_free and fits(one))) + size
 }
 
 // What a random job is like. Blocks have up to `largest` bytes, and most are far smaller. Waits and
-// completions are for one of the last `lag` events, and each is that many calls in 100.
-pub data Job { largest: Int, lag: Int = 50, waits: Int = 10, completions: Int = 2 }
+// completions are for one of the last `lag` events, and each is that many calls in 100. So are
+// resizes, which come on top of those.
+pub data Job {
+  largest: Int,
+  lag: Int = 50,
+  waits: Int = 10,
+  completions: Int = 2,
+  resizes: Int = 0,
+}
+
+// Grows for a request, or tries to shrink to somewhere near the highest block or the last busy
+// byte.
+fn Checked.resize(edit self, edit rng: random.Rng, job: Job) {
+  if rng.below(2) == 0 {
+    needed = @capacity_for(rng.below(@plain.known.size), 1 + rng.below(job.largest)) else return
+    return @grow([needed.at_once, needed.after_wait][rng.below(2)])
+  }
+
+  (highest, smallest) = (@plain.end_of_last(one => not one.is_free), @smallest_capacity())
+  near = [highest, rng.between(highest, smallest), smallest][rng.below(3)]
+  capacity = (near + rng.between(-1, 2 * @memory.alignment)).clamp(0, @memory.capacity)
+  if @shrink(capacity) is some(:must_complete(events)) and rng.below(4) == 0 {
+    for event in events { @complete(event) }
+    if @shrink(capacity) is not none { panic("the completions weren't enough") }
+  }
+}
 
 // Makes random calls, which steer the number of blocks toward `goal`.
 pub fn Checked.run(edit self, edit rng: random.Rng, job: Job, goal: Int, calls: Int) {
   for _ in 0..calls {
+    if job.resizes > 0 and rng.below(100) < job.resizes { @resize(edit rng, job) }
     stream = rng.below(@plain.known.size)
     choice = rng.below(100)
     if choice < job.waits + job.completions {
@@ -223,5 +322,6 @@ pub fn Checked.finish(edit self) {
   while @blocks.size > 0 { @free(@blocks.size - 1) }
   for stream in 0..@plain.known.size { @complete(@use(stream, [])) }
   usable = @memory.capacity - @memory.capacity % @memory.alignment
-  if @allocate(0, usable) is not some(:ready(_)) { panic("some bytes were lost") }
+  if @smallest_capacity() > 0 { panic("some bytes are still busy") }
+  if usable > 0 and @allocate(0, usable) is not some(:ready(_)) { panic("some bytes were lost") }
 }

@@ -15,6 +15,19 @@ test "the allocator agrees with a list of stretches, in regions of every size" (
   checked.finish()
 }
 
+test "they also agree as the region grows and shrinks" (seed: u32) {
+  set_time_limit(120s)
+  var rng = random.new(seed)
+  alignment = [1, 3, 256, 1 << 25][rng.below(4)]
+
+  // The last two can grow too large for the packed engine, and at the last alignment for any.
+  largest = alignment * [20, 1 << 17, most_packed_units / 8, most_packed_units][rng.below(4)]
+  var checked = Checked(rng.below(largest), [1, 2, 3, 8, 8, 9, 17][rng.below(7)], alignment)
+  job = Job { largest, waits: rng.below(20), completions: rng.below(3), resizes: 20 }
+  for goal in [200, 0, 100] { checked.run(edit rng, job, goal, calls: 500) }
+  checked.finish()
+}
+
 test "the last units of the packed engine's largest region are handed out, held up and reused" {
   alignment = each(1, 3, 1 << 25)
   var checked = Checked(most_packed_units * alignment, 2, alignment)
