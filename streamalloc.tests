@@ -338,3 +338,24 @@ test "growing hands over if the new bytes take one leaf too many" {
   memory.grow(34)
   expect memory.engine is :general(_) and memory.block(0, 2).offset == 32
 }
+
+test "a lone stream's bytes each wait for their own use, even once stamps are counted afresh" {
+  var memory = Allocator(1000, 1)
+  memory.engine = :packed(Packed(1000, 1, 1, packed.Limits { stamp: 20_000 }) else panic("it fits"))
+  blocks = List.filled_by(1000, _ => memory.block(0, 1))
+
+  // With this much done beforehand, the stamps run out just after the blocks are freed.
+  done = each(0, 1490)
+  for _ in 0..done { memory.complete(memory.use(0, [])) }
+  for block in reverse blocks { memory.use(0, [block]) }
+  for block in blocks { memory.free(block) }
+  more_work = each(0, 20, 3000)
+  for _ in 0..more_work { memory.use(0, []) }
+  expect (memory.engine is :general(_)) == (more_work == 3000)
+  expect memory.smallest_capacity() == 1000
+
+  memory.complete(Event { stream: 0, number: done + 40 })
+  expect memory.smallest_capacity() == 960
+  last = Event { stream: 0, number: done + 100 }
+  expect memory.shrink(900) fails Problem.must_complete([last])
+}

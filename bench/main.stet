@@ -112,6 +112,27 @@ fn ring(streams: Int) {
   })
 }
 
+// Each round grows for a block, uses and frees it, and gives it back once that's complete. Below it
+// are many blocks, with some gaps between them that are too small.
+fn resizing(streams: Int, live: Int, gaps: Int) {
+  var memory = Allocator(256 * live, streams, alignment: 256)
+  blocks = List.filled_by(live, _ => allocate(edit memory, 0, 256))
+  for index in 0..gaps { memory.free(blocks[2 * index]) }
+
+  name = "growing and shrinking, {streams} streams, {live - gaps} blocks, {gaps} gaps"
+  time(name, rounds / 10, round => {
+    stream = round % streams
+    memory.grow(memory.capacity_for(stream, 512).at_once)
+    block = allocate(edit memory, stream, 512)
+    event = memory.use(stream, [block])
+    memory.free(block)
+    if memory.smallest_capacity() != memory.capacity { panic("the bytes are still busy") }
+    memory.complete(event)
+    memory.shrink(memory.smallest_capacity())
+    if memory.capacity != 256 * live { panic("the bytes weren't given back") }
+  })
+}
+
 fn tiny() {
   time("a new allocator and its first block", rounds / 10, _ => {
     var memory = Allocator(1024, streams: 2, alignment: 256)
@@ -129,4 +150,6 @@ fn main() {
   }
 
   checkerboard(1_000_000)
+  for gaps in [0, 1000, 15_000, 500_000] { resizing(4, 1_000_000, gaps) }
+  resizing(16, 1_000_000, 0)
 }

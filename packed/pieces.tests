@@ -111,3 +111,26 @@ test "the leaves that are emptied are reused" {
 
   expect most > 3 and pieces.inventory.nodes.size == most
 }
+
+test "growing and shrinking again and again takes no more leaves" {
+  var pieces = Pieces(0), most = 0
+  for round in 0..20 {
+    for unit in 0..60 {
+      pieces.add(i32(unit), i32(unit + 1), stamps.only(i32(8 * unit + 8)), stamps.nothing)
+    }
+
+    if round == 0 { most = pieces.leaf_count() }
+    expect pieces.run_to(all, 60) == 0 and pieces.take_last(0, 60) == stamps.only(480)
+  }
+
+  expect most > 3 and pieces.inventory.nodes.size == most and pieces.leaf_count() == 1
+}
+
+test "growing a little at a time takes just one leaf" {
+  var pieces = Pieces(0)
+  for unit in 0..1000 {
+    pieces.add(i32(unit), i32(unit + 1), stamps.nothing, stamps.nothing)
+  }
+
+  expect pieces.leaf_count() == 1 and pieces.has_run(stamps.nothing, 1000)
+}

@@ -2,6 +2,7 @@
 // the plain version's. It's too slow unless it's optimized, so test/full_size.sh builds it.
 
 import random
+import streamalloc { Allocator, Event, Problem }
 import ./plain { Checked, Job }
 
 // The largest region that the packed engine takes, at this alignment.
@@ -90,6 +91,29 @@ fn resizing(edit rng: random.Rng) {
   checked.finish()
 }
 
+// A lone stream comes after all of its own work, but each byte still waits for its own use. With
+// many bytes or much more work, the general engine takes over on the way.
+fn one_use_for_each_byte(bytes: Int, more_work: Int) {
+  var memory = Allocator(bytes, 1)
+  blocks = List.filled_by(bytes, _ => {
+    :ready(block) = memory.allocate(0, 1) else panic("a new region is safe")
+    block
+  })
+
+  for block in reverse blocks { memory.use(0, [block]) }
+  for block in blocks { memory.free(block) }
+  if memory.smallest_capacity() != bytes { panic("nothing is complete") }
+
+  for _ in 0..more_work { memory.use(0, []) }
+  memory.complete(Event { stream: 0, number: 40 })
+  if memory.smallest_capacity() != bytes - 40 { panic("just 40 bytes are idle") }
+  memory.shrink(bytes - 100) catch problem {
+    if problem == Problem.must_complete([Event { stream: 0, number: 100 }]) { return }
+  }
+
+  panic("the shrink should wait for work 100")
+}
+
 // The argument is a seed, which is optional.
 fn main() {
   seed = match Env.args().first() {
@@ -102,4 +126,7 @@ fn main() {
   stamps_run_out(edit rng)
   too_many_leaves(edit rng)
   resizing(edit rng)
+  for bytes in [1000, 100_000] {
+    for more_work in [0, 20_000_000] { one_use_for_each_byte(bytes, more_work) }
+  }
 }
