@@ -112,8 +112,8 @@ fn ring(streams: Int) {
   })
 }
 
-// Each round grows for a block, uses and frees it, and gives it back once that's complete. Below it
-// are many blocks, with some gaps between them that are too small.
+// Each round runs out of memory, grows for a block, uses and frees it, and gives it back once
+// that's complete. Below it are many blocks, with some gaps between them that are too small.
 fn resizing(streams: Int, live: Int, gaps: Int) {
   var memory = Allocator(256 * live, streams, alignment: 256)
   blocks = List.filled_by(live, _ => allocate(edit memory, 0, 256))
@@ -122,7 +122,10 @@ fn resizing(streams: Int, live: Int, gaps: Int) {
   name = "growing and shrinking, {streams} streams, {live - gaps} blocks, {gaps} gaps"
   time(name, rounds / 10, round => {
     stream = round % streams
-    memory.grow(memory.capacity_for(stream, 512).at_once)
+    _ = memory.allocate(stream, 512) catch :out_of_memory {
+      memory.grow(memory.capacity_for(stream, 512).at_once)
+    }
+
     block = allocate(edit memory, stream, 512)
     event = memory.use(stream, [block])
     memory.free(block)

@@ -90,21 +90,30 @@ pub inline fn Outlook.column_at(self, offset: Units) -> Column {
   }
 }
 
-// Brings a stream's view up to date with its clock.
-pub inline fn Outlook.advance(edit self, stream: Stream, known: Stamps) {
-  edit sight = @sights[stream]
+// What a view's progress would be, if it were brought up to date with this clock.
+pub inline fn Outlook.progress_by(self, view: View, known: Stamps) -> Units {
   var gain: Hold = 0
   for lane in 0..max_streams {
-    gain = max(gain, min(known[lane], @horizon[lane]) - sight.clock[lane])
+    gain = max(gain, min(known[lane], @horizon[lane]) - @sights[view].clock[lane])
   }
 
-  sight = sight_of(stamps.merged(sight.clock, known), sight.progress + gain)
+  @sights[view].progress + gain
+}
+
+// Brings a stream's view up to date with its clock.
+pub inline fn Outlook.advance(edit self, stream: Stream, known: Stamps) {
+  progress = @progress_by(stream, known)
+  @sights[stream] = sight_of(stamps.merged(@sights[stream].clock, known), progress)
 }
 
 // A bit for each leaf of the window at `at` that may end a run of `size` units.
 pub inline fn Outlook.candidates(self, view: View, at: Column, size: Units) -> u32 {
+  @candidates_by(view, at, size, @sights[view].progress)
+}
+
+// The same, once the view's progress is `now`.
+pub inline fn Outlook.candidates_by(self, view: View, at: Column, size: Units, now: Units) -> u32 {
   (longest, expiry) = (@cells(longest_row(view), at), @cells(expiry_row(view), at))
-  now = @sights[view].progress
   masks.bitmask_x32(k => (longest[k] >= size) | (expiry[k] <= now))
 }
 

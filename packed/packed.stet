@@ -10,6 +10,7 @@ import ../snapshots { Snapshot }
 import ../timeline { Event, Timeline }
 import ./leaves { Leaf, Units, max_units }
 import ./order { Order }
+import ./outlook { View, whole_view }
 import ./pieces { Pieces }
 import ./stamps { Stamp, Stamps, Stream, max_stamp, max_streams }
 
@@ -314,7 +315,9 @@ pub fn Packed.idle_from(self, end: Size) -> Size { @run_to(@order.finished, end)
 // How far the region has to grow to have `size` bytes in a row that are safe for a stream, and to
 // have that many that are free.
 pub fn Packed.ends_for(self, stream: Stream, size: Size, end: Size) -> (Int, Int) {
-  (@end_for(@order.clock(stream), size, end), @end_for(stamps.everything, size, end))
+  at_once = @end_for(stream, @order.clock(stream), size, end)
+  if at_once == end { return (end, end) }
+  (at_once, @end_for(whole_view, stamps.everything, size, end))
 }
 
 // Removes the bytes from `idle_from(end)` on.
@@ -539,8 +542,8 @@ fn rebase_slots(edit slots: [Uses], origin: Stamps) {
   }
 }
 
-fn Packed.end_for(self, known: Stamps, size: Size, end: Size) -> Int {
-  if size <= end and @pieces.has_run(known, @units(size)) { return end }
+fn Packed.end_for(self, view: View, known: Stamps, size: Size, end: Size) -> Int {
+  if size <= end and @pieces.has_run(view, known, @units(size)) { return end }
   @run_to(known, end) + size
 }
 

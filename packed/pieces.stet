@@ -94,22 +94,30 @@ pub simd fn Pieces.take_last(edit self, start: Units, end: Units) -> Stamps {
   @take_fit(Fit { start, column, id: @outlook.id(column), is_across }, end)
 }
 
-// Whether a clock covers `size` units in a row. This has to change nothing, so it can't bring the
-// outlook up to date, and looks in each leaf.
-pub simd fn Pieces.has_run(self, known: Stamps, size: Units) -> Bool {
-  var run_start: Units = 0
-  for column in @outlook.first..@outlook.end {
+// Whether a view, whose clock is `known`, has a run of `size` units. This skips the leaves that
+// `find` would, but it has to change nothing, so it follows each run instead of recording it.
+pub simd fn Pieces.has_run(self, view: View, known: Stamps, size: Units) -> Bool {
+  now = @outlook.progress_by(view, known)
+  var column: Column = @outlook.first, run_start: Units? = none
+  while column < @outlook.end {
+    if run_start is none {
+      candidates = @outlook.candidates_by(view, column, size, now)
+      column += candidates.trailing_zeros()
+      if candidates == 0 { continue }
+    }
+
+    (low, high) = (@outlook.low(column), @outlook.low(column + 1))
     leaf = @leaf(column)
-    runs = leaf.runs(@inventory.holds, known, run_start, @outlook.low(column))
-    high = @outlook.low(column + 1)
-    var longest = i32(0)
-    run_start = high
+    runs = leaf.runs(@inventory.holds, known, run_start else @run_below(column, known, low), low)
+    var longest = i32(0), onward = high
     for k in 0..lanes {
       longest = max(longest, leaf.ends[k] - runs.starts[k])
-      run_start = min(run_start, if leaf.ends[k] == high { runs.starts[k] } else { high })
+      onward = min(onward, if leaf.ends[k] == high { runs.starts[k] } else { high })
     }
 
     if longest >= size { return true }
+    run_start = if onward < high { onward } else { none }
+    column += 1
   }
 
   false
@@ -117,16 +125,7 @@ pub simd fn Pieces.has_run(self, known: Stamps, size: Units) -> Bool {
 
 // The start of the run that a clock covers and that reaches the region's end, or else that end.
 pub simd fn Pieces.run_to(self, known: Stamps, end: Units) -> Units {
-  var reached = end
-  for column in reverse @outlook.first..@outlook.end {
-    leaf = @leaf(column)
-    low = @outlook.low(column)
-    last = leaf.count() - 1
-    if last < 0 or leaf.ends[last] != reached { break }
-    reached = leaf.runs(@inventory.holds, known, low, low).starts[last]
-  }
-
-  reached
+  @run_below(@outlook.end, known, end)
 }
 
 // Looks for `size` free units in a row, safe or not, at or after `from` if it can, and returns
@@ -254,6 +253,21 @@ simd fn Pieces.confirm_run(edit self, view: View, start: Units, last_column: Col
   }
 
   false
+}
+
+// The start of the run that a clock covers and that reaches `end` from the leaves below a column,
+// or else `end`.
+inline fn Pieces.run_below(self, above: Column, known: Stamps, end: Units) -> Units {
+  var reached = end
+  for column in reverse @outlook.first..above {
+    leaf = @leaf(column)
+    low = @outlook.low(column)
+    last = leaf.count() - 1
+    if last < 0 or leaf.ends[last] != reached { break }
+    reached = leaf.runs(@inventory.holds, known, low, low).starts[last]
+  }
+
+  reached
 }
 
 // The merged restrictions of some units, which are all free.

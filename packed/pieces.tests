@@ -68,6 +68,9 @@ test "the leaves agree with a scan of every unit" (seed: u32) {
     } else {
       size = 1 + rng.below([1, 1, 1, 2, 2, 8, 60][rng.below(7)])
       expected = model.lowest_run(clocks[stream], size, 0)
+      expect pieces.has_run(stream, clocks[stream], i32(size)) == (expected is not none)
+      expect pieces.has_run(outlook.whole_view, all, i32(size))
+        == (model.lowest_run(all, size, 0) is not none)
       taken = pieces.take_safe(stream, clocks[stream], i32(size))
       expect taken.map(((start, _)) => Int(start)) == expected
       if expected is some(start) and taken is some((_, restriction)) {
@@ -132,5 +135,5 @@ test "growing a little at a time takes just one leaf" {
     pieces.add(i32(unit), i32(unit + 1), stamps.nothing, stamps.nothing)
   }
 
-  expect pieces.leaf_count() == 1 and pieces.has_run(stamps.nothing, 1000)
+  expect pieces.leaf_count() == 1 and pieces.has_run(0, stamps.nothing, 1000)
 }

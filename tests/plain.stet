@@ -123,6 +123,7 @@ pub fn Checked.gaps(self) -> Int {
 // Returns none if the region is out of memory.
 pub fn Checked.allocate(edit self, stream: Int, asked: Int) -> ignorable Allocation? {
   size = asked.round_up(@memory.alignment)
+  _ = @capacity_for(stream, asked)
   answer: Allocation? = @memory.allocate(stream, asked) catch :out_of_memory { none }
   if @plain.lowest_run(size, 0, one => @plain.is_after(stream, one.uses)) is some(start) {
     some(:ready(block)) = answer else panic("the bytes at {start} are safe")
