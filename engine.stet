@@ -184,6 +184,8 @@ pub fn Engine.ends_for(self, stream: Int, size: Size, end: Size) -> (Int, Int) {
 
 // Moves the region's end down, from `end` to `start`, which has to be `idle_from(end)`.
 pub fn Engine.give_back(edit self, start: Size, end: Size) {
+  proved require @is_aligned(start) and @is_aligned(end)
+
   match edit self {
     :packed(fast) => fast.give_back(start, end)
     :general(slow) => slow.give_back(start, end)

@@ -203,7 +203,7 @@ pub fn General.free(edit self, start: Int, end: Int, slot: Int) {
   }
 
   claim every offset: Int, snapshot: Snapshot {
-    if @timeline.leads_to(snapshot)
+    if @timeline.agrees_with(snapshot)
         and ((old @space).is_held_up(offset, snapshot)
           or (start <= offset < end and @awaits_any(slot, snapshot))) {
       @space.is_held_up(offset, snapshot)
@@ -216,9 +216,16 @@ pub fn General.free(edit self, start: Int, end: Int, slot: Int) {
 // Adds bytes that no work can touch.
 pub fn General.grow(edit self, start: Int, end: Int) {
   proved require every offset in start..end { not @space.has(offset) }
+  claim identical(@timeline, old @timeline) and @has_slots_of(old self)
+  claim every offset: Int {
+    @space.has(offset) == ((old @space).has(offset) or start <= offset < end)
+  }
 
-  @restriction.fill(0)
-  @space.add(start, end, @restriction, @timeline)
+  claim every offset: Int, snapshot: Snapshot {
+    if (old @space).is_held_up(offset, snapshot) { @space.is_held_up(offset, snapshot) }
+  }
+
+  @space.add(start, end, List.filled(@timeline.streams, 0), @timeline)
 }
 
 // How far the region has to grow to have `size` bytes in a row that are safe for a stream, and to
@@ -229,6 +236,20 @@ pub fn General.ends_for(self, stream: Int, size: Int, end: Int) -> (Int, Int) {
 
 // Removes the bytes from `idle_from(end)` on.
 pub fn General.give_back(edit self, start: Int, end: Int) {
+  claim identical(@timeline, old @timeline) and @has_slots_of(old self)
+
+  // The bytes were free, and no longer are. Nothing held them up but finished work.
+  claim every offset in start..end { (old @space).has(offset) }
+  claim every offset: Int {
+    @space.has(offset) == ((old @space).has(offset) and not start <= offset < end)
+  }
+
+  claim every offset: Int, snapshot: Snapshot {
+    if @timeline.agrees_with(snapshot) and (old @space).is_held_up(offset, snapshot) {
+      @space.is_held_up(offset, snapshot)
+    }
+  }
+
   @restriction.fill(0)
   @space.take_run(start, end, edit @restriction)
   if not clocks.covers(@timeline.finished(), @restriction) { panic("the bytes aren't idle") }

@@ -10,7 +10,12 @@ pub spec data Work { stream: Int, number: Int, blocks: List<Block> }
 // After its first `queued` pieces of work, the stream starts no more until the event has happened.
 pub spec data Wait { stream: Int, queued: Int, event: Event }
 
-pub spec data History { streams: Int, work: List<Work>, waits: List<Wait> }
+pub spec data History {
+  streams: Int,
+  work: List<Work> = [],
+  waits: List<Wait> = [],
+  completions: List<Event> = [],
+}
 
 pub spec fn History.queued(self, stream: Int) -> Int { @work.count(work => work.stream == stream) }
 
@@ -26,31 +31,25 @@ pub spec fn History.with_wait(self, stream: Int, event: Event) -> History {
   History { ..self, waits: @waits + [Wait { stream, queued: @queued(stream), event }] }
 }
 
-// An event that has happened comes before whatever any stream queues from now on.
 pub spec fn History.with_completion(self, event: Event) -> History {
   claim every snapshot: Snapshot {
     if result.leads_to(snapshot) { @leads_to(snapshot) and snapshot.has(event) }
   }
 
-  waits = range_list(0, @streams).map(stream => Wait { stream, queued: @queued(stream), event })
-  History { ..self, waits: @waits + waits }
+  History { ..self, completions: @completions + [event] }
 }
 
-// Whether the streams could get to a snapshot without going past a wait that isn't over.
-pub spec fn History.allows(self, snapshot: Snapshot) -> Bool {
-  every wait in @waits {
+// Whether the streams could be at a snapshot, now or later. It has every event that has happened,
+// and no stream has gone past a wait that isn't over.
+pub spec fn History.leads_to(self, snapshot: Snapshot) -> Bool {
+  (every event in @completions { snapshot.has(event) }) and every wait in @waits {
     snapshot.count(wait.stream) <= wait.queued or snapshot.has(wait.event)
   }
 }
 
 // Whether they could, and the snapshot has the next work of this stream.
 pub spec fn History.lets_run(self, stream: Int, snapshot: Snapshot) -> Bool {
-  @allows(snapshot) and snapshot.count(stream) > @queued(stream)
-}
-
-// Whether they could, and the snapshot has any work that's yet to be queued.
-pub spec fn History.leads_to(self, snapshot: Snapshot) -> Bool {
-  any stream in 0..@streams { @lets_run(stream, snapshot) }
+  @leads_to(snapshot) and snapshot.count(stream) > @queued(stream)
 }
 
 pub spec fn History.has_used(self, block: Block) -> Bool {
@@ -76,10 +75,18 @@ pub spec fn History.could_overtake(self, stream: Int, block: Block) -> Bool {
   }
 }
 
+// Whether some use that a byte has had could still be running, or be yet to run. Giving it back
+// then is the other harm.
+pub spec fn History.could_touch(self, offset: Int) -> Bool {
+  any used: Block, snapshot: Snapshot {
+    used.has(offset) and @leads_to(snapshot) and @is_busy(used, snapshot)
+  }
+}
+
 // Tries the definitions above on three streams, since a slip in one could make anything look safe.
 pub proof fn only_the_right_wait_helps(used: Block, block: Block) {
   spec (first, second) = (Event { stream: 0, number: 1 }, Event { stream: 0, number: 2 })
-  spec busy = History { streams: 3, work: [], waits: [] }.with_work(0, []).with_work(0, [used])
+  spec busy = History { streams: 3 }.with_work(0, []).with_work(0, [used])
 
   require used != block and used.has(0) and block.has(0)
 
@@ -108,4 +115,22 @@ pub proof fn only_the_right_wait_helps(used: Block, block: Block) {
   prove busy.with_completion(first).lets_run(1, early)
   prove busy.with_wait(2, second).lets_run(1, early)
   prove third.lets_run(1, Snapshot { counts: [1, 1, 1] })
+}
+
+// The same for giving a byte back, which no wait is enough for.
+pub proof fn only_a_completion_helps(used: Block) {
+  spec (first, second) = (Event { stream: 0, number: 1 }, Event { stream: 0, number: 2 })
+  spec busy = History { streams: 2 }.with_work(0, []).with_work(0, [used])
+  spec waited = busy.with_wait(1, second).with_work(1, [])
+
+  require used.has(0)
+
+  claim busy.with_completion(first).could_touch(0)
+  claim waited.could_touch(0)
+  claim not busy.with_completion(second).could_touch(0)
+  claim not waited.with_completion(Event { stream: 1, number: 1 }).could_touch(0)
+
+  spec early = Snapshot { counts: [1, 0] }
+  prove busy.with_completion(first).leads_to(early) and busy.is_busy(used, early)
+  prove waited.leads_to(early) and waited.is_busy(used, early)
 }

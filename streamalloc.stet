@@ -161,6 +161,13 @@ pub unique type Allocator {
     }
   }
 
+  // No work can touch a byte that has been given back. So it's safe for every stream if it returns.
+  claim every used: Block, offset: Int, snapshot: Snapshot {
+    if @history.leads_to(snapshot) and @history.is_busy(used, snapshot) and used.has(offset) {
+      0 <= offset < @capacity - @capacity % @alignment
+    }
+  }
+
   // A new block is never taken for one that was used before.
   claim every block: Block {
     if @history.has_used(block) { block.serial < @slots.next_serial }
@@ -177,7 +184,7 @@ pub fn Allocator.new(
   claim result.id == id
   claim result.capacity == capacity and result.streams == streams and result.alignment == alignment
   claim every block: Block { not result.has(block) }
-  claim result.history.work.is_empty() and result.history.waits.is_empty()
+  claim identical(result.history, History { streams })
 
   Allocator {
     id,
@@ -186,7 +193,7 @@ pub fn Allocator.new(
     streams,
     engine: Engine(whole_units(capacity, alignment), streams, alignment),
     slots: Slots(id),
-    history: proof_only(History { streams, work: [], waits: [] }),
+    history: proof_only(History { streams }),
   }
 }
 
@@ -343,11 +350,6 @@ pub fn Allocator.wait(edit self, stream: Int, event: Event) fails Problem {
   if event.allocator != @id { fail :wrong_allocator(event.allocator) }
   if not @engine.wait(stream, event.without_id()) { fail :unknown_event(event) }
   @history = proof_only(@history.with_wait(stream, event.without_id()))
-  prove every snapshot: Snapshot {
-    if @history.leads_to(snapshot) and @engine is :general(slow) {
-      slow.timeline.leads_to(snapshot)
-    }
-  }
 }
 
 // Reports that an event has happened, and so has the work before it on its stream and all that
@@ -397,6 +399,14 @@ pub fn Allocator.shrink(edit self, capacity: Int) fails Problem {
   claim if fails { identical(self, old self) }
   claim if capacity == old @capacity { succeeds and identical(self, old self) }
   claim identical(self, Allocator { ..old self, capacity: @capacity, engine: @engine })
+
+  // No block has a byte that's given back, and every use that the byte has ever had is complete.
+  claim if succeeds {
+    every offset in capacity - capacity % @alignment..old @capacity {
+      not (old @history).could_touch(offset)
+        and every block: Block { not ((old self).has(block) and block.has(offset)) }
+    }
+  }
 
   // Whatever it gives out has this allocator's id.
   claim if fails :must_complete(events) {

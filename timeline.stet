@@ -46,19 +46,14 @@ pub spec fn Timeline.has_moved_on(self, stream: Int, snapshot: Snapshot) -> Bool
   snapshot.count(stream) > @queued(stream)
 }
 
-// Whether a snapshot has any work that's yet to be queued. The others can't matter any more.
-pub spec fn Timeline.is_before(self, snapshot: Snapshot) -> Bool {
-  any stream in 0..@streams { @has_moved_on(stream, snapshot) }
-}
-
 pub spec fn Timeline.is_finished_in(self, snapshot: Snapshot) -> Bool {
   every lane in 0..@streams { @count(@streams, lane) <= snapshot.count(lane) }
 }
 
-// Whether the snapshot bears out every clock: if it has some work, it has all that this comes
-// after.
+// Whether the snapshot bears out every clock: it has the finished work, and if it has some other
+// work, it has all that this comes after.
 pub spec fn Timeline.agrees_with(self, snapshot: Snapshot) -> Bool {
-  every stream in 0..@streams {
+  @is_finished_in(snapshot) and every stream in 0..@streams {
     (if @has_moved_on(stream, snapshot) {
       every lane in 0..@streams { @count(stream, lane) <= snapshot.count(lane) }
     })
@@ -66,12 +61,6 @@ pub spec fn Timeline.agrees_with(self, snapshot: Snapshot) -> Bool {
         if epoch.first <= snapshot.count(stream) { snapshot.covers(epoch.clock) }
       }
   }
-}
-
-pub spec fn Timeline.leads_to(self, snapshot: Snapshot) -> Bool {
-  claim if result { @is_finished_in(snapshot) }
-
-  @is_before(snapshot) and @agrees_with(snapshot)
 }
 
 pub fn Timeline.new(streams: Size) -> Timeline {

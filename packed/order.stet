@@ -68,28 +68,20 @@ pub spec fn Order.is_within(self, clock: Stamps, snapshot: Snapshot) -> Bool {
   every lane in 0..@streams { @number(lane, clock[lane]) <= snapshot.count(lane) }
 }
 
-// These five mean what a Timeline's do.
+// These three mean what a Timeline's do.
 pub spec fn Order.queued(self, stream: Stream) -> Int { @number(stream, @known[stream][stream]) }
 
 pub spec fn Order.has_moved_on(self, stream: Stream, snapshot: Snapshot) -> Bool {
   snapshot.count(stream) > @queued(stream)
 }
 
-pub spec fn Order.is_before(self, snapshot: Snapshot) -> Bool {
-  any stream in 0..@streams { @has_moved_on(stream, snapshot) }
-}
-
 pub spec fn Order.agrees_with(self, snapshot: Snapshot) -> Bool {
-  every stream in 0..@streams {
+  @is_within(@finished, snapshot) and every stream in 0..@streams {
     (if @has_moved_on(stream, snapshot) { @is_within(@known[stream], snapshot) })
       and every epoch in @epochs[stream] {
         if @number(stream, epoch[stream]) <= snapshot.count(stream) { @is_within(epoch, snapshot) }
       }
   }
-}
-
-pub spec fn Order.leads_to(self, snapshot: Snapshot) -> Bool {
-  @is_before(snapshot) and @agrees_with(snapshot)
 }
 
 pub spec fn Order.has_run(self, stamp: Stamp, snapshot: Snapshot) -> Bool {
@@ -213,7 +205,19 @@ pub simd fn Order.complete(edit self, stamp: Stamp) {
   }
 
   finished = stamps.merged(@drop_epochs(stamps.stream_of(stamp), stamp), stamps.only(stamp))
-  for stream in 0..max_streams { @known[stream] = stamps.merged(@known[stream], finished) }
+  for stream in 0..max_streams {
+    invariant every row in 0..max_streams, lane in 0..max_streams {
+      @known[row][lane]
+        == if row < stream {
+          max((old @known)[row][lane], finished[lane])
+        } else {
+          (old @known)[row][lane]
+        }
+    }
+
+    @known[stream] = stamps.merged(@known[stream], finished)
+  }
+
   @finished = stamps.merged(@finished, finished)
 }
 
@@ -246,7 +250,7 @@ pub fn Order.rebase(edit self) -> Stamps {
   }
 
   claim every snapshot: Snapshot {
-    if (old self).leads_to(snapshot) {
+    if (old self).agrees_with(snapshot) {
       @agrees_with(snapshot) and (old self).is_within(result, snapshot)
     }
   }
@@ -266,9 +270,7 @@ fn Order.count_from(edit self, origin: Stamps) {
   }
 
   claim every snapshot: Snapshot {
-    if (old self).agrees_with(snapshot) and (old self).is_within(origin, snapshot) {
-      @agrees_with(snapshot)
-    }
+    if (old self).agrees_with(snapshot) { @agrees_with(snapshot) }
   }
 
   rebase_known(edit @known, @streams, origin)

@@ -90,14 +90,14 @@ pub spec fn Packed.keeps_slot(self, before: Packed, slot: Int, snapshot: Snapsho
     and if before.awaits_any(slot, snapshot) { @awaits_any(slot, snapshot) }
 }
 
-// Whether this has the same free bytes as before, and the same clocks and restrictions as far as
-// work that's yet to be queued can tell.
+// Whether this has the same free bytes as before, and the same clocks and restrictions apart from
+// finished work.
 pub spec fn Packed.keeps(self, before: Packed) -> Bool {
   @alignment == before.alignment
     and @order.streams == before.order.streams
     and (every offset: Int { @is_free(offset) == before.is_free(offset) })
     and every snapshot: Snapshot {
-      if before.order.agrees_with(snapshot) and @order.is_before(snapshot) {
+      if before.order.agrees_with(snapshot) {
         @order.agrees_with(snapshot)
           and (every slot: Int { @keeps_slot(before, slot, snapshot) })
           and every offset: Int {
@@ -222,7 +222,7 @@ pub simd fn Packed.use(edit self, stream: Stream, count: Int, slot_of: fn(Int) -
     every index in 0..count, snapshot: Snapshot {
       if before.order.agrees_with(snapshot) {
         if number > snapshot.count(stream) {
-          @awaits_any(slot_of(index), snapshot) or not @order.is_before(snapshot)
+          @awaits_any(slot_of(index), snapshot)
         } else {
           not before.awaits_earlier(slot_of(index), snapshot)
         }
@@ -322,6 +322,24 @@ pub fn Packed.ends_for(self, stream: Stream, size: Size, end: Size) -> (Int, Int
 
 // Removes the bytes from `idle_from(end)` on.
 pub fn Packed.give_back(edit self, start: Size, end: Size) {
+  spec before = old self
+  proved require start % @alignment == 0 and end % @alignment == 0
+  claim identical(self, Packed { ..before, pieces: @pieces })
+
+  // The bytes were free, and no longer are. Nothing held them up but finished work.
+  claim every offset in start..end { before.is_free(offset) }
+  claim every offset: Int {
+    @is_free(offset) == (before.is_free(offset) and not start <= offset < end)
+  }
+
+  claim every offset: Int, snapshot: Snapshot {
+    if @order.agrees_with(snapshot) and before.is_held_up(offset, snapshot) {
+      @is_held_up(offset, snapshot)
+    }
+  }
+
+  proof units_keep_order(@units(start), @alignment)
+  proof units_keep_order(@units(end), @alignment)
   restriction = @pieces.take_last(@units(start), @units(end))
   if not stamps.covers(@order.finished, restriction) { panic("the bytes aren't idle") }
 }
@@ -345,7 +363,7 @@ inline fn Packed.add(edit self, start: Size, end: Size, uses: Stamps) {
   }
 
   claim every offset: Int, snapshot: Snapshot {
-    if @order.leads_to(snapshot)
+    if @order.agrees_with(snapshot)
         and (before.is_held_up(offset, snapshot)
           or (start <= offset < end and not @order.is_within(uses, snapshot))) {
       @is_held_up(offset, snapshot)
@@ -375,7 +393,7 @@ pub inline fn Packed.wait(edit self, stream: Stream, event: Event) -> Bool {
 // Returns false, and changes nothing, if the event hasn't been queued.
 pub inline fn Packed.complete(edit self, event: Event) -> Bool {
   claim every snapshot: Snapshot {
-    if (old @order).leads_to(snapshot) and snapshot.has(event) { @order.agrees_with(snapshot) }
+    if (old @order).agrees_with(snapshot) and snapshot.has(event) { @order.agrees_with(snapshot) }
   }
 
   @order.complete(@order.stamp(event) else return false)
@@ -395,7 +413,7 @@ pub fn Packed.widened(self) -> General {
 
   claim every offset: Int { result.space.has(offset) == @is_free(offset) }
   claim every offset: Int, snapshot: Snapshot {
-    if @is_held_up(offset, snapshot) and result.timeline.leads_to(snapshot) {
+    if @is_held_up(offset, snapshot) and result.timeline.agrees_with(snapshot) {
       result.space.is_held_up(offset, snapshot)
     }
   }
@@ -514,7 +532,7 @@ fn Packed.rebase(edit self) {
   @pieces.rebase(origin)
   rebase_slots(edit @slots, origin)
   prove every snapshot: Snapshot {
-    if before.order.leads_to(snapshot) { before.order.is_within(origin, snapshot) }
+    if before.order.agrees_with(snapshot) { before.order.is_within(origin, snapshot) }
   }
 
   prove every stamp: Stamp, snapshot: Snapshot {
@@ -548,6 +566,8 @@ fn Packed.end_for(self, view: View, known: Stamps, size: Size, end: Size) -> Int
 }
 
 fn Packed.run_to(self, known: Stamps, end: Size) -> Size {
+  claim result % @alignment == 0
+
   Int(@pieces.run_to(known, @units(end))) * @alignment
 }
 
