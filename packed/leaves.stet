@@ -304,7 +304,6 @@ inline fn Leaf.close_up(edit self, start: Units, end: Units) {
     moved.holds[k] = if sources[k] < lanes { moved.holds[k] } else { 0 }
   }
 
-  prove every k in 0..first { moved.is_copy(k, before, k) }
   prove every k in 0..lanes, j in 0..k { moved.ends[j] <= moved.starts[k] }
   self = moved
 }

@@ -338,7 +338,6 @@ pub fn Packed.give_back(edit self, start: Size, end: Size) {
     }
   }
 
-  proof units_keep_order(@units(start), @alignment)
   proof units_keep_order(@units(end), @alignment)
   restriction = @pieces.take_last(@units(start), @units(end))
   if not stamps.covers(@order.finished, restriction) { panic("the bytes aren't idle") }
@@ -371,8 +370,8 @@ inline fn Packed.add(edit self, start: Size, end: Size, uses: Stamps) {
   }
 
   proof units_keep_order(@units(start), @alignment)
-  proof units_keep_order(@units(end), @alignment)
   prove every unit in @units(start)..@units(end) { not @pieces.inventory.has(unit) } by {
+    // If a unit were free, its first byte would be.
     prove unit_of(unit * @alignment, @alignment) == unit
     prove start <= unit * @alignment < end
     prove not @is_free(unit * @alignment)
@@ -422,10 +421,7 @@ pub fn Packed.widened(self) -> General {
 
   timeline = @order.widened()
   var general = General.resume(timeline, @widened_space(timeline))
-  spec resumed = general
   for slot, uses in @slots {
-    invariant identical(general.timeline, resumed.timeline)
-      and identical(general.space, resumed.space)
     invariant every done in 0..slot { @has_passed_on(done, general) }
 
     general.set_uses(slot, @order.numbers(uses.earlier), @order.numbers(uses.latest))
