@@ -47,6 +47,11 @@ fn run_job(edit rng: random.Rng) {
       if trial.allocate(stream, 1) is :ready(again) { trial.free(again) }
     })
 
+    check_time(edit memory, trial => {
+      trial.shrink(0) catch :must_complete(_) {}
+      trial.grow(trial.capacity_for(stream, 1).after_wait)
+    })
+
     if rng.below(2) == 0 {
       check_time(edit memory, trial => trial.wait(stream, event))
     } else {
