@@ -44,18 +44,72 @@ demo/main.stet is a longer program, with a pipeline of two streams.
 | Call | What it does |
 |-|-|
 | `Allocator(capacity, streams, alignment = 1, id = 0)` | Makes an allocator whose streams are numbered from 0. Offsets and sizes are multiples of the alignment. The `id` is any integer, and can be read back. |
-| `allocate(stream, size)` | Returns `:ready(block)` if enough free bytes in a row are safe for the stream, and otherwise `:wait_for(events)`. Wait for those or complete them, and ask again. It fails with `:out_of_memory` if no wait could help. |
+| `allocate(stream, size)` | Returns `:ready(block)` if enough free bytes in a row are safe for the stream, and otherwise `:wait_for(events)`. Wait for those or complete them, and ask again. It fails with `:out_of_memory` if no wait could help, and never grows the region itself. |
 | `use(stream, blocks)` | Reports one piece of work, and returns the `Event` of its end. With no blocks, it just marks a point in the stream. |
 | `free(block)` | Gives a block back. Report all of its uses first. |
 | `wait(stream, event)` | Reports that the stream's later work starts only after the event. |
 | `complete(event)` | Reports that the event has happened, and so has all that it came after. |
-| `has(block)`, `allocated_bytes` | Say whether a block is still allocated here, and how many bytes are. |
+| `grow(capacity)`, `shrink(capacity)` | Make the region exactly that large. Blocks never move. |
+| `capacity_for(stream, size)`, `smallest_capacity()` | Say how far to grow for a request, and how far `shrink` could go now. |
+| `has(block)`, `allocated_bytes`, `capacity` | Say whether a block is still allocated here, how many bytes are, and how large the region is now. |
 | `duplicate()` | Returns a copy with the same id, blocks and answers, for trying calls on. Calls on either leave the other alone. |
 
 - A block may be used on any stream. But if that stream could overtake the uses that the bytes had before they were allocated, `use` fails with `:must_wait(events)`. Ordering your own uses of one block, such as a write and then a read, is up to you.
 - A freed block, an unknown stream, an event that wasn't queued, a block or event with another allocator's id, or a size below 1 fails with a `Problem`, and changes nothing. If several things are wrong, an unknown stream comes first, then the first block in the list that's foreign or freed, and a needed wait last.
 - An allocator can be moved, stored and edited in place, but a program that copies one without `duplicate()` doesn't compile. Only one of an allocator and its duplicate may drive a device, since both hand out the same bytes.
-- Report completions now and then. Until you do, the allocator may keep a word for each piece of work and a clock for each wait.
+- Report completions now and then. Until you do, the allocator may keep a word for each piece of work and a clock for each wait, and it may get slower (see Speed).
+
+## Growing and shrinking
+Map memory before you grow, and unmap it after you shrink. This pool starts empty, grows in 2 MiB pages, and gives pages back.
+
+```stet
+import gpu/streamalloc { Allocator, Block }
+
+const page = 2 << 20
+
+// Grows whenever no block is safe, so no stream ever has to wait.
+fn allocate(edit pool: Allocator, stream: Int, size: Int) -> Block {
+  needed = pool.capacity_for(stream, size).at_once.round_up(page)
+  for number in pool.capacity / page..needed / page { Console.print("map page {number}") }
+  pool.grow(needed)
+  :ready(block) = pool.allocate(stream, size) else panic("the pool has grown enough")
+  block
+}
+
+fn give_back(edit pool: Allocator) {
+  mapped = pool.capacity
+  pool.shrink(pool.smallest_capacity().round_up(page))
+  for number in pool.capacity / page..mapped / page { Console.print("unmap page {number}") }
+  Console.print("the pool has {pool.capacity >> 20} MiB")
+}
+
+fn main() {
+  var pool = Allocator(0, streams: 2, alignment: 256)
+  weights = allocate(edit pool, 0, 1 << 20)
+  scratch = allocate(edit pool, 1, 4 << 20)
+  done = pool.use(1, [weights, scratch])
+  pool.free(scratch)
+  give_back(edit pool)  // The work may still be running.
+  pool.complete(done)
+  give_back(edit pool)
+}
+```
+```text
+map page 0
+map page 1
+map page 2
+the pool has 6 MiB
+unmap page 1
+unmap page 2
+the pool has 2 MiB
+```
+- New bytes are safe for every stream. They join any free bytes at the old end, which keep their restrictions. `grow` fails with `:bad_capacity(capacity)` below the present capacity or above 2^56.
+- `shrink` gives back the bytes above the new end, and counts a unit of the alignment that it cuts among them. It fails with the first of these that applies, and then changes nothing:
+  1. `:bad_capacity(capacity)`, if that's negative or above the present one.
+  2. `:still_allocated(end)`, if a block reaches past the new end. It holds where the highest block ends.
+  3. `:must_complete(events)`, if a use of those bytes isn't known to be complete. These are the fewest of those uses that finish them all, in order of stream. Report them to `complete` once they've happened, and the same call succeeds.
+- **A wait is never enough for a shrink,** even if every stream has waited or there's only one. Whoever gets the bytes next is on none of the streams.
+- `capacity_for` returns `Capacities { at_once, after_wait }`. These are the smallest capacities at which the request would get a block, and either a block or a wait, and neither is below the present one. It refuses a bad stream or size as `allocate` does, and fails with `:out_of_memory` if `at_once` would pass 2^56.
 
 ## Several devices
 Give each device's allocator a different `id`. Every block and event has its allocator's id, as `allocator`. If that's another's, `free`, `use`, `wait` and `complete` fail with `:wrong_allocator(id)`, which holds the id of what you passed in, and `has` is false.
@@ -96,7 +150,7 @@ The *packed* engine is the fast one. It's for up to 8 streams and fewer than 2^3
 | outlook.stet | What each stream last saw in each leaf, and when that could change |
 | pieces.stet | The row of leaves, and the search for the lowest safe run |
 
-The *general* engine does everything else. It also takes over, for good, if there come to be more than 2,048 leaves, which is typically 20,000 free pieces, if a stream gets about 8 million pieces of work ahead of what's known to be complete, or if searches keep going through many leaves in vain. The call that hands over copies the state, so it's slower than the rest.
+The *general* engine does everything else. It also takes over, for good, if the region grows too large for the packed one, if there come to be more than 2,048 leaves, which is typically 20,000 free pieces, if a stream gets about 8 million pieces of work ahead of what's known to be complete, or if searches keep going through many leaves in vain. The call that hands over copies the state, so it's slower than the rest.
 
 | File | Its job |
 |-|-|
@@ -124,44 +178,54 @@ These are rough times from one core of a shared server with AVX-512. With only A
 | Pass a buffer round 64 streams that all hold it up, and round 600 | general | 16 µs, 1.2 ms |
 | Find a wait for a small block among a million held-up pieces | general | 0.9 µs |
 | Find a wait for one block that spans all million of them | general | 50 ms |
+| Run out of memory, grow, use a block and shrink again, above a million blocks | packed | 0.3 µs |
+| The same with 15,000 gaps among them | packed | 2.4 µs |
+| The same with 500,000 gaps | general | 1.3 µs |
 
 The training job's whole process peaks at about 1.4 MB. The general engine also needs 16 bytes for each pair of streams, which is 16 MB for a thousand.
 
 The packed engine's search skims a summary of 32 leaves at a time, and in the training job looks inside about three. The general engine's goes down a tree that's no deeper than an offset has bits. Beyond that, a call takes time for each piece that it spans, or that the work it reports was holding up. That time grows with the number of streams, and with its square if they all hold up the piece. A request that gets a wait pays for its pieces every time, so report all of the wait's events before you ask again.
 
+Resizing takes no time for each byte or allocated block, and can be repeated without piling up memory. A shrink takes time for each free piece that it would give back, whether or not it's refused. In the packed engine, `shrink` and `smallest_capacity` also go through the leaves of the free bytes at the region's end. And `capacity_for`, which changes nothing, looks again in each leaf that has changed since `allocate` last searched it. With 2,000 leaves, that can take 60 µs.
+
+**A job that never reports completions may get slower.** Work that every stream has waited for, which with one stream is all of it, still has to be remembered in case of a shrink. So free pieces stay apart, and the general engine takes over after about 16 million pieces of work on a stream. One stream that kept replacing 1,000 blocks then went from 0.15 µs to 0.8 µs for each, and had 300 MB after 30 million. Completing each stream's work now and then prevents that.
+
 ## What's proved, checked and tested
 The numbers are those of the rules in NOTES.md.
 
-**Proved,** of the allocator's own calls, in any order, with either engine and across a handover:
-- No use of a byte is forgotten while a stream could still overtake it. That holds when free blocks are merged (5), and when a clock is shortened, a leaf is tidied or the stamps are counted afresh.
+**Proved,** of the allocator's own calls, in any order, at each capacity, with either engine and across a handover:
+- No use of a byte is forgotten until it's complete. That holds when free blocks are merged (5), when the region is resized (10), and when a clock is shortened, a leaf is tidied or the stamps are counted afresh.
 - `use` accepts work only if it's sure to run after every use that its bytes had as part of other blocks (1).
 - If `allocate` returns a block, the stream is sure to run after every use that its bytes have ever had (1). This rests on the first check below.
 - No two allocated blocks share a byte, each is inside the region, and each byte of the region's whole units is either free or in a block (2). This rests on the second check below.
+- If `shrink` succeeds, no block has a byte that it gives back, and every use that those bytes have ever had is complete (9). This rests on the first two checks below.
+- `grow` and `shrink` refuse exactly the capacities that are out of range as `:bad_capacity`, and `grow` refuses nothing else. If they succeed, the region is exactly that large and the blocks are as they were. No other call changes the capacity, and passing the present one changes nothing.
+- `capacity_for` refuses a bad stream or size, and neither of its figures is below the present capacity.
 - A block has at least the size that was asked for, and less than one unit more. It stays allocated until it's freed.
 - `free` accepts exactly the allocated blocks, and `wait` and `complete` exactly the streams that exist and the events that this allocator has queued.
 - A block or an event with another id is always refused, and `has` is false for such a block (7). If several things are wrong, the problem is the first in the order given above.
 - Every block and event that an allocator gives out has its id, which never changes. Nothing with that id is refused as foreign (8).
 - A duplicate starts out identical to its original.
-- A `use`, `free`, `wait` or `complete` that fails changes nothing. An `allocate` that fails or offers a wait leaves the blocks as they were (6).
+- A `use`, `free`, `wait`, `complete`, `grow` or `shrink` that fails changes nothing. An `allocate` that fails or offers a wait leaves the blocks as they were (6).
 
-The claims are in streamalloc.stet. What "sure to run after" means is in history.stet and snapshots.stet, which go by the work, waits and completions that you reported, and not by an engine's clocks.
+The claims are in streamalloc.stet. What "sure to run after" and "complete" mean is in history.stet and snapshots.stet, which go by the work, waits and completions that you reported, and not by an engine's clocks.
 
 **Where the proofs stop:**
 - They take your reports as true, and any block or event with this allocator's id as its own.
 - They're about calls that return, and don't rule out a panic or an endless loop.
-- They leave out the searches, and don't say that `allocate` or `use` ever succeeds. An allocator that waited needlessly, or never found some free bytes, would meet them.
+- They leave out the searches, and don't say that `allocate` or `use` ever succeeds, or that `shrink` ever gives a byte back. An allocator that waited needlessly, or never found some free bytes, would meet them.
 
 **Checked on every call,** with a panic if it fails:
-- The bytes that a search found are safe for the stream. This compares the stream's clock with their restrictions, which are proved to have left nothing out.
+- The bytes that a search found are safe for the stream, or for a shrink, have no unfinished work. This compares the stream's clock, or that of the finished work, with their restrictions, which are proved to have left nothing out.
 - Those bytes are all free. The general engine also checks that the pieces it joins touch, and that the work it drops from a restriction has finished.
 - Indexes and sums that aren't proved are in range.
 
-**Only tested:** that a safe block is found whenever there is one (3), and that it's the lowest. That a wait is enough (4), is for the right stretch and names no needless event. That `use` and `allocate` refuse only what they have to. That an `allocate` which gives no block changes no later answer (6). Also `allocated_bytes`, the alignment of the general engine's blocks, and that no call panics or runs forever.
-- tests/model.tests compares random calls with a plain version that keeps a set of uses for each byte, in up to 48 bytes and with up to 20 streams at work.
-- tests/plain.tests compares every answer with a plain list of stretches, on up to 70 streams and in regions on both sides of the packed engine's largest.
-- test/full_size.sh does the same at the packed engine's real limits. It has hundreds of leaves, runs out of stamps, and hands over both for unfinished work and for too many leaves.
+**Only tested:** that a safe block is found whenever there is one (3), and that it's the lowest. That a wait is enough (4), is for the right stretch and names no needless event. That `use` and `allocate` refuse only what they have to. That an `allocate` which gives no block changes no later answer (6). That `shrink` refuses only what it has to, and names the right end or events (11). That the figures of `smallest_capacity` and `capacity_for` are right (12). That new bytes are safe at once. Also `allocated_bytes`, the alignment of the general engine's blocks, and that no call panics or runs forever.
+- tests/model.tests compares random calls, including resizes, with a plain version that keeps a set of uses for each byte, in up to 48 bytes and with up to 20 streams at work.
+- tests/plain.tests compares every answer with a plain list of stretches, on up to 70 streams and in regions on both sides of the packed engine's largest, or that grow past it.
+- test/full_size.sh does the same at the packed engine's real limits. It has hundreds of leaves, grows and shrinks, runs out of stamps, and hands over both for unfinished work and for too many leaves.
 - packed/packed.tests checks that the two engines give the same answer to each of many random calls, including after a handover. test/training.sh checks the training job's answers against those that the general engine gave.
-- tests/device.tests runs up to 13 streams at once on a simulated device, at different speeds, and checks that no work finds its bytes reused and that the waits never deadlock.
+- tests/device.tests runs up to 13 streams at once on a simulated device, at different speeds, and checks that no work finds its bytes reused or given back, and that the waits never deadlock.
 - tests/two_devices.tests gives two allocators the same random calls, and checks that one refuses each of the other's blocks and events, with no change to its later answers.
 - test/copies.sh checks that nine ways to copy an allocator don't compile, and test/readme.sh runs this page's examples.
-- test/scale.sh runs the benchmark's loads of a million blocks. test/many_streams.sh times single calls on a piece that up to a thousand streams hold up.
+- test/scale.sh runs the benchmark's loads of a million blocks, with and without resizing. test/many_streams.sh times single calls on a piece that up to a thousand streams hold up.

@@ -3,7 +3,8 @@
 // that's sure to run after that work.
 //
 // The allocator deals in offsets, and never touches the bytes or runs any work. It knows only what
-// the caller reports with `use`, `free`, `wait` and `complete`.
+// the caller reports with `use`, `free`, `wait` and `complete`. The region's end moves only when
+// the caller says so, with `grow` and `shrink`.
 
 pub module
 
@@ -216,7 +217,8 @@ pub fn Allocator.duplicate(self) -> Allocator {
 }
 
 // Finds at least `size` bytes for a stream: the lowest that are safe for it, or else a wait. A wait
-// reserves nothing. If no wait could help until more is freed, this fails with `:out_of_memory`.
+// reserves nothing. If no wait could help until more is freed or the region grows, this fails with
+// `:out_of_memory`.
 pub fn Allocator.allocate(edit self, stream: Int, size: Int) -> Allocation fails Problem {
   // A block is large enough and new, and the others stay allocated.
   claim if succeeds and result is :ready(block) {
