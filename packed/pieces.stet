@@ -12,7 +12,7 @@ import ./stamps { Stamp, Stamps, Stream, max_stamp }
 const roomy = 12
 
 // A leaf with no more pieces than this is joined to a neighbor, if they'd still be roomy.
-const sparse = 3
+const sparse = 5
 
 // A search that looks in this many leaves in vain takes about as long as a tree's would.
 const fair_misses = 32
