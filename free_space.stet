@@ -181,6 +181,11 @@ pub fn FreeSpace.end_for(self, view: Size, size: Int, end: Int) -> Int {
   if @tree.find(view, size) is none { @tree.run_to(view, end) + size } else { end }
 }
 
+// Where the free bytes after a block end, or `limit` if they reach it. The block ends at `start`.
+pub fn FreeSpace.free_to(self, start: Int, limit: Int) -> Int {
+  min(@tree.run_from(@streams, start), limit)
+}
+
 // Where the free bytes at the region's end start.
 pub fn FreeSpace.free_from(self, end: Int) -> Int { @tree.run_to(@streams, end) }
 

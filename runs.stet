@@ -217,6 +217,26 @@ pub fn RunTree.run_to(self, view: Size, end: Int) -> Int {
   if @nodes[all].end == end { end - @group(all, view).tail[view % lanes] } else { end }
 }
 
+// The end of the view's run that starts at `start`, or else `start`. No piece may cross it.
+pub fn RunTree.run_from(self, view: Size, start: Int) -> Int {
+  var id = @leaf_after(start)
+  if @nodes[id].start != start { return start }
+
+  var reached = start + @longest(id, view)
+  while id != @root {
+    parent = @nodes[id].parent
+    [low, high] = @nodes[parent].children
+    if id == low {
+      if @nodes[high].start != reached { break }
+      reached += @group(high, view).head[view % lanes]
+    }
+
+    id = parent
+  }
+
+  reached
+}
+
 fn RunTree.find_under(self, top: NodeId, view: Size, size: Int) -> Int? {
   if @longest(top, view) < size { return none }
   var id = top

@@ -40,6 +40,11 @@ test "the tree agrees with a scan of every byte" (seed: u32) {
       expect tree.find_from(view, size, from) == scan(bytes, view, size, from)
       closed = bytes.find_last_where(byte => not (byte is some(held) and held.is_open[view]))
       expect tree.run_to(view, capacity) == (closed else -1) + 1
+
+      start = piece_in(bytes, from).map(piece => tree.start(piece)) else from
+      var end = start
+      while scan(bytes, view, 1, end) == end { end += 1 }
+      expect tree.run_from(view, start) == end
     }
   }
 }

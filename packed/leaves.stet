@@ -196,6 +196,16 @@ pub inline fn Leaf.has_run(self, start: Units, end: Units) -> Bool {
   firsts != 0 and gaps == 0 and start < end
 }
 
+// The end of the touching pieces that start at `start`, or else `start`.
+pub inline fn Leaf.free_to(self, start: Units) -> Units {
+  var reached = start
+  for k in 0..lanes {
+    if @starts[k] == reached { reached = @ends[k] }
+  }
+
+  reached
+}
+
 // The merged restrictions of the pieces that overlap `start..end`, of which there must be one.
 pub inline fn Leaf.restriction(self, table: Holds, start: Units, end: Units) -> Stamps {
   claim stamps.is_clock(result)

@@ -306,6 +306,11 @@ pub fn Packed.grow(edit self, start: Size, end: Size) {
   @add(start, end, stamps.nothing)
 }
 
+// Where the free bytes after a block end, or `limit` if they reach it. The block ends at `start`.
+pub fn Packed.free_to(self, start: Size, limit: Size) -> Size {
+  Int(@pieces.free_to(@units(start), @units(limit))) * @alignment
+}
+
 // Where the free bytes at the region's end start.
 pub fn Packed.free_from(self, end: Size) -> Size { @run_to(stamps.everything, end) }
 

@@ -45,6 +45,8 @@ fn Pair.step(edit self, edit rng: random.Rng, is_draining: Bool, waits: Int, com
     @use(stream, rng.sample(@held, min(rng.below(5), @held.size)).map(held => held.slot))
   } else if choice < (if is_draining { 18 } else { 10 }) and @held.size > 0 {
     Held { start, end, slot } = @held.swap_remove(rng.below(@held.size))
+    limit = end + @alignment * rng.below(200)
+    expect @fast.free_to(end, limit) == @plain.space.free_to(end, limit)
     @fast.free(start, end, slot)
     @plain.free(start, end, slot)
   } else if choice < 20 {
@@ -64,7 +66,8 @@ test "it gives the general engine's answers" (seed: u32) {
   (streams, alignment) = (1 + rng.below(max_streams), 1 + rng.below(4))
   capacity = alignment * 100 + rng.below(alignment * 300)
   fast = Packed(capacity, streams, alignment) else panic("it should fit")
-  var pair = Pair { streams, alignment, fast, plain: General(capacity, streams) }
+  whole_units = capacity - capacity % alignment
+  var pair = Pair { streams, alignment, fast, plain: General(whole_units, streams) }
   (waits, completions) = (rng.below(5), rng.below(2))
 
   // In half of the runs, the general engine is replaced by one that takes over from the packed one.

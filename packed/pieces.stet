@@ -128,6 +128,17 @@ pub simd fn Pieces.run_to(self, known: Stamps, end: Units) -> Units {
   @run_below(@outlook.end, known, end)
 }
 
+// Where the free units after a block end, or `limit` if they reach it. The block ends at `start`.
+pub simd fn Pieces.free_to(self, start: Units, limit: Units) -> Units {
+  var reached = start, column = @outlook.column_at(start)
+  while @outlook.low(column) <= reached < limit {
+    reached = @leaf(column).free_to(reached)
+    column += 1
+  }
+
+  min(reached, limit)
+}
+
 // Looks for `size` free units in a row, safe or not, at or after `from` if it can, and returns
 // their merged restrictions.
 pub simd fn Pieces.restriction_of_run(edit self, size: Units, from: Units) -> Stamps? {

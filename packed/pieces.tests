@@ -62,6 +62,10 @@ test "the leaves agree with a scan of every unit" (seed: u32) {
       clocks[stream][lane] = i32(Int(clocks[stream][lane]) / 8 * 8 + 8 * rng.between(1, 3) + lane)
     } else if blocks.size > 0 and rng.below(10) < [1, 8][round / 150 % 2] {
       (start, size) = blocks.swap_remove(rng.below(blocks.size))
+      (end, limit) = (start + size, rng.between(start + size, capacity))
+      free_units = model.units[end..limit].find_where(unit => unit is none) else limit - end
+      expect pieces.free_to(i32(end), i32(limit)) == end + free_units
+
       uses = any_uses(least, edit rng)
       pieces.add(i32(start), i32(start + size), uses, least)
       model.units[start..start + size].fill(uses)
