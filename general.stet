@@ -134,6 +134,15 @@ pub fn General.take_safe(edit self, stream: Int, size: Int, slot: Int) -> Int? {
   offset
 }
 
+// Adds the free bytes right after a slot's block to it. They needn't be safe for any stream, since
+// their uses join the block's earlier ones, which `use` looks at.
+pub fn General.extend(edit self, start: Int, end: Int, slot: Int) {
+  @restriction.fill(0)
+  @space.take_run(start, end, edit @restriction)
+  @earlier_uses.merge_into(slot, @restriction)
+  @all_uses.merge_into(slot, @restriction)
+}
+
 // The events that would make `size` free bytes safe for a stream, at or after `from` if it can.
 pub fn General.wait_for_run(self, stream: Int, size: Int, from: Int) -> List<Event>? {
   @timeline.missing(stream, try @space.restriction_of_run(size, from))

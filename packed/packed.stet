@@ -197,6 +197,17 @@ pub simd fn Packed.take_safe(edit self, stream: Stream, size: Size, slot: Int) -
   Int(start) * @alignment
 }
 
+// Adds the free bytes right after a slot's block to it. They needn't be safe for any stream, since
+// their uses join the block's earlier ones, which `use` looks at.
+pub fn Packed.extend(edit self, start: Size, end: Size, slot: Int) {
+  restriction = @pieces.take_after(@units(start), @units(end))
+  edit uses = @slots[slot]
+  uses = Uses {
+    earlier: stamps.merged(uses.earlier, restriction),
+    latest: stamps.merged(uses.latest, restriction),
+  }
+}
+
 // The events that would make `size` free bytes safe for a stream, at or after `from` if it can.
 pub fn Packed.wait_for_run(edit self, stream: Stream, size: Size, from: Size) -> List<Event>? {
   claim @keeps(old self) and identical(@order, old @order)

@@ -34,11 +34,26 @@ fn Pair.use(edit self, stream: Int, slots: [Int]) {
   if answer is some(number) { @events.push(Event { stream, number }) }
 }
 
+fn Pair.extend(edit self, index: Int, added: Int) {
+  Held { end, slot, .. } = @held[index]
+  reached = @plain.space.free_to(end, end + added)
+  expect @fast.free_to(end, end + added) == reached
+  if reached == end { return }
+
+  @fast.extend(end, reached, slot)
+  @plain.extend(end, reached, slot)
+  @held[index].end = reached
+}
+
 fn Pair.complete(edit self, event: Event) {
   expect @fast.complete(event) and @plain.complete(event)
 }
 
 fn Pair.step(edit self, edit rng: random.Rng, is_draining: Bool, waits: Int, completions: Int) {
+  if @held.size > 0 and rng.below(10) == 0 {
+    @extend(rng.below(@held.size), @alignment * (1 + rng.below([1, 2, 4, 40][rng.below(4)])))
+  }
+
   stream = rng.below(@streams)
   choice = rng.below(20 + waits + completions)
   if choice < 8 {

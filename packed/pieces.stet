@@ -94,6 +94,16 @@ pub simd fn Pieces.take_last(edit self, start: Units, end: Units) -> Stamps {
   @take_fit(Fit { start, column, id: @outlook.id(column), is_across }, end)
 }
 
+// Takes free units for the block that ends at `start`, and returns their merged restrictions.
+pub simd fn Pieces.take_after(edit self, start: Units, end: Units) -> Stamps {
+  claim @inventory.lacks(old @inventory, start, end, result)
+
+  // If a leaf starts right where the block ends, the block's own stretch has to grow too.
+  column = @outlook.column_at(end - 1)
+  is_across = start <= @outlook.low(column)
+  @take_fit(Fit { start, column, id: @outlook.id(column), is_across }, end)
+}
+
 // Whether a view, whose clock is `known`, has a run of `size` units. This skips the leaves that
 // `find` would, but it has to change nothing, so it follows each run instead of recording it.
 pub simd fn Pieces.has_run(self, view: View, known: Stamps, size: Units) -> Bool {
@@ -302,8 +312,8 @@ inline fn Pieces.take_fit(edit self, fit: Fit, end: Units) -> Stamps {
   restriction
 }
 
-// Takes free units from several leaves, and returns their merged restrictions. The first leaf's
-// stretch then grows to hold them all.
+// Takes free units from several leaves, and returns their merged restrictions. The stretch that
+// has the block's start then grows to hold them all.
 simd fn Pieces.take_across(edit self, start: Units, end: Units) -> Stamps {
   claim @inventory.lacks(old @inventory, start, end, result)
 
