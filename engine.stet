@@ -91,6 +91,22 @@ pub inline fn Engine.take_safe(edit self, stream: Int, size: Int, slot: Int) -> 
   }
 }
 
+// Where the free bytes after a block end, or `limit` if they reach it. The block ends at `start`.
+pub fn Engine.free_to(self, start: Size, limit: Size) -> Size {
+  match self {
+    :packed(fast) => fast.free_to(start, limit)
+    :general(slow) => slow.space.free_to(start, limit)
+  }
+}
+
+// Moves the end of a slot's block up, from `start` to `end`, over bytes that are all free.
+pub fn Engine.extend(edit self, start: Size, end: Size, slot: Int) {
+  match edit self {
+    :packed(fast) => fast.extend(start, end, slot)
+    :general(slow) => slow.extend(start, end, slot)
+  }
+}
+
 pub fn Engine.wait_for_run(edit self, stream: Int, size: Int, from: Int) -> List<Event>? {
   match edit self {
     :packed(fast) => fast.wait_for_run(stream, size, from)

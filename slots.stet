@@ -7,7 +7,8 @@ pub type Block {
   pub readonly allocator: Int,
   internal readonly slot: Int,
 
-  // How many blocks came before it. This tells a freed block from a later one in the same slot.
+  // How many blocks were allocated before it. This tells a freed block from a later one in the same
+  // slot. An extended block keeps its serial, and its size tells it from the one that it replaced.
   internal readonly serial: Int,
 }
   claim @serial >= 0
@@ -74,6 +75,12 @@ pub inline fn Slots.add(edit self, offset: Int, size: Int) -> Block {
   @next_slot = replace(edit @slots[slot], Slot { offset, size, serial }).offset
   @next_serial += 1
   Block { offset, size, allocator: @allocator, slot, serial }
+}
+
+// Replaces a block with a larger one at the same offset.
+pub fn Slots.extend(edit self, block: Block, size: Int) -> Block {
+  @slots[block.slot].size = size
+  Block { ..block, size }
 }
 
 pub inline fn Slots.remove(edit self, block: Block) {

@@ -57,6 +57,7 @@ pub data Capacities { at_once: Size, after_wait: Size }
 // A call that fails has changed nothing.
 pub type Problem =
   | out_of_memory
+  | no_room(Int)  // The largest size that the block could be given.
   | must_wait(List<Event>)
   | must_complete(List<Event>)
   | still_allocated(Int)  // Where the highest block ends.
@@ -71,6 +72,7 @@ Problem is Shown {
   fn text(self) -> Text {
     match self {
       :out_of_memory => "no stretch of free bytes is large enough"
+      :no_room(most) => "the block has room for only {most} bytes"
       :must_wait(events) => "the stream first has to wait for {events}"
       :must_complete(events) => "the bytes are busy until {events} complete"
       :still_allocated(end) => "a block that ends at {end} is still allocated"
@@ -96,7 +98,7 @@ pub unique type Allocator {
 
   // Where the search for a wait starts, which is after the newest block. Buffers that are reused in
   // turn then wait for the oldest of them, and not always for the lowest. It may be past the
-  // region's end.
+  // region's end, or inside a block that has been extended.
   cursor: Int = 0,
   history: ProofOnly<History>,
 }
@@ -262,10 +264,29 @@ pub fn Allocator.allocate(edit self, stream: Int, size: Int) -> Allocation fails
   :ready(@slots.add(offset, rounded))
 }
 
+// Makes a block at least `size` bytes where it stands, and returns the block that replaces it. It's
+// still the same buffer, with the same uses. Other blocks' work may still be queued on the added
+// bytes, so touch them only in work that `use` has accepted.
+pub fn Allocator.extend(edit self, block: Block, size: Int) -> Block fails Problem {
+  if not @has(block) { fail @problem_with(block) }
+  if size < 1 { fail :bad_size(size) }
+  if size <= block.size { return block }
+
+  // The size is cut to the region's first, since rounding it up could overflow.
+  wanted = min(size, whole_units(@capacity, @alignment) - block.offset).round_up(@alignment)
+  end = block.offset + block.size
+  reached = @engine.free_to(end, block.offset + wanted)
+  if reached - block.offset < size { fail :no_room(reached - block.offset) }
+
+  @engine.extend(end, block.offset + wanted, block.slot)
+  @allocated_bytes += wanted - block.size
+  @slots.extend(block, wanted)
+}
+
 // Reports one piece of work on a stream, with the blocks that it uses, if any, and returns the
 // event of its end. Call this before you queue the work, because it fails with `:must_wait` if the
-// stream could overtake the uses that a block's bytes had before it was allocated. That never
-// happens on the stream that the block was allocated for.
+// stream could overtake the uses that a block's bytes had before they were its own. On the stream
+// that the block was allocated for, that can only happen once it has been extended.
 pub fn Allocator.use(edit self, stream: Int, blocks: [Block]) -> ignorable Event fails Problem {
   claim if fails { identical(self, old self) }
   claim identical(@slots, old @slots)

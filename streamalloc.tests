@@ -152,6 +152,7 @@ test "a problem says what was wrong" {
   event = Event { stream: 1, number: 7 }
   problems: List<Problem> = [
     :out_of_memory,
+    :no_room(512),
     :must_wait([event]),
     :must_wait([Event { ..event, allocator: 2 }]),
     :must_complete([event]),
@@ -166,6 +167,7 @@ test "a problem says what was wrong" {
 
   expect problems.map(problem => "{problem}") == [
     "no stretch of free bytes is large enough",
+    "the block has room for only 512 bytes",
     "the stream first has to wait for [Event \{ stream: 1, number: 7 }]",
     "the stream first has to wait for [Event \{ stream: 1, number: 7, allocator: 2 }]",
     "the bytes are busy until [Event \{ stream: 1, number: 7 }] complete",
@@ -326,6 +328,18 @@ test "blocks and restrictions carry over when the region grows too large for the
   expect memory.engine is :general(_) and memory.has(kept)
   expect memory.allocate(1, too_large - 256) == :wait_for([event])
   expect memory.block(1, too_large - 768).offset == 768
+}
+
+test "an extended block's own uses and its added bytes' uses are told apart after a handover" {
+  var memory = Allocator(100, 3)
+  block = memory.block(0, 10)
+  (own, earlier) = (memory.use(0, [block]), memory.use_once(1, 10))
+  larger = memory.extend(block, 15)
+  memory.grow(1 << 31)
+  expect memory.engine is :general(_) and memory.has(larger) and not memory.has(block)
+  expect memory.use(2, [larger]) fails Problem.must_wait([earlier])
+  memory.free(larger)
+  expect memory.shrink(0) fails Problem.must_complete([own, earlier])
 }
 
 test "growing hands over if the new bytes take one leaf too many" {
