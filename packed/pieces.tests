@@ -106,23 +106,22 @@ test "a run across several leaves is found again after it's broken and grows bac
 }
 
 test "a block is extended over any number of leaves, wherever one of them starts" {
-  (start, added) = (each(1..20), each(1, 8, 30))
+  (start, added) = (i32(each(0..20)), i32(each(1, 8, 30)))
   var pieces = Pieces(60)
   _ = pieces.take_safe(0, all, 60)
   for unit in 0..60 {
+    if unit == start { continue }
     pieces.add(i32(unit), i32(unit + 1), stamps.only(i32(8 * unit + 8)), stamps.nothing)
   }
 
-  // Some of these blocks end just where a leaf starts.
-  _ = pieces.take_safe(0, all, 1)
-  expect pieces.take_safe(0, all, i32(start)) is some((1, _))
-  pieces.add(0, 1, stamps.nothing, stamps.nothing)
-  end = i32(1 + start + added)
-  expect pieces.take_after(i32(1 + start), end) == stamps.only(8 * end)
-  expect pieces.outlook.column_at(1) == pieces.outlook.column_at(end - 1)
-  expect pieces.free_to(end, 60) == 60 and not pieces.has_run(0, all, 61 - end)
+  // The block has one unit. Leaves are split in half, so one may start just where it ends.
+  if start == 8 { expect pieces.outlook.low(pieces.outlook.first + 1) == 9 }
+  end = start + 1 + added
+  expect pieces.take_after(start + 1, end) == stamps.only(8 * end)
+  expect pieces.outlook.column_at(start) == pieces.outlook.column_at(end - 1)
+  expect pieces.free_to(end, 60) == 60
 
-  pieces.add(1, end, stamps.nothing, stamps.nothing)
+  pieces.add(start, end, stamps.nothing, stamps.nothing)
   expect pieces.take_safe(0, all, 60) is some((0, _))
 }
 
