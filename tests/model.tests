@@ -6,7 +6,7 @@ import streamalloc { Allocator, Block, Capacities, Event, Problem }
 
 data Byte { is_free: Bool = true, uses: Set<Event> = Set() }
 
-// An allocated block, and the uses that its bytes had when it was handed out.
+// An allocated block, and the uses that its bytes had when they became its own.
 data Held { block: Block, earlier: Set<Event> }
 
 type Model {
@@ -17,7 +17,7 @@ type Model {
   up_to: Map<Event, Set<Event>> = Map(),  // Each event, with all that comes before it.
   finished: Set<Event> = Set(),
   held: List<Held> = [],
-  newest_end: Int = 0,  // Where the newest block ends.
+  newest_end: Int = 0,  // Where the newest block ended when it was allocated.
 }
 
 fn Model.is_after(self, stream: Int, uses: Set<Event>) -> Bool {
@@ -93,6 +93,35 @@ fn allocate(edit memory: Allocator, edit model: Model, stream: Int, asked: Int) 
       expect trial.allocate(stream, asked) is :ready(_)
     }
   }
+}
+
+fn extend(edit memory: Allocator, edit model: Model, index: Int, asked: Int) {
+  block = model.held[index].block
+  if asked < 1 {
+    expect memory.extend(block, asked) fails Problem.bad_size(asked)
+    return
+  }
+
+  if asked <= block.size {
+    expect memory.extend(block, asked) == block
+    return
+  }
+
+  (end, size) = (block.offset + block.size, asked.round_up(model.alignment))
+  free_bytes = model.bytes[end..].find_where(byte => not byte.is_free) else model.bytes.size - end
+  most = block.size + free_bytes - free_bytes % model.alignment
+  if size > most {
+    expect memory.extend(block, asked) fails Problem.no_room(most)
+    return
+  }
+
+  larger = memory.extend(block, asked)
+  expect (larger.offset, larger.size, larger.allocator) == (block.offset, size, model.id)
+  expect memory.free(block) fails Problem.not_allocated(block)
+  model.held[index].block = larger
+  model.held[index].earlier.add_all(model.uses_of(end, size - block.size))
+  uses = model.uses_of(block.offset, size)
+  model.bytes[block.offset..block.offset + size].fill(Byte { is_free: false, uses })
 }
 
 fn use(edit memory: Allocator, edit model: Model, stream: Int, held: [Held]) {
@@ -240,13 +269,19 @@ test "the allocator agrees with a plain version that tracks every byte" (seed: u
     queued: List.filled(streams, Set<Event>()),
   }
 
-  // In some runs nothing ever completes, so that restrictions pile up, and some never resize.
+  // In some runs nothing ever completes, so that restrictions pile up, and some never resize or
+  // extend.
   completions = rng.below(4)
-  resizes = rng.below(3)
+  (resizes, extensions) = (rng.below(3), rng.below(3))
   for _ in 0..200 {
     stream = working[rng.below(working.size)]
     if rng.below(8) == 0 { check_capacity_for(memory, model, stream, 1 + rng.below(20)) }
     if rng.below(8) < resizes { resize(edit memory, edit model, edit rng) }
+    if rng.below(8) < extensions and model.held.size > 0 {
+      index = rng.below(model.held.size)
+      extend(edit memory, edit model, index, model.held[index].block.size + rng.between(-2, 8))
+    }
+
     take_step(edit memory, edit model, edit rng, stream, completions)
     expect memory.capacity == model.bytes.size
     expect memory.smallest_capacity() == model.smallest_capacity()

@@ -13,7 +13,7 @@ const id = -5
 type Clock = List<Int>
 
 // `uses` is the work that has touched these bytes. For a block, `earlier` is the part of it that
-// came before the block was handed out.
+// came before the bytes were its own.
 data Stretch { start: Int, end: Int, is_free: Bool, uses: Clock, earlier: Clock = [] }
 
 type Plain {
@@ -94,6 +94,18 @@ fn Plain.take_run(edit self, start: Int, end: Int) {
   @newest_end = end
 }
 
+// Moves the end of the block at `start`, over free bytes.
+fn Plain.extend(edit self, start: Int, end: Int) {
+  at = @index_at(start)
+  added = @uses_of(@stretches[at].end, end)
+  @stretches.remove_range(at + 1, @index_at(end))
+  if edit @stretches.get(at + 1) is some(next) { next.start = end }
+  edit block = @stretches[at]
+  block.end = end
+  add(edit block.uses, added)
+  add(edit block.earlier, added)
+}
+
 pub type Checked {
   memory: Allocator,
   plain: Plain,
@@ -145,6 +157,32 @@ pub fn Checked.allocate(edit self, stream: Int, asked: Int) -> ignorable Allocat
   }
 
   answer
+}
+
+// The largest size that `blocks[index]` could be given.
+pub fn Checked.room_for(self, index: Int) -> Int {
+  offset = @blocks[index].offset
+  next = @plain.stretches[@plain.index_at(offset) + 1..].first_where(one => not one.is_free)
+  (next?.start else @plain.end_of_last(_ => true)) - offset
+}
+
+// Replaces `blocks[index]`, if there's room.
+pub fn Checked.extend(edit self, index: Int, asked: Int) {
+  (block, most) = (@blocks[index], @room_for(index))
+  size = max(asked.round_up(@memory.alignment), block.size)
+  larger = @memory.extend(block, asked) catch :no_room(told) {
+    if size <= most or told != most { panic("there's room for {most} bytes, and not {told}") }
+    return
+  }
+
+  if size > most { panic("there's only room for {most} bytes") }
+  if (larger.offset, larger.size, larger.allocator) != (block.offset, size, id) {
+    panic("the block should have {size} bytes at {block.offset}")
+  }
+
+  if @memory.has(block) != (size == block.size) { panic("the old block has the wrong state") }
+  if size > block.size { @plain.extend(block.offset, block.offset + size) }
+  @blocks[index] = larger
 }
 
 // Waits first, if the use is refused.
@@ -267,13 +305,14 @@ fn Checked.capacity_with_run(self, size: Int, fits: fn(Stretch) -> Bool) -> Int 
 
 // What a random job is like. Blocks have up to `largest` bytes, and most are far smaller. Waits and
 // completions are for one of the last `lag` events, and each is that many calls in 100. So are
-// resizes, which come on top of those.
+// resizes and extensions, which come on top of those.
 pub data Job {
   largest: Int,
   lag: Int = 50,
   waits: Int = 10,
   completions: Int = 2,
   resizes: Int = 0,
+  extensions: Int = 0,
 }
 
 // Grows for a request, or tries to shrink to somewhere near the highest block or the last busy
@@ -293,10 +332,22 @@ fn Checked.resize(edit self, edit rng: random.Rng, job: Job) {
   }
 }
 
+// Asks for a little more than a block has, for about all of its room, or for anything up to that.
+fn Checked.extend_any(edit self, edit rng: random.Rng, job: Job) {
+  index = rng.below(@blocks.size)
+  most = @room_for(index)
+  little_more = @blocks[index].size + rng.below(1 + job.largest / 64)
+  @extend(index, [little_more, most + rng.below(2), 1 + rng.below(most)][rng.below(3)])
+}
+
 // Makes random calls, which steer the number of blocks toward `goal`.
 pub fn Checked.run(edit self, edit rng: random.Rng, job: Job, goal: Int, calls: Int) {
   for _ in 0..calls {
     if job.resizes > 0 and rng.below(100) < job.resizes { @resize(edit rng, job) }
+    if job.extensions > 0 and @blocks.size > 0 and rng.below(100) < job.extensions {
+      @extend_any(edit rng, job)
+    }
+
     stream = rng.below(@plain.known.size)
     choice = rng.below(100)
     if choice < job.waits + job.completions {

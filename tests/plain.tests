@@ -28,6 +28,26 @@ test "they also agree as the region grows and shrinks" (seed: u32) {
   checked.finish()
 }
 
+test "they also agree as blocks are extended" (seed: u32) {
+  set_time_limit(120s)
+  var rng = random.new(seed)
+  alignment = [1, 3, 256, 1 << 25][rng.below(4)]
+  capacity = alignment * [2000, 1 << 20, most_packed_units][rng.below(3)] + rng.below(alignment)
+  var checked = Checked(capacity, [1, 2, 3, 8, 8, 9, 17][rng.below(7)], alignment)
+  job = Job {
+    largest: capacity / 8,
+    waits: rng.below(20),
+    completions: rng.below(3),
+    resizes: 5 * rng.below(2),
+    extensions: rng.between(2, 20),
+  }
+
+  // The first blocks are only allocated, so that the region has many before any can fill it.
+  for _ in 0..200 { checked.allocate(0, 1 + rng.below(capacity / 200)) }
+  for goal in [20, 200, 20] { checked.run(edit rng, job, goal, calls: 500) }
+  checked.finish()
+}
+
 test "the last units of the packed engine's largest region are handed out, held up and reused" {
   alignment = each(1, 3, 1 << 25)
   var checked = Checked(most_packed_units * alignment, 2, alignment)
