@@ -7,8 +7,8 @@ import streamalloc { Allocator, Block, Event }
 
 const capacity = 256
 
-// `age` counts the blocks that were allocated before this one.
-data Buffer { block: Block, age: Int }
+// Each byte has an age, which counts the allocations and extensions before it joined the buffer.
+data Buffer { block: Block, ages: List<Int> }
 
 type Command = run(Buffer) | wait(Event)
 
@@ -27,10 +27,12 @@ fn Device.step(edit self, stream: Int) {
   command = @queues[stream].first() else return
   match command {
     :wait(event) => if @done[event.stream] < event.number { return }
-    :run(Buffer { block, age }) => {
-      edit bytes = @last_user[block.offset..block.offset + block.size]
-      expect bytes.all(user => user <= age)
-      bytes.fill(age)
+    :run(Buffer { block, ages }) => {
+      for index, edit user in @last_user[block.offset..block.offset + block.size] {
+        expect user <= ages[index]
+        user = ages[index]
+      }
+
       @done[stream] += 1
     }
   }
@@ -55,11 +57,25 @@ fn Host.allocate(edit self, stream: Int, size: Int) {
   }
 
   :ready(block) = answer else panic("the wait wasn't enough")
+  @keep(block, [])
+}
+
+// Work that's already queued has only the old bytes.
+fn Host.extend(edit self, index: Int, added: Int) {
+  block = @buffers[index].block
+  larger = @memory.extend(block, block.size + added) catch :no_room(_) { return }
+  expect larger.offset == block.offset
+  @keep(larger, @buffers.swap_remove(index).ages)
+}
+
+// Any of the block's bytes that don't have an age yet are new to it.
+fn Host.keep(edit self, block: Block, take ages: List<Int>) {
   expect @buffers.all(Buffer { block: other, .. } => {
     other.offset + other.size <= block.offset or block.offset + block.size <= other.offset
   })
 
-  @buffers.push(Buffer { block, age: @allocations })
+  ages.grow_to(block.size, @allocations)
+  @buffers.push(Buffer { block, ages })
   @allocations += 1
 }
 
@@ -91,8 +107,12 @@ test "however the streams interleave, no work finds its bytes reused" (seed: u32
 
   // Streams run at very different speeds, and one with 0 stands still until the end.
   speeds = List.filled_by(streams, _ => rng.below(4))
-  resizes = 2 * rng.below(2)
+  (resizes, extensions) = (2 * rng.below(2), rng.below(2))
   for _ in 0..1000 {
+    if rng.below(8) < extensions and host.buffers.size > 0 {
+      host.extend(rng.below(host.buffers.size), 1 + rng.below(16))
+    }
+
     stream = rng.below(streams)
     match rng.below(12 + resizes) {
       0..=2 => host.allocate(stream, 1 + rng.below(48))

@@ -171,6 +171,21 @@ fn Twins.free(edit self, block: Block, twin: Block) {
   }
 }
 
+// The larger block, if there's room.
+fn extended(edit memory: Allocator, block: Block, size: Int) -> Block {
+  memory.extend(block, size) catch :no_room(_) { block }
+}
+
+fn Twins.extend(edit self, block: Block, twin: Block, size: Int) {
+  id = @theirs.id
+  expect @ours.extend(twin, size) fails Problem.wrong_allocator(id)
+  if not @theirs.has(twin) { return }
+
+  (ours, theirs) = (extended(edit @ours, block, size), extended(edit @theirs, twin, size))
+  expect ours.size == theirs.size and ours.allocator == @ours.id and theirs.allocator == id
+  if ours != block { @blocks.push((ours, theirs)) }
+}
+
 fn Twins.wait(edit self, stream: Int, event: Event, twin: Event) {
   @ours.wait(stream, event)
   @theirs.wait(stream, twin)
@@ -195,11 +210,14 @@ test "whatever is mixed up is refused, and changes no later answer" (seed: u32, 
   for _ in 0..300 {
     stream = rng.below(streams)
     (blocks, events) = (twins.blocks.last_items(8), twins.events.last_items(8))
-    match rng.below(12) {
+    match rng.below(13) {
       0..=2 => twins.allocate(stream, 1 + rng.below(16))
       3..=5 => twins.use(stream, rng.sample(blocks, min(rng.below(4), blocks.size)))
       6..=9 => if rng.choice(blocks) is some((block, twin)) { twins.free(block, twin) }
       10 => if rng.choice(events) is some((event, twin)) { twins.wait(stream, event, twin) }
+      11 => if rng.choice(blocks) is some((block, twin)) {
+        twins.extend(block, twin, 1 + rng.below(24))
+      }
       else => if rng.choice(events) is some((event, twin)) { twins.complete(event, twin) }
     }
 
