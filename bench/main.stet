@@ -136,6 +136,45 @@ fn resizing(streams: Int, live: Int, gaps: Int) {
   })
 }
 
+// A cache gains a row in each round, above many blocks with some gaps between them.
+fn extending(live: Int, gaps: Int) {
+  var memory = Allocator(256 * (live + 1 + rounds), streams: 4, alignment: 256)
+  blocks = List.filled_by(live, _ => allocate(edit memory, 0, 256))
+  var cache = allocate(edit memory, 0, 256)
+  for index in 0..gaps { memory.free(blocks[2 * index]) }
+
+  time("extending a cache above {live - gaps} blocks, {gaps} gaps", rounds, _ => {
+    cache = memory.extend(cache, cache.size + 256)
+    memory.complete(memory.use(0, [cache]))
+  })
+
+  if cache.offset + cache.size != memory.capacity { panic("the cache should fill the region") }
+}
+
+// All the bytes after a block are free, in pieces that two streams hold up in turn.
+fn extending_over(pieces: Int) {
+  var memory = Allocator(256 * (1 + pieces), streams: 4, alignment: 256)
+  var cache = allocate(edit memory, 0, 256)
+  blocks = List.filled_by(pieces, index => allocate(edit memory, index % 2, 256))
+  for index, block in blocks {
+    memory.use(index % 2, [block])
+    memory.free(block)
+  }
+
+  time("refusing to extend past {pieces} pieces", rounds / 100, _ => {
+    most = memory.extend(cache, Int.max_value()).size catch :no_room(size) { size }
+    if most != memory.capacity { panic("there's room up to the region's end") }
+  })
+
+  time("extending over one of {pieces} pieces", pieces / 2, _ => {
+    cache = memory.extend(cache, cache.size + 256)
+  })
+
+  time("extending over {pieces / 2} pieces at once", 1, _ => {
+    cache = memory.extend(cache, memory.capacity)
+  })
+}
+
 fn tiny() {
   time("a new allocator and its first block", rounds / 10, _ => {
     var memory = Allocator(1024, streams: 2, alignment: 256)
@@ -155,4 +194,6 @@ fn main() {
   checkerboard(1_000_000)
   for gaps in [0, 1000, 15_000, 500_000] { resizing(4, 1_000_000, gaps) }
   resizing(16, 1_000_000, 0)
+  for gaps in [0, 15_000, 500_000] { extending(1_000_000, gaps) }
+  for pieces in [15_000, 1_000_000] { extending_over(pieces) }
 }

@@ -91,6 +91,32 @@ fn resizing(edit rng: random.Rng) {
   checked.finish()
 }
 
+// A few blocks are left among hundreds of leaves of pieces with different restrictions, and each is
+// extended over many of them. Then more come and go, while stamps run out.
+fn extending(edit rng: random.Rng) {
+  var checked = Checked(capacity, 8, alignment)
+  job = Job { largest: capacity / 1000, lag: 5000, completions: 1, extensions: 10 }
+  for _ in 0..3 {
+    checked.keep_busy(0, stamp_room - 1500)
+    checked.complete(checked.use(0, []))
+    for _ in 0..6000 {
+      checked.allocate(rng.below(8), 1 + rng.below(capacity / 6000))
+    }
+
+    while checked.blocks.size > 50 {
+      index = rng.below(checked.blocks.size)
+      for _ in 0..rng.below(3) { checked.use(rng.below(8), [checked.blocks[index]]) }
+      checked.free(index)
+    }
+
+    checked.run(edit rng, Job { ..job, extensions: 100 }, goal: 50, calls: 100)
+    checked.run(edit rng, job, goal: 3000, calls: 20_000)
+    checked.run(edit rng, job, goal: 0, calls: 10_000)
+  }
+
+  checked.finish()
+}
+
 // A lone stream comes after all of its own work, but each byte still waits for its own use. With
 // many bytes or much more work, the general engine takes over on the way.
 fn one_use_for_each_byte(bytes: Int, more_work: Int) {
@@ -126,6 +152,7 @@ fn main() {
   stamps_run_out(edit rng)
   too_many_leaves(edit rng)
   resizing(edit rng)
+  extending(edit rng)
   for bytes in [1000, 100_000] {
     for more_work in [0, 20_000_000] { one_use_for_each_byte(bytes, more_work) }
   }
