@@ -101,6 +101,8 @@ pub fn Engine.free_to(self, start: Size, limit: Size) -> Size {
 
 // Moves the end of a slot's block up, from `start` to `end`, over bytes that are all free.
 pub fn Engine.extend(edit self, start: Size, end: Size, slot: Int) {
+  proved require @is_aligned(start) and @is_aligned(end)
+
   match edit self {
     :packed(fast) => fast.extend(start, end, slot)
     :general(slow) => slow.extend(start, end, slot)

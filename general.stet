@@ -13,7 +13,7 @@ pub type General {
   pub readonly space: FreeSpace,
 
   // Each slot has a row in both tables. `earlier_uses` is the work that touched its block's bytes
-  // before it was handed out, and `all_uses` adds the work since.
+  // before they were its own, and `all_uses` adds the work since.
   earlier_uses: ClockTable,
   all_uses: ClockTable,
   restriction: List<Int>,  // Scratch space for one clock.
@@ -21,7 +21,7 @@ pub type General {
   claim @space.streams == @timeline.streams
   claim @earlier_uses.streams == @timeline.streams and @all_uses.streams == @timeline.streams
 
-// Whether a snapshot lacks some of the work that a slot's bytes had before they were handed out.
+// Whether a snapshot lacks some of the work that a slot's bytes had before they were its own.
 pub spec fn General.awaits_earlier(self, slot: Int, snapshot: Snapshot) -> Bool {
   not @earlier_uses.is_within(slot, snapshot)
 }
@@ -137,6 +137,25 @@ pub fn General.take_safe(edit self, stream: Int, size: Int, slot: Int) -> Int? {
 // Adds the free bytes right after a slot's block to it. They needn't be safe for any stream, since
 // their uses join the block's earlier ones, which `use` looks at.
 pub fn General.extend(edit self, start: Int, end: Int, slot: Int) {
+  claim identical(@timeline, old @timeline)
+  claim every other: Int, snapshot: Snapshot { @keeps_slot(old self, other, snapshot) }
+
+  // The bytes were free, and no longer are. The slot gains the restrictions of them all.
+  claim every offset in start..end { (old @space).has(offset) }
+  claim every offset: Int {
+    @space.has(offset) == ((old @space).has(offset) and not start <= offset < end)
+  }
+
+  claim every offset: Int, snapshot: Snapshot {
+    if (old @space).is_held_up(offset, snapshot) {
+      if start <= offset < end {
+        @awaits_earlier(slot, snapshot) and @awaits_any(slot, snapshot)
+      } else {
+        @space.is_held_up(offset, snapshot)
+      }
+    }
+  }
+
   @restriction.fill(0)
   @space.take_run(start, end, edit @restriction)
   @earlier_uses.merge_into(slot, @restriction)

@@ -64,10 +64,10 @@ pub spec fn History.is_busy(self, block: Block, snapshot: Snapshot) -> Bool {
 }
 
 // Whether a stream's next work could run before some use that a block's bytes had as part of
-// another block. This is the harm that the allocator is there to prevent.
+// another buffer. This is the harm that the allocator is there to prevent.
 pub spec fn History.could_overtake(self, stream: Int, block: Block) -> Bool {
   any other: Block, offset: Int, snapshot: Snapshot {
-    other != block
+    not block.continues(other)
       and other.has(offset)
       and block.has(offset)
       and @lets_run(stream, snapshot)
@@ -88,7 +88,7 @@ pub proof fn only_the_right_wait_helps(used: Block, block: Block) {
   spec (first, second) = (Event { stream: 0, number: 1 }, Event { stream: 0, number: 2 })
   spec busy = History { streams: 3 }.with_work(0, []).with_work(0, [used])
 
-  require used != block and used.has(0) and block.has(0)
+  require not block.continues(used) and used.has(0) and block.has(0)
 
   // Another stream could overtake the use, even after a wait or a completion that falls short, or
   // a wait by a third stream.
@@ -115,6 +115,19 @@ pub proof fn only_the_right_wait_helps(used: Block, block: Block) {
   prove busy.with_completion(first).lets_run(1, early)
   prove busy.with_wait(2, second).lets_run(1, early)
   prove third.lets_run(1, Snapshot { counts: [1, 1, 1] })
+}
+
+// The same for an extended block. Work on the bytes that it gained counts, and its own doesn't.
+pub proof fn only_a_neighbors_work_counts(block: Block, neighbor: Block, larger: Block) {
+  require larger.continues(block) and not block.has(1) and neighbor.offset == 1
+  require block.has(0) and neighbor.has(1) and larger.has(1)
+
+  claim not History { streams: 2 }.with_work(0, [block]).could_overtake(1, larger)
+  claim History { streams: 2 }.with_work(0, [neighbor]).could_overtake(1, larger)
+
+  spec (busy, early) =
+    (History { streams: 2 }.with_work(0, [neighbor]), Snapshot { counts: [0, 1] })
+  prove busy.lets_run(1, early) and busy.is_busy(neighbor, early)
 }
 
 // The same for giving a byte back, which no wait is enough for.

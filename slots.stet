@@ -17,6 +17,11 @@ Block is Equal
 
 pub spec fn Block.has(self, offset: Int) -> Bool { @offset <= offset < @offset + @size }
 
+// Whether this is the other block, or what that was extended to.
+pub spec fn Block.continues(self, other: Block) -> Bool {
+  other.size <= @size and self == Block { ..other, size: @size }
+}
+
 // A vacant slot's serial is `vacant`, and its offset is the next vacant slot.
 type Slot { offset: Int, size: Int, serial: Int }
 
@@ -79,6 +84,13 @@ pub inline fn Slots.add(edit self, offset: Int, size: Int) -> Block {
 
 // Replaces a block with a larger one at the same offset.
 pub fn Slots.extend(edit self, block: Block, size: Int) -> Block {
+  proved require @has(block) and size > block.size
+  claim result.continues(block) and result.size == size
+  claim @next_serial == old @next_serial and result.serial < @next_serial
+  claim every other: Block {
+    @has(other) == (((old self).has(other) and other != block) or other == result)
+  }
+
   @slots[block.slot].size = size
   Block { ..block, size }
 }

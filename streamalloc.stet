@@ -159,7 +159,7 @@ pub unique type Allocator {
     if @history.leads_to(snapshot) and @history.is_busy(used, snapshot) and used.has(offset) {
       if @slots.has(block) and block.has(offset) {
         @engine.awaits_any(block.slot, snapshot)
-          and (block == used or @engine.awaits_earlier(block.slot, snapshot))
+          and (block.continues(used) or @engine.awaits_earlier(block.slot, snapshot))
       }
     }
   }
@@ -239,10 +239,13 @@ pub fn Allocator.allocate(edit self, stream: Int, size: Int) -> Allocation fails
     }
   }
 
-  // The stream is sure to run after every use that any of the block's bytes has ever had.
+  // It's a new buffer, and the stream is sure to run after every use that any of its bytes has ever
+  // had.
   claim identical(@history, old @history)
   claim if succeeds and result is :ready(block) {
-    not @history.has_used(block) and not @history.could_overtake(stream, block)
+    (every used: Block {
+      if @history.has_used(used) { used.serial != block.serial }
+    }) and not @history.could_overtake(stream, block)
   }
 
   if not @has_stream(stream) { fail :unknown_stream(stream) }
@@ -268,6 +271,32 @@ pub fn Allocator.allocate(edit self, stream: Int, size: Int) -> Allocation fails
 // still the same buffer, with the same uses. Other blocks' work may still be queued on the added
 // bytes, so touch them only in work that `use` has accepted.
 pub fn Allocator.extend(edit self, block: Block, size: Int) -> Block fails Problem {
+  claim if block.allocator != @id {
+    fails :wrong_allocator(block.allocator)
+  } else if not (old self).has(block) {
+    fails :not_allocated(block)
+  } else if size < 1 {
+    fails :bad_size(size)
+  } else if size <= block.size {
+    succeeds and result == block
+  } else {
+    (succeeds and size <= result.size < size + @alignment) or fails :no_room(_)
+  }
+
+  claim if fails or size <= block.size { identical(self, old self) }
+  claim identical(@history, old @history) and @cursor == old @cursor
+
+  // The block stays where it is and replaces the old one, and the others stay allocated.
+  claim if succeeds {
+    result.offset == block.offset
+      and result.allocator == @id
+      and result.continues(block)
+      and @allocated_bytes == old @allocated_bytes + result.size - block.size
+      and every other: Block {
+        @has(other) == (((old self).has(other) and other != block) or other == result)
+      }
+  }
+
   if not @has(block) { fail @problem_with(block) }
   if size < 1 { fail :bad_size(size) }
   if size <= block.size { return block }
@@ -296,7 +325,7 @@ pub fn Allocator.use(edit self, stream: Int, blocks: [Block]) -> ignorable Event
       and identical(@history, (old @history).with_work(stream, blocks))
   }
 
-  // The work is sure to run after every use that its bytes had as part of other blocks.
+  // The work is sure to run after every use that its bytes had as part of other buffers.
   claim if succeeds {
     every block in blocks {
       @has(block) and not (old @history).could_overtake(stream, block)

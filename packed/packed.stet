@@ -14,7 +14,7 @@ import ./outlook { View, whole_view }
 import ./pieces { Pieces }
 import ./stamps { Stamp, Stamps, Stream, max_stamp, max_streams }
 
-// `earlier` is the work that touched a block's bytes before it was handed out. `latest` adds the
+// `earlier` is the work that touched a block's bytes before they were its own. `latest` adds the
 // work since, and leaves out whatever that work came after.
 type Uses { earlier: Stamps, latest: Stamps }
   claim stamps.is_clock(@earlier) and stamps.is_clock(@latest)
@@ -200,6 +200,29 @@ pub simd fn Packed.take_safe(edit self, stream: Stream, size: Size, slot: Int) -
 // Adds the free bytes right after a slot's block to it. They needn't be safe for any stream, since
 // their uses join the block's earlier ones, which `use` looks at.
 pub fn Packed.extend(edit self, start: Size, end: Size, slot: Int) {
+  spec before = old self
+  proved require start % @alignment == 0 and end % @alignment == 0
+  claim identical(self, Packed { ..before, pieces: @pieces, slots: @slots })
+  claim every other: Int, snapshot: Snapshot { @keeps_slot(before, other, snapshot) }
+
+  // The bytes were free, and no longer are. The slot gains the restrictions of them all.
+  claim every offset in start..end { before.is_free(offset) }
+  claim every offset: Int {
+    @is_free(offset) == (before.is_free(offset) and not start <= offset < end)
+  }
+
+  claim every offset: Int, snapshot: Snapshot {
+    if before.is_held_up(offset, snapshot) {
+      if start <= offset < end {
+        @awaits_earlier(slot, snapshot) and @awaits_any(slot, snapshot)
+      } else {
+        @is_held_up(offset, snapshot)
+      }
+    }
+  }
+
+  proof units_keep_order(@units(start), @alignment)
+  proof units_keep_order(@units(end), @alignment)
   restriction = @pieces.take_after(@units(start), @units(end))
   edit uses = @slots[slot]
   uses = Uses {
