@@ -413,6 +413,8 @@ inline fn Packed.add(edit self, start: Size, end: Size, uses: Stamps) {
     // If a unit were free, its first byte would be.
     prove unit_of(unit * @alignment, @alignment) == unit
     prove start <= unit * @alignment < end
+
+    // But no byte in that range is.
     prove not @is_free(unit * @alignment)
   }
 
