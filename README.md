@@ -45,6 +45,7 @@ demo/main.stet is a longer program, with a pipeline of two streams.
 |-|-|
 | `Allocator(capacity, streams, alignment = 1, id = 0)` | Makes an allocator whose streams are numbered from 0. Offsets and sizes are multiples of the alignment. The `id` is any integer, and can be read back. |
 | `allocate(stream, size)` | Returns `:ready(block)` if enough free bytes in a row are safe for the stream, and otherwise `:wait_for(events)`. Wait for those or complete them, and ask again. It fails with `:out_of_memory` if no wait could help, and never grows the region itself. |
+| `extend(block, size)` | Makes a block larger where it stands, and returns the block that replaces it. |
 | `use(stream, blocks)` | Reports one piece of work, and returns the `Event` of its end. With no blocks, it just marks a point in the stream. |
 | `free(block)` | Gives a block back. Report all of its uses first. |
 | `wait(stream, event)` | Reports that the stream's later work starts only after the event. |
@@ -54,10 +55,57 @@ demo/main.stet is a longer program, with a pipeline of two streams.
 | `has(block)`, `allocated_bytes`, `capacity` | Say whether a block is still allocated here, how many bytes are, and how large the region is now. |
 | `duplicate()` | Returns a copy with the same id, blocks and answers, for trying calls on. Calls on either leave the other alone. |
 
-- A block may be used on any stream. But if that stream could overtake the uses that the bytes had before they were allocated, `use` fails with `:must_wait(events)`. Ordering your own uses of one block, such as a write and then a read, is up to you.
+- A block may be used on any stream. But if that stream could overtake the uses that the bytes had before they were the block's, `use` fails with `:must_wait(events)`. Ordering your own uses of one block, such as a write and then a read, is up to you.
 - A freed block, an unknown stream, an event that wasn't queued, a block or event with another allocator's id, or a size below 1 fails with a `Problem`, and changes nothing. If several things are wrong, an unknown stream comes first, then the first block in the list that's foreign or freed, and a needed wait last.
 - An allocator can be moved, stored and edited in place, but a program that copies one without `duplicate()` doesn't compile. Only one of an allocator and its duplicate may drive a device, since both hand out the same bytes.
 - Report completions now and then. Until you do, the allocator may keep a word for each piece of work and a clock for each wait, and it may get slower (see Speed).
+
+## Extending a block
+`extend(block, size)` takes the free bytes right after a block, so a buffer that fills up needs no copy and no room for two. `size` is the whole new size, and is rounded up as `allocate` rounds it.
+
+```stet
+import gpu/streamalloc { Allocator }
+
+fn main() {
+  var memory = Allocator(1 << 30, streams: 2, alignment: 256)
+  :ready(small) = memory.allocate(0, 600 << 20) else panic("a new region is safe")
+  :ready(scratch) = memory.allocate(1, 1 << 20) else panic("a new region is safe")
+  memory.use(1, [scratch])
+  memory.free(scratch)
+
+  cache = memory.extend(small, 700 << 20)
+  Console.print("the cache has {cache.size >> 20} MiB at {cache.offset}")
+
+  // Stream 1 may still be at work on some of the added bytes.
+  _ = memory.use(0, [cache]) catch :must_wait(events) {
+    for event in events {
+      // Queue the same wait on your device here.
+      Console.print("stream 0 waits for work {event.number} of stream {event.stream}")
+      memory.wait(0, event)
+    }
+
+    memory.use(0, [cache])
+  }
+
+  _ = memory.extend(cache, 2 << 30) catch :no_room(most) {
+    Console.print("there's room for {most >> 20} MiB")
+    cache
+  }
+}
+```
+```text
+the cache has 700 MiB at 0
+stream 0 waits for work 1 of stream 1
+there's room for 1024 MiB
+```
+- The returned block has the same offset, and the old one is treated as freed from then on. If the block is already large enough, it comes back and nothing changes.
+- It's still the same buffer, so ordering its uses so far is still up to you. Once it's freed, all of its bytes count as having had them.
+- **After `extend`, `use` can fail with `:must_wait` even on the block's own stream.** The added bytes are free, but another block's work may still be queued on them. So touch them only in work that `use` has accepted.
+- It never moves a block or grows the region, and doesn't change where the search for a wait starts.
+- It fails with the first of these that applies, and then changes nothing:
+  1. `:wrong_allocator(id)` or `:not_allocated(block)`, as `free` does.
+  2. `:bad_size(size)`, if that's below 1.
+  3. `:no_room(most)`, if another block or the region's end is in the way. It holds the largest size that the block could be given now.
 
 ## Growing and shrinking
 Map memory before you grow, and unmap it after you shrink. This pool starts empty, grows in 2 MiB pages, and gives pages back.
@@ -112,7 +160,7 @@ the pool has 2 MiB
 - `capacity_for` returns `Capacities { at_once, after_wait }`. These are the smallest capacities at which the request would get a block, and either a block or a wait, and neither is below the present one. It refuses a bad stream or size as `allocate` does, and fails with `:out_of_memory` if `at_once` would pass 2^56.
 
 ## Several devices
-Give each device's allocator a different `id`. Every block and event has its allocator's id, as `allocator`. If that's another's, `free`, `use`, `wait` and `complete` fail with `:wrong_allocator(id)`, which holds the id of what you passed in, and `has` is false.
+Give each device's allocator a different `id`. Every block and event has its allocator's id, as `allocator`. If that's another's, `free`, `extend`, `use`, `wait` and `complete` fail with `:wrong_allocator(id)`, which holds the id of what you passed in, and `has` is false.
 
 ```stet
 import gpu/streamalloc { Allocator }
@@ -181,6 +229,8 @@ These are rough times from one core of a shared server with AVX-512. With only A
 | Run out of memory, grow, use a block and shrink again, above a million blocks | packed | 0.3 µs |
 | The same with 15,000 gaps among them | packed | 2.4 µs |
 | The same with 500,000 gaps | general | 1.3 µs |
+| Extend a cache by a row, use it and complete, above a million blocks with up to 500,000 gaps | both | 0.1 to 0.3 µs |
+| Extend a block over 500,000 held-up pieces at once | general | 0.3 s |
 
 The training job's whole process peaks at about 1.4 MB. The general engine also needs 16 bytes for each pair of streams, which is 16 MB for a thousand.
 
@@ -188,44 +238,47 @@ The packed engine's search skims a summary of 32 leaves at a time, and in the tr
 
 Resizing takes no time for each byte or allocated block, and can be repeated without piling up memory. A shrink takes time for each free piece that it would give back, whether or not it's refused. In the packed engine, `shrink` and `smallest_capacity` also go through the leaves of the free bytes at the region's end. And `capacity_for`, which changes nothing, looks again in each leaf that has changed since `allocate` last searched it. With 2,000 leaves, that can take 60 µs.
 
+`extend` takes time for each free piece that it takes, and none for each byte or allocated block. To refuse, the packed engine goes through the leaves of the free bytes after the block, which takes about 30 µs for 15,000 pieces. The general one just climbs its tree.
+
 **A job that never reports completions may get slower.** Work that every stream has waited for, which with one stream is all of it, still has to be remembered in case of a shrink. So free pieces stay apart, and the general engine takes over after about 16 million pieces of work on a stream. One stream that kept replacing 1,000 blocks then went from 0.15 µs to 0.8 µs for each, and had 300 MB after 30 million. Completing each stream's work now and then prevents that.
 
 ## What's proved, checked and tested
 The numbers are those of the rules in NOTES.md.
 
 **Proved,** of the allocator's own calls, in any order, at each capacity, with either engine and across a handover:
-- No use of a byte is forgotten until it's complete. That holds when free blocks are merged (5), when the region is resized (10), and when a clock is shortened, a leaf is tidied or the stamps are counted afresh.
-- `use` accepts work only if it's sure to run after every use that its bytes had as part of other blocks (1).
+- No use of a byte is forgotten until it's complete. That holds when free blocks are merged or a block is extended over them (5), when the region is resized (10), and when a clock is shortened, a leaf is tidied or the stamps are counted afresh.
+- `use` accepts work only if it's sure to run after every use that its bytes had as part of other buffers (1). That includes the bytes that `extend` added.
 - If `allocate` returns a block, the stream is sure to run after every use that its bytes have ever had (1). This rests on the first check below.
 - No two allocated blocks share a byte, each is inside the region, and each byte of the region's whole units is either free or in a block (2). This rests on the second check below.
 - If `shrink` succeeds, no block has a byte that it gives back, and every use that those bytes have ever had is complete (9). This rests on the first two checks below.
 - `grow` and `shrink` refuse exactly the capacities that are out of range as `:bad_capacity`, and `grow` refuses nothing else. If they succeed, the region is exactly that large and the blocks are as they were. No other call changes the capacity, and passing the present one changes nothing.
 - `capacity_for` refuses a bad stream or size, and neither of its figures is below the present capacity.
-- A block has at least the size that was asked for, and less than one unit more. It stays allocated until it's freed.
+- A new or newly extended block has at least the size that was asked for, and less than one unit more. It stays allocated until it's freed, or `extend` replaces it.
+- An extended block keeps its offset and takes the old one's place, and the other blocks are as they were (13). `allocated_bytes` rises by the added bytes, and the search for a wait starts where it did. A block that's already large enough comes back with nothing changed. `extend` refuses a foreign block, a freed one and a bad size in that order, and anything else only as `:no_room`.
 - `free` accepts exactly the allocated blocks, and `wait` and `complete` exactly the streams that exist and the events that this allocator has queued.
 - A block or an event with another id is always refused, and `has` is false for such a block (7). If several things are wrong, the problem is the first in the order given above.
 - Every block and event that an allocator gives out has its id, which never changes. Nothing with that id is refused as foreign (8).
 - A duplicate starts out identical to its original.
-- A `use`, `free`, `wait`, `complete`, `grow` or `shrink` that fails changes nothing. An `allocate` that fails or offers a wait leaves the blocks as they were (6).
+- An `extend`, `use`, `free`, `wait`, `complete`, `grow` or `shrink` that fails changes nothing. An `allocate` that fails or offers a wait leaves the blocks as they were (6).
 
 The claims are in streamalloc.stet. What "sure to run after" and "complete" mean is in history.stet and snapshots.stet, which go by the work, waits and completions that you reported, and not by an engine's clocks.
 
 **Where the proofs stop:**
 - They take your reports as true, and any block or event with this allocator's id as its own.
 - They're about calls that return, and don't rule out a panic or an endless loop.
-- They leave out the searches, and don't say that `allocate` or `use` ever succeeds, or that `shrink` ever gives a byte back. An allocator that waited needlessly, or never found some free bytes, would meet them.
+- They leave out the searches, and don't say that `allocate` or `use` ever succeeds, that `extend` ever adds a byte, or that `shrink` ever gives one back. An allocator that waited needlessly, or never found some free bytes, would meet them.
 
 **Checked on every call,** with a panic if it fails:
 - The bytes that a search found are safe for the stream, or for a shrink, have no unfinished work. This compares the stream's clock, or that of the finished work, with their restrictions, which are proved to have left nothing out.
-- Those bytes are all free. The general engine also checks that the pieces it joins touch, and that the work it drops from a restriction has finished.
+- Those bytes, and the ones that `extend` takes, are all free. The general engine also checks that the pieces it joins touch, and that the work it drops from a restriction has finished.
 - Indexes and sums that aren't proved are in range.
 
-**Only tested:** that a safe block is found whenever there is one (3), and that it's the lowest. That a wait is enough (4), is for the right stretch and names no needless event. That `use` and `allocate` refuse only what they have to. That an `allocate` which gives no block changes no later answer (6). That `shrink` refuses only what it has to, and names the right end or events (11). That the figures of `smallest_capacity` and `capacity_for` are right (12). That new bytes are safe at once. Also `allocated_bytes`, the alignment of the general engine's blocks, and that no call panics or runs forever.
-- tests/model.tests compares random calls, including resizes, with a plain version that keeps a set of uses for each byte, in up to 48 bytes and with up to 20 streams at work.
+**Only tested:** that a safe block is found whenever there is one (3), and that it's the lowest. That a wait is enough (4), is for the right stretch and names no needless event. That `use` and `allocate` refuse only what they have to. That an `allocate` which gives no block changes no later answer (6). That `shrink` refuses only what it has to, and names the right end or events (11). That the figures of `smallest_capacity` and `capacity_for` are right (12). That new bytes are safe at once. That `extend` refuses only what it has to, and that the figure in `:no_room` is right. That a buffer's uses from before it was extended don't make `use` ask for a wait, and hold up its added bytes once it's freed. Also `allocated_bytes` after the other calls, the alignment of the general engine's blocks, and that no call panics or runs forever.
+- tests/model.tests compares random calls, including resizes and extensions, with a plain version that keeps a set of uses for each byte, in up to 48 bytes and with up to 20 streams at work.
 - tests/plain.tests compares every answer with a plain list of stretches, on up to 70 streams and in regions on both sides of the packed engine's largest, or that grow past it.
-- test/full_size.sh does the same at the packed engine's real limits. It has hundreds of leaves, grows and shrinks, runs out of stamps, and hands over both for unfinished work and for too many leaves.
+- test/full_size.sh does the same at the packed engine's real limits. It has hundreds of leaves, grows and shrinks, extends blocks across leaves, runs out of stamps, and hands over both for unfinished work and for too many leaves.
 - packed/packed.tests checks that the two engines give the same answer to each of many random calls, including after a handover. test/training.sh checks the training job's answers against those that the general engine gave.
 - tests/device.tests runs up to 13 streams at once on a simulated device, at different speeds, and checks that no work finds its bytes reused or given back, and that the waits never deadlock.
 - tests/two_devices.tests gives two allocators the same random calls, and checks that one refuses each of the other's blocks and events, with no change to its later answers.
 - test/copies.sh checks that nine ways to copy an allocator don't compile, and test/readme.sh runs this page's examples.
-- test/scale.sh runs the benchmark's loads of a million blocks, with and without resizing. test/many_streams.sh times single calls on a piece that up to a thousand streams hold up.
+- test/scale.sh runs the benchmark's loads of a million blocks, with and without resizing and extending. test/many_streams.sh times single calls on a piece that up to a thousand streams hold up.
