@@ -245,35 +245,44 @@ Resizing takes no time for each byte or allocated block, and can be repeated wit
 ## What's proved, checked and tested
 The numbers are those of the rules in NOTES.md.
 
-**Proved,** of the allocator's own calls, in any order, at each capacity, with either engine and across a handover:
-- No use of a byte is forgotten until it's complete. That holds when free blocks are merged or a block is extended over them (5), when the region is resized (10), and when a clock is shortened, a leaf is tidied or the stamps are counted afresh.
-- `use` accepts work only if it's sure to run after every use that its bytes had as part of other buffers (1). That includes the bytes that `extend` added.
-- If `allocate` returns a block, the stream is sure to run after every use that its bytes have ever had (1). This rests on the first check below.
-- No two allocated blocks share a byte, each is inside the region, and each byte of the region's whole units is either free or in a block (2). This rests on the second check below.
-- If `shrink` succeeds, no block has a byte that it gives back, and every use that those bytes have ever had is complete (9). This rests on the first two checks below.
-- `grow` and `shrink` refuse exactly the capacities that are out of range as `:bad_capacity`, and `grow` refuses nothing else. If they succeed, the region is exactly that large and the blocks are as they were. No other call changes the capacity, and passing the present one changes nothing.
-- `capacity_for` refuses a bad stream or size, and neither of its figures is below the present capacity.
+**Proved, with the help of checks on every call.** The searches for free bytes aren't proved. So the allocator checks that the bytes it takes are free, and that those it hands out or gives back are safe, and panics if they aren't. Given those checks, these hold after any series of calls, with either engine:
+- If `allocate` returns a block, the stream is sure to run after every use that its bytes have ever had (1).
+- `use` accepts work only if it's sure to run after every use that its bytes had as part of other buffers (1). That includes the bytes that `extend` added. Ordering a buffer's own uses is up to you.
+- No use of a byte is forgotten until it's complete, even when free blocks are merged, a block is extended over them (5) or the region is resized (10).
+- No two allocated blocks share a byte, each is inside the region, and each byte of the region's whole units is either free or in a block (2).
+- If `shrink` succeeds, no block has a byte that it gives back, and every use that those bytes have ever had is complete (9).
+
+**Also proved:**
 - A new or newly extended block has at least the size that was asked for, and less than one unit more. It stays allocated until it's freed, or `extend` replaces it.
-- An extended block keeps its offset and takes the old one's place, and the other blocks are as they were (13). `allocated_bytes` rises by the added bytes, and the search for a wait starts where it did. A block that's already large enough comes back with nothing changed. `extend` refuses a foreign block, a freed one and a bad size in that order, and anything else only as `:no_room`.
-- `free` accepts exactly the allocated blocks, and `wait` and `complete` exactly the streams that exist and the events that this allocator has queued.
-- A block or an event with another id is always refused, and `has` is false for such a block (7). If several things are wrong, the problem is the first in the order given above.
+- An extended block keeps its offset and takes the old one's place, and the other blocks are as they were (13). `allocated_bytes` rises by the added bytes, and the search for a wait starts where it did. A block that's already large enough comes back with nothing changed.
+- If `grow` or `shrink` succeeds, the region is exactly that large and the blocks are as they were. No other call changes the capacity, and passing the present one changes nothing.
+- `grow` and `shrink` fail with `:bad_capacity` exactly when the capacity is out of range, and `grow` refuses nothing else.
+- `capacity_for` refuses a bad stream or size, and neither of its figures is below the present capacity.
+- `free` accepts exactly the allocated blocks. `wait` and `complete` accept exactly the streams that exist and the events that this allocator has queued.
+- A block or an event with another id is always refused, and `has` is false for such a block (7).
 - Every block and event that an allocator gives out has its id, which never changes. Nothing with that id is refused as foreign (8).
+- If several things are wrong, `use`, `extend`, `free`, `wait` and `complete` name the first, in the orders given above.
 - A duplicate starts out identical to its original.
 - An `extend`, `use`, `free`, `wait`, `complete`, `grow` or `shrink` that fails changes nothing. An `allocate` that fails or offers a wait leaves the blocks as they were (6).
 
-The claims are in streamalloc.stet. What "sure to run after" and "complete" mean is in history.stet and snapshots.stet, which go by the work, waits and completions that you reported, and not by an engine's clocks.
+The claims are in streamalloc.stet. history.stet and snapshots.stet define "sure to run after" and "complete", from the work, waits and completions that you reported.
 
 **Where the proofs stop:**
 - They take your reports as true, and any block or event with this allocator's id as its own.
-- They're about calls that return, and don't rule out a panic or an endless loop.
-- They leave out the searches, and don't say that `allocate` or `use` ever succeeds, that `extend` ever adds a byte, or that `shrink` ever gives one back. An allocator that waited needlessly, or never found some free bytes, would meet them.
+- They're about calls that return, and don't rule out a panic or an endless loop. The allocator also panics if an index or a sum is out of range, or if the general engine finds that its records disagree.
+- They don't say that `allocate` or `use` ever succeeds, that `extend` ever adds a byte, or that `shrink` ever gives one back. An allocator that waited needlessly, or never found some free bytes, would meet them.
 
-**Checked on every call,** with a panic if it fails:
-- The bytes that a search found are safe for the stream, or for a shrink, have no unfinished work. This compares the stream's clock, or that of the finished work, with their restrictions, which are proved to have left nothing out.
-- Those bytes, and the ones that `extend` takes, are all free. The general engine also checks that the pieces it joins touch, and that the work it drops from a restriction has finished.
-- Indexes and sums that aren't proved are in range.
+**Only tested:**
+- `allocate` finds a safe block whenever there is one (3), and it's the lowest. Bytes that `grow` adds are safe at once.
+- The wait that `allocate` offers is enough (4), is for the right stretch and names no needless event. An `allocate` that gives no block changes no later answer (6).
+- `allocate`, `use`, `extend` and `shrink` refuse only what they have to. `allocate` names the right problem, and `shrink` puts `:still_allocated` before `:must_complete`.
+- The events in `:must_wait` and `:must_complete` are right (11), and so are the figures in `:still_allocated` and `:no_room`.
+- The figures of `smallest_capacity` and `capacity_for` are right (12), and so is `allocated_bytes` after calls other than `extend`.
+- A buffer's uses from before it was extended don't make `use` ask for a wait. Once it's freed, they hold up its added bytes too.
+- The general engine's blocks are aligned.
+- No call panics or runs forever.
 
-**Only tested:** that a safe block is found whenever there is one (3), and that it's the lowest. That a wait is enough (4), is for the right stretch and names no needless event. That `use` and `allocate` refuse only what they have to. That an `allocate` which gives no block changes no later answer (6). That `shrink` refuses only what it has to, and names the right end or events (11). That the figures of `smallest_capacity` and `capacity_for` are right (12). That new bytes are safe at once. That `extend` refuses only what it has to, and that the figure in `:no_room` is right. That a buffer's uses from before it was extended don't make `use` ask for a wait, and hold up its added bytes once it's freed. Also `allocated_bytes` after the other calls, the alignment of the general engine's blocks, and that no call panics or runs forever.
+**The tests:**
 - tests/model.tests compares random calls, including resizes and extensions, with a plain version that keeps a set of uses for each byte, in up to 48 bytes and with up to 20 streams at work.
 - tests/plain.tests compares every answer with a plain list of stretches, on up to 70 streams and in regions on both sides of the packed engine's largest, or that grow past it.
 - test/full_size.sh does the same at the packed engine's real limits. It has hundreds of leaves, grows and shrinks, extends blocks across leaves, runs out of stamps, and hands over both for unfinished work and for too many leaves.
