@@ -18,3 +18,22 @@ README.md or NOTES.md names each of these gaps, so none is counted as a bug. The
 3. **Extending a block can make idle bytes look busy.** With x and n as above, `smallest_capacity()` is 512. Extend x to 1,024 instead, and free it unused. Now that figure is 1,024, and `shrink(512)` fails with `:must_complete` for (1, 1), which never touched those bytes. It follows from the rule that every byte of a block gets the whole block's restrictions. But README.md doesn't give that rule, and both pages say that these events are uses of the bytes in question.
 4. **Retrying a large shrink after each completion can take minutes.** On 8 streams, a million blocks are each used and freed. Completing one event and then trying `shrink(256)` took 55 ms each time, or 110 s for the first 2,000. The owner accepted this cost for `allocate`, but no ticket says so of `shrink`. A caller avoids it by asking `smallest_capacity()`, or by completing all of the named events first.
 5. **With many streams, waits are slow and memory is high.** One stream's work holds up 50,000 free pieces, and every stream waits for it. That took 2.5 s on 64 streams, and 27 s on 256. README.md's only figure for the general engine's memory is 16 MB for a thousand streams. But on that many, 50,000 blocks took 770 MB, and 20,000 held-up pieces took 1.7 GB. On 8 streams, a million such pieces took 1 GB.
+
+## 2027-01-07, a second look at the same code
+**No bug found.**
+
+### What was tried
+This review looked where the one above didn't. None of its programs is committed.
+- Using the package from another project, by `stet add` as README.md says. The first example ran there, and `stet release` passed.
+- Other builds. The training job gave the same answers without AVX-512, with `--dev`, with `--min` and as JavaScript. ARM builds, but wasn't run.
+- Calls in patterns, where the last review's were random: filling the region, freeing a range upward, downward or with a stride, releasing it an event at a time, extending or shrinking through it, and carrying on with a duplicate. About 900 million were compared with tests/plain.stet, half of them without AVX-512, and 50 million more as Wasm and JavaScript. Another 400 million ran on a copy whose packed engine had small limits, to reach recounts and handovers sooner. Every answer matched. As a check on these calls, a slip was planted in the search of another copy, and they caught it.
+- The training job with extensions, growing on demand and shrinking at each step, for 180 million allocations in each of two shapes. It stayed near 0.3 µs for each, and under 14 MB.
+- Four cores sharing one allocator behind a lock, on both engines, and the text of every `Problem`. Nothing was wrong.
+- Twelve more loads, such as a paged cache, a ring of 500,000 pages, barriers among 256 streams and shuffled reports. The costly ones are below.
+
+### For the owner to decide
+README.md names each of these gaps, so none is counted as a bug. They come on top of the five above, which are still open.
+
+1. **An allocator that replaces one with the same id accepts the old one's events and blocks.** On `Allocator(1024, 2, alignment: 256, id: 1)`, stream 0 allocates 1,024 bytes and uses them, giving event e. The device is reset, and gets a new allocator with the id 1. There stream 0 allocates 1,024 bytes, uses them and frees them, so stream 1 is told to wait. A late `complete(e)` is then accepted, and stream 1 gets the bytes at once, though the new work hasn't run. It's the same with 9 streams. README.md warns of equal ids, but its advice is an id for each device, and its example uses the device's number. Should it say that a replacement needs a new id?
+2. **Completing many streams one at a time can take minutes.** Each of 2,000 blocks is used once by every stream, as shared weights are, and all are freed. Then each stream's last event is completed. That took 0.4 s on 64 streams, 22 s on 256 and 233 s on 512. README.md gives the square of the number of streams for one call, but here there's a call for each stream, so the job takes the cube. On 512 streams it took 0.3 s if the completions came before the frees, and 2 s if one stream waited for the rest and only its event was completed. Is that cost acceptable, and should README.md give those two ways round it?
+3. **A job that copies README.md's first example piles up memory.** That example never calls `complete`. With its loop passing the one block back and forth between two streams, 10 million rounds took 580 MB, and 50 million took 3.4 GB in 25 s. README.md says to report completions, but its only figure is 300 MB after 30 million, for a job with no waits. With a completion every 1,000 rounds, 100 million stayed under 14 MB. Should the example report one?
