@@ -1,7 +1,9 @@
 // Times whole jobs in which hundreds of streams report on thousands of free pieces. Times mean
 // little unless it's optimized, so test/many_reports.sh builds it.
 
+import random
 import streamalloc { Allocator, Block, Event, Problem }
+import unix
 
 const unit = 256
 
@@ -59,16 +61,90 @@ fn streams_complete_from_the_last() {
   check_wait(edit memory, 1, 256, Event { stream: 0, number: 1001 })
 }
 
+// A kind of job, which can be run with any number of streams and blocks.
+data Shape { users: Users, stream_order: Order, block_order: Order, rounds: Int }
+
+type Users = one | three | half | everyone
+type Order = rising | falling | shuffled
+
+fn Users.among(self, streams: Int) -> Int {
+  match self {
+    :one => 1
+    :three => 3
+    :half => streams / 2
+    :everyone => streams
+  }
+}
+
+fn Order.numbers(self, count: Int, edit rng: random.Rng) -> List<Int> {
+  var numbers = List.filled_by(count, number => number)
+  match self {
+    :rising => {}
+    :falling => numbers.reverse()
+    :shuffled => rng.shuffle(edit numbers)
+  }
+
+  numbers
+}
+
+fn draw_shape(users: Users, edit rng: random.Rng) -> Shape {
+  Shape {
+    users,
+    stream_order: Order.all[rng.below(3)],
+    block_order: Order.all[rng.below(3)],
+    rounds: rng.between(1, 2),
+  }
+}
+
+// Some streams use each block in a piece of work, and all are freed. Each user's work is then
+// reported in a few rounds, and by the end the whole region has to be safe for every stream.
+fn run_job(shape: Shape, streams: Int, count: Int) {
+  var (memory, blocks) = filled(streams, count)
+  var rng = random.new(1)
+  users = rng.sample(List.filled_by(streams, stream => stream), shape.users.among(streams)).sorted()
+  for stream in users {
+    for index in shape.block_order.numbers(count, edit rng) { memory.use(stream, [blocks[index]]) }
+  }
+
+  for block in blocks { memory.free(block) }
+  for round in 1..=shape.rounds {
+    events = shape.stream_order.numbers(users.size, edit rng)
+      .map(index => Event { stream: users[index], number: count * round / shape.rounds })
+    for event in events { memory.complete(event) }
+  }
+
+  check_offset(edit memory, rng.below(streams), memory.capacity, 0)
+}
+
+// A job should take time in proportion to its blocks, times the streams that use each, times all
+// the streams. So this runs it with 16 times the streams, and as few blocks as keep that product
+// the same. One more factor of the streams would make it up to 16 times slower.
+fn check_scaling(shape: Shape) {
+  (few, many) = (64, 1024)
+  (many_users, few_users) = (shape.users.among(many), shape.users.among(few))
+  count = if many_users == few_users { 256 } else { 8 }
+  with_few = time(() => run_job(shape, few, count * many_users * many / (few_users * few)))
+  with_many = time(() => run_job(shape, many, count))
+  Console.print("{shape}: {with_few.ms()} ms on {few} streams, {with_many.ms()} ms on {many}")
+  if with_many > with_few * 4 { panic("the time grows too quickly with the streams") }
+}
+
 // A busy machine can slow any one try, so this takes the quickest of a few.
 fn time(job: fn() fails Problem) -> Duration {
   var quickest = 1h
   for _ in 0..3 {
-    start = Clock.monotonic()
+    start = processor_time()
     job()
-    quickest = min(quickest, Clock.monotonic() - start)
+    quickest = min(quickest, processor_time() - start)
   }
 
   quickest
+}
+
+// Unlike the clock's, this leaves out the time that other programs take.
+fn processor_time() -> Duration {
+  :ok(user, system, _) = Process.resource_usage() else panic("the time can't be read")
+  1us * (user + system)
 }
 
 fn check_time(name: Str, job: fn() fails Problem) {
@@ -80,4 +156,9 @@ fn check_time(name: Str, job: fn() fails Problem) {
 fn main() {
   check_time("all but the last stream complete", all_but_the_last_stream_complete)
   check_time("streams complete from the last", streams_complete_from_the_last)
+
+  var rng = random.new(1)
+  for _ in 0..3 {
+    for users in Users.all { check_scaling(draw_shape(users, edit rng)) }
+  }
 }
