@@ -61,6 +61,17 @@ fn streams_complete_from_the_last() {
   check_wait(edit memory, 1, 256, Event { stream: 0, number: 1001 })
 }
 
+fn every_stream_waits_for_one() {
+  var memory = used_and_freed(users: 1, count: 10_000)
+  for stream in 1..255 { memory.wait(stream, Event { stream: 0, number: 10_000 }) }
+  memory.wait(255, Event { stream: 0, number: 5000 })
+
+  if memory.smallest_capacity() != 2_560_000 { panic("nothing is complete") }
+  check_wait(edit memory, 255, 1_280_256, Event { stream: 0, number: 5001 })
+  check_offset(edit memory, 255, 1_280_000, 0)
+  check_offset(edit memory, 254, 1_280_000, 1_280_000)
+}
+
 // A kind of job, which can be run with any number of streams and blocks.
 data Shape { users: Users, stream_order: Order, block_order: Order, rounds: Int }
 
@@ -154,6 +165,7 @@ fn check_time(name: Str, job: fn() fails Problem) {
 }
 
 fn main() {
+  check_time("every stream waits for one", every_stream_waits_for_one)
   check_time("all but the last stream complete", all_but_the_last_stream_complete)
   check_time("streams complete from the last", streams_complete_from_the_last)
 
