@@ -73,9 +73,10 @@ fn every_stream_waits_for_one() {
 }
 
 // A kind of job, which can be run with any number of streams and blocks.
-data Shape { users: Users, stream_order: Order, block_order: Order, rounds: Int }
+data Shape { users: Users, reports: Reports, stream_order: Order, block_order: Order, rounds: Int }
 
 type Users = one | three | half | everyone
+type Reports = completions | waits | both
 type Order = rising | falling | shuffled
 
 fn Users.among(self, streams: Int) -> Int {
@@ -98,9 +99,10 @@ fn Order.numbers(self, count: Int, edit rng: random.Rng) -> List<Int> {
   numbers
 }
 
-fn draw_shape(users: Users, edit rng: random.Rng) -> Shape {
+fn draw_shape(users: Users, reports: Reports, edit rng: random.Rng) -> Shape {
   Shape {
     users,
+    reports,
     stream_order: Order.all[rng.below(3)],
     block_order: Order.all[rng.below(3)],
     rounds: rng.between(1, 2),
@@ -108,7 +110,8 @@ fn draw_shape(users: Users, edit rng: random.Rng) -> Shape {
 }
 
 // Some streams use each block in a piece of work, and all are freed. Each user's work is then
-// reported in a few rounds, and by the end the whole region has to be safe for every stream.
+// reported in a few rounds, and by the end the whole region has to be safe for every stream. One
+// stream waits for the work that isn't completed, and then all the others wait for that stream.
 fn run_job(shape: Shape, streams: Int, count: Int) {
   var (memory, blocks) = filled(streams, count)
   var rng = random.new(1)
@@ -121,7 +124,17 @@ fn run_job(shape: Shape, streams: Int, count: Int) {
   for round in 1..=shape.rounds {
     events = shape.stream_order.numbers(users.size, edit rng)
       .map(index => Event { stream: users[index], number: count * round / shape.rounds })
-    for event in events { memory.complete(event) }
+    first = rng.below(streams)
+    for index, event in events {
+      if shape.reports == :completions or (shape.reports == :both and index % 2 == 1) {
+        memory.complete(event)
+      } else {
+        memory.wait(first, event)
+      }
+    }
+
+    barrier = memory.use(first, [])
+    for stream in shape.stream_order.numbers(streams, edit rng) { memory.wait(stream, barrier) }
   }
 
   check_offset(edit memory, rng.below(streams), memory.capacity, 0)
@@ -165,12 +178,14 @@ fn check_time(name: Str, job: fn() fails Problem) {
 }
 
 fn main() {
-  check_time("every stream waits for one", every_stream_waits_for_one)
   check_time("all but the last stream complete", all_but_the_last_stream_complete)
   check_time("streams complete from the last", streams_complete_from_the_last)
+  check_time("every stream waits for one", every_stream_waits_for_one)
 
   var rng = random.new(1)
-  for _ in 0..3 {
-    for users in Users.all { check_scaling(draw_shape(users, edit rng)) }
+  for reports in Reports.all {
+    for users in Users.all {
+      for _ in 0..2 { check_scaling(draw_shape(users, reports, edit rng)) }
+    }
   }
 }
