@@ -14,15 +14,18 @@ pub type FreeSpace {
   pub readonly streams: Size,
 
   // View s has the pieces that are safe for stream s, and one more view, at the end, has them all.
+  // A piece has a lock in view s for each counter of its restriction that s doesn't come after. So
+  // a report only has to take off the locks of the counters that it covers.
   tree: RunTree,
 
   // A piece is on the waitlist for each counter of its restriction that isn't 0.
   restrictions: ClockTable,
   waitlists: Waitlists,
 
-  // Each stream's clock as of its last wait, so that the next one only looks at what's new.
+  // Row s says how much of stream s's work each other stream has waited for, though it may leave
+  // out finished work. That's the timeline's column s, but a row is far quicker to read.
   seen: ClockTable,
-  is_open: List<Bool>,  // Scratch space, with an item for each view.
+  locks: List<Int>,  // Scratch space, with a count for each view.
 }
   claim @restrictions.streams == @streams
 
@@ -87,10 +90,16 @@ pub fn FreeSpace.empty(timeline: Timeline) -> FreeSpace {
     restrictions: ClockTable(streams),
     waitlists: Waitlists(streams),
     seen: ClockTable(streams, streams),
-    is_open: List.filled(streams + 1, true),
+    locks: runs.no_locks(streams + 1),
   }
 
   space.after_completion(timeline)
+
+  // A stream with no epoch has waited for nothing that's unfinished.
+  for stream, epochs in timeline.epochs {
+    if not epochs.is_empty() { space.after_wait(stream, timeline.finished(), timeline) }
+  }
+
   space
 }
 
@@ -113,8 +122,13 @@ pub fn FreeSpace.add(edit self, start: Int, end: Int, uses: [Int], timeline: Tim
     }
   }
 
-  find_views(uses, timeline, edit @is_open)
-  piece = @tree.insert(start, end, @is_open)
+  @locks.fill(0)
+  for stream, number in uses {
+    if number <= timeline.finished()[stream] { continue }
+    count_locks(Event { stream, number }, @seen, edit @locks)
+  }
+
+  piece = @tree.insert(start, end, @locks)
   @restrictions.grow_to(piece + 1)
   for stream, number in uses {
     invariant every lane in 0..stream {
@@ -209,23 +223,16 @@ pub fn FreeSpace.restriction_of_run(self, size: Int, from: Int) -> List<Int>? {
   }
 }
 
-// Opens to a stream the pieces that its latest wait made safe. A piece comes up once for each
-// counter that the wait covered, so the other streams' views, which can't have changed, aren't
-// worked out.
-pub fn FreeSpace.after_wait(edit self, stream: Int, timeline: Timeline) {
+// Takes off a stream's locks for the work that a wait has added to its clock, which was `before`.
+pub fn FreeSpace.after_wait(edit self, stream: Int, before: [Int], timeline: Timeline) {
   claim @keeps(old self, timeline)
 
   for other, number in timeline.clock(stream) {
     invariant @tree.has_pieces_of(old @tree)
 
-    seen = @seen.row(stream)[other]
-    @seen.set(stream, other, number)
-    if other == stream { continue }
-    @waitlists.each(other, seen, number, piece => {
-      if clocks.covers(timeline.clock(stream), @restrictions.row(piece)) {
-        @tree.open(piece, stream)
-      }
-    })
+    if number == before[other] or other == stream { continue }
+    @seen.set(other, stream, number)
+    @waitlists.each(other, before[other], number, piece => @tree.unlock(piece, stream))
   }
 }
 
@@ -244,7 +251,7 @@ pub fn FreeSpace.after_completion(edit self, timeline: Timeline) {
 }
 
 // The piece has just left the list for this stream's work. Any other finished work goes too, so
-// that its views are only worked out once.
+// that the tree is only updated once.
 fn FreeSpace.drop_finished(edit self, piece: Piece, stream: Int, timeline: Timeline) {
   claim @keeps(old self, timeline)
 
@@ -252,16 +259,16 @@ fn FreeSpace.drop_finished(edit self, piece: Piece, stream: Int, timeline: Timel
     panic("the work hasn't finished")
   }
 
-  @restrictions.set(piece, stream, 0)
+  @locks.fill(0)
   for other, finished in timeline.finished() {
-    number = @restrictions.row(piece)[other]
-    if not 0 < number <= finished { continue }
-    @waitlists.remove(piece, Event { stream: other, number })
+    event = Event { stream: other, number: @restrictions.row(piece)[other] }
+    if not 0 < event.number <= finished { continue }
+    if other != stream { @waitlists.remove(piece, event) }
     @restrictions.set(piece, other, 0)
+    count_locks(event, @seen, edit @locks)
   }
 
-  find_views(@restrictions.row(piece), timeline, edit @is_open)
-  @tree.set_views(piece, @is_open)
+  @tree.unlock_all(piece, @locks)
 }
 
 // Of two pieces that merge, the higher one stays, since the tree knows a piece by its end.
@@ -299,12 +306,11 @@ fn FreeSpace.remove(edit self, piece: Piece) {
   @tree.remove(piece)
 }
 
-// Works out which views have a piece. This is `clocks.covers` for every stream at once, but it
-// skips the counters that restrict nobody, which are usually all but one or two.
-fn find_views(restriction: [Int], timeline: Timeline, edit is_open: [Bool]) {
-  is_open.fill(true)
-  for other, number in restriction {
-    if number <= timeline.finished()[other] { continue }
-    for stream in 0..timeline.streams { is_open[stream] &= number <= timeline.clock(stream)[other] }
+// Counts a lock for each other stream that hasn't waited for an event.
+simd fn count_locks(event: Event, seen: ClockTable, edit locks: [Int]) {
+  waited_for = seen.row(event.stream)
+  for stream, edit count in locks[..waited_for.size] {
+    // This is at most the number of streams, so it can't wrap. A guard would double the time.
+    count +%= Int((stream != event.stream) & (waited_for[stream] < event.number))
   }
 }

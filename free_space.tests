@@ -42,9 +42,39 @@ test "a run has the restrictions of all its pieces, and of no others" {
 test "a wait opens a piece to the stream that waited, and to no other" {
   var (space, timeline) = three_pieces()
   timeline.wait(1, Event { stream: 0, number: 1 })
-  space.after_wait(1, timeline)
+  space.after_wait(1, before: [0, 1, 0], timeline: timeline)
   expect space.take_from(2, 11) is none
   expect space.take_from(1, 30) == (0, [1, 1, 0])
+}
+
+test "a piece opens once each of its uses has been waited for or is complete, or both" {
+  var timeline = Timeline(3)
+  var space = FreeSpace.empty(timeline)
+  events = [timeline.submit(0), timeline.submit(1)]
+  space.add(0, 10, [1, 1, 0], timeline)
+  for event in events {
+    expect space.take_from(2, 1) is none
+    for report in each(["wait"], ["complete"], ["wait", "complete"], ["complete", "wait"]) {
+      if report == "wait" {
+        before = copy timeline.clock(2)
+        timeline.wait(2, event)
+        space.after_wait(2, before, timeline)
+      } else {
+        timeline.complete(event)
+        space.after_completion(timeline)
+      }
+    }
+  }
+
+  expect space.take_from(2, 10)?.0 == 0
+}
+
+test "free space that's taken over knows of the waits so far" {
+  var timeline = Timeline(3)
+  timeline.wait(1, timeline.submit(0))
+  var space = FreeSpace.empty(timeline)
+  space.add(0, 10, [1, 0, 0], timeline)
+  expect space.take_from(2, 1) is none and space.take_from(1, 10) == (0, [1, 0, 0])
 }
 
 test "pieces become one again when their work finishes" {

@@ -305,8 +305,9 @@ pub fn General.wait(edit self, stream: Int, event: Event) -> Bool {
   }
 
   if not @timeline.has_event(event) { return false }
+  @restriction.copy_from(@timeline.clock(stream))
   @timeline.wait(stream, event)
-  @space.after_wait(stream, @timeline)
+  @space.after_wait(stream, @restriction, @timeline)
   true
 }
 

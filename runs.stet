@@ -1,5 +1,6 @@
 // An index of disjoint pieces of the region, which finds a run of touching pieces that's large
-// enough. It answers for several views at once, and each piece is open to only some of them.
+// enough. It answers for several views at once. A piece has a number of *locks* for each view, and
+// is open to the views for which it has none.
 //
 // It's a crit-bit tree, keyed by where each piece ends. So it needs no rebalancing, it's no deeper
 // than an offset has bits, and a piece's start can move without changing its shape.
@@ -33,7 +34,8 @@ type Node {
 const lanes = 4
 
 // What each view of a group sees under a node: the open bytes at its start and at its end, and its
-// longest run.
+// longest run. If there's no run, `longest` may be negative. In a leaf it's then minus the number
+// of locks, so those take no memory of their own.
 type Runs {
   head: [Int; lanes] = [0; lanes],
   tail: [Int; lanes] = [0; lanes],
@@ -89,8 +91,12 @@ pub fn RunTree.start(self, piece: Piece) -> Int { @nodes[2 * piece].start }
 
 pub fn RunTree.end(self, piece: Piece) -> Int { @nodes[2 * piece].end }
 
-// Adds a piece, which mustn't overlap another. `is_open` has an item for each view.
-pub fn RunTree.insert(edit self, start: Int, end: Int, is_open: [Bool]) -> Piece {
+// A count of 0 for each view, and a few more that fill the last group. Counts of locks are passed
+// to the tree in a list of this size.
+pub fn no_locks(views: Size) -> List<Int> { List.filled(views.round_up(lanes), 0) }
+
+// Adds a piece, which mustn't overlap another.
+pub simd fn RunTree.insert(edit self, start: Int, end: Int, locks: [Int]) -> Piece {
   require 0 <= start < end
   claim (old self).span(result) == (0, 0) and @span(result) == (start, end)
   claim every other: Piece { other == result or @span(other) == (old self).span(other) }
@@ -109,7 +115,8 @@ pub fn RunTree.insert(edit self, start: Int, end: Int, is_open: [Bool]) -> Piece
   @nodes[branch] = Node { bit, children }
   @put_in_place_of(sibling, branch)
   @nodes[sibling].parent = branch
-  @set_views(leaf / 2, is_open)
+  for group, edit runs in @row(leaf) { runs = leaf_runs(end - start, group_of(locks, group)) }
+  @update_above(leaf)
   leaf / 2
 }
 
@@ -134,42 +141,33 @@ pub fn RunTree.set_start(edit self, piece: Piece, start: Int) {
   claim every other: Piece { other == piece or @span(other) == (old self).span(other) }
 
   @nodes[2 * piece].start = start
-  size = @end(piece) - start
-  for edit runs in @row(2 * piece) {
-    var open = [0; lanes]
-    for lane in 0..lanes {
-      open[lane] = if runs.longest[lane] > 0 { size } else { 0 }
-    }
-
-    runs = whole(open)
-  }
-
-  @update_above(2 * piece)
+  @update_piece(piece)
 }
 
-// Says which views a piece is open to.
-pub fn RunTree.set_views(edit self, piece: Piece, is_open: [Bool]) {
+// Takes some of a piece's locks off, for every view at once.
+pub simd fn RunTree.unlock_all(edit self, piece: Piece, locks: [Int]) {
   claim @has_pieces_of(old self)
 
-  size = @end(piece) - @start(piece)
+  var opened = [0; lanes]
   for group, edit runs in @row(2 * piece) {
-    var open = [0; lanes]
-    for lane, is_in in is_open.chunk_up_to(group, lanes) { open[lane] = size * Int(is_in) }
-    runs = whole(open)
+    removed = group_of(locks, group)
+    for lane in 0..lanes {
+      runs.longest[lane] += removed[lane]
+      opened[lane] |= Int(runs.longest[lane] == 0)
+    }
   }
 
-  @update_above(2 * piece)
+  // A lane is only ever 0 here, between losing its last lock and getting the piece's size.
+  if opened != [0; lanes] { @update_piece(piece) }
 }
 
-// Opens a piece to one more view.
-pub fn RunTree.open(edit self, piece: Piece, view: Size) {
+// Takes one of a piece's locks off.
+pub fn RunTree.unlock(edit self, piece: Piece, view: Size) {
   claim @has_pieces_of(old self)
 
-  size = @end(piece) - @start(piece)
-  edit runs = @row(2 * piece)[view / lanes]
-  runs.longest[view % lanes] = size
-  runs = whole(runs.longest)
-  @update_above(2 * piece)
+  edit longest = @row(2 * piece)[view / lanes].longest[view % lanes]
+  longest += 1
+  if longest == 0 { @update_piece(piece) }
 }
 
 // The piece that ends where this one starts.
@@ -222,7 +220,7 @@ pub fn RunTree.run_from(self, view: Size, start: Int) -> Int {
   var id = @leaf_after(start)
   if @nodes[id].start != start { return start }
 
-  var reached = start + @longest(id, view)
+  var reached = start + @group(id, view).head[view % lanes]
   while id != @root {
     parent = @nodes[id].parent
     [low, high] = @nodes[parent].children
@@ -289,6 +287,15 @@ fn RunTree.neighbor(self, piece: Piece, side: Int) -> Piece? {
   id = children[side]
   while is_branch(id) { id = @nodes[id].children[1 - side] }
   id / 2
+}
+
+// Brings a leaf up to date with its size and locks, and then its ancestors.
+simd fn RunTree.update_piece(edit self, piece: Piece) {
+  claim @has_pieces_of(old self)
+
+  size = @end(piece) - @start(piece)
+  for edit runs in @row(2 * piece) { runs = leaf_runs(size, runs.locks()) }
+  @update_above(2 * piece)
 }
 
 // Brings a node's ancestors up to date. Most changes stop showing within a few levels.
@@ -378,4 +385,27 @@ fn RunTree.longest(self, id: NodeId, view: Size) -> Int { @group(id, view).longe
 
 fn is_branch(id: NodeId) -> Bool { (id & 1) == 1 }
 
-fn whole(sizes: [Int; lanes]) -> Runs { Runs { head: sizes, tail: sizes, longest: sizes } }
+inline fn leaf_runs(size: Int, locks: [Int; lanes]) -> Runs {
+  var runs = Runs {}
+  for lane in 0..lanes {
+    open = if locks[lane] == 0 { size } else { 0 }
+    runs.head[lane] = open
+    runs.tail[lane] = open
+    runs.longest[lane] = open - locks[lane]
+  }
+
+  runs
+}
+
+// The locks that a leaf was given, less those that have been taken off.
+inline fn Runs.locks(self) -> [Int; lanes] {
+  var locks = [0; lanes]
+  for lane in 0..lanes { locks[lane] = @head[lane] - @longest[lane] }
+  locks
+}
+
+inline fn group_of(locks: [Int], group: Int) -> [Int; lanes] {
+  var counts = [0; lanes]
+  for lane, count in locks[group * lanes..][..lanes] { counts[lane] = count }
+  counts
+}

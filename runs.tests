@@ -2,15 +2,17 @@ import random
 
 test "a run spans touching pieces, but only those that are open to the view" {
   var tree = RunTree(2)
-  _ = tree.insert(0, 10, [true, true])
-  middle = tree.insert(10, 20, [true, false])
-  _ = tree.insert(20, 35, [true, true])
-  _ = tree.insert(36, 50, [true, true])
+  _ = tree.insert(0, 10, no_locks(2))
+  middle = tree.insert(10, 20, [0, 2, 0, 0])
+  _ = tree.insert(20, 35, no_locks(2))
+  _ = tree.insert(36, 50, no_locks(2))
   expect tree.find(0, 35) == 0 and tree.find(0, 36) is none
   expect tree.find(1, 11) == 20 and tree.find(1, 16) is none
   expect tree.find_from(0, 10, from: 25) == 25 and tree.find_from(0, 10, from: 26) == 36
 
-  tree.set_views(middle, [true, true])
+  tree.unlock(middle, 1)
+  expect tree.find(1, 16) is none
+  tree.unlock(middle, 1)
   expect tree.find(1, 35) == 0
 }
 
@@ -18,7 +20,9 @@ const capacity = 40
 const view_count = 6
 
 // What the model keeps for each byte that's in a piece.
-data Byte { piece: Piece, is_open: [Bool; view_count] }
+data Byte { piece: Piece, locks: List<Int> }
+
+fn Byte.is_open(self, view: Int) -> Bool { @locks[view] == 0 }
 
 test "the tree agrees with a scan of every byte" (seed: u32) {
   var rng = random.new(seed), tree = RunTree(view_count)
@@ -38,7 +42,7 @@ test "the tree agrees with a scan of every byte" (seed: u32) {
       from = rng.below(capacity + 5)
       expect tree.find(view, size) == scan(bytes, view, size, 0)
       expect tree.find_from(view, size, from) == scan(bytes, view, size, from)
-      closed = bytes.find_last_where(byte => not (byte is some(held) and held.is_open[view]))
+      closed = bytes.find_last_where(byte => not (byte is some(held) and held.is_open(view)))
       expect tree.run_to(view, capacity) == (closed else -1) + 1
 
       start = piece_in(bytes, from).map(piece => tree.start(piece)) else from
@@ -49,11 +53,9 @@ test "the tree agrees with a scan of every byte" (seed: u32) {
   }
 }
 
-// Picks a byte, and adds, removes, resizes or reopens a piece there.
+// Picks a byte, and adds, removes, resizes or unlocks a piece there.
 fn change_both(edit tree: RunTree, edit bytes: List<Byte?>, edit rng: random.Rng) {
   at = rng.below(capacity)
-  var is_open = [false; view_count]
-  for view, percent in [100, 75, 50, 25, 90, 60] { is_open[view] = rng.below(100) < percent }
   piece = piece_in(bytes, at) else {
     if piece_in(bytes, at + 1) is some(next) and rng.below(2) == 0 {
       tree.set_start(next, at)
@@ -63,11 +65,17 @@ fn change_both(edit tree: RunTree, edit bytes: List<Byte?>, edit rng: random.Rng
 
     var end = at + 1
     while end < capacity and bytes[end] is none and rng.below(3) > 0 { end += 1 }
-    bytes[at..end].fill(Byte { piece: tree.insert(at, end, is_open), is_open })
+    var locks = no_locks(view_count)
+    for view, percent in [100, 75, 50, 25, 90, 60] {
+      if rng.below(100) >= percent { locks[view] = rng.between(1, 3) }
+    }
+
+    bytes[at..end].fill(Byte { piece: tree.insert(at, end, locks), locks })
     return
   }
 
   (start, end) = (tree.start(piece), tree.end(piece))
+  var locks = copy bytes[at]?.locks else panic("it's in a piece")
   match rng.below(5) {
     0 => {
       tree.remove(piece)
@@ -79,14 +87,16 @@ fn change_both(edit tree: RunTree, edit bytes: List<Byte?>, edit rng: random.Rng
     }
     2 => {
       view = rng.below(view_count)
-      tree.open(piece, view)
-      for offset in start..end {
-        if edit bytes[offset] is some(byte) { byte.is_open[view] = true }
-      }
+      if locks[view] == 0 { return }
+      tree.unlock(piece, view)
+      locks[view] -= 1
+      bytes[start..end].fill(Byte { piece, locks })
     }
     else => {
-      tree.set_views(piece, is_open)
-      bytes[start..end].fill(Byte { piece, is_open })
+      removed = locks.map(count => rng.between(0, count))
+      tree.unlock_all(piece, removed)
+      for view, count in removed { locks[view] -= count }
+      bytes[start..end].fill(Byte { piece, locks })
     }
   }
 }
@@ -95,7 +105,7 @@ fn piece_in(bytes: [Byte?], offset: Int) -> Piece? { (try bytes.get(offset))?.pi
 
 fn scan(bytes: [Byte?], view: Int, size: Int, from: Int) -> Int? {
   for start in from..=bytes.size - size {
-    if bytes[start..start + size].all(byte => byte is some(held) and held.is_open[view]) {
+    if bytes[start..start + size].all(byte => byte is some(held) and held.is_open(view)) {
       return start
     }
   }
@@ -106,7 +116,8 @@ fn scan(bytes: [Byte?], view: Int, size: Int, from: Int) -> Int? {
 test "the nodes of removed pieces are reused" {
   var tree = RunTree(1)
   for start in 0..50 {
-    pieces = [tree.insert(start, start + 1, [true]), tree.insert(start + 2, start + 5, [true])]
+    locks = no_locks(1)
+    pieces = [tree.insert(start, start + 1, locks), tree.insert(start + 2, start + 5, locks)]
     for piece in pieces { tree.remove(piece) }
   }
 
