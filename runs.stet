@@ -161,13 +161,17 @@ pub simd fn RunTree.unlock_all(edit self, piece: Piece, locks: [Int]) {
   if opened != [0; lanes] { @update_piece(piece) }
 }
 
-// Takes one of a piece's locks off.
-pub fn RunTree.unlock(edit self, piece: Piece, view: Size) {
+// Takes one of a piece's locks off. Only the view's own group is touched, so this takes no longer
+// with more views.
+pub simd fn RunTree.unlock(edit self, piece: Piece, view: Size) {
   claim @has_pieces_of(old self)
 
-  edit longest = @row(2 * piece)[view / lanes].longest[view % lanes]
-  longest += 1
-  if longest == 0 { @update_piece(piece) }
+  (group, size) = (view / lanes, @end(piece) - @start(piece))
+  edit runs = @row(2 * piece)[group]
+  runs.longest[view % lanes] += 1
+  if runs.longest[view % lanes] < 0 { return }
+  runs = leaf_runs(size, runs.locks())
+  @update_groups_above(2 * piece, group, group + 1)
 }
 
 // The piece that ends where this one starts.
@@ -302,12 +306,19 @@ simd fn RunTree.update_piece(edit self, piece: Piece) {
 simd fn RunTree.update_above(edit self, changed: NodeId) {
   claim @has_pieces_of(old self)
 
+  @update_groups_above(changed, 0, @groups)
+}
+
+// The same, if only the groups in `from..to` have changed.
+inline fn RunTree.update_groups_above(edit self, changed: NodeId, from: Size, to: Size) {
+  claim @has_pieces_of(old self)
+
   var id: BranchId = @nodes[changed].parent
-  while id != no_parent and @update(id) { id = @nodes[id].parent }
+  while id != no_parent and @update(id, from, to) { id = @nodes[id].parent }
 }
 
 // Works out a branch from its children, and returns whether that changed it.
-inline fn RunTree.update(edit self, id: BranchId) -> Bool {
+inline fn RunTree.update(edit self, id: BranchId, from: Size, to: Size) -> Bool {
   claim @has_pieces_of(old self)
 
   [low, high] = @nodes[id].children
@@ -322,7 +333,7 @@ inline fn RunTree.update(edit self, id: BranchId) -> Bool {
   // its own.
   is_touching = low_end == high_start
   (low_size, high_size) = (low_end - start, end - high_start)
-  for group in 0..@groups {
+  for group in from..to {
     (first, second) = (@runs[low * @groups + group], @runs[high * @groups + group])
     var joined = Runs {}
     for lane in 0..lanes {
