@@ -259,16 +259,18 @@ fn FreeSpace.drop_finished(edit self, piece: Piece, stream: Int, timeline: Timel
     panic("the work hasn't finished")
   }
 
+  // If no work is left, neither is any lock, so there's no need to count them.
+  is_idle = clocks.covers(timeline.finished(), @restrictions.row(piece))
   @locks.fill(0)
   for other, finished in timeline.finished() {
     event = Event { stream: other, number: @restrictions.row(piece)[other] }
     if not 0 < event.number <= finished { continue }
     if other != stream { @waitlists.remove(piece, event) }
     @restrictions.set(piece, other, 0)
-    count_locks(event, @seen, edit @locks)
+    if not is_idle { count_locks(event, @seen, edit @locks) }
   }
 
-  @tree.unlock_all(piece, @locks)
+  if is_idle { @tree.open(piece) } else { @tree.unlock_each(piece, @locks) }
 }
 
 // Of two pieces that merge, the higher one stays, since the tree knows a piece by its end.

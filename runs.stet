@@ -144,8 +144,17 @@ pub fn RunTree.set_start(edit self, piece: Piece, start: Int) {
   @update_piece(piece)
 }
 
+// Takes all of a piece's locks off.
+pub simd fn RunTree.open(edit self, piece: Piece) {
+  claim @has_pieces_of(old self)
+
+  size = @end(piece) - @start(piece)
+  @row(2 * piece).fill(leaf_runs(size, [0; lanes]))
+  @update_above(2 * piece)
+}
+
 // Takes some of a piece's locks off, for every view at once.
-pub simd fn RunTree.unlock_all(edit self, piece: Piece, locks: [Int]) {
+pub simd fn RunTree.unlock_each(edit self, piece: Piece, locks: [Int]) {
   claim @has_pieces_of(old self)
 
   var opened = [0; lanes]

@@ -76,7 +76,7 @@ fn change_both(edit tree: RunTree, edit bytes: List<Byte?>, edit rng: random.Rng
 
   (start, end) = (tree.start(piece), tree.end(piece))
   var locks = copy bytes[at]?.locks else panic("it's in a piece")
-  match rng.below(5) {
+  match rng.below(6) {
     0 => {
       tree.remove(piece)
       bytes[start..end].fill(none)
@@ -92,9 +92,13 @@ fn change_both(edit tree: RunTree, edit bytes: List<Byte?>, edit rng: random.Rng
       locks[view] -= 1
       bytes[start..end].fill(Byte { piece, locks })
     }
+    3 => {
+      tree.open(piece)
+      bytes[start..end].fill(Byte { piece, locks: no_locks(view_count) })
+    }
     else => {
       removed = locks.map(count => rng.between(0, count))
-      tree.unlock_all(piece, removed)
+      tree.unlock_each(piece, removed)
       for view, count in removed { locks[view] -= count }
       bytes[start..end].fill(Byte { piece, locks })
     }
