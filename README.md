@@ -206,7 +206,7 @@ The *general* engine does everything else. It also takes over, for good, if the 
 | clocks.stet | Vector clocks, which have a counter for each stream |
 | timeline.stet | What each stream comes after, through chains of waits and completions |
 | free_space.stet | Free pieces, each with a clock of the work that may still touch it |
-| runs.stet | A tree that knows the longest run of safe pieces for each stream |
+| runs.stet | A tree that counts what keeps each stream from a piece, and knows its longest safe run |
 | waitlists.stet | Which pieces each unfinished piece of work holds up |
 
 Free neighbors with different restrictions are merged only when a block spans them. So a busy piece never makes a stream wait for the safe bytes beside it.
@@ -223,7 +223,7 @@ These are rough times from one core of a shared server with AVX-512. With only A
 | Free, allocate, use, sometimes wait, and complete, with 1,000 blocks on 4 streams in 1 TiB | general | 2.3 µs |
 | The same on 16 streams, and on 64 | general | 3.4 µs, 7.4 µs |
 | The same with a million blocks on 4 streams | general | 8.2 µs |
-| Pass a buffer round 64 streams that all hold it up, and round 600 | general | 16 µs, 1.2 ms |
+| Pass a buffer round 64 streams that all hold it up, and round 600 | general | 5 µs, 0.2 ms |
 | Find a wait for a small block among a million held-up pieces | general | 0.9 µs |
 | Find a wait for one block that spans all million of them | general | 50 ms |
 | Run out of memory, grow, use a block and shrink again, above a million blocks | packed | 0.3 µs |
@@ -232,15 +232,32 @@ These are rough times from one core of a shared server with AVX-512. With only A
 | Extend a cache by a row, use it and complete, above a million blocks with up to 500,000 gaps | both | 0.1 to 0.3 µs |
 | Extend a block over 500,000 held-up pieces at once | general | 0.3 s |
 
-The training job's whole process peaks at about 1.4 MB. The general engine also needs 16 bytes for each pair of streams, which is 16 MB for a thousand.
-
 The packed engine's search skims a summary of 32 leaves at a time, and in the training job looks inside about three. The general engine's goes down a tree that's no deeper than an offset has bits. Beyond that, a call takes time for each piece that it spans, or that the work it reports was holding up. That time grows with the number of streams, and with its square if they all hold up the piece. A request that gets a wait pays for its pieces every time, so report all of the wait's events before you ask again.
+
+All of the waits and completions that release a piece, in whatever order, take time in proportion to the streams that hold it up times the streams that there are:
+- If every stream holds up 2,000 pieces, completing the streams one at a time takes 0.4 s on 256 streams, and 2 s on 512.
+- If one stream holds up 50,000 pieces, having all the others wait for it takes 1 s on 64 streams, and 4 s on 256.
 
 Resizing takes no time for each byte or allocated block, and can be repeated without piling up memory. A shrink takes time for each free piece that it would give back, whether or not it's refused. In the packed engine, `shrink` and `smallest_capacity` also go through the leaves of the free bytes at the region's end. And `capacity_for`, which changes nothing, looks again in each leaf that has changed since `allocate` last searched it. With 2,000 leaves, that can take 60 µs.
 
 `extend` takes time for each free piece that it takes, and none for each byte or allocated block. To refuse, the packed engine goes through the leaves of the free bytes after the block, which takes about 30 µs for 15,000 pieces. The general one just climbs its tree.
 
 **A job that never reports completions may get slower.** Work that every stream has waited for, which with one stream is all of it, still has to be remembered in case of a shrink. So free pieces stay apart, and the general engine takes over after about 16 million pieces of work on a stream. One stream that kept replacing 1,000 blocks then went from 0.15 µs to 0.8 µs for each, and had 300 MB after 30 million. Completing each stream's work now and then prevents that.
+
+## Memory
+Add up these bytes, where S is the number of streams. The region's size doesn't matter. Count the most of each that there have ever been at once, since the allocator keeps their memory to reuse it.
+
+| For each | General engine | Packed engine |
+|-|-:|-:|
+| Allocated block | 16 S + 24 | 88 |
+| Free piece | about 72 S + 300 | a few MB for all of them |
+| Pair of streams | 16 | none |
+| Piece of work that isn't complete | 8 to 16 | none |
+| Wait, until work that was queued after it is complete | about 8 S + 60 | 32 to 64 |
+
+A free piece is a stretch of free bytes that all have the same unfinished uses. So each block that you free may be a piece of its own until its work is complete, and stays one while the bytes on both sides are allocated. With up to 8 streams, go by the general engine if it could take over (see How it works).
+
+For example, 50,000 blocks on 1,000 streams take 50,000 × 16,024 bytes, or 800 MB, and their pairs of streams up to 16 MB. On 256 streams they take 206 MB. If each is then used in its own piece of work and freed, the pieces add 50,000 × 18,732 bytes, for 1.1 GB in all. The training job's whole process peaks at about 1.4 MB.
 
 ## What's proved, checked and tested
 The numbers are those of the rules in NOTES.md.
@@ -291,3 +308,4 @@ The claims are in streamalloc.stet. history.stet and snapshots.stet define "sure
 - tests/two_devices.tests gives two allocators the same random calls, and checks that one refuses each of the other's blocks and events, with no change to its later answers.
 - test/copies.sh checks that nine ways to copy an allocator don't compile, and test/readme.sh runs this page's examples.
 - test/scale.sh runs the benchmark's loads of a million blocks, with and without resizing and extending. test/many_streams.sh times single calls on a piece that up to a thousand streams hold up.
+- test/many_reports.sh times whole jobs of waits and completions, and checks that random ones grow no faster from 64 streams to 1,024 than Speed says. The figures in Memory were measured by hand.
