@@ -14,3 +14,9 @@ for example in tmp/readme/*.stet; do
   stet run "$example" > tmp/readme/printed
   diff "${example%.stet}.txt" tmp/readme/printed
 done
+
+# Callers copy the examples, so one has to show that its way of choosing ids survives a reset.
+grep -q '^refused a late event' tmp/readme/*.txt || {
+  echo "no example has a replacement refuse a late event"
+  exit 1
+}

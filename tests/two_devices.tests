@@ -42,6 +42,21 @@ test "another allocator's event releases nothing" {
   expect get_block(edit a, 1, 1024).offset == 0
 }
 
+test "a replacement with a new id refuses the old allocator's late events and blocks" {
+  streams = each(2, 9)
+  var first = Allocator(1024, streams, alignment: 256, id: 1)
+  x = get_block(edit first, 0, 1024)
+  late = first.use(0, [x])
+
+  var replacement = Allocator(1024, streams, alignment: 256, id: 2)
+  y = get_block(edit replacement, 0, 1024)
+  replacement.use(0, [y])
+  replacement.free(y)
+  expect replacement.complete(late) fails :wrong_allocator(1)
+  expect replacement.free(x) fails :wrong_allocator(1)
+  expect replacement.allocate(1, 1024) == :wait_for([Event { stream: 0, number: 1, allocator: 2 }])
+}
+
 test "an unknown stream is the first problem, and then the first bad block" {
   streams = each(2, 9)
   var (a, x) = filled(1, streams)
