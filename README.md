@@ -43,7 +43,7 @@ demo/main.stet is a longer program, with a pipeline of two streams.
 
 | Call | What it does |
 |-|-|
-| `Allocator(capacity, streams, alignment = 1, id = 0)` | Makes an allocator whose streams are numbered from 0. Offsets and sizes are multiples of the alignment. The `id` is any integer, and can be read back. |
+| `Allocator(capacity, streams, alignment = 1, id = 0)` | Makes an allocator whose streams are numbered from 0. Offsets and sizes are multiples of the alignment. The `id` is any integer, and can be read back. See Several devices for how to choose it. |
 | `allocate(stream, size)` | Returns `:ready(block)` if enough free bytes in a row are safe for the stream, and otherwise `:wait_for(events)`. Wait for those or complete them, and ask again. It fails with `:out_of_memory` if no wait could help, and never grows the region itself. |
 | `extend(block, size)` | Makes a block larger where it stands, and returns the block that replaces it. |
 | `use(stream, blocks)` | Reports one piece of work, and returns the `Event` of its end. With no blocks, it just marks a point in the stream. |
@@ -159,27 +159,47 @@ the pool has 2 MiB
 - **A wait is never enough for a shrink,** even if every stream has waited or there's only one. Whoever gets the bytes next is on none of the streams.
 - `capacity_for` returns `Capacities { at_once, after_wait }`. These are the smallest capacities at which the request would get a block, and either a block or a wait, and neither is below the present one. It refuses a bad stream or size as `allocate` does, and fails with `:out_of_memory` if `at_once` would pass 2^56.
 
-## Several devices
-Give each device's allocator a different `id`. Every block and event has its allocator's id, as `allocator`. If that's another's, `free`, `extend`, `use`, `wait` and `complete` fail with `:wrong_allocator(id)`, which holds the id of what you passed in, and `has` is false.
+## Several devices, and resets
+**An allocator needs an id that no other has had whose blocks or events may still turn up.** So a device's number won't do, since the allocator that replaces another after a reset needs a new id. Counting the allocators that you make is enough.
+
+Every block and event has its allocator's id, as `allocator`. If that's another's, `free`, `extend`, `use`, `wait` and `complete` fail with `:wrong_allocator(id)`, which holds the id of what you passed in, and `has` is false.
 
 ```stet
 import gpu/streamalloc { Allocator }
 
-fn main() {
-  var devices = List.filled_by(2, id => Allocator(1024, streams: 2, id: id))
-  :ready(first) = devices[0].allocate(0, 1024) else panic("a new region is safe")
-  :ready(second) = devices[1].allocate(0, 1024) else panic("a new region is safe")
+// All the devices share one count, so no id is ever used twice.
+fn new_allocator(edit last_id: Int) -> Allocator {
+  last_id += 1
+  Allocator(1024, streams: 2, id: last_id)
+}
 
-  devices[0].free(second) catch problem { Console.print("refused: {problem}") }
-  for block in [first, second] { devices[block.allocator].free(block) }
-  Console.print("allocated: {devices.map(device => device.allocated_bytes)}")
+fn main() {
+  var last_id = 0
+  var devices = List.filled_by(2, _ => new_allocator(edit last_id))
+  :ready(block) = devices[1].allocate(0, 1024) else panic("a new region is safe")
+  before_reset = devices[1].use(0, [block])
+  devices[0].free(block) catch problem { Console.print("refused a stray block: {problem}") }
+
+  // Device 1 is reset. Its work is numbered from 1 again, so only the id tells the events apart.
+  devices[1] = new_allocator(edit last_id)
+  after_reset = devices[1].use(0, [])
+  for event in [before_reset, after_reset] {
+    devices[1].complete(event) catch problem {
+      Console.print("refused a late event: {problem}")
+      continue
+    }
+
+    Console.print("completed work {event.number} of allocator {event.allocator}")
+  }
 }
 ```
 ```text
-refused: the block or event belongs to allocator 1
-allocated: [0, 0]
+refused a stray block: the block or event belongs to allocator 2
+refused a late event: the block or event belongs to allocator 2
+completed work 1 of allocator 3
 ```
-- **Two allocators with the same id can't be told apart.** That includes two whose id was left out, and an allocator and its duplicate. A mix-up between them often goes unnoticed, and then bytes that are in use can be handed out again.
+- **Two allocators with the same id can't be told apart,** even if one of them is gone. A mix-up between them often goes unnoticed, and then bytes that are in use can be handed out again.
+- Leaving `id` out gives the id 0, and the same rule applies to it. A duplicate has its original's id, so never pass one of them what the other has given out since the copy was made.
 - `Event { stream, number }` has the id 0. To write an event for any other allocator, use `Event { stream, number, allocator: memory.id }`.
 
 ## How it works
@@ -285,7 +305,7 @@ The numbers are those of the rules in NOTES.md.
 The claims are in streamalloc.stet. history.stet and snapshots.stet define "sure to run after" and "complete", from the work, waits and completions that you reported.
 
 **Where the proofs stop:**
-- They take your reports as true, and any block or event with this allocator's id as its own.
+- They take your reports as true, and any block or event with this allocator's id as its own. Choosing ids by the rule above is up to you.
 - They're about calls that return, and don't rule out a panic or an endless loop. The allocator also panics if an index or a sum is out of range, or if the general engine finds that its records disagree.
 - They don't say that `allocate` or `use` ever succeeds, that `extend` ever adds a byte, or that `shrink` ever gives one back. An allocator that waited needlessly, or never found some free bytes, would meet them.
 

@@ -177,7 +177,8 @@ pub unique type Allocator {
   }
 
 // The streams are numbered from 0. Each block's offset and size are multiples of `alignment`.
-// Give each of a program's allocators a different `id`.
+// An allocator needs an `id` that no other has had whose blocks or events may still turn up, so one
+// that replaces another needs a new id.
 pub fn Allocator.new(
   capacity: Size,
   streams: Positive,
