@@ -103,6 +103,22 @@ test "an extended block keeps the restrictions of both parts, even if it's freed
   expect get_block(edit memory, 1, 256).offset == 768
 }
 
+test "a use of some of the added bytes counts as a use of the whole extended block" {
+  var memory = four_units(each(2, 9))
+  x = get_block(edit memory, 0, 256)
+  use_once(edit memory, 1, 256)
+  expect memory.smallest_capacity() == 512
+
+  y = memory.extend(x, 1024)
+  expect memory.use(0, [y]) fails Problem.must_wait([event(1, 1)])
+  memory.free(y)
+  expect memory.smallest_capacity() == 1024
+  expect memory.shrink(512) fails Problem.must_complete([event(1, 1)])
+  expect memory.allocate(0, 256) == :wait_for([event(1, 1)])
+  memory.complete(event(1, 1))
+  memory.shrink(0)
+}
+
 test "work on the bytes beyond the new end holds nothing up" {
   var memory = four_units(each(2, 9))
   (x, gap) = (get_block(edit memory, 0, 256), get_block(edit memory, 0, 256))

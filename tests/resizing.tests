@@ -33,6 +33,20 @@ test "new bytes are handed out once they fill their units" {
   expect (block.offset, block.size) == (1024, 512) and memory.has(x)
 }
 
+test "a use of some of a new block's bytes counts as a use of them all" {
+  var memory = four_units(each(2, 9))
+  x = get_block(edit memory, 0, 256)
+  use_once(edit memory, 1, 256)
+  memory.free(x)
+  whole = get_block(edit memory, 1, 1024)
+  expect whole.offset == 0
+
+  memory.free(whole)
+  expect memory.shrink(512) fails Problem.must_complete([event(1, 1)])
+  expect memory.allocate(0, 256) == :wait_for([event(1, 1)])
+  expect get_block(edit memory, 1, 256).offset == 0
+}
+
 test "new bytes join the free ones at the old end, which keep their restrictions" {
   var memory = four_units(each(2, 9))
   _ = get_block(edit memory, 0, 512)
