@@ -1,6 +1,6 @@
 # streamalloc
 
-An allocator for asynchronous work queues. It shares one region of bytes among *streams*, which are queues that each run their work in order, as an accelerator's do. You can free a block while the work that uses it is still queued. Its own stream can reuse it at once, and another stream gets it only once that stream is sure to run after the work.
+An allocator for asynchronous work queues. It shares one region of bytes among *streams*, which are queues that each run their work in order, as an accelerator's do. You can free a block while the work that uses it is still queued. A stream gets its bytes only once it's sure to run after that work. So if one stream has had all of their uses, it can reuse them at once.
 
 The allocator deals in offsets. It never touches the bytes or runs any work, and knows only what you report.
 
@@ -60,6 +60,16 @@ demo/main.stet is a longer program, with a pipeline of two streams.
 - An allocator can be moved, stored and edited in place, but a program that copies one without `duplicate()` doesn't compile. Only one of an allocator and its duplicate may drive a device, since both hand out the same bytes.
 - Report completions now and then. Until you do, the allocator may keep a word for each piece of work and a clock for each wait, and it may get slower (see Speed).
 
+## What counts as a use of a byte
+The allocator keeps track of uses by the block, so **a byte can count as used by work that never touched it.**
+- Work that you report with a block is a use of every byte of that block. If the block is extended later, that includes the added bytes.
+- When `allocate` or `extend` makes a block, each use of any of its bytes becomes a use of them all. That stays so once the block is freed or split up, even if it was never used, and a later block passes those uses on in the same way.
+- Nothing else counts. Free bytes get no uses from their neighbors, and the bytes that `grow` adds have none.
+
+Bytes are *safe* for a stream if it's sure to run after all of their uses, and can be given back once those are all complete. Waits, refused shrinks and the figures for resizing all go by this meaning.
+
+For example, stream 1 uses bytes 256 to 511 and frees them. Then all 1,024 bytes become one block, by `allocate` or `extend`, which is freed unused. Now that work is a use of all 1,024. Stream 0 has to wait for it to get any of them, and `shrink(512)` is refused until it's complete.
+
 ## Extending a block
 `extend(block, size)` takes the free bytes right after a block, so a buffer that fills up needs no copy and no room for two. `size` is the whole new size, and is rounded up as `allocate` rounds it.
 
@@ -99,7 +109,7 @@ stream 0 waits for work 1 of stream 1
 there's room for 1024 MiB
 ```
 - The returned block has the same offset, and the old one is treated as freed from then on. If the block is already large enough, it comes back and nothing changes.
-- It's still the same buffer, so ordering its uses so far is still up to you. Once it's freed, all of its bytes count as having had them.
+- It's still the same buffer, so ordering its uses so far is still up to you. Once it's freed, all of its bytes count as having had them, and the added bytes' earlier uses too.
 - **After `extend`, `use` can fail with `:must_wait` even on the block's own stream.** The added bytes are free, but another block's work may still be queued on them. So touch them only in work that `use` has accepted.
 - It never moves a block or grows the region, and doesn't change where the search for a wait starts.
 - It fails with the first of these that applies, and then changes nothing:
@@ -155,7 +165,7 @@ the pool has 2 MiB
 - `shrink` gives back the bytes above the new end, and counts a unit of the alignment that it cuts among them. It fails with the first of these that applies, and then changes nothing:
   1. `:bad_capacity(capacity)`, if that's negative or above the present one.
   2. `:still_allocated(end)`, if a block reaches past the new end. It holds where the highest block ends.
-  3. `:must_complete(events)`, if a use of those bytes isn't known to be complete. These are the fewest of those uses that finish them all, in order of stream. Report them to `complete` once they've happened, and the same call succeeds.
+  3. `:must_complete(events)`, if a use of those bytes isn't known to be complete, including one that they only got by being in a block with other bytes. These are the fewest of those uses that finish them all, in order of stream. Report them to `complete` once they've happened, and the same call succeeds.
 - **A wait is never enough for a shrink,** even if every stream has waited or there's only one. Whoever gets the bytes next is on none of the streams.
 - `capacity_for` returns `Capacities { at_once, after_wait }`. These are the smallest capacities at which the request would get a block, and either a block or a wait, and neither is below the present one. It refuses a bad stream or size as `allocate` does, and fails with `:out_of_memory` if `at_once` would pass 2^56.
 
@@ -229,7 +239,7 @@ The *general* engine does everything else. It also takes over, for good, if the 
 | runs.stet | A tree that counts what keeps each stream from a piece, and knows its longest safe run |
 | waitlists.stet | Which pieces each unfinished piece of work holds up |
 
-Free neighbors with different restrictions are merged only when a block spans them. So a busy piece never makes a stream wait for the safe bytes beside it.
+Free neighbors with different restrictions are merged only when a block spans them. Until then, a busy piece never makes a stream wait for the safe bytes beside it.
 
 ## Speed
 These are rough times from one core of a shared server with AVX-512. With only AVX2, the training job takes about a fifth longer. To get your own, run `stet build bench/training.stet -o tmp/training && tmp/training`, and the same for bench/main.stet.
@@ -280,7 +290,7 @@ A free piece is a stretch of free bytes that all have the same unfinished uses. 
 For example, 50,000 blocks on 1,000 streams take 50,000 × 16,024 bytes, or 800 MB, and their pairs of streams up to 16 MB. On 256 streams they take 206 MB. If each is then used in its own piece of work and freed, the pieces add 50,000 × 18,732 bytes, for 1.1 GB in all. The training job's whole process peaks at about 1.4 MB.
 
 ## What's proved, checked and tested
-The numbers are those of the rules in NOTES.md.
+The numbers are those of the rules in NOTES.md. In what's proved, a byte's uses are just the work that could really touch it, which was reported with a block that had the byte at the time.
 
 **Proved, with the help of checks on every call.** The searches for free bytes aren't proved. So the allocator checks that the bytes it takes are free, and that those it hands out or gives back are safe, and panics if they aren't. Given those checks, these hold after any series of calls, with either engine:
 - If `allocate` returns a block, the stream is sure to run after every use that its bytes have ever had (1).
@@ -315,7 +325,7 @@ The claims are in streamalloc.stet. history.stet and snapshots.stet define "sure
 - `allocate`, `use`, `extend` and `shrink` refuse only what they have to. `allocate` names the right problem, and `shrink` puts `:still_allocated` before `:must_complete`.
 - The events in `:must_wait` and `:must_complete` are right (11), and so are the figures in `:still_allocated` and `:no_room`.
 - The figures of `smallest_capacity` and `capacity_for` are right (12), and so is `allocated_bytes` after calls other than `extend`.
-- A buffer's uses from before it was extended don't make `use` ask for a wait. Once it's freed, they hold up its added bytes too.
+- A block's bytes share their uses, as What counts as a use of a byte says, and get no others. But a buffer's uses from before it was extended don't make `use` ask for a wait.
 - The general engine's blocks are aligned.
 - No call panics or runs forever.
 

@@ -5,6 +5,9 @@
 // The allocator deals in offsets, and never touches the bytes or runs any work. It knows only what
 // the caller reports with `use`, `free`, `wait` and `complete`. The region's end moves only when
 // the caller says so, with `grow` and `shrink`.
+//
+// When `allocate` or `extend` makes a block, each use of any of its bytes becomes a use of them
+// all. So a wait or a refused shrink can name work that never touched the bytes in question.
 
 pub module
 
