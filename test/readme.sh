@@ -20,3 +20,12 @@ grep -q '^refused a late event' tmp/readme/*.txt || {
   echo "no example has a replacement refuse a late event"
   exit 1
 }
+
+# And a job that reports work but never a completion piles up memory.
+for example in tmp/readme/*.stet; do
+  if grep -q '\.use(' "$example" && ! grep -q '\.complete(' "$example"; then
+    echo "$example never reports a completion"
+    is_lacking=yes
+  fi
+done
+test -z "$is_lacking"
