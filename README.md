@@ -8,7 +8,7 @@ The allocator deals in offsets. It never touches the bytes or runs any work, and
 Add the package with `stet add DIR gpu/streamalloc`, where DIR is this folder.
 
 ```stet
-import gpu/streamalloc { Allocator, Block }
+import gpu/streamalloc { Allocator, Block, Event }
 
 fn allocate(edit memory: Allocator, stream: Int, size: Int) -> Block {
   loop {
@@ -25,11 +25,19 @@ fn allocate(edit memory: Allocator, stream: Int, size: Int) -> Block {
 
 fn main() {
   var memory = Allocator(1024, streams: 2, alignment: 256)
-  for stream in [0, 0, 1] {
+  var running = Deque<Event>()
+  for stream in [0, 0, 1, 1] {
     block = allocate(edit memory, stream, 1000)
-    memory.use(stream, [block])  // Then queue the work on your device.
-    memory.free(block)           // The work needn't have run yet.
+    running.push_back(memory.use(stream, [block]))  // Then queue the work on your device.
+    memory.free(block)                              // The work needn't have run yet.
     Console.print("stream {stream} got {block.size} bytes at {block.offset}")
+
+    // Keep reporting completions, or the allocator's memory piles up.
+    if running.size > 2 and running.pop_front() is some(oldest) {
+      // Wait here until your device says that this work has finished.
+      memory.complete(oldest)
+      Console.print("work {oldest.number} of stream {oldest.stream} is complete")
+    }
   }
 }
 ```
@@ -38,6 +46,9 @@ stream 0 got 1024 bytes at 0
 stream 0 got 1024 bytes at 0
 stream 1 waits for work 2 of stream 0
 stream 1 got 1024 bytes at 0
+work 1 of stream 0 is complete
+stream 1 got 1024 bytes at 0
+work 2 of stream 0 is complete
 ```
 demo/main.stet is a longer program, with a pipeline of two streams.
 
@@ -58,7 +69,7 @@ demo/main.stet is a longer program, with a pipeline of two streams.
 - A block may be used on any stream. But if that stream could overtake the uses that the bytes had before they were the block's, `use` fails with `:must_wait(events)`. Ordering your own uses of one block, such as a write and then a read, is up to you.
 - A freed block, an unknown stream, an event that wasn't queued, a block or event with another allocator's id, or a size below 1 fails with a `Problem`, and changes nothing. If several things are wrong, an unknown stream comes first, then the first block in the list that's foreign or freed, and a needed wait last.
 - An allocator can be moved, stored and edited in place, but a program that copies one without `duplicate()` doesn't compile. Only one of an allocator and its duplicate may drive a device, since both hand out the same bytes.
-- Report completions now and then. Until you do, the allocator may keep a word for each piece of work and a clock for each wait, and it may get slower (see Speed).
+- **Report completions now and then,** but only of work that has really finished. Until you do, the allocator may keep a word for each piece of work and a clock for each wait (see Memory), and it may get slower (see Speed). Passing one block between two streams 10 million times takes 590 MB with no completions, and under 2 MB with one every 1,000 rounds.
 
 ## What counts as a use of a byte
 The allocator keeps track of uses by the block, so **a byte can count as used by work that never touched it.**
@@ -87,7 +98,7 @@ fn main() {
   Console.print("the cache has {cache.size >> 20} MiB at {cache.offset}")
 
   // Stream 1 may still be at work on some of the added bytes.
-  _ = memory.use(0, [cache]) catch :must_wait(events) {
+  filled = memory.use(0, [cache]) catch :must_wait(events) {
     for event in events {
       // Queue the same wait on your device here.
       Console.print("stream 0 waits for work {event.number} of stream {event.stream}")
@@ -96,6 +107,8 @@ fn main() {
 
     memory.use(0, [cache])
   }
+
+  memory.complete(filled)  // Once your device says that the work has finished.
 
   _ = memory.extend(cache, 2 << 30) catch :no_room(most) {
     Console.print("there's room for {most >> 20} MiB")
@@ -336,6 +349,6 @@ The claims are in streamalloc.stet. history.stet and snapshots.stet define "sure
 - packed/packed.tests checks that the two engines give the same answer to each of many random calls, including after a handover. test/training.sh checks the training job's answers against those that the general engine gave.
 - tests/device.tests runs up to 13 streams at once on a simulated device, at different speeds, and checks that no work finds its bytes reused or given back, and that the waits never deadlock.
 - tests/two_devices.tests gives two allocators the same random calls, and checks that one refuses each of the other's blocks and events, with no change to its later answers.
-- test/copies.sh checks that nine ways to copy an allocator don't compile, and test/readme.sh runs this page's examples.
+- test/copies.sh checks that nine ways to copy an allocator don't compile, and test/readme.sh runs this page's examples and checks that they report completions.
 - test/scale.sh runs the benchmark's loads of a million blocks, with and without resizing and extending. test/many_streams.sh times single calls on a piece that up to a thousand streams hold up.
 - test/many_reports.sh times whole jobs of waits and completions, and checks that random ones grow no faster from 64 streams to 1,024 than Speed says. The figures in Memory were measured by hand.
