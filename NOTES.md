@@ -1,7 +1,7 @@
 # Notes
 
 ## Open questions
-- **Is it right that `use` can ask for a wait after `extend`?** The ticket says that `extend` takes any free bytes, and that the job carries on using the buffer as before. But free bytes may still have another block's work queued on them, and then that would break rule 1. So the rule wins: `extend` succeeds, and `use` fails with `:must_wait` on any stream that could overtake that work, even the one that the block was allocated for. The other way would be for `extend` to take a stream, and offer a wait as `allocate` does.
+None.
 
 ## Rules that must always hold
 A *use* of a byte needn't have touched it. Work that's reported with a block is a use of all of that block's bytes. When `allocate` or `extend` makes a block, each use of any of its bytes becomes a use of them all, and stays one even if the block is freed unused. Nothing else is a use. Bytes are *safe* for a stream if it's sure to run after all of their uses.
@@ -21,7 +21,7 @@ A *use* of a byte needn't have touched it. Work that's reported with a block is 
 13. An extended block keeps its offset, and shares no byte with another block. If `extend` is refused, the block stays allocated.
 
 ## Other rules
-- Of the safe places, a block takes the lowest. So a block that was just freed is open to its stream at once, but lower safe bytes go first.
+- Of the safe places, a block takes the lowest. So even if a block that was just freed is safe for its stream, lower safe bytes go first.
 - A block whose bytes have a use on another stream is reused on its own stream only once that use has been waited for or is complete.
 - A wait is for the first large enough stretch of free bytes after where the newest block ended when it was allocated, or else for the lowest, even if the region has been smaller since. Buffers that are reused in turn then wait for the oldest, but it isn't always the shortest wait.
 - A wait reserves nothing. If something else is allocated or extended, or the region shrinks, before the request is repeated, the answer may be another wait, or `:out_of_memory`.

@@ -281,7 +281,7 @@ All of the waits and completions that release a piece, in whatever order, take t
 - If every stream holds up 2,000 pieces, completing the streams one at a time takes 0.4 s on 256 streams, and 2 s on 512.
 - If one stream holds up 50,000 pieces, having all the others wait for it takes 1 s on 64 streams, and 4 s on 256.
 
-Resizing takes no time for each byte or allocated block, and can be repeated without piling up memory. A shrink takes time for each free piece that it would give back, whether or not it's refused. In the packed engine, `shrink` and `smallest_capacity` also go through the leaves of the free bytes at the region's end. And `capacity_for`, which changes nothing, looks again in each leaf that has changed since `allocate` last searched it. With 2,000 leaves, that can take 60 µs.
+Resizing takes no time for each byte or allocated block, and can be repeated without piling up memory. A shrink takes time for each free piece that it would give back, whether or not it's refused. So retrying a large one after every completion is slow: complete all of its events first, or ask `smallest_capacity`. In the packed engine, `shrink` and `smallest_capacity` also go through the leaves of the free bytes at the region's end. And `capacity_for`, which changes nothing, looks again in each leaf that has changed since `allocate` last searched it. With 2,000 leaves, that can take 60 µs.
 
 `extend` takes time for each free piece that it takes, and none for each byte or allocated block. To refuse, the packed engine goes through the leaves of the free bytes after the block, which takes about 30 µs for 15,000 pieces. The general one just climbs its tree.
 
