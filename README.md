@@ -351,4 +351,4 @@ The claims are in streamalloc.stet. history.stet and snapshots.stet define "sure
 - tests/two_devices.tests gives two allocators the same random calls, and checks that one refuses each of the other's blocks and events, with no change to its later answers.
 - test/copies.sh checks that nine ways to copy an allocator don't compile, and test/readme.sh runs this page's examples and checks that they report completions.
 - test/scale.sh runs the benchmark's loads of a million blocks, with and without resizing and extending. test/many_streams.sh times single calls on a piece that up to a thousand streams hold up.
-- test/many_reports.sh times whole jobs of waits and completions, and checks that random ones grow no faster from 64 streams to 1,024 than Speed says. The figures in Memory were measured by hand.
+- test/many_reports.sh times whole jobs of waits and completions, and checks that from 64 streams to 1,024, random ones stay within four times the growth that Speed gives. The figures in Memory were measured by hand.
