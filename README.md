@@ -308,19 +308,19 @@ The numbers are those of the rules in NOTES.md. In what's proved, a byte's uses 
 **Proved, with the help of checks on every call.** The searches for free bytes aren't proved. So the allocator checks that the bytes it takes are free, and that those it hands out or gives back are safe, and panics if they aren't. Given those checks, these hold after any series of calls, with either engine:
 - If `allocate` returns a block, the stream is sure to run after every use that its bytes have ever had (1).
 - `use` accepts work only if it's sure to run after every use that its bytes had as part of other buffers (1). That includes the bytes that `extend` added. Ordering a buffer's own uses is up to you.
-- No use of a byte is forgotten until it's complete, even when free blocks are merged, a block is extended over them (5) or the region is resized (10).
+- No use of a byte is forgotten until it's complete, even when free blocks are merged, a block is extended over them or the region is resized (5).
 - No two allocated blocks share a byte, each is inside the region, and each byte of the region's whole units is either free or in a block (2).
-- If `shrink` succeeds, no block has a byte that it gives back, and every use that those bytes have ever had is complete (9).
+- If `shrink` succeeds, no block has a byte that it gives back, and every use that those bytes have ever had is complete (8).
 
 **Also proved:**
 - A new or newly extended block has at least the size that was asked for, and less than one unit more. It stays allocated until it's freed, or `extend` replaces it.
-- An extended block keeps its offset and takes the old one's place, and the other blocks are as they were (13). `allocated_bytes` rises by the added bytes, and the search for a wait starts where it did. A block that's already large enough comes back with nothing changed.
+- An extended block keeps its offset and takes the old one's place, and the other blocks are as they were (9). `allocated_bytes` rises by the added bytes, and the search for a wait starts where it did. A block that's already large enough comes back with nothing changed.
 - If `grow` or `shrink` succeeds, the region is exactly that large and the blocks are as they were. No other call changes the capacity, and passing the present one changes nothing.
 - `grow` and `shrink` fail with `:bad_capacity` exactly when the capacity is out of range, and `grow` refuses nothing else.
 - `capacity_for` refuses a bad stream or size, and neither of its figures is below the present capacity.
 - `free` accepts exactly the allocated blocks. `wait` and `complete` accept exactly the streams that exist and the events that this allocator has queued.
 - A block or an event with another id is always refused, and `has` is false for such a block (7).
-- Every block and event that an allocator gives out has its id, which never changes. Nothing with that id is refused as foreign (8).
+- Every block and event that an allocator gives out has its id, which never changes. Nothing with that id is refused as foreign (7).
 - If several things are wrong, `use`, `extend`, `free`, `wait` and `complete` name the first, in the orders given above.
 - A duplicate starts out identical to its original.
 - An `extend`, `use`, `free`, `wait`, `complete`, `grow` or `shrink` that fails changes nothing. An `allocate` that fails or offers a wait leaves the blocks as they were (6).
@@ -336,8 +336,8 @@ The claims are in streamalloc.stet. history.stet and snapshots.stet define "sure
 - `allocate` finds a safe block whenever there is one (3), and it's the lowest. Bytes that `grow` adds are safe at once.
 - The wait that `allocate` offers is enough (4), is for the right stretch and names no needless event. An `allocate` that gives no block changes no later answer (6).
 - `allocate`, `use`, `extend` and `shrink` refuse only what they have to. `allocate` names the right problem, and `shrink` puts `:still_allocated` before `:must_complete`.
-- The events in `:must_wait` and `:must_complete` are right (11), and so are the figures in `:still_allocated` and `:no_room`.
-- The figures of `smallest_capacity` and `capacity_for` are right (12), and so is `allocated_bytes` after calls other than `extend`.
+- The events in `:must_wait` and `:must_complete` are right (4, 8), and so are the figures in `:still_allocated` and `:no_room`.
+- The figures of `smallest_capacity` and `capacity_for` are right (10), and so is `allocated_bytes` after calls other than `extend`.
 - A block's bytes share their uses, as What counts as a use of a byte says, and get no others. But a buffer's uses from before it was extended don't make `use` ask for a wait.
 - The general engine's blocks are aligned.
 - No call panics or runs forever.
