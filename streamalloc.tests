@@ -1,41 +1,29 @@
 import ./packed/packed { Packed }
-
-fn Allocator.block(edit self, stream: Int, size: Int) -> Block {
-  :ready(block) = @allocate(stream, size) else panic("a safe block was expected")
-  block
-}
-
-// Allocates a block, uses it on the same stream and frees it, and returns the use's event.
-fn Allocator.use_once(edit self, stream: Int, size: Int) -> Event {
-  block = @block(stream, size)
-  event = @use(stream, [block])
-  @free(block)
-  event
-}
+import ./tests/helpers { get_block, use_once }
 
 test "a freed block is reused at once on its own stream" {
   var memory = Allocator(100, 2)
-  _ = memory.use_once(0, 60)
-  expect memory.block(0, 60).offset == 0
+  use_once(edit memory, 0, 60)
+  expect get_block(edit memory, 0, 60).offset == 0
 }
 
 test "another stream gets it after the wait, or after the completion" {
   var memory = Allocator(100, 2)
-  event = memory.use_once(0, 60)
+  event = use_once(edit memory, 0, 60)
   expect memory.allocate(1, 60) == :wait_for([event])
   if each(true, false) { memory.wait(1, event) } else { memory.complete(event) }
-  expect memory.block(1, 60).offset == 0
+  expect get_block(edit memory, 1, 60).offset == 0
 }
 
 test "a safe block is preferred, even if it touches a lower one that needs a wait" {
   var memory = Allocator(100, 2)
-  _ = memory.use_once(0, 60)
-  expect memory.block(1, 40).offset == 60
+  use_once(edit memory, 0, 60)
+  expect get_block(edit memory, 1, 40).offset == 60
 }
 
 test "a block that was used on two streams is safe for neither" {
   var memory = Allocator(100, 3)
-  block = memory.block(0, 100)
+  block = get_block(edit memory, 0, 100)
   (first, second) = (memory.use(0, [block]), memory.use(1, [block]))
   memory.free(block)
   expect memory.allocate(0, 1) == :wait_for([second])
@@ -45,20 +33,20 @@ test "a block that was used on two streams is safe for neither" {
 
 test "a merged block keeps the restrictions of both halves, even if it's freed unused" {
   var memory = Allocator(100, 3)
-  (low, high) = (memory.use_once(0, 50), memory.use_once(1, 50))
+  (low, high) = (use_once(edit memory, 0, 50), use_once(edit memory, 1, 50))
   expect memory.allocate(2, 100) == :wait_for([low, high])
   memory.wait(2, low)
   expect memory.allocate(2, 100) == :wait_for([high])
   memory.wait(2, high)
-  memory.free(memory.block(2, 100))
+  memory.free(get_block(edit memory, 2, 100))
   expect memory.allocate(0, 100) == :wait_for([high])
   expect memory.allocate(1, 100) == :wait_for([low])
 }
 
 test "a reused block can't be passed to a stream that could overtake its earlier uses" {
   var memory = Allocator(100, 2)
-  earlier = memory.use_once(0, 100)
-  block = memory.block(0, 100)
+  earlier = use_once(edit memory, 0, 100)
+  block = get_block(edit memory, 0, 100)
   expect memory.use(1, [block]) fails Problem.must_wait([earlier])
   memory.wait(1, earlier)
   expect memory.use(1, [block]) == Event { stream: 1, number: 1 }
@@ -72,7 +60,7 @@ test "buffers that are reused in turn wait for the oldest" {
       memory.wait(0, reads[round - 3])
     }
 
-    block = memory.block(0, 10)
+    block = get_block(edit memory, 0, 10)
     memory.wait(1, memory.use(0, [block]))
     reads.push(memory.use(1, [block]))
     memory.free(block)
@@ -81,7 +69,7 @@ test "buffers that are reused in turn wait for the oldest" {
 
 test "sizes are rounded up, and a partial unit at the region's end isn't used" {
   var memory = Allocator(1000, 1, alignment: 256)
-  (small, large) = (memory.block(0, 1), memory.block(0, 257))
+  (small, large) = (get_block(edit memory, 0, 1), get_block(edit memory, 0, 257))
   expect (small.offset, small.size, large.offset, large.size) == (0, 256, 256, 512)
   expect memory.allocated_bytes == 768
   expect memory.allocate(0, 1) fails :out_of_memory
@@ -89,9 +77,9 @@ test "sizes are rounded up, and a partial unit at the region's end isn't used" {
 
 test "the largest region works to its last byte, and an empty one has none" {
   var memory = Allocator(1 << 56, 2)
-  event = memory.use_once(0, (1 << 56) - 1)
+  event = use_once(edit memory, 0, (1 << 56) - 1)
   expect memory.allocate(1, 1 << 56) == :wait_for([event])
-  expect memory.block(1, 1).offset == (1 << 56) - 1
+  expect get_block(edit memory, 1, 1).offset == (1 << 56) - 1
   expect memory.allocate(0, Int.max_value()) fails :out_of_memory
 
   var empty = Allocator(0, 1)
@@ -100,10 +88,10 @@ test "the largest region works to its last byte, and an empty one has none" {
 
 test "a freed block is refused, even after its bytes are allocated again" {
   var memory = Allocator(100, 1)
-  freed = memory.block(0, 100)
+  freed = get_block(edit memory, 0, 100)
   memory.free(freed)
   expect memory.free(freed) fails Problem.not_allocated(freed)
-  block = memory.block(0, 100)
+  block = get_block(edit memory, 0, 100)
   expect memory.free(freed) fails Problem.not_allocated(freed)
   expect memory.use(0, [block, freed]) fails Problem.not_allocated(freed)
   expect memory.has(block) and memory.use(0, []).number == 1
@@ -112,7 +100,7 @@ test "a freed block is refused, even after its bytes are allocated again" {
 test "the slots of freed blocks are reused" {
   var memory = Allocator(100, 1)
   for _ in 0..3 {
-    blocks = List.filled_by(4, _ => memory.block(0, 1))
+    blocks = List.filled_by(4, _ => get_block(edit memory, 0, 1))
     expect blocks.map(block => block.slot).sorted() == [0, 1, 2, 3]
     for index in [2, 0, 3, 1] { memory.free(blocks[index]) }
   }
@@ -138,7 +126,7 @@ test "streams, events and sizes that don't exist are refused" {
 test "an event that was refused releases nothing" {
   streams = each(2, 9)
   var memory = Allocator(100, streams)
-  event = memory.use_once(0, 100)
+  event = use_once(edit memory, 0, 100)
   (stream, number) =
     each((0, 2), (0, Int.max_value()), (0, 0), (0, Int.min_value()), (-1, 1), (streams, 1))
   unknown = Event { stream, number }
@@ -157,7 +145,7 @@ test "a problem says what was wrong" {
     :must_wait([Event { ..event, allocator: 2 }]),
     :must_complete([event]),
     :still_allocated(256),
-    :not_allocated(memory.block(0, 1)),
+    :not_allocated(get_block(edit memory, 0, 1)),
     :bad_size(0),
     :bad_capacity(-1),
     :unknown_stream(3),
@@ -185,7 +173,7 @@ test "blocks and restrictions carry over when the packed engine is outgrown" {
   var memory = Allocator(100, 2)
   limits = each(packed.Limits { leaves: 1 }, packed.Limits { stamp: 200 })
   memory.engine = :packed(Packed(100, 2, 1, limits) else panic("it should fit"))
-  blocks = List.filled_by(100, _ => memory.block(0, 1))
+  blocks = List.filled_by(100, _ => get_block(edit memory, 0, 1))
   events = blocks[..50].map(block => memory.use(0, [block]))
   for block in blocks[..40] { memory.free(block) }
 
@@ -193,14 +181,15 @@ test "blocks and restrictions carry over when the packed engine is outgrown" {
   memory.free(blocks[40])
   expect memory.allocate(1, 41) == :wait_for([events[40]])
   memory.wait(1, events[9])
-  expect memory.block(1, 10).offset == 0 and memory.allocate(1, 1) == :wait_for([events[10]])
+  expect get_block(edit memory, 1, 10).offset == 0
+    and memory.allocate(1, 1) == :wait_for([events[10]])
 }
 
 test "the general engine takes over if searches keep going through a stalled stream's pieces" {
   var memory = Allocator(2001, 3)
   limits = packed.Limits { excess_misses: 100 }
   memory.engine = :packed(Packed(2001, 3, 1, limits) else panic("it should fit"))
-  blocks = List.filled_by(2000, _ => memory.block(0, 1))
+  blocks = List.filled_by(2000, _ => get_block(edit memory, 0, 1))
   stalled = memory.use(0, blocks)
   for index in 0..1000 { memory.free(blocks[2 * index]) }
 
@@ -209,24 +198,25 @@ test "the general engine takes over if searches keep going through a stalled str
   for round in 0..20 {
     stream = 1 + round % 2
     if is_refused { expect memory.allocate(stream, 2) fails :out_of_memory }
-    block = memory.block(stream, 1)
+    block = get_block(edit memory, stream, 1)
     expect block.offset == 2000
     memory.complete(memory.use(stream, [block]))
     memory.free(block)
   }
 
   expect memory.engine is :general(_)
-  expect memory.block(1, 1).offset == 2000 and memory.allocate(1, 1) == :wait_for([stalled])
+  expect get_block(edit memory, 1, 1).offset == 2000
+    and memory.allocate(1, 1) == :wait_for([stalled])
 }
 
 test "it also takes over while a stream only waits and asks again" {
   var memory = Allocator(2002, 3)
   limits = packed.Limits { excess_misses: 100 }
   memory.engine = :packed(Packed(2002, 3, 1, limits) else panic("it should fit"))
-  blocks = List.filled_by(2000, _ => memory.block(0, 1))
+  blocks = List.filled_by(2000, _ => get_block(edit memory, 0, 1))
   memory.use(0, blocks)
   early = List.filled_by(20, _ => memory.use(1, []))
-  last = memory.use_once(1, 2)
+  last = use_once(edit memory, 1, 2)
   for index in 0..1000 { memory.free(blocks[2 * index]) }
 
   expect memory.engine is :packed(_)
@@ -237,14 +227,14 @@ test "it also takes over while a stream only waits and asks again" {
 
   expect memory.engine is :general(_)
   memory.wait(2, last)
-  expect memory.block(2, 2).offset == 2000
+  expect get_block(edit memory, 2, 2).offset == 2000
 }
 
 test "it also takes over if searches keep following a long run that's just too short" {
   var memory = Allocator(1001, 2)
   limits = packed.Limits { excess_misses: 1000 }
   memory.engine = :packed(Packed(1001, 2, 1, limits) else panic("it should fit"))
-  blocks = List.filled_by(1001, _ => memory.block(0, 1))
+  blocks = List.filled_by(1001, _ => get_block(edit memory, 0, 1))
   for block in blocks[..1000] {
     memory.use(0, [block])
     memory.free(block)
@@ -252,13 +242,13 @@ test "it also takes over if searches keep following a long run that's just too s
 
   for _ in 0..20 {
     expect memory.allocate(0, 1001) fails :out_of_memory
-    first = memory.block(0, 1)
+    first = get_block(edit memory, 0, 1)
     expect memory.allocate(0, 1000) fails :out_of_memory
     memory.free(first)
   }
 
   expect memory.engine is :general(_)
-  expect memory.block(0, 1000).offset == 0
+  expect get_block(edit memory, 0, 1000).offset == 0
 }
 
 test "a size that only fits until it's rounded up is out of memory, however large the region" {
@@ -271,14 +261,17 @@ test "a size that only fits until it's rounded up is out of memory, however larg
 
   var memory = Allocator(capacity, each(1, 9), alignment)
   expect memory.allocate(0, capacity) fails :out_of_memory
-  expect memory.block(0, capacity - capacity % alignment).offset == 0
+  expect get_block(edit memory, 0, capacity - capacity % alignment).offset == 0
 }
 
 test "a new allocator has room for its whole units, and no more" (capacity: Size, unit: Positive) {
   usable = capacity - capacity % unit
   var memory = Allocator(capacity, each(1, 9), alignment: unit)
   expect memory.allocate(0, usable + 1) fails :out_of_memory
-  if usable > 0 { expect memory.block(0, usable - unit + 1).size == usable }
+  if usable > 0 {
+    expect get_block(edit memory, 0, usable - unit + 1).size == usable
+  }
+
   expect memory.allocate(0, 1) fails :out_of_memory
 }
 
@@ -292,10 +285,10 @@ test "blocks and events keep their id across a handover, and another's are still
   var memory = Allocator(100, 2, id: -5), other = Allocator(100, 2, id: 2)
   limits = each(packed.Limits { leaves: 1 }, packed.Limits { stamp: 200 })
   memory.engine = :packed(Packed(100, 2, 1, limits) else panic("it should fit"))
-  (kept, foreign) = (memory.block(0, 1), other.block(0, 1))
+  (kept, foreign) = (get_block(edit memory, 0, 1), get_block(edit other, 0, 1))
   (early, foreign_event) = (memory.use(0, [kept]), other.use(0, [foreign]))
   expect memory.engine is :packed(_)
-  for block in List.filled_by(99, _ => memory.block(0, 1)) {
+  for block in List.filled_by(99, _ => get_block(edit memory, 0, 1)) {
     memory.use(0, [block])
     memory.free(block)
   }
@@ -313,27 +306,27 @@ test "blocks and events keep their id across a handover, and another's are still
   memory.free(kept)
   last = Event { stream: 0, number: 100, allocator: -5 }
   expect memory.allocate(1, 100) == :wait_for([last])
-  block = memory.block(0, 99)
+  block = get_block(edit memory, 0, 99)
   expect block.allocator == -5
   expect memory.use(1, [block]) fails Problem.must_wait([last])
 }
 
 test "blocks and restrictions carry over when the region grows too large for the packed engine" {
   var memory = Allocator(1000, 2, alignment: 256)
-  (kept, event) = (memory.block(0, 256), memory.use_once(0, 512))
+  (kept, event) = (get_block(edit memory, 0, 256), use_once(edit memory, 0, 512))
   too_large = ((1 << 31) - 1) * 256
   memory.grow(too_large - 1)
   expect memory.engine is :packed(_)
   memory.grow(too_large)
   expect memory.engine is :general(_) and memory.has(kept)
   expect memory.allocate(1, too_large - 256) == :wait_for([event])
-  expect memory.block(1, too_large - 768).offset == 768
+  expect get_block(edit memory, 1, too_large - 768).offset == 768
 }
 
 test "an extended block's own uses and its added bytes' uses are told apart after a handover" {
   var memory = Allocator(100, 3)
-  block = memory.block(0, 10)
-  (own, earlier) = (memory.use(0, [block]), memory.use_once(1, 10))
+  block = get_block(edit memory, 0, 10)
+  (own, earlier) = (memory.use(0, [block]), use_once(edit memory, 1, 10))
   larger = memory.extend(block, 15)
   memory.grow(1 << 31)
   expect memory.engine is :general(_) and memory.has(larger) and not memory.has(block)
@@ -345,18 +338,18 @@ test "an extended block's own uses and its added bytes' uses are told apart afte
 test "growing hands over if the new bytes take one leaf too many" {
   var memory = Allocator(32, 1)
   memory.engine = :packed(Packed(32, 1, 1, packed.Limits { leaves: 1 }) else panic("it should fit"))
-  blocks = List.filled_by(32, _ => memory.block(0, 1))
+  blocks = List.filled_by(32, _ => get_block(edit memory, 0, 1))
   for index in 0..16 { memory.free(blocks[2 * index]) }
 
   expect memory.engine is :packed(_)
   memory.grow(34)
-  expect memory.engine is :general(_) and memory.block(0, 2).offset == 32
+  expect memory.engine is :general(_) and get_block(edit memory, 0, 2).offset == 32
 }
 
 test "a lone stream's bytes each wait for their own use, even once stamps are counted afresh" {
   var memory = Allocator(1000, 1)
   memory.engine = :packed(Packed(1000, 1, 1, packed.Limits { stamp: 20_000 }) else panic("it fits"))
-  blocks = List.filled_by(1000, _ => memory.block(0, 1))
+  blocks = List.filled_by(1000, _ => get_block(edit memory, 0, 1))
 
   // With this much done beforehand, the stamps run out just after the blocks are freed.
   done = each(0, 1490)

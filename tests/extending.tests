@@ -1,23 +1,8 @@
 // A job makes a block larger where it stands. Two streams take the packed engine, and nine the
 // general one.
 
-import streamalloc { Allocator, Block, Event, Problem }
-
-fn four_units(streams: Int) -> Allocator { Allocator(1024, streams, alignment: 256, id: 1) }
-
-fn event(stream: Int, number: Int) -> Event { Event { stream, number, allocator: 1 } }
-
-fn get_block(edit memory: Allocator, stream: Int, size: Int) -> Block {
-  :ready(block) = memory.allocate(stream, size) else panic("a safe block was expected")
-  block
-}
-
-// Allocates a block, uses it on the same stream and frees it.
-fn use_once(edit memory: Allocator, stream: Int, size: Int) {
-  block = get_block(edit memory, stream, size)
-  memory.use(stream, [block])
-  memory.free(block)
-}
+import streamalloc { Allocator, Problem }
+import ./helpers { event, four_units, get_block, use_once }
 
 test "the larger block replaces the old one" {
   var memory = four_units(each(2, 9))

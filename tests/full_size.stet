@@ -3,6 +3,7 @@
 
 import random
 import streamalloc { Allocator, Event, Problem }
+import ./helpers { get_block }
 import ./plain { Checked, Job }
 
 // The largest region that the packed engine takes, at this alignment.
@@ -121,11 +122,7 @@ fn extending(edit rng: random.Rng) {
 // many bytes or much more work, the general engine takes over on the way.
 fn one_use_for_each_byte(bytes: Int, more_work: Int) {
   var memory = Allocator(bytes, 1)
-  blocks = List.filled_by(bytes, _ => {
-    :ready(block) = memory.allocate(0, 1) else panic("a new region is safe")
-    block
-  })
-
+  blocks = List.filled_by(bytes, _ => get_block(edit memory, 0, 1))
   for block in reverse blocks { memory.use(0, [block]) }
   for block in blocks { memory.free(block) }
   if memory.smallest_capacity() != bytes { panic("nothing is complete") }

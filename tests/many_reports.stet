@@ -4,6 +4,7 @@
 import random
 import streamalloc { Allocator, Block, Event, Problem }
 import unix
+import ./helpers { get_block }
 
 const unit = 256
 
@@ -12,11 +13,6 @@ fn filled(streams: Int, count: Int) -> (Allocator, List<Block>) {
   var memory = Allocator(count * unit, streams, alignment: unit)
   blocks = List.filled_by(count, _ => get_block(edit memory, 0, unit))
   (memory, blocks)
-}
-
-fn get_block(edit memory: Allocator, stream: Int, size: Int) -> Block {
-  :ready(block) = memory.allocate(stream, size) else panic("a safe block was expected")
-  block
 }
 
 // The first `users` of 256 streams use each block in a piece of work, and then all are freed.

@@ -3,6 +3,7 @@
 
 import random
 import streamalloc { Allocator, Event, Problem }
+import ./helpers { get_block }
 
 const streams = 1000
 
@@ -28,7 +29,7 @@ fn check_time(edit memory: Allocator, call: fn(edit Allocator) fails Problem) {
 // one event can come after anything from none of the uses to all of them.
 fn run_job(edit rng: random.Rng) {
   var memory = Allocator(1, streams), events = List<Event>()
-  :ready(block) = memory.allocate(0, 1) else panic("a new region is safe")
+  block = get_block(edit memory, 0, 1)
   var users = List.filled_by(streams, stream => stream)
   rng.shuffle(edit users)
   waits = rng.below(4)

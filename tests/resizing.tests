@@ -1,25 +1,9 @@
 // A job moves its region's end. Two streams take the packed engine, and nine the general one.
 
-import streamalloc { Allocator, Block, Capacities, Event, Problem }
-
-fn four_units(streams: Int) -> Allocator { Allocator(1024, streams, alignment: 256, id: 1) }
-
-fn event(stream: Int, number: Int) -> Event { Event { stream, number, allocator: 1 } }
+import streamalloc { Allocator, Capacities, Problem }
+import ./helpers { event, four_units, get_block, use_once }
 
 fn capacities(at_once: Size, after_wait: Size) -> Capacities { Capacities { at_once, after_wait } }
-
-fn get_block(edit memory: Allocator, stream: Int, size: Int) -> Block {
-  :ready(block) = memory.allocate(stream, size) else panic("a safe block was expected")
-  block
-}
-
-// Allocates a block, uses it on the same stream and frees it.
-fn use_once(edit memory: Allocator, stream: Int, size: Int) -> ignorable Block {
-  block = get_block(edit memory, stream, size)
-  memory.use(stream, [block])
-  memory.free(block)
-  block
-}
 
 test "new bytes are handed out once they fill their units" {
   var memory = four_units(each(2, 9))
@@ -112,10 +96,15 @@ test "a shrink is held up by the blocks and the work above the new end, and by n
 
 test "a wait is never enough to give bytes back" {
   var memory = four_units(each(2, 9))
-  x = use_once(edit memory, 0, 1024)
+  x = get_block(edit memory, 0, 1024)
+  memory.use(0, [x])
+  memory.free(x)
   memory.wait(1, event(0, 1))
   expect memory.shrink(0) fails Problem.must_complete([event(0, 1)])
-  expect use_once(edit memory, 1, 512).offset == 0
+  y = get_block(edit memory, 1, 512)
+  expect y.offset == 0
+  memory.use(1, [y])
+  memory.free(y)
   expect memory.shrink(0) fails Problem.must_complete([event(1, 1)])
   expect memory.shrink(512) fails Problem.must_complete([event(0, 1)])
 

@@ -2,11 +2,7 @@
 
 import random
 import streamalloc { Allocator, Block, Event, Problem }
-
-fn get_block(edit memory: Allocator, stream: Int, size: Int) -> Block {
-  :ready(block) = memory.allocate(stream, size) else panic("a safe block was expected")
-  block
-}
+import ./helpers { get_block }
 
 // An allocator whose bytes are all in one block of stream 0. Nine streams take the general engine.
 fn filled(id: Int, streams: Int) -> (Allocator, Block) {
