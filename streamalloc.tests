@@ -1,5 +1,14 @@
-import ./packed/packed { Packed }
+import ./packed/packed { Limits, Packed }
 import ./tests/helpers { get_block, use_once }
+
+// These two are for tests/handover.tests, which can't see the engine.
+pub fn with_limits(capacity: Size, streams: Positive, limits: Limits, id: Int = 0) -> Allocator {
+  var memory = Allocator(capacity, streams, id: id)
+  memory.engine = :packed(Packed(capacity, streams, 1, limits) else panic("it should fit"))
+  memory
+}
+
+pub fn has_handed_over(memory: Allocator) -> Bool { memory.engine is :general(_) }
 
 test "a freed block is reused at once on its own stream" {
   var memory = Allocator(100, 2)
@@ -169,88 +178,6 @@ test "a problem says what was wrong" {
   ]
 }
 
-test "blocks and restrictions carry over when the packed engine is outgrown" {
-  var memory = Allocator(100, 2)
-  limits = each(packed.Limits { leaves: 1 }, packed.Limits { stamp: 200 })
-  memory.engine = :packed(Packed(100, 2, 1, limits) else panic("it should fit"))
-  blocks = List.filled_by(100, _ => get_block(edit memory, 0, 1))
-  events = blocks[..50].map(block => memory.use(0, [block]))
-  for block in blocks[..40] { memory.free(block) }
-
-  expect memory.engine is :general(_)
-  memory.free(blocks[40])
-  expect memory.allocate(1, 41) == :wait_for([events[40]])
-  memory.wait(1, events[9])
-  expect get_block(edit memory, 1, 10).offset == 0
-    and memory.allocate(1, 1) == :wait_for([events[10]])
-}
-
-test "the general engine takes over if searches keep going through a stalled stream's pieces" {
-  var memory = Allocator(2001, 3)
-  limits = packed.Limits { excess_misses: 100 }
-  memory.engine = :packed(Packed(2001, 3, 1, limits) else panic("it should fit"))
-  blocks = List.filled_by(2000, _ => get_block(edit memory, 0, 1))
-  stalled = memory.use(0, blocks)
-  for index in 0..1000 { memory.free(blocks[2 * index]) }
-
-  expect memory.engine is :packed(_)
-  is_refused = each(true, false)
-  for round in 0..20 {
-    stream = 1 + round % 2
-    if is_refused { expect memory.allocate(stream, 2) fails :out_of_memory }
-    block = get_block(edit memory, stream, 1)
-    expect block.offset == 2000
-    memory.complete(memory.use(stream, [block]))
-    memory.free(block)
-  }
-
-  expect memory.engine is :general(_)
-  expect get_block(edit memory, 1, 1).offset == 2000
-    and memory.allocate(1, 1) == :wait_for([stalled])
-}
-
-test "it also takes over while a stream only waits and asks again" {
-  var memory = Allocator(2002, 3)
-  limits = packed.Limits { excess_misses: 100 }
-  memory.engine = :packed(Packed(2002, 3, 1, limits) else panic("it should fit"))
-  blocks = List.filled_by(2000, _ => get_block(edit memory, 0, 1))
-  memory.use(0, blocks)
-  early = List.filled_by(20, _ => memory.use(1, []))
-  last = use_once(edit memory, 1, 2)
-  for index in 0..1000 { memory.free(blocks[2 * index]) }
-
-  expect memory.engine is :packed(_)
-  for event in early {
-    memory.wait(2, event)
-    expect memory.allocate(2, 2) == :wait_for([last])
-  }
-
-  expect memory.engine is :general(_)
-  memory.wait(2, last)
-  expect get_block(edit memory, 2, 2).offset == 2000
-}
-
-test "it also takes over if searches keep following a long run that's just too short" {
-  var memory = Allocator(1001, 2)
-  limits = packed.Limits { excess_misses: 1000 }
-  memory.engine = :packed(Packed(1001, 2, 1, limits) else panic("it should fit"))
-  blocks = List.filled_by(1001, _ => get_block(edit memory, 0, 1))
-  for block in blocks[..1000] {
-    memory.use(0, [block])
-    memory.free(block)
-  }
-
-  for _ in 0..20 {
-    expect memory.allocate(0, 1001) fails :out_of_memory
-    first = get_block(edit memory, 0, 1)
-    expect memory.allocate(0, 1000) fails :out_of_memory
-    memory.free(first)
-  }
-
-  expect memory.engine is :general(_)
-  expect get_block(edit memory, 0, 1000).offset == 0
-}
-
 test "a size that only fits until it's rounded up is out of memory, however large the region" {
   (capacity, alignment) = each(
     (1 << 56, 3),
@@ -279,90 +206,4 @@ test "an id is any integer, and is 0 if it's left out" {
   id = each(1, -5, Int.min_value(), Int.max_value())
   expect Allocator(100, 2, id: id).id == id and Allocator(100, 2, 4, id).id == id
   expect Allocator(100, 2).id == 0
-}
-
-test "blocks and events keep their id across a handover, and another's are still refused" {
-  var memory = Allocator(100, 2, id: -5), other = Allocator(100, 2, id: 2)
-  limits = each(packed.Limits { leaves: 1 }, packed.Limits { stamp: 200 })
-  memory.engine = :packed(Packed(100, 2, 1, limits) else panic("it should fit"))
-  (kept, foreign) = (get_block(edit memory, 0, 1), get_block(edit other, 0, 1))
-  (early, foreign_event) = (memory.use(0, [kept]), other.use(0, [foreign]))
-  expect memory.engine is :packed(_)
-  for block in List.filled_by(99, _ => get_block(edit memory, 0, 1)) {
-    memory.use(0, [block])
-    memory.free(block)
-  }
-
-  expect memory.engine is :general(_)
-  expect memory.free(foreign) fails :wrong_allocator(2)
-  expect memory.use(0, [foreign]) fails :wrong_allocator(2)
-  expect memory.wait(1, foreign_event) fails :wrong_allocator(2)
-  expect memory.complete(foreign_event) fails :wrong_allocator(2)
-  expect memory.has(kept) and not memory.has(foreign)
-
-  memory.wait(1, early)
-  memory.complete(early)
-  expect memory.use(1, [kept]) == Event { stream: 1, number: 1, allocator: -5 }
-  memory.free(kept)
-  last = Event { stream: 0, number: 100, allocator: -5 }
-  expect memory.allocate(1, 100) == :wait_for([last])
-  block = get_block(edit memory, 0, 99)
-  expect block.allocator == -5
-  expect memory.use(1, [block]) fails Problem.must_wait([last])
-}
-
-test "blocks and restrictions carry over when the region grows too large for the packed engine" {
-  var memory = Allocator(1000, 2, alignment: 256)
-  (kept, event) = (get_block(edit memory, 0, 256), use_once(edit memory, 0, 512))
-  too_large = ((1 << 31) - 1) * 256
-  memory.grow(too_large - 1)
-  expect memory.engine is :packed(_)
-  memory.grow(too_large)
-  expect memory.engine is :general(_) and memory.has(kept)
-  expect memory.allocate(1, too_large - 256) == :wait_for([event])
-  expect get_block(edit memory, 1, too_large - 768).offset == 768
-}
-
-test "an extended block's own uses and its added bytes' uses are told apart after a handover" {
-  var memory = Allocator(100, 3)
-  block = get_block(edit memory, 0, 10)
-  (own, earlier) = (memory.use(0, [block]), use_once(edit memory, 1, 10))
-  larger = memory.extend(block, 15)
-  memory.grow(1 << 31)
-  expect memory.engine is :general(_) and memory.has(larger) and not memory.has(block)
-  expect memory.use(2, [larger]) fails Problem.must_wait([earlier])
-  memory.free(larger)
-  expect memory.shrink(0) fails Problem.must_complete([own, earlier])
-}
-
-test "growing hands over if the new bytes take one leaf too many" {
-  var memory = Allocator(32, 1)
-  memory.engine = :packed(Packed(32, 1, 1, packed.Limits { leaves: 1 }) else panic("it should fit"))
-  blocks = List.filled_by(32, _ => get_block(edit memory, 0, 1))
-  for index in 0..16 { memory.free(blocks[2 * index]) }
-
-  expect memory.engine is :packed(_)
-  memory.grow(34)
-  expect memory.engine is :general(_) and get_block(edit memory, 0, 2).offset == 32
-}
-
-test "a lone stream's bytes each wait for their own use, even once stamps are counted afresh" {
-  var memory = Allocator(1000, 1)
-  memory.engine = :packed(Packed(1000, 1, 1, packed.Limits { stamp: 20_000 }) else panic("it fits"))
-  blocks = List.filled_by(1000, _ => get_block(edit memory, 0, 1))
-
-  // With this much done beforehand, the stamps run out just after the blocks are freed.
-  done = each(0, 1490)
-  for _ in 0..done { memory.complete(memory.use(0, [])) }
-  for block in reverse blocks { memory.use(0, [block]) }
-  for block in blocks { memory.free(block) }
-  more_work = each(0, 20, 3000)
-  for _ in 0..more_work { memory.use(0, []) }
-  expect (memory.engine is :general(_)) == (more_work == 3000)
-  expect memory.smallest_capacity() == 1000
-
-  memory.complete(Event { stream: 0, number: done + 40 })
-  expect memory.smallest_capacity() == 960
-  last = Event { stream: 0, number: done + 100 }
-  expect memory.shrink(900) fails Problem.must_complete([last])
 }
