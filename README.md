@@ -343,12 +343,12 @@ The claims are in streamalloc.stet. history.stet and snapshots.stet define "sure
 - No call panics or runs forever.
 
 **The tests:**
-- tests/model.tests compares random calls, including resizes and extensions, with a plain version that keeps a set of uses for each byte, in up to 48 bytes and with up to 20 streams at work.
+- tests/model.tests compares random calls, including resizes and extensions, with a model that keeps a set of uses for each byte, in up to 48 bytes and with up to 20 streams at work.
 - tests/plain.tests compares every answer with a plain list of stretches, on up to 70 streams and in regions on both sides of the packed engine's largest, or that grow past it.
 - test/full_size.sh does the same at the packed engine's real limits. It has hundreds of leaves, grows and shrinks, extends blocks across leaves, runs out of stamps, and hands over both for unfinished work and for too many leaves.
 - packed/packed.tests checks that the two engines give the same answer to each of many random calls, including after a handover. test/training.sh checks the training job's answers against those that the general engine gave.
 - tests/device.tests runs up to 13 streams at once on a simulated device, at different speeds, and checks that no work finds its bytes reused or given back, and that the waits never deadlock.
 - tests/two_devices.tests gives two allocators the same random calls, and checks that one refuses each of the other's blocks and events, with no change to its later answers.
 - test/copies.sh checks that nine ways to copy an allocator don't compile, and test/readme.sh runs this page's examples and checks that they report completions.
-- test/scale.sh runs the benchmark's loads of a million blocks, with and without resizing and extending. test/many_streams.sh times single calls on a piece that up to a thousand streams hold up.
-- test/many_reports.sh times whole jobs of waits and completions, and checks that from 64 streams to 1,024, random ones stay within four times the growth that Speed gives. The figures in Memory were measured by hand.
+- test/scale.sh runs the benchmark's loads of a million blocks, with and without resizing and extending. test/time_single_calls.sh times single calls on a piece that up to a thousand streams hold up.
+- test/time_whole_jobs.sh times whole jobs of waits and completions, and checks that from 64 streams to 1,024, random ones stay within four times the growth that Speed gives. The figures in Memory were measured by hand.

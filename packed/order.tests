@@ -3,7 +3,7 @@ import random
 test "it agrees with the general timeline" (seed: u32) {
   var rng = random.new(seed)
   streams = 1 + rng.below(max_streams)
-  var order = Order(streams), plain = Timeline(streams), queued = List<Stamp>()
+  var order = Order(streams), timeline = Timeline(streams), queued = List<Stamp>()
   completions = rng.below(3)
   for _ in 0..300 {
     stream = rng.below(streams)
@@ -11,15 +11,15 @@ test "it agrees with the general timeline" (seed: u32) {
     match (rng.below(10 + completions), stamp) {
       (0..=4, _) | (_, none) => {
         queued.push(order.submit(stream))
-        expect order.stamp(plain.submit(stream)) == queued.last()
+        expect order.stamp(timeline.submit(stream)) == queued.last()
       }
       (5..=9, some(awaited)) => {
         order.wait(stream, awaited)
-        plain.wait(stream, order.event(awaited))
+        timeline.wait(stream, order.event(awaited))
       }
       (_, some(finished)) => {
         order.complete(finished)
-        plain.complete(order.event(finished))
+        timeline.complete(order.event(finished))
       }
     }
 
@@ -28,10 +28,10 @@ test "it agrees with the general timeline" (seed: u32) {
       needed = stamps.merged(needed, stamps.only(some_work))
     }
 
-    expect order.numbers(order.clock(stream)) == plain.clock(stream)
-    expect order.numbers(order.finished) == plain.finished()
-    expect order.missing(stream, needed) == plain.missing(stream, order.numbers(needed))
-    expect order.unfinished(needed) == plain.unfinished(order.numbers(needed))
+    expect order.numbers(order.clock(stream)) == timeline.clock(stream)
+    expect order.numbers(order.finished) == timeline.finished()
+    expect order.missing(stream, needed) == timeline.missing(stream, order.numbers(needed))
+    expect order.unfinished(needed) == timeline.unfinished(order.numbers(needed))
   }
 }
 

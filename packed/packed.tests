@@ -8,7 +8,7 @@ type Pair {
   streams: Int,
   alignment: Int,
   fast: Packed,
-  plain: General,
+  general: General,
   held: List<Held> = [],
   slots: Int = 0,
   cursor: Int = 0,
@@ -16,10 +16,10 @@ type Pair {
 }
 
 fn Pair.allocate(edit self, stream: Int, size: Int) {
-  offset = @plain.take_safe(stream, size, @slots)
+  offset = @general.take_safe(stream, size, @slots)
   expect @fast.take_safe(stream, size, @slots) == offset
   start = offset else {
-    expect @fast.wait_for_run(stream, size, @cursor) == @plain.wait_for_run(stream, size, @cursor)
+    expect @fast.wait_for_run(stream, size, @cursor) == @general.wait_for_run(stream, size, @cursor)
     return
   }
 
@@ -28,25 +28,25 @@ fn Pair.allocate(edit self, stream: Int, size: Int) {
 }
 
 fn Pair.use(edit self, stream: Int, slots: [Int]) {
-  answer = @plain.use(stream, slots.size, index => slots[index])
+  answer = @general.use(stream, slots.size, index => slots[index])
   expect @fast.use(stream, slots.size, index => slots[index]) == answer
-  expect @fast.wait_for_use(stream, slots) == @plain.wait_for_use(stream, slots)
+  expect @fast.wait_for_use(stream, slots) == @general.wait_for_use(stream, slots)
   if answer is some(number) { @events.push(Event { stream, number }) }
 }
 
 fn Pair.extend(edit self, index: Int, added: Int) {
   Held { end, slot, .. } = @held[index]
-  reached = @plain.space.free_to(end, end + added)
+  reached = @general.space.free_to(end, end + added)
   expect @fast.free_to(end, end + added) == reached
   if reached == end { return }
 
   @fast.extend(end, reached, slot)
-  @plain.extend(end, reached, slot)
+  @general.extend(end, reached, slot)
   @held[index].end = reached
 }
 
 fn Pair.complete(edit self, event: Event) {
-  expect @fast.complete(event) and @plain.complete(event)
+  expect @fast.complete(event) and @general.complete(event)
 }
 
 fn Pair.step(edit self, edit rng: random.Rng, is_draining: Bool, waits: Int, completions: Int) {
@@ -61,14 +61,14 @@ fn Pair.step(edit self, edit rng: random.Rng, is_draining: Bool, waits: Int, com
   } else if choice < (if is_draining { 18 } else { 10 }) and @held.size > 0 {
     Held { start, end, slot } = @held.swap_remove(rng.below(@held.size))
     limit = end + @alignment * rng.below(200)
-    expect @fast.free_to(end, limit) == @plain.space.free_to(end, limit)
+    expect @fast.free_to(end, limit) == @general.space.free_to(end, limit)
     @fast.free(start, end, slot)
-    @plain.free(start, end, slot)
+    @general.free(start, end, slot)
   } else if choice < 20 {
     @allocate(stream, @alignment * (1 + rng.below([1, 1, 2, 2, 4, 16, 100][rng.below(7)])))
   } else if rng.choice(@events.last_items(1 + rng.below(60))) is some(event) {
     if choice < 20 + waits {
-      expect @fast.wait(stream, event) and @plain.wait(stream, event)
+      expect @fast.wait(stream, event) and @general.wait(stream, event)
     } else {
       @complete(event)
     }
@@ -82,13 +82,13 @@ test "it gives the general engine's answers" (seed: u32) {
   capacity = alignment * 100 + rng.below(alignment * 300)
   fast = Packed(capacity, streams, alignment) else panic("it should fit")
   whole_units = capacity - capacity % alignment
-  var pair = Pair { streams, alignment, fast, plain: General(whole_units, streams) }
+  var pair = Pair { streams, alignment, fast, general: General(whole_units, streams) }
   (waits, completions) = (rng.below(5), rng.below(2))
 
   // In half of the runs, the general engine is replaced by one that takes over from the packed one.
   handover = rng.below(3000)
   for round in 0..1500 {
-    if round == handover { pair.plain = pair.fast.widened() }
+    if round == handover { pair.general = pair.fast.widened() }
     pair.step(edit rng, round / 300 % 2 == 1, waits, completions)
   }
 }
@@ -98,9 +98,9 @@ test "stamps are counted afresh as they run out, which changes no answer" (seed:
   var rng = random.new(seed)
   streams = 1 + rng.below(4)
   fast = Packed(200, streams, 1, Limits { stamp: 400 }) else panic("it should fit")
-  var pair = Pair { streams, alignment: 1, fast, plain: General(200, streams) }
+  var pair = Pair { streams, alignment: 1, fast, general: General(200, streams) }
   for round in 0..1500 {
-    if round == 1200 { pair.plain = pair.fast.widened() }
+    if round == 1200 { pair.general = pair.fast.widened() }
     pair.step(edit rng, round / 300 % 2 == 1, 2, 1)
     if pair.events.size > 20 { pair.complete(pair.events[pair.events.size - 20]) }
     expect not pair.fast.is_outgrown and pair.fast.order.clock(0)[0] <= 400

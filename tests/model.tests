@@ -1,5 +1,5 @@
-// Compares the allocator with a plain version, which has no clocks and no pieces. It keeps a set of
-// uses for each byte, and for each piece of work the set of all the work that comes before it.
+// Compares the allocator with a model that has no clocks and no pieces. It keeps a set of uses for
+// each byte, and for each piece of work the set of all the work that comes before it.
 
 import random
 import streamalloc { Allocator, Block, Capacities, Event, Problem }
@@ -250,7 +250,7 @@ fn take_step(
   }
 }
 
-test "the allocator agrees with a plain version that tracks every byte" (seed: u32, id: Int) {
+test "the allocator agrees with a model that tracks every byte" (seed: u32, id: Int) {
   set_time_limit(120s)
   var rng = random.new(seed)
   (capacity, alignment) = (1 + rng.below(48), 1 + rng.below(3))

@@ -1,5 +1,6 @@
 // Checks that no call takes longer than the square of the number of streams allows, however many of
-// them hold up a piece. Times mean little unless it's optimized, so test/many_streams.sh builds it.
+// them hold up a piece. Times mean little unless it's optimized, so test/time_single_calls.sh
+// builds it.
 
 import random
 import streamalloc { Allocator, Event, Problem }

@@ -1,5 +1,5 @@
 // Times whole jobs in which hundreds of streams report on thousands of free pieces. Times mean
-// little unless it's optimized, so test/many_reports.sh builds it.
+// little unless it's optimized, so test/time_whole_jobs.sh builds it.
 
 import random
 import streamalloc { Allocator, Block, Event, Problem }
