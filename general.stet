@@ -1,34 +1,45 @@
 // Keeps track of which bytes are safe for which stream, in a region of any size with any number of
 // streams and free pieces.
 //
-// The caller has checked each stream, event and block, and names an allocated block by its slot.
+// The caller has checked each stream and block, and names an allocated block by its slot. Events
+// are checked here, since only the engine knows what has been queued.
 
 import ./clocks { ClockTable }
 import ./free_space { FreeSpace }
 import ./snapshots { Snapshot }
 import ./timeline { Event, Timeline }
 
+// Each slot has a row in both tables. `earlier` is the work that touched its block's bytes before
+// they were its own, and `all` adds the work since.
+type Uses { earlier: ClockTable, all: ClockTable }
+
+inline fn Uses.set(edit self, slot: Int, earlier: [Int], all: [Int]) {
+  @earlier.grow_to(slot + 1)
+  @all.grow_to(slot + 1)
+  @earlier.set_row(slot, earlier)
+  @all.set_row(slot, all)
+}
+
 pub type General {
   pub readonly timeline: Timeline,
   pub readonly space: FreeSpace,
+  uses: Uses,
 
-  // Each slot has a row in both tables. `earlier_uses` is the work that touched its block's bytes
-  // before they were its own, and `all_uses` adds the work since.
-  earlier_uses: ClockTable,
-  all_uses: ClockTable,
-  restriction: List<Int>,  // Scratch space for one clock.
+  // Scratch space, so that no call has to allocate a clock.
+  restriction: List<Int>,
+  clock_before_wait: List<Int>,
 }
   claim @space.streams == @timeline.streams
-  claim @earlier_uses.streams == @timeline.streams and @all_uses.streams == @timeline.streams
+  claim @uses.earlier.streams == @timeline.streams and @uses.all.streams == @timeline.streams
 
 // Whether a snapshot lacks some of the work that a slot's bytes had before they were its own.
 pub spec fn General.awaits_earlier(self, slot: Int, snapshot: Snapshot) -> Bool {
-  not @earlier_uses.is_within(slot, snapshot)
+  not @uses.earlier.is_within(slot, snapshot)
 }
 
 // The same, with the work since.
 pub spec fn General.awaits_any(self, slot: Int, snapshot: Snapshot) -> Bool {
-  not @all_uses.is_within(slot, snapshot)
+  not @uses.all.is_within(slot, snapshot)
 }
 
 // Whether a slot still has the restrictions that it had before.
@@ -37,9 +48,7 @@ pub spec fn General.keeps_slot(self, before: General, slot: Int, snapshot: Snaps
     and if before.awaits_any(slot, snapshot) { @awaits_any(slot, snapshot) }
 }
 
-pub spec fn General.has_slots_of(self, before: General) -> Bool {
-  identical(@earlier_uses, before.earlier_uses) and identical(@all_uses, before.all_uses)
-}
+pub spec fn General.has_slots_of(self, before: General) -> Bool { identical(@uses, before.uses) }
 
 pub fn General.new(capacity: Size, streams: Size) -> General {
   claim result.timeline.streams == streams
@@ -47,22 +56,22 @@ pub fn General.new(capacity: Size, streams: Size) -> General {
   claim every snapshot: Snapshot { result.timeline.agrees_with(snapshot) }
   claim every offset: Int { result.space.has(offset) == (0 <= offset < capacity) }
 
-  order = Timeline(streams)
-  General.resume(order, FreeSpace(capacity, order))
+  timeline = Timeline(streams)
+  General.resume(timeline, FreeSpace(capacity, timeline))
 }
 
 // Takes over from another engine. Pass each of its slots to `set_uses`.
-pub fn General.resume(take order: Timeline, take space: FreeSpace) -> General {
-  proved require space.streams == order.streams
-  claim identical(result.timeline, order) and identical(result.space, space)
+pub fn General.resume(take timeline: Timeline, take space: FreeSpace) -> General {
+  proved require space.streams == timeline.streams
+  claim identical(result.timeline, timeline) and identical(result.space, space)
 
-  streams = order.streams
+  streams = timeline.streams
   General {
     space,
-    timeline: order,
-    earlier_uses: ClockTable(streams),
-    all_uses: ClockTable(streams),
+    timeline,
+    uses: Uses { earlier: ClockTable(streams), all: ClockTable(streams) },
     restriction: List.filled(streams, 0),
+    clock_before_wait: List.filled(streams, 0),
   }
 }
 
@@ -77,10 +86,7 @@ pub fn General.set_uses(edit self, slot: Int, earlier: [Int], all: [Int]) {
     other == slot or @keeps_slot(old self, other, snapshot)
   }
 
-  @earlier_uses.grow_to(slot + 1)
-  @all_uses.grow_to(slot + 1)
-  @earlier_uses.set_row(slot, earlier)
-  @all_uses.set_row(slot, all)
+  @uses.set(slot, earlier, all)
 }
 
 // Gives a slot the lowest `size` bytes in a row that are safe for a stream, and returns their
@@ -127,10 +133,7 @@ pub fn General.take_safe(edit self, stream: Int, size: Int, slot: Int) -> Int? {
   // The search trusts its index, so this checks its answer against the clocks themselves.
   if not clocks.covers(@timeline.clock(stream), @restriction) { panic("the block isn't safe") }
 
-  @earlier_uses.grow_to(slot + 1)
-  @all_uses.grow_to(slot + 1)
-  @earlier_uses.set_row(slot, @restriction)
-  @all_uses.set_row(slot, @restriction)
+  @uses.set(slot, @restriction, @restriction)
   offset
 }
 
@@ -158,8 +161,8 @@ pub fn General.extend(edit self, start: Int, end: Int, slot: Int) {
 
   @restriction.fill(0)
   @space.take_run(start, end, edit @restriction)
-  @earlier_uses.merge_into(slot, @restriction)
-  @all_uses.merge_into(slot, @restriction)
+  @uses.earlier.merge_into(slot, @restriction)
+  @uses.all.merge_into(slot, @restriction)
 }
 
 // The events that would make `size` free bytes safe for a stream, at or after `from` if it can.
@@ -199,18 +202,18 @@ pub fn General.use(edit self, stream: Int, count: Int, slot_of: fn(Int) -> Int) 
 
   for index in 0..count {
     invariant every done in 0..index, lane in 0..@timeline.streams {
-      @earlier_uses.at(slot_of(done), lane) <= @timeline.count(stream, lane)
+      @uses.earlier.at(slot_of(done), lane) <= @timeline.count(stream, lane)
     }
 
-    if not clocks.covers(@timeline.clock(stream), @earlier_uses.row(slot_of(index))) { return none }
+    if not clocks.covers(@timeline.clock(stream), @uses.earlier.row(slot_of(index))) { return none }
   }
 
   number = @timeline.submit(stream).number
   for index in 0..count {
-    invariant every done in 0..index { @all_uses.at(slot_of(done), stream) >= number }
+    invariant every done in 0..index { @uses.all.at(slot_of(done), stream) >= number }
 
     slot = slot_of(index)
-    @all_uses.set(slot, stream, max(@all_uses.row(slot)[stream], number))
+    @uses.all.set(slot, stream, max(@uses.all.row(slot)[stream], number))
   }
 
   number
@@ -219,7 +222,7 @@ pub fn General.use(edit self, stream: Int, count: Int, slot_of: fn(Int) -> Int) 
 // The events that a stream has to wait for before it can use the blocks in these slots.
 pub fn General.wait_for_use(self, stream: Int, slots: [Int]) -> List<Event> {
   var needed = List.filled(@timeline.streams, 0)
-  for slot in slots { clocks.merge(edit needed, @earlier_uses.row(slot)) }
+  for slot in slots { clocks.merge(edit needed, @uses.earlier.row(slot)) }
   @timeline.missing(stream, needed)
 }
 
@@ -238,7 +241,7 @@ pub fn General.free(edit self, start: Int, end: Int, slot: Int) {
     }
   }
 
-  @space.add(start, end, @all_uses.row(slot), @timeline)
+  @space.add(start, end, @uses.all.row(slot), @timeline)
 }
 
 // Adds bytes that no work can touch.
@@ -305,9 +308,9 @@ pub fn General.wait(edit self, stream: Int, event: Event) -> Bool {
   }
 
   if not @timeline.has_event(event) { return false }
-  @restriction.copy_from(@timeline.clock(stream))
+  @clock_before_wait.copy_from(@timeline.clock(stream))
   @timeline.wait(stream, event)
-  @space.after_wait(stream, @restriction, @timeline)
+  @space.after_wait(stream, @clock_before_wait, @timeline)
   true
 }
 

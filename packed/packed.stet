@@ -14,10 +14,10 @@ import ./outlook { View, whole_view }
 import ./pieces { Pieces }
 import ./stamps { Stamp, Stamps, Stream, max_stamp, max_streams }
 
-// `earlier` is the work that touched a block's bytes before they were its own. `latest` adds the
-// work since, and leaves out whatever that work came after.
-type Uses { earlier: Stamps, latest: Stamps }
-  claim stamps.is_clock(@earlier) and stamps.is_clock(@latest)
+// `earlier` is the work that touched a block's bytes before they were its own, and `all` adds the
+// work since. A use stands for all that it came after, so that work may be left out.
+type Uses { earlier: Stamps, all: Stamps }
+  claim stamps.is_clock(@earlier) and stamps.is_clock(@all)
 
 // Tests pass small ones.
 pub data Limits {
@@ -82,7 +82,7 @@ pub spec fn Packed.awaits_earlier(self, slot: Int, snapshot: Snapshot) -> Bool {
 }
 
 pub spec fn Packed.awaits_any(self, slot: Int, snapshot: Snapshot) -> Bool {
-  @slots.get(slot) is some(uses) and not @order.is_within(uses.latest, snapshot)
+  @slots.get(slot) is some(uses) and not @order.is_within(uses.all, snapshot)
 }
 
 pub spec fn Packed.keeps_slot(self, before: Packed, slot: Int, snapshot: Snapshot) -> Bool {
@@ -190,7 +190,7 @@ pub simd fn Packed.take_safe(edit self, stream: Stream, size: Size, slot: Int) -
   // The search trusts what it saw earlier, so this checks its answer against the clocks themselves.
   if not stamps.covers(known, restriction) { panic("the block isn't safe") }
 
-  uses = Uses { earlier: restriction, latest: restriction }
+  uses = Uses { earlier: restriction, all: restriction }
   if slot == @slots.size { @slots.push(uses) } else { @slots[slot] = uses }
   proof units_keep_order(start, @alignment)
   proof units_keep_order(start + @units(size), @alignment)
@@ -227,7 +227,7 @@ pub fn Packed.extend(edit self, start: Size, end: Size, slot: Int) {
   edit uses = @slots[slot]
   uses = Uses {
     earlier: stamps.merged(uses.earlier, restriction),
-    latest: stamps.merged(uses.latest, restriction),
+    all: stamps.merged(uses.all, restriction),
   }
 }
 
@@ -314,8 +314,8 @@ inline fn Packed.add_use(edit self, slot: Int, stamp: Stamp, known: Stamps) {
     }
   }
 
-  edit latest = @slots[slot].latest
-  latest = stamps.merged(stamps.beyond(known, latest), stamps.only(stamp))
+  edit all = @slots[slot].all
+  all = stamps.merged(stamps.beyond(known, all), stamps.only(stamp))
 }
 
 // The events that a stream has to wait for before it can use the blocks in these slots.
@@ -329,7 +329,7 @@ pub simd fn Packed.free(edit self, start: Size, end: Size, slot: Int) {
   proved require start % @alignment == 0 and end % @alignment == 0 and start < end and @reaches(end)
   proved require every offset in start..end { not @is_free(offset) }
 
-  @add(start, end, @slots[slot].latest)
+  @add(start, end, @slots[slot].all)
 }
 
 // Adds bytes that no work can touch.
@@ -465,7 +465,7 @@ pub fn Packed.widened(self) -> General {
   for slot, uses in @slots {
     invariant every done in 0..slot { @has_passed_on(done, general) }
 
-    general.set_uses(slot, @order.numbers(uses.earlier), @order.numbers(uses.latest))
+    general.set_uses(slot, @order.numbers(uses.earlier), @order.numbers(uses.all))
   }
 
   general
@@ -588,12 +588,12 @@ fn rebase_slots(edit slots: [Uses], origin: Stamps) {
   proved require stamps.is_full_clock(origin)
   claim every slot, uses in slots {
     stamps.is_recounted(uses.earlier, (old slots)[slot].earlier, origin)
-      and stamps.is_recounted(uses.latest, (old slots)[slot].latest, origin)
+      and stamps.is_recounted(uses.all, (old slots)[slot].all, origin)
   }
 
   for edit uses in slots {
     stamps.rebase(edit uses.earlier, origin)
-    stamps.rebase(edit uses.latest, origin)
+    stamps.rebase(edit uses.all, origin)
   }
 }
 
