@@ -293,14 +293,14 @@ Add up these bytes, where S is the number of streams. The region's size doesn't 
 | For each | General engine | Packed engine |
 |-|-:|-:|
 | Allocated block | 16 S + 24 | 88 |
-| Free piece | about 72 S + 300 | a few MB for all of them |
+| Free piece | about 76 S + 300 | a few MB for all of them |
 | Pair of streams | 16 | none |
 | Piece of work that isn't complete | 8 to 16 | none |
 | Wait, until work that was queued after it is complete | about 8 S + 60 | 32 to 64 |
 
 A free piece is a stretch of free bytes that all have the same unfinished uses. So each block that you free may be a piece of its own until its work is complete, and stays one while the bytes on both sides are allocated. With up to 8 streams, go by the general engine if it could take over (see How it works).
 
-For example, 50,000 blocks on 1,000 streams take 50,000 × 16,024 bytes, or 800 MB, and their pairs of streams up to 16 MB. On 256 streams they take 206 MB. If each is then used in its own piece of work and freed, the pieces add 50,000 × 18,732 bytes, for 1.1 GB in all. The training job's whole process peaks at about 1.4 MB.
+For example, 50,000 blocks on 1,000 streams take 50,000 × 16,024 bytes, or 800 MB, and their pairs of streams up to 16 MB. On 256 streams they take 206 MB. If each is then used in its own piece of work and freed, the pieces add 50,000 × 19,756 bytes, for 1.2 GB in all. The training job's whole process peaks at about 1.4 MB.
 
 ## What's proved, checked and tested
 The numbers are those of the rules in NOTES.md. In what's proved, a byte's uses are just the work that could really touch it, which was reported with a block that had the byte at the time.

@@ -5,7 +5,7 @@
 // a stream wait for bytes that are safe for it, so those stay apart until a block spans them.
 
 import ./clocks { ClockTable }
-import ./runs { Piece, RunTree }
+import ./runs { LockCount, Piece, RunTree }
 import ./snapshots { Snapshot }
 import ./timeline { Event, Timeline }
 import ./waitlists { Waitlists }
@@ -25,7 +25,7 @@ pub type FreeSpace {
   // Row s says how much of stream s's work each other stream has waited for, though it may leave
   // out finished work. That's the timeline's column s, but a row is far quicker to read.
   seen: ClockTable,
-  locks: List<Int>,  // Scratch space, with a count for each view.
+  locks: List<LockCount>,  // Scratch space for the locks that a piece is about to have.
 }
   claim @restrictions.streams == @streams
 
@@ -90,7 +90,7 @@ pub fn FreeSpace.empty(timeline: Timeline) -> FreeSpace {
     restrictions: ClockTable(streams),
     waitlists: Waitlists(streams),
     seen: ClockTable(streams, streams),
-    locks: runs.no_locks(streams + 1),
+    locks: List.filled(streams + 1, 0),
   }
 
   space.after_completion(timeline)
@@ -125,7 +125,7 @@ pub fn FreeSpace.add(edit self, start: Int, end: Int, uses: [Int], timeline: Tim
   @locks.fill(0)
   for stream, number in uses {
     if number <= timeline.finished()[stream] { continue }
-    count_locks(Event { stream, number }, @seen, edit @locks)
+    count_locks(edit @locks, Event { stream, number }, @seen, 1)
   }
 
   piece = @tree.insert(start, end, @locks)
@@ -261,16 +261,16 @@ fn FreeSpace.drop_finished(edit self, piece: Piece, stream: Int, timeline: Timel
 
   // If no work is left, neither is any lock, so there's no need to count them.
   is_idle = clocks.covers(timeline.finished(), @restrictions.row(piece))
-  @locks.fill(0)
+  if is_idle { @locks.fill(0) } else { @locks.copy_from(@tree.locks_of(piece)) }
   for other, finished in timeline.finished() {
     event = Event { stream: other, number: @restrictions.row(piece)[other] }
     if not 0 < event.number <= finished { continue }
     if other != stream { @waitlists.remove(piece, event) }
     @restrictions.set(piece, other, 0)
-    if not is_idle { count_locks(event, @seen, edit @locks) }
+    if not is_idle { count_locks(edit @locks, event, @seen, -1) }
   }
 
-  if is_idle { @tree.open(piece) } else { @tree.unlock_each(piece, @locks) }
+  @tree.set_locks(piece, @locks)
 }
 
 // Of two pieces that merge, the higher one stays, since the tree knows a piece by its end.
@@ -308,11 +308,14 @@ fn FreeSpace.remove(edit self, piece: Piece) {
   @tree.remove(piece)
 }
 
-// Counts a lock for each other stream that hasn't waited for an event.
-simd fn count_locks(event: Event, seen: ClockTable, edit locks: [Int]) {
-  waited_for = seen.row(event.stream)
+// Adds `step`, which is 1 or -1, to the locks of each other stream that hasn't waited for an event.
+simd fn count_locks(edit locks: [LockCount], event: Event, seen: ClockTable, step: LockCount) {
+  (waited_for, own_locks) = (seen.row(event.stream), locks[event.stream])
   for stream, edit count in locks[..waited_for.size] {
     // This is at most the number of streams, so it can't wrap. A guard would double the time.
-    count +%= Int((stream != event.stream) & (waited_for[stream] < event.number))
+    count +%= if waited_for[stream] < event.number { step } else { 0 }
   }
+
+  // A stream needn't wait for its own work. Putting its count back is quicker than skipping it.
+  locks[event.stream] = own_locks
 }

@@ -25,11 +25,12 @@ pub type General {
   pub readonly space: FreeSpace,
   uses: Uses,
 
-  // Scratch space, so that no call has to allocate a clock.
+  // Scratch space, so that the common calls needn't allocate a clock.
   restriction: List<Int>,
   clock_before_wait: List<Int>,
 }
   claim @space.streams == @timeline.streams
+  claim @restriction.size == @timeline.streams
   claim @uses.earlier.streams == @timeline.streams and @uses.all.streams == @timeline.streams
 
 // Whether a snapshot lacks some of the work that a slot's bytes had before they were its own.
@@ -256,7 +257,8 @@ pub fn General.grow(edit self, start: Int, end: Int) {
     if (old @space).is_held_up(offset, snapshot) { @space.is_held_up(offset, snapshot) }
   }
 
-  @space.add(start, end, List.filled(@timeline.streams, 0), @timeline)
+  @restriction.fill(0)
+  @space.add(start, end, @restriction, @timeline)
 }
 
 // How far the region has to grow to have `size` bytes in a row that are safe for a stream, and to

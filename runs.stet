@@ -8,6 +8,10 @@
 // A piece's number. The numbers stay small, since those of removed pieces are reused.
 pub type Piece = Int
 
+// How many locks a piece has for one view. It's narrow to save memory, and is at most the number of
+// streams.
+pub type LockCount = i32
+
 // A piece's leaf is node `2 * piece`, and the odd nodes are branches.
 type NodeId = Int
 
@@ -34,8 +38,7 @@ type Node {
 const lanes = 4
 
 // What each view of a group sees under a node: the open bytes at its start and at its end, and its
-// longest run. If there's no run, `longest` may be negative. In a leaf it's then minus the number
-// of locks, so those take no memory of their own.
+// longest run.
 type Runs {
   head: [Int; lanes] = [0; lanes],
   tail: [Int; lanes] = [0; lanes],
@@ -46,10 +49,12 @@ type Runs {
 type Spare { leaf: NodeId, branch: BranchId }
 
 pub type RunTree {
+  views: Size,
   groups: Size,
   root: NodeId,
   nodes: List<Node>,
-  runs: List<Runs>,  // Each node has a row, with an item for each group.
+  runs: List<Runs>,        // Each node has a row, with an item for each group.
+  locks: List<LockCount>,  // Each piece has a row, with an item for each lane of those groups.
   spares: List<Spare>,
 }
   claim @nodes.size % 2 == 0 and every spare in @spares { spare.leaf % 2 == 0 }
@@ -79,10 +84,12 @@ pub fn RunTree.new(views: Size) -> RunTree {
 
   groups = views.ceil_div(lanes)
   RunTree {
+    views,
     groups,
     root: 0,
     nodes: [Node { start: past_every_region, end: past_every_region }, Node {}],
     runs: List.filled(2 * groups, Runs {}),
+    locks: List.filled(groups * lanes, 0),
     spares: [],
   }
 }
@@ -91,12 +98,11 @@ pub fn RunTree.start(self, piece: Piece) -> Int { @nodes[2 * piece].start }
 
 pub fn RunTree.end(self, piece: Piece) -> Int { @nodes[2 * piece].end }
 
-// A count of 0 for each view, and a few more that fill the last group. Counts of locks are passed
-// to the tree in a list of this size.
-pub fn no_locks(views: Size) -> List<Int> { List.filled(views.round_up(lanes), 0) }
+// A piece's locks, with a count for each view.
+pub fn RunTree.locks_of(self, piece: Piece) -> [LockCount] { @lock_row(piece) }
 
 // Adds a piece, which mustn't overlap another.
-pub simd fn RunTree.insert(edit self, start: Int, end: Int, locks: [Int]) -> Piece {
+pub simd fn RunTree.insert(edit self, start: Int, end: Int, locks: [LockCount]) -> Piece {
   require 0 <= start < end
   claim (old self).span(result) == (0, 0) and @span(result) == (start, end)
   claim every other: Piece { other == result or @span(other) == (old self).span(other) }
@@ -115,8 +121,8 @@ pub simd fn RunTree.insert(edit self, start: Int, end: Int, locks: [Int]) -> Pie
   @nodes[branch] = Node { bit, children }
   @put_in_place_of(sibling, branch)
   @nodes[sibling].parent = branch
-  for group, edit runs in @row(leaf) { runs = leaf_runs(end - start, group_of(locks, group)) }
-  @update_above(leaf)
+  @lock_row(leaf / 2).copy_from(locks)
+  @update_piece(leaf / 2)
   leaf / 2
 }
 
@@ -135,39 +141,30 @@ pub fn RunTree.remove(edit self, piece: Piece) {
 }
 
 // Shrinks a piece, or grows it over bytes that are in no other.
-pub fn RunTree.set_start(edit self, piece: Piece, start: Int) {
+pub simd fn RunTree.set_start(edit self, piece: Piece, start: Int) {
   require 0 <= start < @end(piece)
   claim @span(piece) == (start, (old self).end(piece))
   claim every other: Piece { other == piece or @span(other) == (old self).span(other) }
 
   @nodes[2 * piece].start = start
-  @update_piece(piece)
-}
-
-// Takes all of a piece's locks off.
-pub simd fn RunTree.open(edit self, piece: Piece) {
-  claim @has_pieces_of(old self)
-
-  size = @end(piece) - @start(piece)
-  @row(2 * piece).fill(leaf_runs(size, [0; lanes]))
+  size = @end(piece) - start
+  for edit runs in @row(2 * piece) { runs = leaf_runs(size, lane => runs.head[lane] > 0) }
   @update_above(2 * piece)
 }
 
-// Takes some of a piece's locks off, for every view at once.
-pub simd fn RunTree.unlock_each(edit self, piece: Piece, locks: [Int]) {
+// Replaces a piece's locks, for every view at once.
+pub simd fn RunTree.set_locks(edit self, piece: Piece, locks: [LockCount]) {
+  require locks.size == @views
   claim @has_pieces_of(old self)
 
-  var opened = [0; lanes]
-  for group, edit runs in @row(2 * piece) {
-    removed = group_of(locks, group)
-    for lane in 0..lanes {
-      runs.longest[lane] += removed[lane]
-      opened[lane] |= Int(runs.longest[lane] == 0)
-    }
+  var is_changed = false
+  for view, edit count in @lock_row(piece) {
+    is_changed |= (count == 0) != (locks[view] == 0)
+    count = locks[view]
   }
 
-  // A lane is only ever 0 here, between losing its last lock and getting the piece's size.
-  if opened != [0; lanes] { @update_piece(piece) }
+  // The runs depend only on which views the piece is open to.
+  if is_changed { @update_piece(piece) }
 }
 
 // Takes one of a piece's locks off. Only the view's own group is touched, so this takes no longer
@@ -175,11 +172,13 @@ pub simd fn RunTree.unlock_each(edit self, piece: Piece, locks: [Int]) {
 pub simd fn RunTree.unlock(edit self, piece: Piece, view: Size) {
   claim @has_pieces_of(old self)
 
+  edit count = @lock_row(piece)[view]
+  count -= 1
+  if count > 0 { return }
+
   (group, size) = (view / lanes, @end(piece) - @start(piece))
-  edit runs = @row(2 * piece)[group]
-  runs.longest[view % lanes] += 1
-  if runs.longest[view % lanes] < 0 { return }
-  runs = leaf_runs(size, runs.locks())
+  locks = @locks.chunk(piece * @groups + group, lanes)
+  @runs[2 * piece * @groups + group] = leaf_runs(size, lane => locks[lane] == 0)
   @update_groups_above(2 * piece, group, group + 1)
 }
 
@@ -303,11 +302,15 @@ fn RunTree.neighbor(self, piece: Piece, side: Int) -> Piece? {
 }
 
 // Brings a leaf up to date with its size and locks, and then its ancestors.
-simd fn RunTree.update_piece(edit self, piece: Piece) {
+inline fn RunTree.update_piece(edit self, piece: Piece) {
   claim @has_pieces_of(old self)
 
   size = @end(piece) - @start(piece)
-  for edit runs in @row(2 * piece) { runs = leaf_runs(size, runs.locks()) }
+  locks = @locks.chunk(piece, @groups * lanes)
+  for group, edit runs in @runs.chunk(2 * piece, @groups) {
+    runs = leaf_runs(size, lane => locks[group * lanes + lane] == 0)
+  }
+
   @update_above(2 * piece)
 }
 
@@ -342,8 +345,9 @@ inline fn RunTree.update(edit self, id: BranchId, from: Size, to: Size) -> Bool 
   // its own.
   is_touching = low_end == high_start
   (low_size, high_size) = (low_end - start, end - high_start)
+  (low_row, high_row, own_row) = (low * @groups, high * @groups, id * @groups)
   for group in from..to {
-    (first, second) = (@runs[low * @groups + group], @runs[high * @groups + group])
+    (first, second) = (@runs[low_row + group], @runs[high_row + group])
     var joined = Runs {}
     for lane in 0..lanes {
       (head, tail) = (first.head[lane], second.tail[lane])
@@ -356,7 +360,7 @@ inline fn RunTree.update(edit self, id: BranchId, from: Size, to: Size) -> Bool 
       joined.longest[lane] = if is_touching { max(longest, across) } else { longest }
     }
 
-    edit runs = @runs[id * @groups + group]
+    edit runs = @runs[own_row + group]
     for lane in 0..lanes {
       changed_bits |= (runs.head[lane] ^ joined.head[lane])
         | (runs.tail[lane] ^ joined.tail[lane])
@@ -394,10 +398,16 @@ fn RunTree.take_spare(edit self) -> Spare {
   leaf = @nodes.size
   @nodes.grow_by(2, Node {})
   @runs.grow_by(2 * @groups, Runs {})
+  @locks.grow_by(@groups * lanes, 0)
   Spare { leaf, branch: leaf + 1 }
 }
 
 fn RunTree.row(self, id: NodeId) -> edit [Runs] { @runs[id * @groups..(id + 1) * @groups] }
+
+// This leaves out the last group's spare lanes, which stay at 0.
+fn RunTree.lock_row(self, piece: Piece) -> edit [LockCount] {
+  @locks.chunk(piece, @groups * lanes)[..@views]
+}
 
 fn RunTree.group(self, id: NodeId, view: Size) -> read Runs { @runs[id * @groups + view / lanes] }
 
@@ -405,27 +415,11 @@ fn RunTree.longest(self, id: NodeId, view: Size) -> Int { @group(id, view).longe
 
 fn is_branch(id: NodeId) -> Bool { (id & 1) == 1 }
 
-inline fn leaf_runs(size: Int, locks: [Int; lanes]) -> Runs {
-  var runs = Runs {}
+inline fn leaf_runs(size: Int, is_open: fn(Int) -> Bool) -> Runs {
+  var open = [0; lanes]
   for lane in 0..lanes {
-    open = if locks[lane] == 0 { size } else { 0 }
-    runs.head[lane] = open
-    runs.tail[lane] = open
-    runs.longest[lane] = open - locks[lane]
+    open[lane] = if is_open(lane) { size } else { 0 }
   }
 
-  runs
-}
-
-// The locks that a leaf was given, less those that have been taken off.
-inline fn Runs.locks(self) -> [Int; lanes] {
-  var locks = [0; lanes]
-  for lane in 0..lanes { locks[lane] = @head[lane] - @longest[lane] }
-  locks
-}
-
-inline fn group_of(locks: [Int], group: Int) -> [Int; lanes] {
-  var counts = [0; lanes]
-  for lane, count in locks[group * lanes..][..lanes] { counts[lane] = count }
-  counts
+  Runs { head: open, tail: open, longest: open }
 }

@@ -2,10 +2,10 @@ import random
 
 test "a run spans touching pieces, but only those that are open to the view" {
   var tree = RunTree(2)
-  _ = tree.insert(0, 10, no_locks(2))
-  middle = tree.insert(10, 20, [0, 2, 0, 0])
-  _ = tree.insert(20, 35, no_locks(2))
-  _ = tree.insert(36, 50, no_locks(2))
+  _ = tree.insert(0, 10, [0, 0])
+  middle = tree.insert(10, 20, [0, 2])
+  _ = tree.insert(20, 35, [0, 0])
+  _ = tree.insert(36, 50, [0, 0])
   expect tree.find(0, 35) == 0 and tree.find(0, 36) is none
   expect tree.find(1, 11) == 20 and tree.find(1, 16) is none
   expect tree.find_from(0, 10, from: 25) == 25 and tree.find_from(0, 10, from: 26) == 36
@@ -20,7 +20,7 @@ const capacity = 40
 const view_count = 6
 
 // What the model keeps for each byte that's in a piece.
-data Byte { piece: Piece, locks: List<Int> }
+data Byte { piece: Piece, locks: List<LockCount> }
 
 fn Byte.is_open(self, view: Int) -> Bool { @locks[view] == 0 }
 
@@ -31,8 +31,8 @@ test "the tree agrees with a scan of every byte" (seed: u32) {
     change_both(edit tree, edit bytes, edit rng)
 
     for offset, byte in bytes {
-      piece = byte?.piece else continue
-      expect tree.piece_at(offset) == piece
+      Byte { piece, locks } = byte else continue
+      expect tree.piece_at(offset) == piece and tree.locks_of(piece) == locks
       expect tree.before(piece) == piece_in(bytes, tree.start(piece) - 1)
       expect tree.after(piece) == piece_in(bytes, tree.end(piece))
     }
@@ -65,9 +65,9 @@ fn change_both(edit tree: RunTree, edit bytes: List<Byte?>, edit rng: random.Rng
 
     var end = at + 1
     while end < capacity and bytes[end] is none and rng.below(3) > 0 { end += 1 }
-    var locks = no_locks(view_count)
+    var locks = List<LockCount>.filled(view_count, 0)
     for view, percent in [100, 75, 50, 25, 90, 60] {
-      if rng.below(100) >= percent { locks[view] = rng.between(1, 3) }
+      if rng.below(100) >= percent { locks[view] = i32(rng.between(1, 3)) }
     }
 
     bytes[at..end].fill(Byte { piece: tree.insert(at, end, locks), locks })
@@ -93,13 +93,13 @@ fn change_both(edit tree: RunTree, edit bytes: List<Byte?>, edit rng: random.Rng
       bytes[start..end].fill(Byte { piece, locks })
     }
     3 => {
-      tree.open(piece)
-      bytes[start..end].fill(Byte { piece, locks: no_locks(view_count) })
+      locks.fill(0)
+      tree.set_locks(piece, locks)
+      bytes[start..end].fill(Byte { piece, locks })
     }
     else => {
-      removed = locks.map(count => rng.between(0, count))
-      tree.unlock_each(piece, removed)
-      for view, count in removed { locks[view] -= count }
+      for edit count in locks { count -= i32(rng.between(0, count)) }
+      tree.set_locks(piece, locks)
       bytes[start..end].fill(Byte { piece, locks })
     }
   }
@@ -120,8 +120,7 @@ fn scan(bytes: [Byte?], view: Int, size: Int, from: Int) -> Int? {
 test "the nodes of removed pieces are reused" {
   var tree = RunTree(1)
   for start in 0..50 {
-    locks = no_locks(1)
-    pieces = [tree.insert(start, start + 1, locks), tree.insert(start + 2, start + 5, locks)]
+    pieces = [tree.insert(start, start + 1, [0]), tree.insert(start + 2, start + 5, [0])]
     for piece in pieces { tree.remove(piece) }
   }
 
