@@ -13,7 +13,7 @@ import ./waitlists { Waitlists }
 pub type FreeSpace {
   pub readonly streams: Size,
 
-  // View s has the pieces that are safe for stream s, and one more view, at the end, has them all.
+  // View s has the pieces that are safe for stream s, and `whole_view` has them all.
   // A piece has a lock in view s for each counter of its restriction that s doesn't come after. So
   // a report only has to take off the locks of the counters that it covers.
   tree: RunTree,
@@ -66,42 +66,36 @@ spec fn FreeSpace.keeps_all(self, before: FreeSpace) -> Bool {
     }
 }
 
-// Starts with the whole region free, and safe for every stream.
-pub fn FreeSpace.new(capacity: Size, timeline: Timeline) -> FreeSpace {
-  claim result.streams == timeline.streams
-  claim every offset: Int { result.has(offset) == (0 <= offset < capacity) }
+// Starts with nothing free, before any work has been queued.
+pub fn FreeSpace.new(streams: Size) -> FreeSpace {
+  claim result.streams == streams and every offset: Int { not result.has(offset) }
 
-  var space = FreeSpace.empty(timeline)
-  if capacity > 0 {
-    space.add(0, capacity, List.filled(timeline.streams, 0), timeline)
-  }
-
-  space
-}
-
-// Starts with nothing free.
-pub fn FreeSpace.empty(timeline: Timeline) -> FreeSpace {
-  claim result.streams == timeline.streams and every offset: Int { not result.has(offset) }
-
-  streams = timeline.streams
-  var space = FreeSpace {
+  views = streams + 1
+  FreeSpace {
     streams,
-    tree: RunTree(streams + 1),
+    tree: RunTree(views),
     restrictions: ClockTable(streams),
     waitlists: Waitlists(streams),
     seen: ClockTable(streams, streams),
-    locks: List.filled(streams + 1, 0),
+    locks: List.filled(views, 0),
   }
+}
 
-  space.after_completion(timeline)
+// Starts with nothing free, but knows of a timeline's waits and completions so far.
+pub fn FreeSpace.of(timeline: Timeline) -> FreeSpace {
+  claim result.streams == timeline.streams and every offset: Int { not result.has(offset) }
 
-  // A stream with no epoch has waited for nothing that's unfinished.
-  for stream, epochs in timeline.epochs {
-    if not epochs.is_empty() { space.after_wait(stream, timeline.finished(), timeline) }
+  var space = FreeSpace(timeline.streams)
+  space.waitlists.start_after(timeline.finished())
+  for stream in 0..timeline.streams {
+    for other, number in timeline.clock(stream) { space.seen.set(other, stream, number) }
   }
 
   space
 }
+
+// The view that has every piece. It comes after the streams' own, and is never locked.
+pub fn FreeSpace.whole_view(self) -> Size { @streams }
 
 // Frees some bytes, which the work in `uses` may still touch.
 pub fn FreeSpace.add(edit self, start: Int, end: Int, uses: [Int], timeline: Timeline) {
@@ -197,11 +191,11 @@ pub fn FreeSpace.end_for(self, view: Size, size: Int, end: Int) -> Int {
 
 // Where the free bytes after a block end, or `limit` if they reach it. The block ends at `start`.
 pub fn FreeSpace.free_to(self, start: Int, limit: Int) -> Int {
-  min(@tree.run_from(@streams, start), limit)
+  min(@tree.run_from(@whole_view(), start), limit)
 }
 
 // Where the free bytes at the region's end start.
-pub fn FreeSpace.free_from(self, end: Int) -> Int { @tree.run_to(@streams, end) }
+pub fn FreeSpace.free_from(self, end: Int) -> Int { @tree.run_to(@whole_view(), end) }
 
 // The same, for those whose work has all finished. They have equal restrictions, so they're one
 // piece.
@@ -214,7 +208,7 @@ pub fn FreeSpace.idle_from(self, end: Int) -> Int {
 // Looks for `size` free bytes in a row, safe or not, at or after `from` if it can, and returns
 // their merged restrictions.
 pub fn FreeSpace.restriction_of_run(self, size: Int, from: Int) -> List<Int>? {
-  start = try (@tree.find_from(@streams, size, from) else @tree.find(@streams, size))
+  start = try (@tree.find_from(@whole_view(), size, from) else @tree.find(@whole_view(), size))
   var restriction = List.filled(@streams, 0), piece = @tree.piece_at(start)
   loop {
     clocks.merge(edit restriction, @restrictions.row(piece))

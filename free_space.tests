@@ -2,7 +2,8 @@
 // by the first, 10..20 by the second, and 20..30 by nothing.
 fn three_pieces() -> (FreeSpace, Timeline) {
   var timeline = Timeline(3)
-  var space = FreeSpace(30, timeline)
+  var space = FreeSpace(3)
+  space.add(0, 30, [0, 0, 0], timeline)
   _ = space.take_from(0, 20)
   for stream in 0..2 { _ = timeline.submit(stream) }
   space.add(0, 10, [1, 0, 0], timeline)
@@ -49,7 +50,7 @@ test "a wait opens a piece to the stream that waited, and to no other" {
 
 test "a piece opens once each of its uses has been waited for or is complete, or both" {
   var timeline = Timeline(3)
-  var space = FreeSpace.empty(timeline)
+  var space = FreeSpace(3)
   events = [timeline.submit(0), timeline.submit(1)]
   space.add(0, 10, [1, 1, 0], timeline)
   for event in events {
@@ -72,7 +73,7 @@ test "a piece opens once each of its uses has been waited for or is complete, or
 test "free space that's taken over knows of the waits so far" {
   var timeline = Timeline(3)
   timeline.wait(1, timeline.submit(0))
-  var space = FreeSpace.empty(timeline)
+  var space = FreeSpace.of(timeline)
   space.add(0, 10, [1, 0, 0], timeline)
   expect space.take_from(2, 1) is none and space.take_from(1, 10) == (0, [1, 0, 0])
 }

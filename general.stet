@@ -57,8 +57,9 @@ pub fn General.new(capacity: Size, streams: Size) -> General {
   claim every snapshot: Snapshot { result.timeline.agrees_with(snapshot) }
   claim every offset: Int { result.space.has(offset) == (0 <= offset < capacity) }
 
-  timeline = Timeline(streams)
-  General.resume(timeline, FreeSpace(capacity, timeline))
+  var general = General.resume(Timeline(streams), FreeSpace(streams))
+  if capacity > 0 { general.grow(0, capacity) }
+  general
 }
 
 // Takes over from another engine. Pass each of its slots to `set_uses`.
@@ -264,7 +265,7 @@ pub fn General.grow(edit self, start: Int, end: Int) {
 // How far the region has to grow to have `size` bytes in a row that are safe for a stream, and to
 // have that many that are free.
 pub fn General.ends_for(self, stream: Int, size: Int, end: Int) -> (Int, Int) {
-  (@space.end_for(stream, size, end), @space.end_for(@space.streams, size, end))
+  (@space.end_for(stream, size, end), @space.end_for(@space.whole_view(), size, end))
 }
 
 // Removes the bytes from `idle_from(end)` on.

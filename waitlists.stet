@@ -22,6 +22,13 @@ pub fn Waitlists.new(streams: Size) -> Waitlists {
   Waitlists { queues: List.filled(streams, Queue {}), links: [] }
 }
 
+// Skips the work that had finished before these lists were made, so that it needs no heads.
+pub fn Waitlists.start_after(edit self, finished: [Int]) {
+  require @links.is_empty()
+
+  for stream, edit queue in @queues { queue.first = finished[stream] + 1 }
+}
+
 // Lists a piece as held up by an event, which mustn't have finished.
 pub fn Waitlists.add(edit self, piece: Piece, event: Event) {
   @links.grow_to((piece + 1) * @queues.size, Link {})

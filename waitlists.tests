@@ -33,3 +33,10 @@ test "finished work gives up its pieces, and then its lists" {
   lists.add(0, Event { stream: 0, number: 1001 })
   expect lists.queues[0].heads.size == 1
 }
+
+test "work that had already finished takes no room" {
+  var lists = Waitlists(2)
+  lists.start_after([0, 1000])
+  lists.add(7, Event { stream: 1, number: 1001 })
+  expect lists.listed(1, 0, 1001) == [7] and lists.queues[1].heads.size == 1
+}

@@ -490,7 +490,7 @@ fn Packed.widened_space(self, timeline: Timeline) -> FreeSpace {
     }
   }
 
-  var space = FreeSpace.empty(timeline)
+  var space = FreeSpace.of(timeline)
   for id, node in @pieces.inventory.nodes {
     invariant every offset: Int {
       space.has(offset) == any done in 0..id { nodes[done].leaf.has(unit_of(offset, @alignment)) }
