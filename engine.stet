@@ -3,7 +3,7 @@
 //
 // An engine has only the region's whole units, and is told where they end when it needs to know.
 
-import ./general { General }
+import ./general { General, NeededEnds }
 import ./packed/packed { Packed }
 import ./snapshots { Snapshot }
 import ./timeline { Event }
@@ -91,14 +91,6 @@ pub inline fn Engine.take_safe(edit self, stream: Int, size: Int, slot: Int) -> 
   }
 }
 
-// Where the free bytes after a block end, or `limit` if they reach it. The block ends at `start`.
-pub fn Engine.free_to(self, start: Size, limit: Size) -> Size {
-  match self {
-    :packed(fast) => fast.free_to(start, limit)
-    :general(slow) => slow.space.free_to(start, limit)
-  }
-}
-
 // Moves the end of a slot's block up, from `start` to `end`, over bytes that are all free.
 pub fn Engine.extend(edit self, start: Size, end: Size, slot: Int) {
   proved require @is_aligned(start) and @is_aligned(end)
@@ -177,30 +169,39 @@ pub fn Engine.grow(edit self, start: Size, end: Size) {
   @widen_if_outgrown()
 }
 
-// Where the free bytes at the region's end start, which is where the highest block ends.
-pub fn Engine.free_from(self, end: Size) -> Size {
+// Where the free bytes after a block end, or `limit` if they reach it. The block ends at `start`.
+pub fn Engine.end_of_free(self, start: Size, limit: Size) -> Size {
   match self {
-    :packed(fast) => fast.free_from(end)
-    :general(slow) => slow.space.free_from(end)
+    :packed(fast) => fast.end_of_free(start, limit)
+    :general(slow) => slow.end_of_free(start, limit)
+  }
+}
+
+// Where the free bytes at the region's end start, which is where the highest block ends.
+pub fn Engine.start_of_free(self, end: Size) -> Size {
+  match self {
+    :packed(fast) => fast.start_of_free(end)
+    :general(slow) => slow.start_of_free(end)
   }
 }
 
 // The same, for the *idle* bytes, which are free and whose work has all finished.
-pub fn Engine.idle_from(self, end: Size) -> Size {
+pub fn Engine.start_of_idle(self, end: Size) -> Size {
   match self {
-    :packed(fast) => fast.idle_from(end)
-    :general(slow) => slow.space.idle_from(end)
+    :packed(fast) => fast.start_of_idle(end)
+    :general(slow) => slow.start_of_idle(end)
   }
 }
 
-pub fn Engine.ends_for(self, stream: Int, size: Size, end: Size) -> (Int, Int) {
+// How far the region, which ends at `end`, has to grow for a request.
+pub fn Engine.needed_ends(self, stream: Int, size: Size, end: Size) -> NeededEnds {
   match self {
-    :packed(fast) => fast.ends_for(stream, size, end)
-    :general(slow) => slow.ends_for(stream, size, end)
+    :packed(fast) => fast.needed_ends(stream, size, end)
+    :general(slow) => slow.needed_ends(stream, size, end)
   }
 }
 
-// Moves the region's end down, from `end` to `start`, which has to be `idle_from(end)`.
+// Moves the region's end down, from `end` to `start`, which has to be `start_of_idle(end)`.
 pub fn Engine.give_back(edit self, start: Size, end: Size) {
   proved require @is_aligned(start) and @is_aligned(end)
 

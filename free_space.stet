@@ -185,22 +185,22 @@ pub fn FreeSpace.take_run(edit self, start: Int, end: Int, edit restriction: [In
 }
 
 // The lowest end at which a view would have a run of `size` bytes, if the region grew from `end`.
-pub fn FreeSpace.end_for(self, view: Size, size: Int, end: Int) -> Int {
-  if @tree.find(view, size) is none { @tree.run_to(view, end) + size } else { end }
+pub fn FreeSpace.end_to_fit(self, view: Size, size: Int, end: Int) -> Int {
+  if @tree.find(view, size) is none { @tree.start_of_run(view, end) + size } else { end }
 }
 
 // Where the free bytes after a block end, or `limit` if they reach it. The block ends at `start`.
-pub fn FreeSpace.free_to(self, start: Int, limit: Int) -> Int {
-  min(@tree.run_from(@whole_view(), start), limit)
+pub fn FreeSpace.end_of_free(self, start: Int, limit: Int) -> Int {
+  min(@tree.end_of_run(@whole_view(), start), limit)
 }
 
 // Where the free bytes at the region's end start.
-pub fn FreeSpace.free_from(self, end: Int) -> Int { @tree.run_to(@whole_view(), end) }
+pub fn FreeSpace.start_of_free(self, end: Int) -> Int { @tree.start_of_run(@whole_view(), end) }
 
 // The same, for those whose work has all finished. They have equal restrictions, so they're one
 // piece.
-pub fn FreeSpace.idle_from(self, end: Int) -> Int {
-  if @free_from(end) == end { return end }
+pub fn FreeSpace.start_of_idle(self, end: Int) -> Int {
+  if @start_of_free(end) == end { return end }
   piece = @tree.piece_at(end - 1)
   if @restrictions.row(piece).all(number => number == 0) { @tree.start(piece) } else { end }
 }

@@ -20,6 +20,10 @@ inline fn Uses.set(edit self, slot: Int, earlier: [Int], all: [Int]) {
   @all.set_row(slot, all)
 }
 
+// Where the region would have to end to have enough bytes in a row that are safe for a stream, and
+// to have enough that are free. Either may be past the largest region's end.
+pub data NeededEnds { at_once: Int, after_wait: Int }
+
 pub type General {
   pub readonly timeline: Timeline,
   pub readonly space: FreeSpace,
@@ -262,13 +266,21 @@ pub fn General.grow(edit self, start: Int, end: Int) {
   @space.add(start, end, @restriction, @timeline)
 }
 
-// How far the region has to grow to have `size` bytes in a row that are safe for a stream, and to
-// have that many that are free.
-pub fn General.ends_for(self, stream: Int, size: Int, end: Int) -> (Int, Int) {
-  (@space.end_for(stream, size, end), @space.end_for(@space.whole_view(), size, end))
+// These four answer the questions that an Engine's do.
+pub fn General.end_of_free(self, start: Int, limit: Int) -> Int { @space.end_of_free(start, limit) }
+
+pub fn General.start_of_free(self, end: Int) -> Int { @space.start_of_free(end) }
+
+pub fn General.start_of_idle(self, end: Int) -> Int { @space.start_of_idle(end) }
+
+pub fn General.needed_ends(self, stream: Int, size: Int, end: Int) -> NeededEnds {
+  NeededEnds {
+    at_once: @space.end_to_fit(stream, size, end),
+    after_wait: @space.end_to_fit(@space.whole_view(), size, end),
+  }
 }
 
-// Removes the bytes from `idle_from(end)` on.
+// Removes the bytes from `start_of_idle(end)` on.
 pub fn General.give_back(edit self, start: Int, end: Int) {
   claim identical(@timeline, old @timeline) and @has_slots_of(old self)
 

@@ -221,14 +221,14 @@ pub fn RunTree.find_from(self, view: Size, size: Int, from: Int) -> Int? {
 }
 
 // The start of the view's run that reaches `end`, or else `end`. No piece may go past it.
-pub fn RunTree.run_to(self, view: Size, end: Int) -> Int {
+pub fn RunTree.start_of_run(self, view: Size, end: Int) -> Int {
   if not is_branch(@root) { return end }
   all = @nodes[@root].children[0]
   if @nodes[all].end == end { end - @group(all, view).tail[view % lanes] } else { end }
 }
 
 // The end of the view's run that starts at `start`, or else `start`. No piece may cross it.
-pub fn RunTree.run_from(self, view: Size, start: Int) -> Int {
+pub fn RunTree.end_of_run(self, view: Size, start: Int) -> Int {
   var id = @leaf_after(start)
   if @nodes[id].start != start { return start }
 

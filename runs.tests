@@ -43,12 +43,12 @@ test "the tree agrees with a scan of every byte" (seed: u32) {
       expect tree.find(view, size) == scan(bytes, view, size, 0)
       expect tree.find_from(view, size, from) == scan(bytes, view, size, from)
       closed = bytes.find_last_where(byte => not (byte is some(held) and held.is_open(view)))
-      expect tree.run_to(view, capacity) == (closed else -1) + 1
+      expect tree.start_of_run(view, capacity) == (closed else -1) + 1
 
       start = piece_in(bytes, from).map(piece => tree.start(piece)) else from
       var end = start
       while scan(bytes, view, 1, end) == end { end += 1 }
-      expect tree.run_from(view, start) == end
+      expect tree.end_of_run(view, start) == end
     }
   }
 }

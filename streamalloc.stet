@@ -308,7 +308,7 @@ pub fn Allocator.extend(edit self, block: Block, size: Int) -> Block fails Probl
   // The size is cut to the region's first, since rounding it up could overflow.
   wanted = min(size, whole_units(@capacity, @alignment) - block.offset).round_up(@alignment)
   end = block.offset + block.size
-  reached = @engine.free_to(end, block.offset + wanted)
+  reached = @engine.end_of_free(end, block.offset + wanted)
   if reached - block.offset < size { fail :no_room(reached - block.offset) }
 
   @engine.extend(end, block.offset + wanted, block.slot)
@@ -472,9 +472,9 @@ pub fn Allocator.shrink(edit self, capacity: Int) fails Problem {
   if not 0 <= capacity <= @capacity { fail :bad_capacity(capacity) }
   (kept, end) = (whole_units(capacity, @alignment), whole_units(@capacity, @alignment))
   if kept < end {
-    smallest = @engine.idle_from(end)
+    smallest = @engine.start_of_idle(end)
     if kept < smallest {
-      highest = @engine.free_from(end)
+      highest = @engine.start_of_free(end)
       if kept < highest { fail :still_allocated(highest) }
       fail :must_complete(with_id(@engine.unfinished(kept, end), @id))
     }
@@ -490,7 +490,7 @@ pub fn Allocator.shrink(edit self, capacity: Int) fails Problem {
 
 // The smallest capacity that `shrink` would accept now.
 pub fn Allocator.smallest_capacity(self) -> Size {
-  @engine.idle_from(whole_units(@capacity, @alignment))
+  @engine.start_of_idle(whole_units(@capacity, @alignment))
 }
 
 // How far the region has to grow for a request, if at all. It fails with `:out_of_memory` if no
@@ -514,9 +514,12 @@ pub fn Allocator.capacity_for(self, stream: Int, size: Int) -> Capacities fails 
   rounded = size.round_up(@alignment)
   if rounded > max_capacity { fail :out_of_memory }
 
-  (at_once, after_wait) = @engine.ends_for(stream, rounded, whole_units(@capacity, @alignment))
-  if at_once > max_capacity { fail :out_of_memory }
-  Capacities { at_once: max(at_once, @capacity), after_wait: max(after_wait, @capacity) }
+  needed = @engine.needed_ends(stream, rounded, whole_units(@capacity, @alignment))
+  if needed.at_once > max_capacity { fail :out_of_memory }
+  Capacities {
+    at_once: max(needed.at_once, @capacity),
+    after_wait: max(needed.after_wait, @capacity),
+  }
 }
 
 // Whether a block is this allocator's, and is still allocated.

@@ -98,7 +98,7 @@ pub inline fn Inventory.take_run(edit self, id: Int, start: Units, end: Units) -
   claim start < end and @lacks(old self, start, end, result)
 
   edit leaf = @nodes[id].leaf
-  if not leaf.has_run(start, end) { panic("the run isn't free") }
+  if not leaf.can_cut(start, end) { panic("the run isn't free") }
   restriction = leaf.restriction(@holds, start, end)
   leaf.cut(edit @holds, start, end)
   restriction

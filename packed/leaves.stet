@@ -183,7 +183,7 @@ pub inline fn Leaf.add(edit self, start: Units, end: Units, hold: Hold) {
 }
 
 // Whether all of `start..end` is free, and a piece starts where it does.
-pub inline fn Leaf.has_run(self, start: Units, end: Units) -> Bool {
+pub inline fn Leaf.can_cut(self, start: Units, end: Units) -> Bool {
   claim if result {
     @starts.has(start) and start < end and every unit in start..end { @has(unit) }
   }
@@ -197,7 +197,7 @@ pub inline fn Leaf.has_run(self, start: Units, end: Units) -> Bool {
 }
 
 // The end of the touching pieces that start at `start`, or else `start`.
-pub inline fn Leaf.free_to(self, start: Units) -> Units {
+pub inline fn Leaf.end_of_free(self, start: Units) -> Units {
   var reached = start
   for k in 0..lanes {
     if @starts[k] == reached { reached = @ends[k] }

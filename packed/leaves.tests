@@ -83,7 +83,7 @@ test "a leaf can take over the next one's pieces" {
 
 test "a run has to start where a piece does, and have no gap" {
   leaf = leaf_of(pieces)
-  expect leaf.has_run(10, 22) and leaf.has_run(12, 13) and leaf.has_run(30, 31)
+  expect leaf.can_cut(10, 22) and leaf.can_cut(12, 13) and leaf.can_cut(30, 31)
   (start, end) = each((11, 12), (20, 23), (20, 31), (30, 32), (12, 12))
-  expect not leaf.has_run(i32(start), i32(end))
+  expect not leaf.can_cut(i32(start), i32(end))
 }

@@ -84,13 +84,14 @@ pub spec fn Order.agrees_with(self, snapshot: Snapshot) -> Bool {
   }
 }
 
-pub spec fn Order.has_run(self, stamp: Stamp, snapshot: Snapshot) -> Bool {
+// Whether a snapshot has a stamp's work.
+pub spec fn Order.has_happened(self, stamp: Stamp, snapshot: Snapshot) -> Bool {
   stream = Int(stamp) % max_streams
   @number(stream, stamp) <= snapshot.count(stream)
 }
 
 pub spec fn Order.is_pending(self, stamp: Stamp, snapshot: Snapshot) -> Bool {
-  stamp % max_streams < @streams and not @has_run(stamp, snapshot)
+  stamp % max_streams < @streams and not @has_happened(stamp, snapshot)
 }
 
 pub spec fn Order.has_stamp(self, stamp: Stamp) -> Bool {
@@ -158,7 +159,7 @@ pub simd fn Order.wait(edit self, stream: Stream, stamp: Stamp) {
   claim every lane in 0..@streams { @queued(lane) == (old self).queued(lane) }
   claim every snapshot: Snapshot {
     if (old self).agrees_with(snapshot)
-        and (@has_run(stamp, snapshot) or not @has_moved_on(stream, snapshot)) {
+        and (@has_happened(stamp, snapshot) or not @has_moved_on(stream, snapshot)) {
       @agrees_with(snapshot)
     }
   }
@@ -169,7 +170,7 @@ pub simd fn Order.wait(edit self, stream: Stream, stamp: Stamp) {
   @known[stream] = clock
   prove every snapshot: Snapshot {
     if (old self).agrees_with(snapshot)
-        and (old self).has_run(stamp, snapshot)
+        and (old self).has_happened(stamp, snapshot)
         and (old self).has_moved_on(stream, snapshot) {
       (old self).is_within(clock, snapshot)
     }
@@ -185,7 +186,7 @@ pub simd fn Order.wait(edit self, stream: Stream, stamp: Stamp) {
   @epochs[stream].push_back(epoch)
   prove every snapshot: Snapshot {
     if (old self).agrees_with(snapshot)
-        and (@has_run(stamp, snapshot) or not @has_moved_on(stream, snapshot)) {
+        and (@has_happened(stamp, snapshot) or not @has_moved_on(stream, snapshot)) {
       @agrees_with(snapshot)
     }
   }
@@ -201,7 +202,9 @@ pub simd fn Order.complete(edit self, stamp: Stamp) {
   claim @streams == old @streams and @bases == old @bases
   claim every lane in 0..@streams { @queued(lane) == (old self).queued(lane) }
   claim every snapshot: Snapshot {
-    if (old self).agrees_with(snapshot) and @has_run(stamp, snapshot) { @agrees_with(snapshot) }
+    if (old self).agrees_with(snapshot) and @has_happened(stamp, snapshot) {
+      @agrees_with(snapshot)
+    }
   }
 
   finished = stamps.merged(@drop_epochs(stamps.stream_of(stamp), stamp), stamps.only(stamp))

@@ -5,7 +5,7 @@
 // The caller has checked each stream and block, and names an allocated block by its slot.
 
 import ../free_space { FreeSpace }
-import ../general { General }
+import ../general { General, NeededEnds }
 import ../snapshots { Snapshot }
 import ../timeline { Event, Timeline }
 import ./leaves { Leaf, Units, max_units }
@@ -276,7 +276,7 @@ pub simd fn Packed.use(edit self, stream: Stream, count: Int, slot_of: fn(Int) -
   stamp = @order.submit(stream)
   spec submitted = self
   prove every snapshot: Snapshot {
-    if before.order.agrees_with(snapshot) and @order.has_run(stamp, snapshot) {
+    if before.order.agrees_with(snapshot) and @order.has_happened(stamp, snapshot) {
       @order.is_within(known, snapshot)
     }
   }
@@ -288,7 +288,7 @@ pub simd fn Packed.use(edit self, stream: Stream, count: Int, slot_of: fn(Int) -
     }
 
     invariant every done in 0..index, snapshot: Snapshot {
-      @order.has_run(stamp, snapshot) or @awaits_any(slot_of(done), snapshot)
+      @order.has_happened(stamp, snapshot) or @awaits_any(slot_of(done), snapshot)
     }
 
     @add_use(slot_of(index), stamp, known)
@@ -305,11 +305,11 @@ inline fn Packed.add_use(edit self, slot: Int, stamp: Stamp, known: Stamps) {
   proved require stamp % max_streams < @order.streams
   claim identical(self, Packed { ..old self, slots: @slots })
   claim every snapshot: Snapshot {
-    @order.has_run(stamp, snapshot) or @awaits_any(slot, snapshot)
+    @order.has_happened(stamp, snapshot) or @awaits_any(slot, snapshot)
   }
 
   claim every other: Int, snapshot: Snapshot {
-    if @order.is_within(known, snapshot) or not @order.has_run(stamp, snapshot) {
+    if @order.is_within(known, snapshot) or not @order.has_happened(stamp, snapshot) {
       @keeps_slot(old self, other, snapshot)
     }
   }
@@ -340,26 +340,22 @@ pub fn Packed.grow(edit self, start: Size, end: Size) {
   @add(start, end, stamps.nothing)
 }
 
-// Where the free bytes after a block end, or `limit` if they reach it. The block ends at `start`.
-pub fn Packed.free_to(self, start: Size, limit: Size) -> Size {
-  Int(@pieces.free_to(@units(start), @units(limit))) * @alignment
+// These four answer the questions that an Engine's do.
+pub fn Packed.end_of_free(self, start: Size, limit: Size) -> Size {
+  Int(@pieces.end_of_free(@units(start), @units(limit))) * @alignment
 }
 
-// Where the free bytes at the region's end start.
-pub fn Packed.free_from(self, end: Size) -> Size { @run_to(stamps.everything, end) }
+pub fn Packed.start_of_free(self, end: Size) -> Size { @start_of_run(stamps.everything, end) }
 
-// The same, for those whose work has all finished.
-pub fn Packed.idle_from(self, end: Size) -> Size { @run_to(@order.finished, end) }
+pub fn Packed.start_of_idle(self, end: Size) -> Size { @start_of_run(@order.finished, end) }
 
-// How far the region has to grow to have `size` bytes in a row that are safe for a stream, and to
-// have that many that are free.
-pub fn Packed.ends_for(self, stream: Stream, size: Size, end: Size) -> (Int, Int) {
-  at_once = @end_for(stream, @order.clock(stream), size, end)
-  if at_once == end { return (end, end) }
-  (at_once, @end_for(whole_view, stamps.everything, size, end))
+pub fn Packed.needed_ends(self, stream: Stream, size: Size, end: Size) -> NeededEnds {
+  at_once = @end_to_fit(stream, @order.clock(stream), size, end)
+  if at_once == end { return NeededEnds { at_once, after_wait: end } }
+  NeededEnds { at_once, after_wait: @end_to_fit(whole_view, stamps.everything, size, end) }
 }
 
-// Removes the bytes from `idle_from(end)` on.
+// Removes the bytes from `start_of_idle(end)` on.
 pub fn Packed.give_back(edit self, start: Size, end: Size) {
   spec before = old self
   proved require start % @alignment == 0 and end % @alignment == 0
@@ -597,15 +593,17 @@ fn rebase_slots(edit slots: [Uses], origin: Stamps) {
   }
 }
 
-fn Packed.end_for(self, view: View, known: Stamps, size: Size, end: Size) -> Int {
-  if size <= end and @pieces.has_run(view, known, @units(size)) { return end }
-  @run_to(known, end) + size
+// The lowest end at which a view would have a run of `size` bytes, if the region grew from `end`.
+fn Packed.end_to_fit(self, view: View, known: Stamps, size: Size, end: Size) -> Int {
+  if size <= end and @pieces.has_room(view, known, @units(size)) { return end }
+  @start_of_run(known, end) + size
 }
 
-fn Packed.run_to(self, known: Stamps, end: Size) -> Size {
+// The start of the run that a clock covers and that reaches the region's end, or else that end.
+fn Packed.start_of_run(self, known: Stamps, end: Size) -> Size {
   claim result % @alignment == 0
 
-  Int(@pieces.run_to(known, @units(end))) * @alignment
+  Int(@pieces.start_of_run(known, @units(end))) * @alignment
 }
 
 inline fn Packed.units(self, bytes: Size) -> Units {

@@ -36,8 +36,8 @@ fn Pair.use(edit self, stream: Int, slots: [Int]) {
 
 fn Pair.extend(edit self, index: Int, added: Int) {
   Held { end, slot, .. } = @held[index]
-  reached = @general.space.free_to(end, end + added)
-  expect @fast.free_to(end, end + added) == reached
+  reached = @general.end_of_free(end, end + added)
+  expect @fast.end_of_free(end, end + added) == reached
   if reached == end { return }
 
   @fast.extend(end, reached, slot)
@@ -61,7 +61,7 @@ fn Pair.step(edit self, edit rng: random.Rng, is_draining: Bool, waits: Int, com
   } else if choice < (if is_draining { 18 } else { 10 }) and @held.size > 0 {
     Held { start, end, slot } = @held.swap_remove(rng.below(@held.size))
     limit = end + @alignment * rng.below(200)
-    expect @fast.free_to(end, limit) == @general.space.free_to(end, limit)
+    expect @fast.end_of_free(end, limit) == @general.end_of_free(end, limit)
     @fast.free(start, end, slot)
     @general.free(start, end, slot)
   } else if choice < 20 {

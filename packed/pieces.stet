@@ -106,7 +106,7 @@ pub simd fn Pieces.take_after(edit self, start: Units, end: Units) -> Stamps {
 
 // Whether a view, whose clock is `known`, has a run of `size` units. This skips the leaves that
 // `find` would, but it has to change nothing, so it follows each run instead of recording it.
-pub simd fn Pieces.has_run(self, view: View, known: Stamps, size: Units) -> Bool {
+pub simd fn Pieces.has_room(self, view: View, known: Stamps, size: Units) -> Bool {
   now = @outlook.progress_by(view, known)
   var column: Column = @outlook.first, run_start: Units? = none
   while column < @outlook.end {
@@ -134,15 +134,15 @@ pub simd fn Pieces.has_run(self, view: View, known: Stamps, size: Units) -> Bool
 }
 
 // The start of the run that a clock covers and that reaches the region's end, or else that end.
-pub simd fn Pieces.run_to(self, known: Stamps, end: Units) -> Units {
+pub simd fn Pieces.start_of_run(self, known: Stamps, end: Units) -> Units {
   @run_below(@outlook.end, known, end)
 }
 
 // Where the free units after a block end, or `limit` if they reach it. The block ends at `start`.
-pub simd fn Pieces.free_to(self, start: Units, limit: Units) -> Units {
+pub simd fn Pieces.end_of_free(self, start: Units, limit: Units) -> Units {
   var reached = start, column = @outlook.column_at(start)
   while @outlook.low(column) <= reached < limit {
-    reached = @leaf(column).free_to(reached)
+    reached = @leaf(column).end_of_free(reached)
     column += 1
   }
 

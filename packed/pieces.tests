@@ -64,7 +64,7 @@ test "the leaves agree with a scan of every unit" (seed: u32) {
       (start, size) = blocks.swap_remove(rng.below(blocks.size))
       (end, limit) = (start + size, rng.between(start + size, capacity))
       free_units = model.units[end..limit].find_where(unit => unit is none) else limit - end
-      expect pieces.free_to(i32(end), i32(limit)) == end + free_units
+      expect pieces.end_of_free(i32(end), i32(limit)) == end + free_units
 
       uses = any_uses(least, edit rng)
       pieces.add(i32(start), i32(start + size), uses, least)
@@ -72,8 +72,8 @@ test "the leaves agree with a scan of every unit" (seed: u32) {
     } else {
       size = 1 + rng.below([1, 1, 1, 2, 2, 8, 60][rng.below(7)])
       expected = model.lowest_run(clocks[stream], size, 0)
-      expect pieces.has_run(stream, clocks[stream], i32(size)) == (expected is not none)
-      expect pieces.has_run(outlook.whole_view, all, i32(size))
+      expect pieces.has_room(stream, clocks[stream], i32(size)) == (expected is not none)
+      expect pieces.has_room(outlook.whole_view, all, i32(size))
         == (model.lowest_run(all, size, 0) is not none)
       taken = pieces.take_safe(stream, clocks[stream], i32(size))
       expect taken.map(((start, _)) => Int(start)) == expected
@@ -119,7 +119,7 @@ test "a block is extended over any number of leaves, wherever one of them starts
   end = start + 1 + added
   expect pieces.take_after(start + 1, end) == stamps.only(8 * end)
   expect pieces.outlook.column_at(start) == pieces.outlook.column_at(end - 1)
-  expect pieces.free_to(end, 60) == 60
+  expect pieces.end_of_free(end, 60) == 60
 
   pieces.add(start, end, stamps.nothing, stamps.nothing)
   expect pieces.take_safe(0, all, 60) is some((0, _))
@@ -147,7 +147,7 @@ test "growing and shrinking again and again takes no more leaves" {
     }
 
     if round == 0 { most = pieces.leaf_count() }
-    expect pieces.run_to(all, 60) == 0 and pieces.take_last(0, 60) == stamps.only(480)
+    expect pieces.start_of_run(all, 60) == 0 and pieces.take_last(0, 60) == stamps.only(480)
   }
 
   expect most > 3 and pieces.inventory.nodes.size == most and pieces.leaf_count() == 1
@@ -159,5 +159,5 @@ test "growing a little at a time takes just one leaf" {
     pieces.add(i32(unit), i32(unit + 1), stamps.nothing, stamps.nothing)
   }
 
-  expect pieces.leaf_count() == 1 and pieces.has_run(0, stamps.nothing, 1000)
+  expect pieces.leaf_count() == 1 and pieces.has_room(0, stamps.nothing, 1000)
 }
