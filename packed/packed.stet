@@ -223,7 +223,7 @@ pub fn Packed.extend(edit self, start: Size, end: Size, slot: Int) {
 
   proof units_keep_order(@units(start), @alignment)
   proof units_keep_order(@units(end), @alignment)
-  restriction = @pieces.take_after(@units(start), @units(end))
+  restriction = @pieces.take_run(@units(start), @units(end))
   edit uses = @slots[slot]
   uses = Uses {
     earlier: stamps.merged(uses.earlier, restriction),
@@ -374,7 +374,7 @@ pub fn Packed.give_back(edit self, start: Size, end: Size) {
   }
 
   proof units_keep_order(@units(end), @alignment)
-  restriction = @pieces.take_last(@units(start), @units(end))
+  restriction = @pieces.take_run(@units(start), @units(end))
   if not stamps.covers(@order.finished, restriction) { panic("the bytes aren't idle") }
 }
 

@@ -11,14 +11,21 @@ import ./stamps { Stamp, Stamps, Stream, max_stamp }
 // A full leaf is split unless tidying leaves it with no more pieces than this.
 const roomy = 12
 
-// A leaf with no more pieces than this is joined to a neighbor, if they'd still be roomy.
+// A leaf with no more pieces than this is joined to a neighbor, if they have at most `most_joined`.
 const sparse = 5
+
+// A joined leaf may be fuller than a roomy one, but can still take two pieces before it's full.
+const most_joined = lanes - 2
 
 // A search that looks in this many leaves in vain takes about as long as a tree's would.
 const fair_misses = 32
 
 // A run starts at `start`, and is long enough by the leaf in `column`.
 data Fit { start: Units, column: Column, id: Int, is_across: Bool }
+
+// What a leaf's runs come to. `shortfall` is how far the clock is from making another piece safe,
+// and `onward` is the start of the run that reaches the next leaf, or else that leaf's own start.
+data Summary { longest: Units, shortfall: Hold, onward: Units }
 
 pub type Pieces {
   // Roughly how many leaves the searches have looked in to no purpose, less `fair_misses` for each.
@@ -84,22 +91,15 @@ pub inline fn Pieces.take_safe(
   (fit.start, @take_fit(fit, fit.start + size))
 }
 
-// Takes the units from a piece's start to the region's end, which are all free, and returns their
-// merged restrictions.
-pub simd fn Pieces.take_last(edit self, start: Units, end: Units) -> Stamps {
+// Takes free units that start where a piece does, and returns their merged restrictions.
+pub simd fn Pieces.take_run(edit self, start: Units, end: Units) -> Stamps {
   claim @inventory.lacks(old @inventory, start, end, result)
 
-  column = @outlook.end - 1
-  is_across = start < @outlook.low(column)
-  @take_fit(Fit { start, column, id: @outlook.id(column), is_across }, end)
-}
+  // A shrink's units end in the last leaf, which `column_at` would be slowest to find.
+  last = @outlook.end - 1
+  column = if end > @outlook.low(last) { last } else { @outlook.column_at(end - 1) }
 
-// Takes free units for the block that ends at `start`, and returns their merged restrictions.
-pub simd fn Pieces.take_after(edit self, start: Units, end: Units) -> Stamps {
-  claim @inventory.lacks(old @inventory, start, end, result)
-
-  // If a leaf starts right where the block ends, the block's own stretch has to grow too.
-  column = @outlook.column_at(end - 1)
+  // If a leaf starts right where an extended block ends, the block's own stretch has to grow too.
   is_across = start <= @outlook.low(column)
   @take_fit(Fit { start, column, id: @outlook.id(column), is_across }, end)
 }
@@ -118,13 +118,9 @@ pub simd fn Pieces.has_room(self, view: View, known: Stamps, size: Units) -> Boo
 
     (low, high) = (@outlook.low(column), @outlook.low(column + 1))
     leaf = @leaf(column)
-    runs = leaf.runs(@inventory.holds, known, run_start else @run_below(column, known, low), low)
-    var longest = i32(0), onward = high
-    for k in 0..lanes {
-      longest = max(longest, leaf.ends[k] - runs.starts[k])
-      onward = min(onward, if leaf.ends[k] == high { runs.starts[k] } else { high })
-    }
-
+    below = run_start else @run_below(column, known, low)
+    runs = leaf.runs(@inventory.holds, known, below, low)
+    Summary { longest, onward, .. } = summarize(leaf.ends, runs, high)
     if longest >= size { return true }
     run_start = if onward < high { onward } else { none }
     column += 1
@@ -213,7 +209,11 @@ inline fn Pieces.find(
 
       @excess_misses += 1
       is_longer = @record(view, column, ends, runs)
-      candidates = (candidates & (candidates - 1)) | u32.wrap(u64(Int(is_longer)) << (bit + 1))
+
+      // A longer run makes the next leaf a candidate. After the window's last leaf, that bit falls
+      // off the end, but `record` has expired the leaf, so the next window has it.
+      next_leaf = u32.wrap(u64(Int(is_longer)) << (bit + 1))
+      candidates = (candidates & (candidates - 1)) | next_leaf
     }
 
     at += window
@@ -232,14 +232,7 @@ inline fn Pieces.record(
 ) -> Bool {
   claim @inventory.keeps(old @inventory)
 
-  high = @outlook.low(column + 1)
-  var longest = i32(0), shortfall: Hold = max_stamp, onward = high
-  for k in 0..lanes {
-    longest = max(longest, ends[k] - runs.starts[k])
-    shortfall = min(shortfall, if runs.shortfalls[k] > 0 { runs.shortfalls[k] } else { max_stamp })
-    onward = min(onward, if ends[k] == high { runs.starts[k] } else { high })
-  }
-
+  Summary { longest, shortfall, onward } = summarize(ends, runs, @outlook.low(column + 1))
   @outlook.record(view, column, longest, shortfall)
   if column + 1 == @outlook.end { return false }
   next = @outlook.id(column + 1)
@@ -251,34 +244,44 @@ inline fn Pieces.record(
   true
 }
 
+// Sums up the runs of a leaf whose stretch ends at `high`.
+inline fn summarize(ends: [Units; lanes], runs: Runs, high: Units) -> Summary {
+  var longest = i32(0), shortfall: Hold = max_stamp, onward = high
+  for k in 0..lanes {
+    longest = max(longest, ends[k] - runs.starts[k])
+    shortfall = min(shortfall, if runs.shortfalls[k] > 0 { runs.shortfalls[k] } else { max_stamp })
+    onward = min(onward, if ends[k] == high { runs.starts[k] } else { high })
+  }
+
+  Summary { longest, shortfall, onward }
+}
+
 // Whether the view still has a run from `start` to a later leaf. If not, it's corrected.
 simd fn Pieces.confirm_run(edit self, view: View, start: Units, last_column: Column) -> Bool {
   claim @inventory.keeps(old @inventory)
 
-  var reached = @outlook.low(last_column), column = last_column
-  while reached > start and reached == @outlook.low(column) {
-    column -= 1
-    leaf = @leaf(column)
-    low = @outlook.low(column)
-    last = leaf.count() - 1
-    if leaf.ends[last] == reached {
-      reached = leaf.runs(@inventory.holds, @outlook.clock(view), low, low).starts[last]
-    }
-  }
-
+  reached = @run_below(last_column, @outlook.clock(view), @outlook.low(last_column), start)
   if reached <= start { return true }
 
   // A leaf that kept the longer run wouldn't pass it on if the run grew back.
-  for later in column + 1..=last_column {
-    @inventory.set_run_start(@outlook.id(later), view, reached)
+  var column = last_column
+  while @outlook.low(column) >= reached {
+    @inventory.set_run_start(@outlook.id(column), view, reached)
+    column -= 1
   }
 
   false
 }
 
 // The start of the run that a clock covers and that reaches `end` from the leaves below a column,
-// or else `end`.
-inline fn Pieces.run_below(self, above: Column, known: Stamps, end: Units) -> Units {
+// or else `end`. It goes no further down once the run has reached `floor`.
+inline fn Pieces.run_below(
+  self,
+  above: Column,
+  known: Stamps,
+  end: Units,
+  floor: Units = 0,
+) -> Units {
   var reached = end
   for column in reverse @outlook.first..above {
     leaf = @leaf(column)
@@ -286,6 +289,7 @@ inline fn Pieces.run_below(self, above: Column, known: Stamps, end: Units) -> Un
     last = leaf.count() - 1
     if last < 0 or leaf.ends[last] != reached { break }
     reached = leaf.runs(@inventory.holds, known, low, low).starts[last]
+    if reached > low or reached <= floor { break }
   }
 
   reached
@@ -364,7 +368,7 @@ simd fn Pieces.join(edit self, column: Column) {
   if @leaf(column).is_empty() { return @remove(column) }
   below = if column > @outlook.first { @leaf(column - 1).count() } else { lanes }
   above = if column + 1 < @outlook.end { @leaf(column + 1).count() } else { lanes }
-  if @leaf(column).count() + min(below, above) > roomy + 2 { return }
+  if @leaf(column).count() + min(below, above) > most_joined { return }
 
   upper = column + Int(above < below)
   @inventory.join(@outlook.id(upper - 1), @outlook.id(upper))

@@ -117,7 +117,7 @@ test "a block is extended over any number of leaves, wherever one of them starts
   // The block has one unit. Leaves are split in half, so one may start just where it ends.
   if start == 8 { expect pieces.outlook.low(pieces.outlook.first + 1) == 9 }
   end = start + 1 + added
-  expect pieces.take_after(start + 1, end) == stamps.only(8 * end)
+  expect pieces.take_run(start + 1, end) == stamps.only(8 * end)
   expect pieces.outlook.column_at(start) == pieces.outlook.column_at(end - 1)
   expect pieces.end_of_free(end, 60) == 60
 
@@ -147,7 +147,7 @@ test "growing and shrinking again and again takes no more leaves" {
     }
 
     if round == 0 { most = pieces.leaf_count() }
-    expect pieces.start_of_run(all, 60) == 0 and pieces.take_last(0, 60) == stamps.only(480)
+    expect pieces.start_of_run(all, 60) == 0 and pieces.take_run(0, 60) == stamps.only(480)
   }
 
   expect most > 3 and pieces.inventory.nodes.size == most and pieces.leaf_count() == 1
