@@ -1,5 +1,9 @@
 // The free pieces in one stretch of the region, with a vector lane for each. A leaf doesn't record
 // which pieces are safe for whom, since working that out from a clock takes a few instructions.
+//
+// A `for` over the lanes compiles to a few vector instructions, but only if it's simple enough. So
+// a step that moves values between lanes has a loop of its own, often of one line, and works on
+// local copies of the arrays. Time bench/training.stet before you merge any of those loops.
 
 import masks { Lane16 }
 import ./holds { Hold, Holds }
@@ -115,26 +119,35 @@ pub inline fn Leaf.runs(self, table: Holds, known: Stamps, run_start: Units, low
     in_table &= in_table - 1
   }
 
-  // Mark where each piece breaks the run, and then give each lane the last break so far.
-  var a: [Units; lanes] = [0; lanes], b: [Units; lanes] = [0; lanes]
-  for k in 0..lanes { b[k] = ends[max(k - 1, 0)] }
+  var previous_ends: [Units; lanes] = [0; lanes]
+  for k in 0..lanes { previous_ends[k] = ends[max(k - 1, 0)] }
   for k in 0..lanes {
-    b[k] = if k == 0 { low } else { b[k] }
+    previous_ends[k] = if k == 0 { low } else { previous_ends[k] }
+  }
+
+  // A gap breaks the run at the next piece's start, and a piece that isn't safe at its own end. Any
+  // other lane gets `run_start`, which comes before every break.
+  var breaks: [Units; lanes] = [0; lanes]
+  for k in 0..lanes {
+    breaks[k] = if starts[k] == previous_ends[k] { run_start } else { starts[k] }
   }
 
   for k in 0..lanes {
-    b[k] = if starts[k] == b[k] { run_start } else { starts[k] }
+    breaks[k] = if shortfalls[k] > 0 { ends[k] } else { breaks[k] }
   }
 
-  for k in 0..lanes {
-    a[k] = if shortfalls[k] > 0 { ends[k] } else { b[k] }
-  }
+  Runs { starts: running_max(breaks), shortfalls }
+}
 
-  for k in 0..lanes { b[k] = max(a[k], a[max(k - 1, 0)]) }
-  for k in 0..lanes { a[k] = max(b[k], b[max(k - 2, 0)]) }
-  for k in 0..lanes { b[k] = max(a[k], a[max(k - 4, 0)]) }
-  for k in 0..lanes { a[k] = max(b[k], b[max(k - 8, 0)]) }
-  Runs { starts: a, shortfalls }
+// Gives each lane the highest value so far. Each step doubles the lanes that it has seen, and
+// fills a new array, since a lane reads one below it.
+inline fn running_max(values: [Units; lanes]) -> [Units; lanes] {
+  var of_2 = values, of_4 = values, of_8 = values, of_16 = values
+  for k in 0..lanes { of_2[k] = max(values[k], values[max(k - 1, 0)]) }
+  for k in 0..lanes { of_4[k] = max(of_2[k], of_2[max(k - 2, 0)]) }
+  for k in 0..lanes { of_8[k] = max(of_4[k], of_4[max(k - 4, 0)]) }
+  for k in 0..lanes { of_16[k] = max(of_8[k], of_8[max(k - 8, 0)]) }
+  of_16
 }
 
 pub inline fn Leaf.add(edit self, start: Units, end: Units, hold: Hold) {
