@@ -158,7 +158,7 @@ pub fn Engine.grow(edit self, start: Size, end: Size) {
 
   if start == end { return }
   if self is :packed(fast) and not packed.fits(end, fast.alignment) {
-    self = :general(fast.widened())
+    self = :general(fast.hand_over())
   }
 
   match edit self {
@@ -166,7 +166,7 @@ pub fn Engine.grow(edit self, start: Size, end: Size) {
     :general(slow) => slow.grow(start, end)
   }
 
-  @widen_if_outgrown()
+  @hand_over_if_outgrown()
 }
 
 // Where the free bytes after a block end, or `limit` if they reach it. The block ends at `start`.
@@ -218,6 +218,6 @@ pub fn Engine.unfinished(self, start: Size, end: Size) -> List<Event> {
   }
 }
 
-pub inline fn Engine.widen_if_outgrown(edit self) {
-  if self is :packed(fast) and fast.is_outgrown { self = :general(fast.widened()) }
+pub inline fn Engine.hand_over_if_outgrown(edit self) {
+  if self is :packed(fast) and fast.is_outgrown { self = :general(fast.hand_over()) }
 }

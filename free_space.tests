@@ -70,7 +70,7 @@ test "a piece opens once each of its uses has been waited for or is complete, or
   expect space.take_from(2, 10)?.0 == 0
 }
 
-test "free space that's taken over knows of the waits so far" {
+test "free space that's made in a handover knows of the waits so far" {
   var timeline = Timeline(3)
   timeline.wait(1, timeline.submit(0))
   var space = FreeSpace.of(timeline)

@@ -61,13 +61,13 @@ pub fn General.new(capacity: Size, streams: Size) -> General {
   claim every snapshot: Snapshot { result.timeline.agrees_with(snapshot) }
   claim every offset: Int { result.space.has(offset) == (0 <= offset < capacity) }
 
-  var general = General.resume(Timeline(streams), FreeSpace(streams))
+  var general = General.of(Timeline(streams), FreeSpace(streams))
   if capacity > 0 { general.grow(0, capacity) }
   general
 }
 
-// Takes over from another engine. Pass each of its slots to `set_uses`.
-pub fn General.resume(take timeline: Timeline, take space: FreeSpace) -> General {
+// Starts with no slots. In a handover, pass each of the packed engine's to `set_uses`.
+pub fn General.of(take timeline: Timeline, take space: FreeSpace) -> General {
   proved require space.streams == timeline.streams
   claim identical(result.timeline, timeline) and identical(result.space, space)
 

@@ -259,7 +259,7 @@ pub fn Allocator.allocate(edit self, stream: Int, size: Int) -> Allocation fails
   if rounded > @capacity { fail :out_of_memory }
 
   found = @engine.take_safe(stream, rounded, @slots.next_slot)
-  @engine.widen_if_outgrown()
+  @engine.hand_over_if_outgrown()
   offset = found else {
     events = @engine.wait_for_run(stream, rounded, @cursor) else fail :out_of_memory
     return :wait_for(with_id(events, @id))
@@ -365,7 +365,7 @@ pub fn Allocator.use(edit self, stream: Int, blocks: [Block]) -> ignorable Event
     fail :must_wait(with_id(events, @id))
   }
 
-  @engine.widen_if_outgrown()
+  @engine.hand_over_if_outgrown()
   @history = proof_only(@history.with_work(stream, blocks))
   Event { stream, number, allocator: @id }
 }
@@ -383,7 +383,7 @@ pub fn Allocator.free(edit self, block: Block) fails Problem {
 
   if not @has(block) { fail @problem_with(block) }
   @engine.free(block.offset, block.offset + block.size, block.slot)
-  @engine.widen_if_outgrown()
+  @engine.hand_over_if_outgrown()
   @slots.remove(block)
   @allocated_bytes -= block.size
 }

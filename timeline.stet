@@ -74,8 +74,8 @@ pub fn Timeline.new(streams: Size) -> Timeline {
   }
 }
 
-// Takes over the clocks that were kept elsewhere.
-pub fn Timeline.resume(take known: ClockTable, take epochs: List<Deque<Epoch>>) -> Timeline {
+// Starts from the clocks that the packed engine hands over.
+pub fn Timeline.of(take known: ClockTable, take epochs: List<Deque<Epoch>>) -> Timeline {
   proved require is_orderly(known.streams, known, epochs)
   claim result.streams == known.streams
   claim every row: Int, lane: Int { result.count(row, lane) == known.at(row, lane) }

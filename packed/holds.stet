@@ -103,17 +103,17 @@ pub inline fn Holds.without(edit self, hold: Hold, end: Int, finished: Stamps) -
 pub spec fn Holds.is_recounted(self, before: Holds, origin: Stamps) -> Bool {
   (every hold: Hold { @owner(hold) == before.owner(hold) }) and every hold: Hold, stamp: Stamp {
     if hold < 0 and before.includes(hold, stamp) {
-      @includes(hold, stamps.counted_from(origin, stamp))
+      @includes(hold, stamps.after_recount(origin, stamp))
     }
   }
 }
 
-// Counts the table's stamps from `origin`.
-pub fn Holds.rebase(edit self, origin: Stamps) {
+// Recounts the table's stamps from `origin`.
+pub fn Holds.recount(edit self, origin: Stamps) {
   proved require stamps.is_full_clock(origin)
   claim @is_recounted(old self, origin)
 
-  for edit clock in @clocks { stamps.rebase(edit clock, origin) }
+  for edit clock in @clocks { stamps.recount(edit clock, origin) }
 }
 
 fn Holds.store(edit self, clock: Stamps, end: Int) -> Hold {

@@ -155,20 +155,20 @@ pub fn Inventory.release(edit self, id: Int) {
   @spare_ids.push(id)
 }
 
-// Counts every stamp from `origin`.
-pub fn Inventory.rebase(edit self, origin: Stamps) {
+// Recounts every stamp from `origin`.
+pub fn Inventory.recount(edit self, origin: Stamps) {
   proved require stamps.is_full_clock(origin)
   claim @has_units_of(old self)
   claim every unit: Int, stamp: Stamp {
-    if (old self).awaits(unit, stamp) { @awaits(unit, stamps.counted_from(origin, stamp)) }
+    if (old self).awaits(unit, stamp) { @awaits(unit, stamps.after_recount(origin, stamp)) }
   }
 
-  for id in 0..@nodes.size { @nodes[id].leaf.rebase(origin) }
-  @holds.rebase(origin)
+  for id in 0..@nodes.size { @nodes[id].leaf.recount(origin) }
+  @holds.recount(origin)
   prove every id in 0..@nodes.size {
     @nodes[id].leaf.stands_for(@holds, (old @nodes)[id].leaf, old @holds, origin)
   } by {
-    // Each hold was counted afresh once: in its leaf if it's a stamp, and otherwise in the table.
+    // Each hold was recounted once: in its leaf if it's a stamp, and otherwise in the table.
     leaves.recounting_keeps(@nodes[id].leaf, @holds, (old @nodes)[id].leaf, old @holds, origin)
   }
 }

@@ -388,11 +388,12 @@ pub inline fn Leaf.tidy(edit self, edit table: Holds, finished: Stamps) {
 pub spec fn Leaf.is_recounted(self, before: Leaf, origin: Stamps) -> Bool {
   @starts == before.starts and @ends == before.ends and every k in 0..lanes {
     hold = before.holds[k]
-    @holds[k] == if hold > 0 { stamps.recounted(hold, hold % max_streams, origin) } else { hold }
+    @holds[k]
+      == if hold > 0 { stamps.lane_after_recount(hold, hold % max_streams, origin) } else { hold }
   }
 }
 
-// Whether this leaf and its table say what two others did, but counted from `origin`.
+// Whether this leaf and its table say what two others did, but recounted from `origin`.
 pub spec fn Leaf.stands_for(
   self,
   table: Holds,
@@ -404,7 +405,7 @@ pub spec fn Leaf.stands_for(
     and (every unit: Int { @has(unit) == before.has(unit) })
     and every unit: Int, stamp: Stamp {
       if before.awaits(old_table, unit, stamp) {
-        @awaits(table, unit, stamps.counted_from(origin, stamp))
+        @awaits(table, unit, stamps.after_recount(origin, stamp))
       }
     }
 }
@@ -421,12 +422,12 @@ pub proof fn recounting_keeps(
   claim leaf.stands_for(table, before, old_table, origin)
 }
 
-// Counts the stamps from `origin`, apart from those in the table.
-pub fn Leaf.rebase(edit self, origin: Stamps) {
+// Recounts the stamps from `origin`, apart from those in the table.
+pub fn Leaf.recount(edit self, origin: Stamps) {
   claim @is_recounted(old self, origin)
 
   for edit hold in @holds {
-    if hold > 0 { hold = stamps.rebased(hold, origin) }
+    if hold > 0 { hold = stamps.recounted(hold, origin) }
   }
 }
 

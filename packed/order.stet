@@ -244,8 +244,8 @@ fn Order.beyond(self, known: Stamps, needed: Stamps) -> List<Event> {
   left.filter(stamp => stamp != 0).map(stamp => @event(stamp))
 }
 
-// Counts each stream's stamps from its finished work, and returns the stamps that this had.
-pub fn Order.rebase(edit self) -> Stamps {
+// Recounts each stream's stamps from its finished work, and returns the stamps that this had.
+pub fn Order.recount(edit self) -> Stamps {
   claim @streams == old @streams and stamps.is_full_clock(result)
   claim every lane in 0..@streams {
     @bases[lane] == (old self).number(lane, result[lane])
@@ -260,11 +260,11 @@ pub fn Order.rebase(edit self) -> Stamps {
 
   origin = @finished
   for stream in 0..@streams { _ = @drop_epochs(stream, origin[stream]) }
-  @count_from(origin)
+  @recount_clocks(origin)
   origin
 }
 
-fn Order.count_from(edit self, origin: Stamps) {
+fn Order.recount_clocks(edit self, origin: Stamps) {
   proved require origin == @finished
   claim @streams == old @streams
   claim every lane in 0..@streams {
@@ -276,13 +276,13 @@ fn Order.count_from(edit self, origin: Stamps) {
     if (old self).agrees_with(snapshot) { @agrees_with(snapshot) }
   }
 
-  rebase_known(edit @known, @streams, origin)
-  rebase_epochs(edit @epochs, origin)
+  recount_known(edit @known, @streams, origin)
+  recount_epochs(edit @epochs, origin)
   for lane in 0..max_streams { @bases[lane] += Int(origin[lane]) / max_streams }
   @finished = no_work
 }
 
-fn rebase_known(edit known: [Stamps; max_streams], streams: Size, origin: Stamps) {
+fn recount_known(edit known: [Stamps; max_streams], streams: Size, origin: Stamps) {
   spec before = old known
   proved require streams <= max_streams and stamps.is_full_clock(origin)
   claim every stream in 0..max_streams, lane in 0..max_streams {
@@ -295,7 +295,7 @@ fn rebase_known(edit known: [Stamps; max_streams], streams: Size, origin: Stamps
   }
 }
 
-fn rebase_epochs(edit epochs: [Deque<Stamps>], origin: Stamps) {
+fn recount_epochs(edit epochs: [Deque<Stamps>], origin: Stamps) {
   claim every stream in 0..epochs.size {
     is_recounted(epochs[stream], (old epochs)[stream], origin)
   }
@@ -309,7 +309,7 @@ fn rebase_epochs(edit epochs: [Deque<Stamps>], origin: Stamps) {
 
       invariant every rest in index..queue.size { queue[rest] == (old epochs)[stream][rest] }
 
-      stamps.rebase(edit queue[index], origin)
+      stamps.recount(edit queue[index], origin)
     }
   }
 }
@@ -328,7 +328,7 @@ pub fn Order.numbers(self, clock: Stamps) -> List<Int> {
 }
 
 // The same order in the general form.
-pub fn Order.widened(self) -> Timeline {
+pub fn Order.hand_over(self) -> Timeline {
   claim result.streams == @streams
   claim every stream in 0..@streams { result.queued(stream) == @queued(stream) }
   claim every snapshot: Snapshot {
@@ -347,43 +347,43 @@ pub fn Order.widened(self) -> Timeline {
       known.at(row, lane) == @number(lane, @known[row][lane])
     }
 
-    invariant every row in 0..stream { @are_widened(row, epochs[row]) }
+    invariant every row in 0..stream { @are_handed_over(row, epochs[row]) }
 
     known.set_row(stream, @numbers(@known[stream]))
-    epochs.push(@widened_epochs(stream))
+    epochs.push(@hand_over_epochs(stream))
   }
 
-  Timeline.resume(known, epochs)
+  Timeline.of(known, epochs)
 }
 
-spec fn Order.are_widened(self, stream: Stream, wide: Deque<Epoch>) -> Bool {
-  stream < @streams
-    and wide.size == @epochs[stream].size
-    and every index in 0..wide.size { @is_widened(stream, @epochs[stream][index], wide[index]) }
+spec fn Order.are_handed_over(self, stream: Stream, handed: Deque<Epoch>) -> Bool {
+  stream < @streams and handed.size == @epochs[stream].size and every index in 0..handed.size {
+    @is_handed_over(stream, @epochs[stream][index], handed[index])
+  }
 }
 
-spec fn Order.is_widened(self, stream: Stream, epoch: Stamps, wide: Epoch) -> Bool {
-  wide.first == @number(stream, epoch[stream])
-    and wide.clock.size == @streams
+spec fn Order.is_handed_over(self, stream: Stream, epoch: Stamps, handed: Epoch) -> Bool {
+  handed.first == @number(stream, epoch[stream])
+    and handed.clock.size == @streams
     and every lane in 0..@streams {
-      wide.clock[lane] == @number(lane, epoch[lane]) - Int(lane == stream)
+      handed.clock[lane] == @number(lane, epoch[lane]) - Int(lane == stream)
     }
 }
 
-fn Order.widened_epochs(self, stream: Stream) -> Deque<Epoch> {
-  claim @are_widened(stream, result)
+fn Order.hand_over_epochs(self, stream: Stream) -> Deque<Epoch> {
+  claim @are_handed_over(stream, result)
 
-  var wide = Deque<Epoch>()
+  var handed = Deque<Epoch>()
   for index, epoch in @epochs[stream] {
-    invariant wide.size == index
+    invariant handed.size == index
 
     var clock = @numbers(epoch)
     first = clock[stream]
     clock[stream] = first - 1
-    wide.push_back(Epoch { first, clock })
+    handed.push_back(Epoch { first, clock })
   }
 
-  wide
+  handed
 }
 
 // The work that a stamp's stream had waited for by then, perhaps without what has finished.

@@ -176,9 +176,9 @@ pub simd fn Outlook.remove(edit self, column: Column) {
   @cell(low_row, @first) = 0
 }
 
-// Counts stamps from `origin`. The views forget their clocks, and so all that they saw.
-pub fn Outlook.rebase(edit self, origin: Stamps) {
-  stamps.rebase(edit @horizon, origin)
+// Recounts stamps from `origin`. The views forget their clocks, and so all that they saw.
+pub fn Outlook.recount(edit self, origin: Stamps) {
+  stamps.recount(edit @horizon, origin)
   @sights = first_sights
   for column in @first..@end { @expire(column) }
 }

@@ -27,13 +27,13 @@ pub data Limits {
   // If a stalled stream holds up many leaves while others run, each search looks in them all again.
   excess_misses: Int = 1 << 17,
 
-  // Stamps are counted afresh when one passes this, and a stream's unfinished work has to fit in
+  // Stamps are recounted when one passes this, and a stream's unfinished work has to fit in
   // half.
   stamp: Int = max_stamp - 2 * max_streams,
 }
 
 pub type Packed {
-  // Once this is true, the next call has to be `widened`.
+  // Once this is true, the next call has to be `hand_over`.
   pub readonly is_outgrown: Bool = false,
   limits: Limits,
   pub readonly alignment: Size,
@@ -296,7 +296,7 @@ pub simd fn Packed.use(edit self, stream: Stream, count: Int, slot_of: fn(Int) -
 
   prove @keeps(before)
   number = @order.event(stamp).number
-  if stamp > @limits.stamp { @rebase() }
+  if stamp > @limits.stamp { @recount() }
   number
 }
 
@@ -437,7 +437,7 @@ pub inline fn Packed.complete(edit self, event: Event) -> Bool {
 }
 
 // The general engine, in the same state.
-pub fn Packed.widened(self) -> General {
+pub fn Packed.hand_over(self) -> General {
   claim result.timeline.streams == @order.streams
   claim every stream in 0..@order.streams {
     result.timeline.queued(stream) == @order.queued(stream)
@@ -454,12 +454,12 @@ pub fn Packed.widened(self) -> General {
     }
   }
 
-  claim every slot in 0..@slots.size { @has_passed_on(slot, result) }
+  claim every slot in 0..@slots.size { @has_handed_over_slot(slot, result) }
 
-  timeline = @order.widened()
-  var general = General.resume(timeline, @widened_space(timeline))
+  timeline = @order.hand_over()
+  var general = General.of(timeline, @hand_over_space(timeline))
   for slot, uses in @slots {
-    invariant every done in 0..slot { @has_passed_on(done, general) }
+    invariant every done in 0..slot { @has_handed_over_slot(done, general) }
 
     general.set_uses(slot, @order.numbers(uses.earlier), @order.numbers(uses.all))
   }
@@ -467,14 +467,14 @@ pub fn Packed.widened(self) -> General {
   general
 }
 
-pub spec fn Packed.has_passed_on(self, slot: Int, general: General) -> Bool {
+pub spec fn Packed.has_handed_over_slot(self, slot: Int, general: General) -> Bool {
   every snapshot: Snapshot {
     (if @awaits_earlier(slot, snapshot) { general.awaits_earlier(slot, snapshot) })
       and if @awaits_any(slot, snapshot) { general.awaits_any(slot, snapshot) }
   }
 }
 
-fn Packed.widened_space(self, timeline: Timeline) -> FreeSpace {
+fn Packed.hand_over_space(self, timeline: Timeline) -> FreeSpace {
   spec nodes = @pieces.inventory.nodes
   spec holds = @pieces.inventory.holds
   proved require timeline.streams == @order.streams
@@ -500,13 +500,13 @@ fn Packed.widened_space(self, timeline: Timeline) -> FreeSpace {
       }
     }
 
-    @widen_leaf(node.leaf, timeline, edit space)
+    @hand_over_leaf(node.leaf, timeline, edit space)
   }
 
   space
 }
 
-fn Packed.widen_leaf(self, leaf: Leaf, timeline: Timeline, edit space: FreeSpace) {
+fn Packed.hand_over_leaf(self, leaf: Leaf, timeline: Timeline, edit space: FreeSpace) {
   spec holds = @pieces.inventory.holds
   proved require timeline.streams == @order.streams and space.streams == @order.streams
   proved require every offset: Int {
@@ -556,21 +556,21 @@ fn Packed.widen_leaf(self, leaf: Leaf, timeline: Timeline, edit space: FreeSpace
   }
 }
 
-fn Packed.rebase(edit self) {
+fn Packed.recount(edit self) {
   spec before = old self
   claim @keeps(before)
   claim every stream in 0..@order.streams { @order.queued(stream) == before.order.queued(stream) }
 
-  origin = @order.rebase()
-  @pieces.rebase(origin)
-  rebase_slots(edit @slots, origin)
+  origin = @order.recount()
+  @pieces.recount(origin)
+  recount_slots(edit @slots, origin)
   prove every snapshot: Snapshot {
     if before.order.agrees_with(snapshot) { before.order.is_within(origin, snapshot) }
   }
 
   prove every stamp: Stamp, snapshot: Snapshot {
     if before.order.is_within(origin, snapshot) and before.order.is_pending(stamp, snapshot) {
-      @order.is_pending(stamps.counted_from(origin, stamp), snapshot)
+      @order.is_pending(stamps.after_recount(origin, stamp), snapshot)
     }
   }
 
@@ -580,7 +580,7 @@ fn Packed.rebase(edit self) {
   }
 }
 
-fn rebase_slots(edit slots: [Uses], origin: Stamps) {
+fn recount_slots(edit slots: [Uses], origin: Stamps) {
   proved require stamps.is_full_clock(origin)
   claim every slot, uses in slots {
     stamps.is_recounted(uses.earlier, (old slots)[slot].earlier, origin)
@@ -588,8 +588,8 @@ fn rebase_slots(edit slots: [Uses], origin: Stamps) {
   }
 
   for edit uses in slots {
-    stamps.rebase(edit uses.earlier, origin)
-    stamps.rebase(edit uses.all, origin)
+    stamps.recount(edit uses.earlier, origin)
+    stamps.recount(edit uses.all, origin)
   }
 }
 

@@ -85,22 +85,22 @@ test "it gives the general engine's answers" (seed: u32) {
   var pair = Pair { streams, alignment, fast, general: General(whole_units, streams) }
   (waits, completions) = (rng.below(5), rng.below(2))
 
-  // In half of the runs, the general engine is replaced by one that takes over from the packed one.
+  // In half of the runs, the general engine is replaced by what the packed one hands over.
   handover = rng.below(3000)
   for round in 0..1500 {
-    if round == handover { pair.general = pair.fast.widened() }
+    if round == handover { pair.general = pair.fast.hand_over() }
     pair.step(edit rng, round / 300 % 2 == 1, waits, completions)
   }
 }
 
-test "stamps are counted afresh as they run out, which changes no answer" (seed: u32) {
+test "stamps are recounted as they run out, which changes no answer" (seed: u32) {
   set_time_limit(120s)
   var rng = random.new(seed)
   streams = 1 + rng.below(4)
   fast = Packed(200, streams, 1, Limits { stamp: 400 }) else panic("it should fit")
   var pair = Pair { streams, alignment: 1, fast, general: General(200, streams) }
   for round in 0..1500 {
-    if round == 1200 { pair.general = pair.fast.widened() }
+    if round == 1200 { pair.general = pair.fast.hand_over() }
     pair.step(edit rng, round / 300 % 2 == 1, 2, 1)
     if pair.events.size > 20 { pair.complete(pair.events[pair.events.size - 20]) }
     expect not pair.fast.is_outgrown and pair.fast.order.clock(0)[0] <= 400

@@ -158,18 +158,18 @@ pub simd fn Pieces.restriction_of_run(edit self, size: Units, from: Units) -> St
   none
 }
 
-// Counts every stamp from `origin`, which each stream has to come after.
-pub fn Pieces.rebase(edit self, origin: Stamps) {
+// Recounts every stamp from `origin`, which each stream has to come after.
+pub fn Pieces.recount(edit self, origin: Stamps) {
   proved require stamps.is_full_clock(origin)
   claim @inventory.has_units_of(old @inventory)
   claim every unit: Int, stamp: Stamp {
     if (old @inventory).awaits(unit, stamp) {
-      @inventory.awaits(unit, stamps.counted_from(origin, stamp))
+      @inventory.awaits(unit, stamps.after_recount(origin, stamp))
     }
   }
 
-  @inventory.rebase(origin)
-  @outlook.rebase(origin)
+  @inventory.recount(origin)
+  @outlook.recount(origin)
 }
 
 // Finds the view's lowest run of `size` units at or after `from`, which is in `first_column`.

@@ -82,29 +82,31 @@ pub spec fn is_full_clock(clock: Stamps) -> Bool {
   every lane in 0..max_streams { clock[lane] % max_streams == lane }
 }
 
-// A stamp of this lane, counted from `origin`.
-pub spec fn recounted(stamp: Int, lane: Stream, origin: Stamps) -> Int {
+// A stamp of this lane, recounted from `origin`.
+pub spec fn lane_after_recount(stamp: Int, lane: Stream, origin: Stamps) -> Int {
   if stamp > origin[lane] { stamp - origin[lane] + lane } else { 0 }
 }
 
-// What `rebased` returns, if `origin` is a full clock.
-pub spec fn counted_from(origin: Stamps, stamp: Stamp) -> Stamp {
-  i32(min(recounted(stamp, stamp % max_streams, origin), stamp))
+// What `recounted` returns, if `origin` is a full clock.
+pub spec fn after_recount(origin: Stamps, stamp: Stamp) -> Stamp {
+  i32(min(lane_after_recount(stamp, stamp % max_streams, origin), stamp))
 }
 
 pub spec fn is_recounted(after: Stamps, before: Stamps, origin: Stamps) -> Bool {
-  every lane in 0..max_streams { after[lane] == recounted(before[lane], lane, origin) }
+  every lane in 0..max_streams {
+    after[lane] == lane_after_recount(before[lane], lane, origin)
+  }
 }
 
-// A stamp, counted from `origin`. Work up to there becomes 0.
-pub inline fn rebased(stamp: Stamp, origin: Stamps) -> Stamp {
-  claim result == recounted(stamp, stamp % max_streams, origin)
+// A stamp, recounted from `origin`. Work up to there becomes 0.
+pub inline fn recounted(stamp: Stamp, origin: Stamps) -> Stamp {
+  claim result == lane_after_recount(stamp, stamp % max_streams, origin)
 
   lane = stream_of(stamp)
   if stamp > origin[lane] { stamp - origin[lane] + i32(lane) } else { 0 }
 }
 
-pub fn rebase(edit clock: Stamps, origin: Stamps) {
+pub fn recount(edit clock: Stamps, origin: Stamps) {
   claim is_recounted(clock, old clock, origin)
 
   for lane, edit stamp in clock {

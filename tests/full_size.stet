@@ -30,7 +30,7 @@ fn hundreds_of_leaves(edit rng: random.Rng) {
 }
 
 // Streams run out of stamps in turn, while blocks are in use and pieces are held up. In the last
-// round, no other stream comes after the busy one, so counting afresh doesn't help.
+// round, no other stream comes after the busy one, so recounting doesn't help.
 fn stamps_run_out(edit rng: random.Rng) {
   var checked = Checked(capacity, 8, alignment)
   job = Job { largest: capacity / 40 }
@@ -119,7 +119,7 @@ fn extending(edit rng: random.Rng) {
 }
 
 // A lone stream comes after all of its own work, but each byte still waits for its own use. With
-// many bytes or much more work, the general engine takes over on the way.
+// many bytes or much more work, the packed engine hands over on the way.
 fn one_use_for_each_byte(bytes: Int, more_work: Int) {
   var memory = Allocator(bytes, 1)
   blocks = List.filled_by(bytes, _ => get_block(edit memory, 0, 1))

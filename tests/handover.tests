@@ -19,7 +19,7 @@ test "blocks and restrictions carry over when the packed engine is outgrown" {
     and memory.allocate(1, 1) == :wait_for([events[10]])
 }
 
-test "the general engine takes over if searches keep going through a stalled stream's pieces" {
+test "it hands over if searches keep going through a stalled stream's pieces" {
   var memory = with_limits(2001, 3, Limits { excess_misses: 100 })
   blocks = List.filled_by(2000, _ => get_block(edit memory, 0, 1))
   stalled = memory.use(0, blocks)
@@ -41,7 +41,7 @@ test "the general engine takes over if searches keep going through a stalled str
     and memory.allocate(1, 1) == :wait_for([stalled])
 }
 
-test "it also takes over while a stream only waits and asks again" {
+test "it also hands over while a stream only waits and asks again" {
   var memory = with_limits(2002, 3, Limits { excess_misses: 100 })
   blocks = List.filled_by(2000, _ => get_block(edit memory, 0, 1))
   memory.use(0, blocks)
@@ -60,7 +60,7 @@ test "it also takes over while a stream only waits and asks again" {
   expect get_block(edit memory, 2, 2).offset == 2000
 }
 
-test "it also takes over if searches keep following a long run that's just too short" {
+test "it also hands over if searches keep following a long run that's just too short" {
   var memory = with_limits(1001, 2, Limits { excess_misses: 1000 })
   blocks = List.filled_by(1001, _ => get_block(edit memory, 0, 1))
   for block in blocks[..1000] {
@@ -142,7 +142,7 @@ test "growing hands over if the new bytes take one leaf too many" {
   expect has_handed_over(memory) and get_block(edit memory, 0, 2).offset == 32
 }
 
-test "a lone stream's bytes each wait for their own use, even once stamps are counted afresh" {
+test "a lone stream's bytes each wait for their own use, even once stamps are recounted" {
   var memory = with_limits(1000, 1, Limits { stamp: 20_000 })
   blocks = List.filled_by(1000, _ => get_block(edit memory, 0, 1))
 
