@@ -18,7 +18,6 @@ README.md says what counts as a *use* of a byte, and when bytes are *safe* for a
 10. `smallest_capacity` and `capacity_for` agree exactly with what `shrink` and `allocate` would do.
 
 ## Other rules
-- Of the safe places, a block takes the lowest. So even if a block that was just freed is safe for its stream, lower safe bytes go first.
 - A wait is for the first large enough stretch of free bytes after where the newest block ended when it was allocated, or else for the lowest. Extending and resizing don't move that point. Buffers that are reused in turn then wait for the oldest, but it isn't always the shortest wait.
 - A wait reserves nothing. If something else is allocated or extended, or the region shrinks, before the request is repeated, the answer may be another wait, or `:out_of_memory`.
 - Work that used both a buffer and a neighbor is an earlier use once the buffer is extended over that neighbor's bytes.
