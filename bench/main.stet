@@ -97,6 +97,21 @@ fn stalled(pieces: Int) {
   })
 }
 
+// Stream 0 has fallen far behind, and holds up every block with its own piece of work. Each of the
+// other streams then releases them all with one wait.
+fn far_behind(streams: Int, pieces: Int) {
+  var memory = Allocator(256 * pieces, streams, alignment: 256)
+  blocks = List.filled_by(pieces, _ => allocate(edit memory, 0, 256))
+  for block in blocks { memory.use(0, [block]) }
+  for block in blocks { memory.free(block) }
+
+  time("a wait that releases {pieces} pieces, {streams} streams", streams - 1, round => {
+    memory.wait(1 + round, Event { stream: 0, number: pieces })
+  })
+
+  if memory.allocate(streams - 1, memory.capacity) is not :ready(_) { panic("it's all safe") }
+}
+
 // Each stream waits for the one before it, and reuses its buffer. Nothing ever completes, so the
 // buffer is held up by every stream at once.
 fn ring(streams: Int) {
@@ -185,6 +200,7 @@ fn tiny() {
 fn main() {
   tiny()
   for pieces in [100, 10_000] { stalled(pieces) }
+  for streams in [9, 16, 64] { far_behind(streams, 50_000) }
   scratch()
   for streams in [64, 600] { ring(streams) }
   for (streams, live) in [(4, 1000), (16, 1000), (64, 1000), (4, 1_000_000)] {
