@@ -167,7 +167,7 @@ The numbers are those of the rules in NOTES.md. The claims are in streamalloc.st
 - A block's bytes share their uses as described above, and get no others.
 - No call panics or runs forever.
 
-The tests compare random calls with a model that tracks every byte (tests/model.tests), and with a plain version that's quick enough for the real limits (tests/plain.stet). They also run the streams on a simulated device, where no work may find its bytes reused (tests/device.tests). The scripts in test/ run the largest loads, time jobs with up to 1,024 streams, and run this page's examples. `stet prove` checks the proofs, and `stet test --scripts` runs all of the tests.
+The tests compare random calls with a model that tracks every byte (tests/model.tests), and with a plain version that's quick enough for the real limits (tests/plain.stet). They also run the streams on a simulated device, where no work may find its bytes reused (tests/device.tests). The scripts in test/ run the largest loads, time jobs with up to 1,024 streams, count the work of large waits, and run this page's examples. `stet prove` checks the proofs, and `stet test --scripts` runs all of the tests.
 
 ## Extending a block
 `extend` takes the free bytes right after a block, so a buffer that fills up needs no copy and no room for two. Pass the whole new size. If the block is already that large, it comes back and nothing changes.
@@ -281,11 +281,12 @@ These are rough times from one core of a shared server with AVX-512. To get your
 | The same with a million blocks on 4 streams | general | 8 µs |
 | Find a wait for a small block among a million held-up pieces | general | 0.9 µs |
 | Find a wait for one block that spans all million of them | general | 50 ms |
+| Report a wait that releases 50,000 pieces, on 16 streams | general | 5 ms |
 | Extend a block by a little, use it and complete, above a million blocks | both | 0.1 to 0.3 µs |
 | Grow, use a block and shrink again, above a million blocks | both | 0.3 to 2.4 µs |
 
 The region's size doesn't slow a call, and only `duplicate` and the packed engine's rare housekeeping go through the allocated blocks. Beyond a quick search, a call takes time for each piece that it spans, or that the work it reports was holding up.
-- The time for a piece grows with the number of streams. All of the waits and completions that release it take time in proportion to the streams that hold it up, times the streams that there are. If every stream holds up 2,000 pieces, completing them one at a time takes about half a second on 256 streams. If one holds up 50,000, having the others wait for it takes 4 s.
+- The time for a piece grows with the number of streams. All of the waits and completions that release it take time in proportion to the streams that hold it up, times the streams that there are. If every stream holds up 2,000 pieces, completing them one at a time takes about half a second on 256 streams. If one holds up 50,000, having the others wait for it takes 1.5 s.
 - A wait or a refused shrink pays for its pieces every time. So report all of its events before you ask again, or ask `smallest_capacity` before you shrink.
 - In the packed engine, `shrink`, `smallest_capacity`, `capacity_for` and a refused `extend` may go through all of the pieces, which can take tens of microseconds.
 
@@ -295,12 +296,12 @@ Add up these bytes, which were measured by hand. S is the number of streams, and
 | For each | General engine | Packed engine |
 |-|-:|-:|
 | Allocated block | 16 S + 24 | 88 |
-| Free piece | about 76 S + 300 | a few MB for all of them |
+| Free piece | about 76 S + 320 | a few MB for all of them |
 | Pair of streams | 16 | none |
 | Piece of work that isn't complete | 8 to 16 | none |
 | Wait, until work that was queued after it is complete | about 8 S + 60 | 32 to 64 |
 
-For example, 50,000 blocks on 256 streams take 50,000 × 4,120 bytes, or 206 MB. If each is then used in its own piece of work and freed, the pieces add 50,000 × 19,756 bytes, for 1.2 GB in all.
+For example, 50,000 blocks on 256 streams take 50,000 × 4,120 bytes, or 206 MB. If each is then used in its own piece of work and freed, the pieces add 50,000 × 19,776 bytes, for 1.2 GB in all.
 
 ## How it works
 streamalloc.stet checks each call, slots.stet keeps the allocated blocks, and engine.stet passes the call to an engine. Both engines use vector clocks, which have a counter for each stream. They merge neighbors with different uses only when a block spans them, so a busy piece never makes a stream wait for the safe bytes beside it.

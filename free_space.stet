@@ -25,7 +25,10 @@ pub type FreeSpace {
   // Row s says how much of stream s's work each other stream has waited for, though it may leave
   // out finished work. That's the timeline's column s, but a row is far quicker to read.
   seen: ClockTable,
-  locks: List<LockCount>,  // Scratch space for the locks that a piece is about to have.
+
+  // Scratch space, for the locks that a piece is about to have and the pieces that a wait covers.
+  locks: List<LockCount>,
+  to_unlock: List<Piece>,
 }
   claim @restrictions.streams == @streams
 
@@ -78,6 +81,7 @@ pub fn FreeSpace.new(streams: Size) -> FreeSpace {
     waitlists: Waitlists(streams),
     seen: ClockTable(streams, streams),
     locks: List.filled(views, 0),
+    to_unlock: [],
   }
 }
 
@@ -226,7 +230,9 @@ pub fn FreeSpace.after_wait(edit self, stream: Int, before: [Int], timeline: Tim
 
     if number == before[other] or other == stream { continue }
     @seen.set(other, stream, number)
-    @waitlists.each(other, before[other], number, piece => @tree.unlock(piece, stream))
+    @to_unlock.clear()
+    @waitlists.each(other, before[other], number, piece => @to_unlock.push(piece))
+    @tree.unlock(@to_unlock, stream)
   }
 }
 

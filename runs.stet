@@ -37,6 +37,9 @@ type Node {
 // Views are kept in groups that fill a vector register.
 const lanes = 4
 
+// It's quicker to unlock this many pieces by levels, even if they're scattered over the region.
+const many_pieces = 500
+
 // What each view of a group sees under a node: the open bytes at its start and at its end, and its
 // longest run.
 type Runs {
@@ -167,19 +170,16 @@ pub simd fn RunTree.set_locks(edit self, piece: Piece, locks: [LockCount]) {
   if is_changed { @update_piece(piece) }
 }
 
-// Takes one of a piece's locks off. Only the view's own group is touched, so this takes no longer
-// with more views.
-pub simd fn RunTree.unlock(edit self, piece: Piece, view: Size) {
+// Takes one of a view's locks off each of some pieces. Only the view's own group is touched, so
+// this takes no longer with more views.
+pub simd fn RunTree.unlock(edit self, pieces: [Piece], view: Size) {
   claim @has_pieces_of(old self)
 
-  edit count = @lock_row(piece)[view]
-  count -= 1
-  if count > 0 { return }
-
-  (group, size) = (view / lanes, @end(piece) - @start(piece))
-  locks = @locks.chunk(piece * @groups + group, lanes)
-  @runs[2 * piece * @groups + group] = leaf_runs(size, lane => locks[lane] == 0)
-  @update_groups_above(2 * piece, group, group + 1)
+  if pieces.size >= many_pieces { return @unlock_by_levels(pieces, view) }
+  group = view / lanes
+  for piece in pieces {
+    if @unlock_leaf(piece, view) { @update_groups_above(2 * piece, group, group + 1) }
+  }
 }
 
 // The piece that ends where this one starts.
@@ -299,6 +299,45 @@ fn RunTree.neighbor(self, piece: Piece, side: Int) -> Piece? {
   id = children[side]
   while is_branch(id) { id = @nodes[id].children[1 - side] }
   id / 2
+}
+
+// Unlocks all of the leaves first, and then goes up from them a level at a time. Where two paths
+// meet, the second finds nothing to change and ends, so the branches above aren't worked out again
+// for each piece.
+simd fn RunTree.unlock_by_levels(edit self, pieces: [Piece], view: Size) {
+  claim @has_pieces_of(old self)
+
+  var stale = List<BranchId>()
+  for piece in pieces {
+    if @unlock_leaf(piece, view) { stale.push(@nodes[2 * piece].parent) }
+  }
+
+  group = view / lanes
+  while not stale.is_empty() {
+    var kept = 0
+    for index in 0..stale.size {
+      // The parent is kept only if the branch changes, which is too hard to predict for an `if`.
+      id = stale[index]
+      stale[kept] = @nodes[id].parent
+      kept += Int(@update(id, group, group + 1) & (id != @root))
+    }
+
+    stale.truncate(kept)
+  }
+}
+
+// Takes one lock off, and returns whether that opened the piece. If so, its ancestors are stale.
+inline fn RunTree.unlock_leaf(edit self, piece: Piece, view: Size) -> Bool {
+  claim @has_pieces_of(old self)
+
+  edit count = @lock_row(piece)[view]
+  count -= 1
+  if count > 0 { return false }
+
+  (group, size) = (view / lanes, @end(piece) - @start(piece))
+  locks = @locks.chunk(piece * @groups + group, lanes)
+  @runs[2 * piece * @groups + group] = leaf_runs(size, lane => locks[lane] == 0)
+  true
 }
 
 // Brings a leaf up to date with its size and locks, and then its ancestors.

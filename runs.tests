@@ -10,9 +10,9 @@ test "a run spans touching pieces, but only those that are open to the view" {
   expect tree.find(1, 11) == 20 and tree.find(1, 16) is none
   expect tree.find_from(0, 10, from: 25) == 25 and tree.find_from(0, 10, from: 26) == 36
 
-  tree.unlock(middle, 1)
+  tree.unlock([middle], 1)
   expect tree.find(1, 16) is none
-  tree.unlock(middle, 1)
+  tree.unlock([middle], 1)
   expect tree.find(1, 35) == 0
 }
 
@@ -29,6 +29,7 @@ test "the tree agrees with a scan of every byte" (seed: u32) {
   var bytes = List<Byte?>.filled(capacity, none)
   for _ in 0..100 {
     change_both(edit tree, edit bytes, edit rng)
+    if rng.below(10) == 0 { unlock_several(edit tree, edit bytes, edit rng) }
 
     for offset, byte in bytes {
       Byte { piece, locks } = byte else continue
@@ -88,7 +89,7 @@ fn change_both(edit tree: RunTree, edit bytes: List<Byte?>, edit rng: random.Rng
     2 => {
       view = rng.below(view_count)
       if locks[view] == 0 { return }
-      tree.unlock(piece, view)
+      tree.unlock([piece], view)
       locks[view] -= 1
       bytes[start..end].fill(Byte { piece, locks })
     }
@@ -102,6 +103,21 @@ fn change_both(edit tree: RunTree, edit bytes: List<Byte?>, edit rng: random.Rng
       tree.set_locks(piece, locks)
       bytes[start..end].fill(Byte { piece, locks })
     }
+  }
+}
+
+// Picks a view, and unlocks some of the pieces that are closed to it, in either way.
+fn unlock_several(edit tree: RunTree, edit bytes: List<Byte?>, edit rng: random.Rng) {
+  view = rng.below(view_count)
+  var closed = List<Piece>()
+  for byte in bytes {
+    if byte is some(held) and not held.is_open(view) { closed.push_unique(held.piece) }
+  }
+
+  pieces = rng.sample(closed, rng.between(0, closed.size))
+  if rng.below(2) == 0 { tree.unlock(pieces, view) } else { tree.unlock_by_levels(pieces, view) }
+  for edit byte in bytes {
+    if edit byte is some(held) and pieces.has(held.piece) { held.locks[view] -= 1 }
   }
 }
 

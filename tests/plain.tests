@@ -48,6 +48,35 @@ test "they also agree as blocks are extended" (seed: u32) {
   checked.finish()
 }
 
+test "they also agree when a wait covers hundreds of pieces" (seed: u32) {
+  set_time_limit(120s)
+  var rng = random.new(seed)
+  (streams, count) = (rng.between(9, 12), 1500)
+  var checked = Checked(4 * count, streams, 1)
+  for _ in 0..count { checked.allocate(0, rng.between(1, 4)) }
+
+  // Stream 0 uses every block and stream 1 uses some, in any order. A few are never freed.
+  (others_percent, kept) = ([0, 5, 60][rng.below(3)], rng.below(20))
+  while checked.blocks.size > kept {
+    index = rng.below(checked.blocks.size)
+    checked.use(0, [checked.blocks[index]])
+    if rng.below(100) < others_percent { checked.use(1, [checked.blocks[index]]) }
+    checked.free(index)
+  }
+
+  for _ in 0..12 {
+    stream = rng.below(streams)
+    for _ in 0..2 {
+      checked.wait(stream, checked.events[rng.below(checked.events.size)])
+    }
+
+    for shift in 0..12 { _ = checked.capacity_for(stream, 1 << shift) }
+    checked.allocate(stream, rng.between(1, 40))
+  }
+
+  checked.finish()
+}
+
 test "the last units of the packed engine's largest region are handed out, held up and reused" {
   alignment = each(1, 3, 1 << 25)
   var checked = Checked(most_packed_units * alignment, 2, alignment)
